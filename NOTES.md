@@ -1,0 +1,15 @@
+# Notes
+
+## Open questions about the spec
+- **What are the real thresholds?** The spec gives no numbers, so those below are our own, and none has been tried on readings from a real street.
+- **Does the last bus differ by weekday?** A shelter has one timetable for every day. Enter the earliest first bus and the latest last bus of the week.
+- **Is "passenger hours spent in darkness" the total so far, or the rate?** We rank by the total since the shelter went dark, so a quiet stop reaches the top in the end.
+- **What becomes of the lamp repair of a shelter that's been taken down?** It can never report normal current. So the repair stays open, but is off the crew's list while the shelter is out of service.
+
+## Rules that must always hold
+1. A sensor judged faulty never influences its neighbors' switching times.
+2. When every shelter on a circuit goes silent together, the crew gets one repair for that circuit.
+3. A lamp repair closes only after the shelter reports normal current at night.
+4. Whatever the sensors say, a lamp is told to be on from half an hour after sunset until sunrise, for as long as buses run.
+5. The repair that has kept passengers in the dark longest is at the top of the list.
+6. A controller speaks only for its own shelter.
