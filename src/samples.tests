@@ -1,0 +1,20 @@
+// Sample data that the tests share.
+import time { TimeOfDay }
+import ./shelter { Position, Shelter }
+
+pub fn clock(text: Str) -> TimeOfDay { TimeOfDay.parse(text) else panic("not a time of day") }
+
+// A shelter in Greenwich, on a street that runs north with a stop about every 110 m. Its passengers
+// wait for one hour in all during each hour of the day.
+pub fn shelter_at(stop: Int, circuit: Str = "main") -> Shelter {
+  Shelter {
+    name: "Stop {stop}",
+    position: Position { latitude: 51.48 + F64(stop) * 0.001, longitude: 0.0 },
+    circuit,
+    rated_ma: 400,
+    first_bus: clock("05:30"),
+    last_bus: clock("23:30"),
+    boardings: [10; 24],
+    wait_minutes: 6,
+  }
+}
