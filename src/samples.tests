@@ -1,6 +1,13 @@
 // Sample data that the tests share.
 import time { TimeOfDay }
+import tzdata
+import zone { Zone }
 import ./shelter { Position, Shelter }
+
+pub fn london() -> Zone { tzdata.load("Europe/London") else panic("no such zone") }
+
+// Reads a UTC time such as "2027-03-01T18:00".
+pub fn at(text: Str) -> Moment { time.parse("{text}:00Z") else panic("not a time") }
 
 pub fn clock(text: Str) -> TimeOfDay { TimeOfDay.parse(text) else panic("not a time of day") }
 

@@ -1,0 +1,80 @@
+// When a lamp should be on: while it's dark and passengers may be waiting.
+import json { Json }
+import time { TimeOfDay }
+import zone { LocalTime, Zone }
+import ./shelter { Shelter }
+import ./sun { Night }
+
+// Lamps are on this long before the first bus and after the last.
+const bus_margin = 15m
+
+pub data Period is Json { on: Moment, off: Moment }
+
+pub fn Period.has(self, time: Moment) -> Bool { @on <= time < @off }
+
+// The parts of `spells` that are between dusk and sunrise.
+pub fn lit_parts(spells: [Period], dusk: Moment, sunrise: Moment) -> List<Period> {
+  claim every time: Moment {
+    result.any(period => period.has(time))
+      == (dusk <= time < sunrise and spells.any(spell => spell.has(time)))
+  }
+
+  spells
+    .map(spell => Period { on: max(spell.on, dusk), off: min(spell.off, sunrise) })
+    .filter(period => period.on < period.off)
+}
+
+// The spells around a night in which buses run, with their margins. They're in order and apart.
+pub fn service_around(shelter: Shelter, local: Zone, night: Night) -> List<Period> {
+  ends_next_day = shelter.last_bus.ms_since_midnight() <= shelter.first_bus.ms_since_midnight()
+  evening = local.to_local(night.sunset).date
+  var spells = List<Period>()
+
+  // A last bus at 23:55 runs into a second day by its margin, and a first at 00:05 into the one
+  // before.
+  for day in -2..=2 {
+    (first, _) = instants(local, evening, day, shelter.first_bus)
+    (_, last) =
+      instants(local, evening, if ends_next_day { day + 1 } else { day }, shelter.last_bus)
+    add_period(edit spells, Period { on: first - bus_margin, off: last + bus_margin })
+  }
+
+  spells
+}
+
+// Adds a period that ends later than the others, and joins it to the last if they meet.
+pub fn add_period(edit periods: List<Period>, period: Period) {
+  if periods.last() is some(last) and period.on <= last.off {
+    periods[periods.size - 1] = Period {
+      on: min(last.on, period.on),
+      off: max(last.off, period.off),
+    }
+  } else {
+    periods.push(period)
+  }
+}
+
+// The earliest and the latest instant that a local time could mean, some days after `date`. They
+// differ only when the clocks change.
+fn instants(local: Zone, date: time.Date, days: Int, clock: TimeOfDay) -> (Moment, Moment) {
+  day = date.plus_days(days) else panic("the clock is within the calendar's range")
+  match local.to_moment(LocalTime { date: day, time: clock }) {
+    :unique(instant) => (instant, instant)
+    :ambiguous(early, late) | :skipped(early, late) => (early, late)
+  }
+}
+
+// The switching times from now to the end of tomorrow night, so that a controller which loses its
+// link for a day still has some.
+pub fn switching_times(shelter: Shelter, local: Zone, now: Moment) -> List<Period> {
+  tonight = sun.night_of(shelter.position, now)
+  var periods = List<Period>()
+  for number in tonight..=tonight + 1 {
+    night = sun.night(shelter.position, number)
+    for period in lit_parts(service_around(shelter, local, night), night.sunset, night.sunrise) {
+      if now < period.off { add_period(edit periods, period) }
+    }
+  }
+
+  periods
+}

@@ -1,0 +1,65 @@
+import ./samples { at, clock, london, shelter_at }
+import ./shelter { Position }
+
+fn shown(shelter: Shelter, now: Str) -> Text {
+  switching_times(shelter, london(), at(now))
+    .map(period => "{zone.format("%d %H:%M", period.on)}-{zone.format("%H:%M", period.off)}")
+    .join(", ")
+}
+
+fn with_buses(first: Str, last: Str) -> Shelter {
+  Shelter { ..shelter_at(0), first_bus: clock(first), last_bus: clock(last) }
+}
+
+test "a lamp is off between the last bus and the first" {
+  expect shown(shelter_at(0), "2027-03-01T13:00")
+    == "01 17:39-23:45, 02 05:15-06:43, 02 17:41-23:45, 03 05:15-06:41"
+  expect shown(shelter_at(0), "2027-03-02T01:00")
+    == "02 05:15-06:43, 02 17:41-23:45, 03 05:15-06:41"
+}
+
+test "a last bus may be after midnight, and buses may run all night or only by day" {
+  expect shown(with_buses("08:00", "01:10"), "2027-03-01T13:00") == "01 17:39-01:25, 02 17:41-01:25"
+  expect shown(with_buses("04:00", "04:00"), "2027-03-01T13:00") == "01 17:39-06:43, 02 17:41-06:41"
+  expect shown(with_buses("09:00", "15:00"), "2027-03-01T13:00") == ""
+}
+
+test "when the clocks go back, the lamp waits for the later last bus" {
+  periods = switching_times(with_buses("08:00", "01:30"), london(), at("2027-10-30T13:00"))
+  expect periods[0].off == at("2027-10-31T01:45")
+}
+
+test "a polar night with buses all day is one period" {
+  place = Position { latitude: 78.2, longitude: 15.6 }
+  shelter = Shelter { ..with_buses("04:00", "04:00"), position: place }
+  expect switching_times(shelter, london(), at("2027-12-21T13:00")).size == 1
+}
+
+type MinuteOfDay = Int where 0 <= it < 1_440
+type MinuteOfYear = Int where 0 <= it < 525_600
+
+test "a lamp is on just when it's night and a bus is near, by the wall clock" (
+  position: Position,
+  first: MinuteOfDay,
+  last: MinuteOfDay,
+  minute: MinuteOfYear,
+) {
+  now = at("2027-01-01T00:00") + 1m * minute
+  local = Zone.new_utc()
+  shelter = Shelter {
+    ..shelter_at(0),
+    position,
+    first_bus: TimeOfDay.from_ms_since_midnight(first * 60_000),
+    last_bus: TimeOfDay.from_ms_since_midnight(last * 60_000),
+  }
+
+  running = if last > first { last - first } else { last - first + 1_440 }
+  bus_is_near = (minute - first + 15).floor_mod(1_440) < running + 30
+  tonight = sun.night_of(position, now)
+  is_dark = [tonight - 1, tonight, tonight + 1]
+    .map(number => sun.night(position, number))
+    .any(night => night.sunset <= now < night.sunrise)
+
+  is_on = switching_times(shelter, local, now).any(period => period.has(now))
+  expect is_on == (is_dark and bus_is_near)
+}
