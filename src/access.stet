@@ -1,16 +1,37 @@
-// Who may call. The office describes the shelters, and the crew reads about them.
+// Who may call. The office describes the shelters, the crew reads about them, and each controller
+// reports for its own.
+import codec
+import error
 import settings
 import server/auth
 import server/config
 import server/http
 import server/verbs
+import ./state { database }
 
+const controller_role = 0
 const crew_role = 1
 const office_role = 2
 
 // The office may do whatever the crew may.
 pub type Crew = verbs.HasRole<Text, crew_role>
 pub type Office = verbs.HasRole<Text, office_role>
+
+// A controller's caller id is this and its shelter's id, which keeps it apart from staff names.
+const controller_prefix = "shelter:"
+
+// A report's shelter comes from its key, and never from the request.
+pub check Controller { pub caller: http.SignedIn<Text>, pub shelter: Text }
+
+pub Controller is verbs.Caller<Text> {
+  checks = ["controller"]
+
+  fn admit(take by: http.SignedIn<Text>, _given: (), edit _tx: verbs.NoDatabase) -> Controller {
+    if by.role != controller_role { fail error.forbidden(code: "not_a_controller") }
+    shelter: Text = by.id.strip_prefix(controller_prefix) else panic("sign_in adds the prefix")
+    Controller { caller: by, shelter }
+  }
+}
 
 pub type StaffTokens { office: config.Tokens, crew: config.Tokens }
 
@@ -25,5 +46,12 @@ pub fn sign_in(tokens: StaffTokens, request: http.SignInRequest) -> auth.SignIn<
     return auth.by_proof(proof, office_role)
   }
 
-  auth.by_proof(auth.verify_token(request.bearer(), tokens.crew), crew_role)
+  if auth.verify_token(request.bearer(), tokens.crew) is some(proof) {
+    return auth.by_proof(proof, crew_role)
+  }
+
+  auth.by_hash(request.bearer(), hash => {
+    shelter = database.state().holder_of(codec.hex(hash)) else return :unknown
+    :found("{controller_prefix}{shelter}", controller_role)
+  })
 }

@@ -11,8 +11,15 @@ const office_token = "office-0123456789abcdef"
 const crew_token = "crew-0123456789abcdef"
 
 fn with_server(scene: fn()) {
-  tokens = ["OFFICE_TOKENS=olga:{office_token}", "CREW_TOKENS=carl:{crew_token}"]
-  scenarios.run(main, settings: tokens, scene)
+  scenarios.run(
+    main,
+    settings: [
+      "OFFICE_TOKENS=olga:{office_token}",
+      "CREW_TOKENS=carl:{crew_token}",
+      "TIME_ZONE=Europe/London",
+    ],
+    scene,
+  )
 }
 
 fn bearer(name: Str, token: Str) -> TestClient {
@@ -23,6 +30,20 @@ fn office() -> TestClient { bearer("olga", office_token) }
 fn crew() -> TestClient { bearer("carl", crew_token) }
 
 fn put(id: Str, shelter: Shelter) -> Reply { office().put("/shelters/{id}", json.encode(shelter)) }
+
+fn new_key(id: Str) -> TestClient {
+  bearer(id, office().post("/shelters/{id}/key", "").text_at("key"))
+}
+
+// Adds the shelter s0, s1 or the like, and returns its controller.
+fn install(stop: Int, circuit: Str = "main") -> TestClient {
+  expect put("s{stop}", shelter_at(stop, circuit)).status() == 201
+  new_key("s{stop}")
+}
+
+fn send(controller: TestClient, lux: Int, lamp_ma: Int) -> Reply {
+  controller.post("/reports", json.object().put("lux", lux).put("lamp_ma", lamp_ma).finish())
+}
 
 test "a shelter survives a crash" {
   with_server(() => {
@@ -54,5 +75,41 @@ test "a shelter that makes no sense is refused" {
   with_server(() => {
     body = json.encode(shelter_at(0)).replace(good, bad)
     expect office().put("/shelters/s0", body).status() == 400
+  })
+}
+
+test "a controller's report is answered with its switching times" {
+  with_server(() => {
+    reply = send(install(0), 20_000, 0)
+    expect reply.text_at("periods.0.on").starts_with("2027-03-01T17:39:")
+    expect reply.text_at("periods.0.off") == "2027-03-01T23:45:00.000Z"
+  })
+}
+
+test "only a controller reports, and its key opens nothing else" {
+  with_server(() => {
+    controller = install(0)
+    expect send(office(), 0, 0).status() == 403 and send(crew(), 0, 0).status() == 403
+    expect send(bearer("guess", "0123456789abcdef0123"), 0, 0).status() == 401
+    expect controller.put("/shelters/s0", json.encode(shelter_at(0))).status() == 403
+    expect controller.post("/shelters/s0/key", "").status() == 403
+    expect crew().post("/shelters/s0/key", "").status() == 403
+  })
+}
+
+test "a new key replaces the old one" {
+  with_server(() => {
+    (first, second) = (install(0), new_key("s0"))
+    expect send(first, 0, 0).status() == 401 and send(second, 0, 0).status() == 200
+    expect office().post("/shelters/s9/key", "").status() == 404
+  })
+}
+
+test "a report is refused if it's out of range, or its shelter is out of service" {
+  with_server(() => {
+    controller = install(0)
+    expect send(controller, -1, 0).status() == 400 and send(controller, 0, -1).status() == 400
+    _ = put("s0", Shelter { ..shelter_at(0), in_service: false })
+    expect send(controller, 0, 0).status() == 409
   })
 }

@@ -1,16 +1,25 @@
 // The HTTP API. A handler's first parameter says who may call it.
+import codec
 import error
+import json { Json }
+import settings
+import server/auth
 import server/http { Request, Response }
 import server/verbs { Verbs }
-import ./access { Office }
+import ./access { Controller, Office }
+import ./network { Network }
+import ./reading { Reading }
+import ./schedule { Period }
 import ./shelter { Id, Shelter }
-import ./state { database }
+import ./state { ControllerKey, database }
 
 const max_shelters = 10_000
 
 pub fn add_routes(edit router: http.Router<Text>) {
   // allow(mass-assignment): a Shelter holds only what the office sets.
   router.write("PUT /shelters/:id", put_shelter)
+  router.write("POST /shelters/:id/key", issue_key)
+  router.write("POST /reports", report)
   router.health("/healthz", () => true)
 }
 
@@ -23,5 +32,28 @@ fn put_shelter(office: Office, request: Request, id: Id, shelter: Shelter) -> Re
 
     state.shelters.put(id, shelter)
     http.json_of(if is_new { 201 } else { 200 }, shelter)
+  })
+}
+
+// The key is shown once, and replaces the one that the shelter had.
+fn issue_key(office: Office, request: Request, id: Id) -> Response {
+  token = auth.new_token()
+  database.write(request, office.caller, (state, _) => {
+    if not state.shelters.has(id) { fail error.not_found() }
+    state.keys.put(id, ControllerKey { hash: codec.hex(token.hash) })
+    http.json(201, json.object().put("shelter", id).finish()).with_token("key", token)
+  })
+}
+
+// `now` lets a controller set its clock.
+data SwitchingTimes is Json { now: Moment, periods: List<Period> }
+
+fn report(controller: Controller, request: Request, _reading: Reading) -> Response {
+  network = settings.Given<Network>.get()
+  database.write(request, controller.caller, (state, tx) => {
+    shelter = error.found(state.shelters.get(controller.shelter))
+    if not shelter.in_service { fail error.conflict(code: "out_of_service") }
+    periods = schedule.switching_times(shelter, network.zone, tx.now)
+    http.json_of(200, SwitchingTimes { now: tx.now, periods })
   })
 }

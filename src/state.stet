@@ -1,17 +1,39 @@
 // The stored data, and the rules that every change to it has to pass.
+import error
 import server/saved_state { Tx }
 import server/store
 import ./shelter { Shelter }
 
-pub type State { pub shelters: store.Table<Text, Shelter> = store.Table() }
+// Each table is keyed by a shelter's id.
+pub type State {
+  pub shelters: store.Table<Text, Shelter> = store.Table(),
+  pub keys: store.Table<Text, ControllerKey, store.InMemory, KeyIndexes> = store.Table(),
+}
+
 pub State is store.Tables
+
+pub data ControllerKey { hash: Text }
+pub data KeyIndexes { hash: store.Index<Text> }
+
+KeyIndexes is store.Indexes<Text, ControllerKey> {
+  fn add_keys(edit self, _id: Text, key: ControllerKey) { @hash.add_unique(key.hash) }
+}
+
+// The id of the shelter whose controller has this key.
+pub fn State.holder_of(self, hash: Str) -> Text? { (try @keys.find(it => it.hash, hash)).0 }
 
 pub const database = saved_state.Database<State>.new()
 
 pub State is saved_state.Stored {
+  // A key may be replaced while a report that used it is on its way.
+  fn check_caller(self, user: saved_state.AppUser, _now: Moment) {
+    hash = user.key_hash else return
+    if @holder_of(hash) is none { fail error.new(401, code: "key_replaced") }
+  }
+
   fn rules(before: State, after: State, edit tx: Tx) {
     // A new table won't compile until it's listed here. Give it a rule, or write `name: _`.
-    State { shelters } = after
+    State { shelters, keys: _ } = after
 
     none_removed = shelters.all_changes(before.shelters, (_, _, shelter) => shelter is not none)
     tx.guard_rule("a shelter is never removed", none_removed)

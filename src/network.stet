@@ -1,0 +1,14 @@
+// The settings that apply to every shelter.
+import settings
+import tzdata
+import zone { Zone }
+
+pub data Network { zone: Zone }
+
+pub fn from_env() -> Network {
+  // There's no default, since a wrong zone would switch lamps off before the last bus.
+  local = settings.parsed("TIME_ZONE", name => tzdata.load(name), "a zone such as Europe/London")
+    else fail settings.invalid("TIME_ZONE", "is required")
+
+  Network { zone: local }
+}
