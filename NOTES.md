@@ -13,3 +13,9 @@
 4. Whatever the sensors say, a lamp is told to be on from half an hour after sunset until sunrise, for as long as buses run.
 5. The repair that has kept passengers in the dark longest is at the top of the list.
 6. A controller speaks only for its own shelter.
+
+## Other rules
+- A shelter's neighbors are the nearest eight in service within a kilometer.
+- A sensor sees dusk when its reading falls below 70 lux, between reports at most 30 minutes apart. A fall more than an hour after sunset is ignored.
+- A shelter's dusk is the median of its own and its neighbors' last sightings, tonight's or last night's, so the evening after a storm the lamps come on early too. With fewer than two sightings it's sunset. It's never more than two hours before sunset.
+- Lamps go off at the almanac's sunrise, whatever the sensors say, and are off from 15 minutes after the last bus until 15 before the first.

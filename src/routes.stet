@@ -12,8 +12,7 @@ import ./reading { Reading }
 import ./schedule { Period }
 import ./shelter { Id, Shelter }
 import ./state { ControllerKey, database }
-
-const max_shelters = 10_000
+import ./watch
 
 pub fn add_routes(edit router: http.Router<Text>) {
   // allow(mass-assignment): a Shelter holds only what the office sets.
@@ -26,11 +25,7 @@ pub fn add_routes(edit router: http.Router<Text>) {
 fn put_shelter(office: Office, request: Request, id: Id, shelter: Shelter) -> Response {
   database.write(request, office.caller, (state, _) => {
     is_new = not state.shelters.has(id)
-    if is_new and state.shelters.size() >= max_shelters {
-      fail error.conflict(code: "too_many_shelters")
-    }
-
-    state.shelters.put(id, shelter)
+    watch.describe(edit state, id, shelter)
     http.json_of(if is_new { 201 } else { 200 }, shelter)
   })
 }
@@ -48,12 +43,10 @@ fn issue_key(office: Office, request: Request, id: Id) -> Response {
 // `now` lets a controller set its clock.
 data SwitchingTimes is Json { now: Moment, periods: List<Period> }
 
-fn report(controller: Controller, request: Request, _reading: Reading) -> Response {
+fn report(controller: Controller, request: Request, reading: Reading) -> Response {
   network = settings.Given<Network>.get()
   database.write(request, controller.caller, (state, tx) => {
-    shelter = error.found(state.shelters.get(controller.shelter))
-    if not shelter.in_service { fail error.conflict(code: "out_of_service") }
-    periods = schedule.switching_times(shelter, network.zone, tx.now)
+    periods = watch.report(edit state, network, controller.shelter, reading, tx.now)
     http.json_of(200, SwitchingTimes { now: tx.now, periods })
   })
 }

@@ -2,6 +2,7 @@
 import json { Json }
 import time { TimeOfDay }
 import zone { LocalTime, Zone }
+import ./dusk { Delay }
 import ./shelter { Shelter }
 import ./sun { Night }
 
@@ -13,14 +14,16 @@ pub data Period is Json { on: Moment, off: Moment }
 pub fn Period.has(self, time: Moment) -> Bool { @on <= time < @off }
 
 // The parts of `spells` that are between dusk and sunrise.
-pub fn lit_parts(spells: [Period], dusk: Moment, sunrise: Moment) -> List<Period> {
+pub fn lit_parts(spells: [Period], night: Night, delay: Delay) -> List<Period> {
   claim every time: Moment {
     result.any(period => period.has(time))
-      == (dusk <= time < sunrise and spells.any(spell => spell.has(time)))
+      == (night.sunset + 1s * delay <= time < night.sunrise
+        and spells.any(spell => spell.has(time)))
   }
 
+  nightfall = night.sunset + 1s * delay
   spells
-    .map(spell => Period { on: max(spell.on, dusk), off: min(spell.off, sunrise) })
+    .map(spell => Period { on: max(spell.on, nightfall), off: min(spell.off, night.sunrise) })
     .filter(period => period.on < period.off)
 }
 
@@ -66,12 +69,12 @@ fn instants(local: Zone, date: time.Date, days: Int, clock: TimeOfDay) -> (Momen
 
 // The switching times from now to the end of tomorrow night, so that a controller which loses its
 // link for a day still has some.
-pub fn switching_times(shelter: Shelter, local: Zone, now: Moment) -> List<Period> {
+pub fn switching_times(shelter: Shelter, local: Zone, delay: Delay, now: Moment) -> List<Period> {
   tonight = sun.night_of(shelter.position, now)
   var periods = List<Period>()
   for number in tonight..=tonight + 1 {
     night = sun.night(shelter.position, number)
-    for period in lit_parts(service_around(shelter, local, night), night.sunset, night.sunrise) {
+    for period in lit_parts(service_around(shelter, local, night), night, delay) {
       if now < period.off { add_period(edit periods, period) }
     }
   }

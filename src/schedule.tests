@@ -2,7 +2,7 @@ import ./samples { at, clock, london, shelter_at }
 import ./shelter { Position }
 
 fn shown(shelter: Shelter, now: Str) -> Text {
-  switching_times(shelter, london(), at(now))
+  switching_times(shelter, london(), 0, at(now))
     .map(period => "{zone.format("%d %H:%M", period.on)}-{zone.format("%H:%M", period.off)}")
     .join(", ")
 }
@@ -25,14 +25,14 @@ test "a last bus may be after midnight, and buses may run all night or only by d
 }
 
 test "when the clocks go back, the lamp waits for the later last bus" {
-  periods = switching_times(with_buses("08:00", "01:30"), london(), at("2027-10-30T13:00"))
+  periods = switching_times(with_buses("08:00", "01:30"), london(), 0, at("2027-10-30T13:00"))
   expect periods[0].off == at("2027-10-31T01:45")
 }
 
 test "a polar night with buses all day is one period" {
   place = Position { latitude: 78.2, longitude: 15.6 }
   shelter = Shelter { ..with_buses("04:00", "04:00"), position: place }
-  expect switching_times(shelter, london(), at("2027-12-21T13:00")).size == 1
+  expect switching_times(shelter, london(), 0, at("2027-12-21T13:00")).size == 1
 }
 
 type MinuteOfDay = Int where 0 <= it < 1_440
@@ -43,6 +43,7 @@ test "a lamp is on just when it's night and a bus is near, by the wall clock" (
   first: MinuteOfDay,
   last: MinuteOfDay,
   minute: MinuteOfYear,
+  delay: Delay,
 ) {
   now = at("2027-01-01T00:00") + 1m * minute
   local = Zone.new_utc()
@@ -58,8 +59,8 @@ test "a lamp is on just when it's night and a bus is near, by the wall clock" (
   tonight = sun.night_of(position, now)
   is_dark = [tonight - 1, tonight, tonight + 1]
     .map(number => sun.night(position, number))
-    .any(night => night.sunset <= now < night.sunrise)
+    .any(night => night.sunset + 1s * delay <= now < night.sunrise)
 
-  is_on = switching_times(shelter, local, now).any(period => period.has(now))
+  is_on = switching_times(shelter, local, delay, now).any(period => period.has(now))
   expect is_on == (is_dark and bus_is_near)
 }

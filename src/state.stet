@@ -2,15 +2,32 @@
 import error
 import server/saved_state { Tx }
 import server/store
+import ./neighbors
+import ./sensor { Sensor }
 import ./shelter { Shelter }
 
 // Each table is keyed by a shelter's id.
 pub type State {
-  pub shelters: store.Table<Text, Shelter> = store.Table(),
+  pub shelters: store.Table<Text, Shelter, store.InMemory, ShelterIndexes> = store.Table(),
   pub keys: store.Table<Text, ControllerKey, store.InMemory, KeyIndexes> = store.Table(),
+  pub sensors: store.Table<Text, Sensor> = store.Table(),
 }
 
 pub State is store.Tables
+
+pub data ShelterIndexes { latitude: store.Index<Int> }
+
+ShelterIndexes is store.Indexes<Text, Shelter> {
+  fn add_keys(edit self, _id: Text, shelter: Shelter) {
+    if shelter.in_service {
+      @latitude.add(neighbors.latitude_key(shelter.position.latitude))
+    }
+  }
+}
+
+pub fn State.sensor(self, id: Str) -> Sensor {
+  @sensors.get(id) else panic("every shelter has a sensor")
+}
 
 pub data ControllerKey { hash: Text }
 pub data KeyIndexes { hash: store.Index<Text> }
@@ -33,7 +50,7 @@ pub State is saved_state.Stored {
 
   fn rules(before: State, after: State, edit tx: Tx) {
     // A new table won't compile until it's listed here. Give it a rule, or write `name: _`.
-    State { shelters, keys: _ } = after
+    State { shelters, keys: _, sensors: _ } = after
 
     none_removed = shelters.all_changes(before.shelters, (_, _, shelter) => shelter is not none)
     tx.guard_rule("a shelter is never removed", none_removed)

@@ -1,0 +1,49 @@
+// Applies what the office and the controllers say to the stored data.
+import error
+import ./dusk { Delay }
+import ./neighbors
+import ./network { Network }
+import ./reading { Reading }
+import ./schedule { Period }
+import ./sensor { Sensor }
+import ./shelter { Position, Shelter }
+import ./state { State }
+import ./sun
+
+const max_shelters = 10_000
+
+// Adds a shelter, or replaces what's known about one.
+pub fn describe(edit state: State, id: Str, shelter: Shelter) {
+  if not state.shelters.has(id) {
+    if state.shelters.size() >= max_shelters { fail error.conflict(code: "too_many_shelters") }
+    state.sensors.put(id, Sensor())
+  }
+
+  state.shelters.put(id, shelter)
+}
+
+// Takes in a controller's report, and returns its switching times.
+pub fn report(
+  edit state: State,
+  network: Network,
+  id: Str,
+  reading: Reading,
+  now: Moment,
+) -> List<Period> {
+  shelter = error.found(state.shelters.get(id))
+  if not shelter.in_service { fail error.conflict(code: "out_of_service") }
+  nearby = neighbors.of(state, id, shelter.position).map(other => state.sensor(other))
+
+  var sensor = state.sensor(id)
+  sensor.observe(shelter.position, reading.lux, now)
+  delay = dusk_for(shelter.position, sensor, nearby, now)
+  state.sensors.put(id, sensor)
+  schedule.switching_times(shelter, network.zone, delay, now)
+}
+
+pub fn dusk_for(place: Position, own: Sensor, nearby: [Sensor], now: Moment) -> Delay {
+  tonight = sun.night_of(place, now)
+  var votes = nearby.filter_map(sensor => sensor.vote(tonight))
+  if own.vote(tonight) is some(vote) { votes.push(vote) }
+  dusk.agreed(votes)
+}
