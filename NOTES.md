@@ -19,3 +19,5 @@
 - A sensor sees dusk when its reading falls below 70 lux, between reports at most 30 minutes apart. A fall more than an hour after sunset is ignored.
 - A shelter's dusk is the median of its own and its neighbors' last sightings, tonight's or last night's, so the evening after a storm the lamps come on early too. With fewer than two sightings it's sunset. It's never more than two hours before sunset.
 - Lamps go off at the almanac's sunrise, whatever the sensors say, and are off from 15 minutes after the last bus until 15 before the first.
+- A normal current is 70% to 130% of `rated_ma`. A lamp repair opens once the current has been wrong for ten minutes while the lamp was told to be on. A lamp that's on when it shouldn't be isn't reported.
+- "At night" means between the almanac's sunset and sunrise, so no sensor can close a lamp repair.

@@ -1,7 +1,7 @@
 // These tests run the real server on a simulated network, disk and clock, which starts on
 // 2027-03-01 just after 09:00 UTC.
 import json
-import server/scenarios { Reply, TestClient, anonymous, as_user, kill, start }
+import server/scenarios { Reply, TestClient, anonymous, as_user, kill, move_clock, start }
 import ./samples { shelter_at }
 import ./shelter { Shelter }
 
@@ -111,5 +111,32 @@ test "a report is refused if it's out of range, or its shelter is out of service
     expect send(controller, -1, 0).status() == 400 and send(controller, 0, -1).status() == 400
     _ = put("s0", Shelter { ..shelter_at(0), in_service: false })
     expect send(controller, 0, 0).status() == 409
+  })
+}
+
+// Lets a lamp draw nothing from about 19:00, until it needs a repair.
+fn fail_lamp(controller: TestClient) {
+  move_clock(10h)
+  for _ in 0..3 {
+    expect send(controller, 0, 0).status() == 200
+    move_clock(10m)
+  }
+}
+
+test "a lamp repair lists its parts, survives a crash, and closes when the lamp works" {
+  with_server(() => {
+    controller = install(0)
+    fail_lamp(controller)
+    kill()
+    start([])
+    listed = crew().get("/repairs")
+    expect listed.text_at("repairs.0.kind") == "lamp"
+    expect listed.text_at("repairs.0.shelters.0.name") == "Stop 0"
+    expect listed.json_at("repairs.0.parts") == `["lamp","lamp driver","lamp fuse"]`
+    expect controller.get("/repairs").status() == 403
+      and anonymous().get("/repairs").status() == 401
+
+    _ = send(controller, 0, 400)
+    expect crew().get("/repairs").int_at("repairs.size") == 0
   })
 }

@@ -6,9 +6,10 @@ import settings
 import server/auth
 import server/http { Request, Response }
 import server/verbs { Verbs }
-import ./access { Controller, Office }
+import ./access { Controller, Crew, Office }
 import ./network { Network }
 import ./reading { Reading }
+import ./repairs
 import ./schedule { Period }
 import ./shelter { Id, Shelter }
 import ./state { ControllerKey, database }
@@ -19,6 +20,7 @@ pub fn add_routes(edit router: http.Router<Text>) {
   router.write("PUT /shelters/:id", put_shelter)
   router.write("POST /shelters/:id/key", issue_key)
   router.write("POST /reports", report)
+  router.read("GET /repairs", list_repairs)
   router.health("/healthz", () => true)
 }
 
@@ -49,4 +51,10 @@ fn report(controller: Controller, request: Request, reading: Reading) -> Respons
     periods = watch.report(edit state, network, controller.shelter, reading, tx.now)
     http.json_of(200, SwitchingTimes { now: tx.now, periods })
   })
+}
+
+data Repairs is Json { repairs: List<repairs.Entry> }
+
+fn list_repairs(_: Crew, request: Request) -> Repairs {
+  Repairs { repairs: database.read(request, state => repairs.list(state)) }
 }

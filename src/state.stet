@@ -2,15 +2,18 @@
 import error
 import server/saved_state { Tx }
 import server/store
+import ./lamp { Lamp }
 import ./neighbors
 import ./sensor { Sensor }
 import ./shelter { Shelter }
+import ./sun
 
 // Each table is keyed by a shelter's id.
 pub type State {
   pub shelters: store.Table<Text, Shelter, store.InMemory, ShelterIndexes> = store.Table(),
   pub keys: store.Table<Text, ControllerKey, store.InMemory, KeyIndexes> = store.Table(),
   pub sensors: store.Table<Text, Sensor> = store.Table(),
+  pub lamps: store.Table<Text, Lamp> = store.Table(),
 }
 
 pub State is store.Tables
@@ -28,6 +31,8 @@ ShelterIndexes is store.Indexes<Text, Shelter> {
 pub fn State.sensor(self, id: Str) -> Sensor {
   @sensors.get(id) else panic("every shelter has a sensor")
 }
+
+pub fn State.lamp(self, id: Str) -> Lamp { @lamps.get(id) else panic("every shelter has a lamp") }
 
 pub data ControllerKey { hash: Text }
 pub data KeyIndexes { hash: store.Index<Text> }
@@ -50,9 +55,22 @@ pub State is saved_state.Stored {
 
   fn rules(before: State, after: State, edit tx: Tx) {
     // A new table won't compile until it's listed here. Give it a rule, or write `name: _`.
-    State { shelters, keys: _, sensors: _ } = after
+    State { shelters, keys: _, sensors: _, lamps } = after
 
     none_removed = shelters.all_changes(before.shelters, (_, _, shelter) => shelter is not none)
     tx.guard_rule("a shelter is never removed", none_removed)
+
+    closed_by_report = lamps.all_changes(before.lamps, (id, was, is_now) => {
+      if was?.repair is none or is_now?.repair is not none { return true }
+      shelter = shelters.get(id) else return false
+      current = is_now?.last else return false
+      current.at == tx.now
+        and lamp.symptom_of(current.ma, shelter.rated_ma) is none
+        and sun.is_night(shelter.position, tx.now)
+    })
+
+    kept_lamp_repairs =
+      tx.keeps_rule("a lamp repair closes only on normal current at night", closed_by_report)
+    proved require kept_lamp_repairs
   }
 }

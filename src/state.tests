@@ -1,9 +1,13 @@
 // These tests break each rule in `State.rules` on purpose. The routes never do, so nothing else
 // would notice if a rule were weakened.
-import ./samples { shelter_at }
+import ./lamp { Current }
+import ./samples { at, shelter_at }
+import ./town { Town }
 
-fn is_allowed(before: State, make_edit: fn(edit State)) -> Bool {
-  var after = copy before, tx = saved_state.fake_tx("", Moment.epoch())
+const night = at("2027-03-01T20:00")
+
+fn is_allowed(before: State, make_edit: fn(edit State), now: Moment = night) -> Bool {
+  var after = copy before, tx = saved_state.fake_tx("", now)
   make_edit(edit after)
   saved_state.run_rules(before, after, edit tx)
   tx.broken_rule is none
@@ -14,4 +18,32 @@ test "a shelter is never removed" {
   before.shelters.insert("s0", shelter_at(0))
   expect is_allowed(before, state => state.shelters.put("s0", shelter_at(1)))
   expect not is_allowed(before, state => state.shelters.remove("s0"))
+}
+
+// A lamp with no repair, whose last report was this.
+fn lamp_after(current: Current) -> Lamp {
+  var fresh = Lamp()
+  fresh.observe(shelter_at(0), current, [])
+  fresh
+}
+
+test "a lamp repair closes only on normal current at night" {
+  var town = Town(["main"])
+  town.stops[0].lamp_ma = 0
+  town.run_to("01T06:00")
+  noon = at("2027-03-01T12:00")
+  expect is_allowed(town.state, state => state.lamps.put("s0", lamp_after(Current {
+    at: night,
+    ma: 400,
+  })))
+
+  (now, current) = each(
+    (night, Current { at: night, ma: 100 }),
+    (noon, Current { at: noon, ma: 400 }),
+    (night, Current { at: night - 24h, ma: 400 }),
+  )
+
+  expect not is_allowed(town.state, state => state.lamps.put("s0", lamp_after(current)), now)
+  expect not is_allowed(town.state, state => state.lamps.put("s0", Lamp()))
+  expect not is_allowed(town.state, state => state.lamps.remove("s0"))
 }

@@ -2,6 +2,7 @@
 // can play many days. Each one reports every ten minutes, and obeys the times that it's sent.
 import ./network { Network }
 import ./reading { Lux, Milliamps, Reading }
+import ./repairs
 import ./samples { at, london, shelter_at }
 import ./schedule { Period }
 import ./state { State }
@@ -63,4 +64,11 @@ pub fn Town.run_to(edit self, time: Str) {
 pub fn Town.minutes_after_sunset(self, stop: Int) -> Int {
   place = shelter_at(stop).position
   (@stops[stop].periods[0].on - sun.night(place, sun.night_of(place, @now)).sunset) / 1m
+}
+
+// The crew's list in short, as in "lamp no_current s1".
+pub fn Town.repairs(self) -> List<Text> {
+  repairs.list(@state).map(entry => {
+    "{entry.kind.name} {entry.symptom} {entry.shelters.map(site => copy site.id).join(" ")}"
+  })
 }

@@ -1,6 +1,7 @@
 // Applies what the office and the controllers say to the stored data.
 import error
 import ./dusk { Delay }
+import ./lamp { Current, Lamp }
 import ./neighbors
 import ./network { Network }
 import ./reading { Reading }
@@ -16,7 +17,8 @@ const max_shelters = 10_000
 pub fn describe(edit state: State, id: Str, shelter: Shelter) {
   if not state.shelters.has(id) {
     if state.shelters.size() >= max_shelters { fail error.conflict(code: "too_many_shelters") }
-    state.sensors.put(id, Sensor())
+    state.sensors.insert(id, Sensor())
+    state.lamps.insert(id, Lamp())
   }
 
   state.shelters.put(id, shelter)
@@ -38,7 +40,12 @@ pub fn report(
   sensor.observe(shelter.position, reading.lux, now)
   delay = dusk_for(shelter.position, sensor, nearby, now)
   state.sensors.put(id, sensor)
-  schedule.switching_times(shelter, network.zone, delay, now)
+  periods = schedule.switching_times(shelter, network.zone, delay, now)
+
+  var lamp = state.lamp(id)
+  lamp.observe(shelter, Current { at: now, ma: reading.lamp_ma }, periods)
+  state.lamps.put(id, lamp)
+  periods
 }
 
 pub fn dusk_for(place: Position, own: Sensor, nearby: [Sensor], now: Moment) -> Delay {

@@ -1,3 +1,4 @@
+import ./samples { shelter_at }
 import ./town { Town }
 
 fn street() -> Town { Town(["main", "main", "main", "main", "main"]) }
@@ -24,4 +25,26 @@ test "a storm brings the lamps on early that same evening" {
   town.sky_percent = 0
   town.run_to("02T16:20")
   expect town.stops.all(stop => stop.periods[0].has(town.now))
+}
+
+test "a failed lamp stays on the list until it's seen working at night" {
+  var town = street()
+  town.stops[1].lamp_ma = 0
+  town.run_to("01T12:00")
+  expect town.repairs() == ["lamp no_current s1"]
+  town.stops[1].lamp_ma = 400
+  town.run_to("01T17:30")
+  expect town.repairs() == ["lamp no_current s1"]
+  town.run_to("01T18:00")
+  expect town.repairs() == []
+}
+
+test "taking a shelter out of service hides its lamp repair, and doesn't close it" {
+  var town = street()
+  town.stops[1].lamp_ma = 0
+  town.run_to("01T12:00")
+  describe(edit town.state, "s1", Shelter { ..shelter_at(1), in_service: false })
+  expect town.repairs() == []
+  describe(edit town.state, "s1", shelter_at(1))
+  expect town.repairs() == ["lamp no_current s1"]
 }

@@ -1,0 +1,77 @@
+// Judges a lamp by the current that it draws while it's been told to be on.
+import server/store
+import ./reading { Milliamps }
+import ./schedule { Period }
+import ./shelter { RatedMilliamps, Shelter }
+import ./sun
+
+// One wrong reading may be a lamp warming up, or a controller that missed its last reply.
+const wrong_for = 10m
+
+pub type Symptom = no_current | low_current | high_current
+
+pub data Current { at: Moment, ma: Milliamps }
+pub data Repair { opened_at: Moment, dark_since: Moment, symptom: Symptom }
+
+pub type Lamp {
+  pub readonly last: Current? = none,
+  pub readonly repair: Repair? = none,
+  told: List<Period> = [],  // the switching times in the last reply
+  wrong_since: Moment? = none,
+}
+
+pub Lamp is store.Row
+
+pub fn Lamp.new() -> Lamp { Lamp {} }
+
+// Returns none for a normal current.
+pub fn symptom_of(ma: Milliamps, rated: RatedMilliamps) -> Symptom? {
+  claim (result is none) == (70 * rated <= 100 * ma <= 130 * rated)
+
+  if ma * 10 < rated { return :no_current }
+  if ma * 10 < rated * 7 { return :low_current }
+  if ma * 10 > rated * 13 { return :high_current }
+  none
+}
+
+// Judges a report by the times that the controller already had, and remembers those it's now sent.
+pub fn Lamp.observe(edit self, shelter: Shelter, current: Current, take periods: List<Period>) {
+  spec is_normal = symptom_of(current.ma, shelter.rated_ma) is none
+  claim @last == current
+
+  // An open repair closes exactly when the current is normal at night.
+  claim if old @repair is some(before) {
+    if is_normal and sun.is_night(shelter.position, current.at) {
+      @repair is none
+    } else {
+      @repair is some(after) and after.dark_since == before.dark_since
+    }
+  }
+
+  // Nobody is sent to a lamp that works, or to one that was meant to be off.
+  claim if old @repair is none and @repair is not none {
+    not is_normal and (old @told).any(period => period.has(current.at))
+  }
+
+  should_be_on = @told.any(period => period.has(current.at))
+  @told = periods
+  @last = current
+
+  match symptom_of(current.ma, shelter.rated_ma) {
+    none => {
+      @wrong_since = none
+      if sun.is_night(shelter.position, current.at) { @repair = none }
+    }
+    some(symptom) => if should_be_on { @suspect(symptom, current.at) } else { @wrong_since = none }
+  }
+}
+
+fn Lamp.suspect(edit self, symptom: Symptom, now: Moment) {
+  since = @wrong_since else now
+  @wrong_since = since
+  if edit @repair is some(repair) {
+    repair.symptom = symptom
+  } else if now - since >= wrong_for {
+    @repair = Repair { opened_at: now, dark_since: since, symptom }
+  }
+}
