@@ -34,6 +34,10 @@ pub fn symptom_of(ma: Milliamps, rated: RatedMilliamps) -> Symptom? {
   none
 }
 
+pub fn Current.is_normal_at_night(self, shelter: Shelter) -> Bool {
+  symptom_of(@ma, shelter.rated_ma) is none and sun.is_night(shelter.position, @at)
+}
+
 // Judges a report by the times that the controller already had, and remembers those it's now sent.
 pub fn Lamp.observe(edit self, shelter: Shelter, current: Current, take periods: List<Period>) {
   spec is_normal = symptom_of(current.ma, shelter.rated_ma) is none
@@ -41,7 +45,7 @@ pub fn Lamp.observe(edit self, shelter: Shelter, current: Current, take periods:
 
   // An open repair closes exactly when the current is normal at night.
   claim if old @repair is some(before) {
-    if is_normal and sun.is_night(shelter.position, current.at) {
+    if current.is_normal_at_night(shelter) {
       @repair is none
     } else {
       @repair is some(after) and after.dark_since == before.dark_since

@@ -6,7 +6,6 @@ import ./lamp { Lamp }
 import ./neighbors
 import ./sensor { Sensor }
 import ./shelter { Shelter }
-import ./sun
 
 // Each table is keyed by a shelter's id.
 pub type State {
@@ -64,9 +63,7 @@ pub State is saved_state.Stored {
       if was?.repair is none or is_now?.repair is not none { return true }
       shelter = shelters.get(id) else return false
       current = is_now?.last else return false
-      current.at == tx.now
-        and lamp.symptom_of(current.ma, shelter.rated_ma) is none
-        and sun.is_night(shelter.position, tx.now)
+      current.at == tx.now and current.is_normal_at_night(shelter)
     })
 
     kept_lamp_repairs =

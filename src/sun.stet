@@ -36,7 +36,15 @@ pub fn night(place: Position, number: Int) -> Night {
   Night { sunset: evening_noon + evening_half, sunrise: morning_noon - morning_half }
 }
 
+// It's opaque so that proofs about night don't wander into the trigonometry.
+spec fn is_between_sunset_and_sunrise(place: Position, time: Moment) -> Bool {
+  opaque
+  night(place, night_of(place, time)).sunset <= time < night(place, night_of(place, time)).sunrise
+}
+
 pub fn is_night(place: Position, time: Moment) -> Bool {
+  claim result == is_between_sunset_and_sunrise(place, time)
+
   tonight = night(place, night_of(place, time))
   tonight.sunset <= time < tonight.sunrise
 }
