@@ -21,3 +21,4 @@
 - Lamps go off at the almanac's sunrise, whatever the sensors say, and are off from 15 minutes after the last bus until 15 before the first.
 - A normal current is 70% to 130% of `rated_ma`. A lamp repair opens once the current has been wrong for ten minutes while the lamp was told to be on. A lamp that's on when it shouldn't be isn't reported.
 - "At night" means between the almanac's sunset and sunrise, so no sensor can close a lamp repair.
+- Passenger hours are boardings times the wait, between sunset and sunrise while buses run, by the figures that the shelter has now. A lamp with any wrong current counts as dark. Ties go to the repair that will cost more in the next 24 hours, and then to the older.

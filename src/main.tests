@@ -133,6 +133,7 @@ test "a lamp repair lists its parts, survives a crash, and closes when the lamp 
     expect listed.text_at("repairs.0.kind") == "lamp"
     expect listed.text_at("repairs.0.shelters.0.name") == "Stop 0"
     expect listed.json_at("repairs.0.parts") == `["lamp","lamp driver","lamp fuse"]`
+    expect listed.json_at("repairs.0.passenger_hours") == "0.33"
     expect controller.get("/repairs").status() == 403
       and anonymous().get("/repairs").status() == 401
 

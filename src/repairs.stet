@@ -1,5 +1,7 @@
 // The crew's list: each open repair, with where to go and what to bring.
 import json { Json }
+import zone { Zone }
+import ./darkness { Hours }
 import ./lamp
 import ./shelter { Position, Shelter }
 import ./state { State }
@@ -15,23 +17,40 @@ pub data Entry is Json {
   shelters: List<Site>,
   parts: List<Text>,  // the likeliest first
   opened_at: Moment,
+  passenger_hours: Hours,            // spent in darkness so far
+  passenger_hours_per_night: Hours,  // what the next 24 hours would add
 }
 
-pub fn list(state: State) -> List<Entry> {
+pub fn list(state: State, local: Zone, now: Moment) -> List<Entry> {
+  claim every i in 1..result.size { result[i - 1].passenger_hours >= result[i].passenger_hours }
+
   var entries = List<Entry>()
   for (id, shelter) in state.shelters.all().to_list() {
     if not shelter.in_service { continue }
-    if state.lamp(id).repair is some(repair) { entries.push(for_lamp(id, shelter, repair)) }
+    if state.lamp(id).repair is some(repair) {
+      entries.push(for_lamp(id, shelter, repair, local, now))
+    }
   }
 
-  entries
+  ranked(entries)
+}
+
+// Among repairs that have cost the same so far, the one that will cost more tonight is first, and
+// then the older.
+fn ranked(entries: [Entry]) -> List<Entry> {
+  claim is_permutation(result, entries)
+  claim every i in 1..result.size { result[i - 1].passenger_hours >= result[i].passenger_hours }
+
+  entries.sorted_by(
+    entry => (-entry.passenger_hours, -entry.passenger_hours_per_night, entry.opened_at)
+  )
 }
 
 fn site(id: Str, shelter: Shelter) -> Site {
   Site { id, name: shelter.name, position: shelter.position }
 }
 
-fn for_lamp(id: Str, shelter: Shelter, repair: lamp.Repair) -> Entry {
+fn for_lamp(id: Str, shelter: Shelter, repair: lamp.Repair, local: Zone, now: Moment) -> Entry {
   Entry {
     kind: :lamp,
     symptom: repair.symptom.name,
@@ -43,5 +62,7 @@ fn for_lamp(id: Str, shelter: Shelter, repair: lamp.Repair) -> Entry {
       :high_current => ["lamp driver", shelter.lamp_part]
     },
     opened_at: repair.opened_at,
+    passenger_hours: darkness.passenger_hours(shelter, local, repair.dark_since, now),
+    passenger_hours_per_night: darkness.passenger_hours(shelter, local, now, now + 24h),
   }
 }

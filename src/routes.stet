@@ -56,5 +56,7 @@ fn report(controller: Controller, request: Request, reading: Reading) -> Respons
 data Repairs is Json { repairs: List<repairs.Entry> }
 
 fn list_repairs(_: Crew, request: Request) -> Repairs {
-  Repairs { repairs: database.read(request, state => repairs.list(state)) }
+  network = settings.Given<Network>.get()
+  now = Clock.now()
+  Repairs { repairs: database.read(request, state => repairs.list(state, network.zone, now)) }
 }

@@ -68,7 +68,7 @@ pub fn Town.minutes_after_sunset(self, stop: Int) -> Int {
 
 // The crew's list in short, as in "lamp no_current s1".
 pub fn Town.repairs(self) -> List<Text> {
-  repairs.list(@state).map(entry => {
+  repairs.list(@state, @network.zone, @now).map(entry => {
     "{entry.kind.name} {entry.symptom} {entry.shelters.map(site => copy site.id).join(" ")}"
   })
 }

@@ -48,3 +48,15 @@ test "taking a shelter out of service hides its lamp repair, and doesn't close i
   describe(edit town.state, "s1", shelter_at(1))
   expect town.repairs() == ["lamp no_current s1"]
 }
+
+test "a busy shelter overtakes a quiet one that went dark first" {
+  var town = street()
+  describe(edit town.state, "s3", Shelter { ..shelter_at(3), boardings: [50; 24] })
+  town.stops[1].lamp_ma = 0
+  town.run_to("01T20:00")
+  town.stops[3].lamp_ma = 0
+  town.run_to("01T20:30")
+  expect town.repairs() == ["lamp no_current s1", "lamp no_current s3"]
+  town.run_to("01T22:00")
+  expect town.repairs() == ["lamp no_current s3", "lamp no_current s1"]
+}
