@@ -5,4 +5,7 @@ import json { Json }
 pub type Lux = Int where 0 <= it <= 1_000_000
 pub type Milliamps = Int where 0 <= it <= 1_000_000
 
+// Below this it's dark enough for a lamp.
+pub const dark_lux = 70
+
 pub data Reading is Json { lux: Lux, lamp_ma: Milliamps }

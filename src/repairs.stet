@@ -3,10 +3,11 @@ import json { Json }
 import zone { Zone }
 import ./darkness { Hours }
 import ./lamp
+import ./sensor
 import ./shelter { Position, Shelter }
 import ./state { State }
 
-pub type Kind = lamp
+pub type Kind = lamp | sensor
 
 pub data Site { id: Text, name: Text, position: Position }
 
@@ -30,6 +31,8 @@ pub fn list(state: State, local: Zone, now: Moment) -> List<Entry> {
     if state.lamp(id).repair is some(repair) {
       entries.push(for_lamp(id, shelter, repair, local, now))
     }
+
+    if state.sensor(id).repair is some(repair) { entries.push(for_sensor(id, shelter, repair)) }
   }
 
   ranked(entries)
@@ -64,5 +67,23 @@ fn for_lamp(id: Str, shelter: Shelter, repair: lamp.Repair, local: Zone, now: Mo
     opened_at: repair.opened_at,
     passenger_hours: darkness.passenger_hours(shelter, local, repair.dark_since, now),
     passenger_hours_per_night: darkness.passenger_hours(shelter, local, now, now + 24h),
+  }
+}
+
+// A faulty sensor leaves nobody in the dark, since its neighbors switch its lamp.
+fn for_sensor(id: Str, shelter: Shelter, repair: sensor.Repair) -> Entry {
+  Entry {
+    kind: :sensor,
+    symptom: repair.symptom.name,
+    circuit: shelter.circuit,
+    shelters: [site(id, shelter)],
+    parts: match repair.symptom {
+      :dirty => ["cleaning kit", "sensor cover"]
+      :dead => [shelter.sensor_part, "sensor cable"]
+      :stuck => [shelter.sensor_part]
+    },
+    opened_at: repair.opened_at,
+    passenger_hours: 0,
+    passenger_hours_per_night: 0,
   }
 }

@@ -7,7 +7,7 @@ const tonight = sun.night_of(place, at("2027-03-01T18:00"))
 fn after_readings(readings: [(Int, Lux)]) -> Sensor {
   var sensor = Sensor {}
   for (minutes, lux) in readings {
-    sensor.observe(place, lux, sun.night(place, tonight).sunset + 1m * minutes)
+    sensor.observe(place, lux, [], sun.night(place, tonight).sunset + 1m * minutes)
   }
 
   sensor

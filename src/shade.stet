@@ -50,6 +50,11 @@ pub fn Shade.percents_of_usual(self, lux: Lux, others: [Midday]) -> List<Int> {
   })
 }
 
+// False if a shade has been learned, but not against any of these.
+pub fn Shade.can_compare(self, others: [Midday]) -> Bool {
+  @usual_percent() is none or not @percents_of_usual(0, others).is_empty()
+}
+
 // The shelter's usual light, as a percentage of its median neighbor's. It's none until that's
 // learned.
 pub fn Shade.usual_percent(self) -> Int? {

@@ -6,7 +6,7 @@ import ./neighbors
 import ./network { Network }
 import ./reading { Reading }
 import ./schedule { Period }
-import ./sensor { Sensor }
+import ./sensor { Neighbor, Sensor }
 import ./shelter { Position, Shelter }
 import ./state { State }
 import ./sun
@@ -34,11 +34,11 @@ pub fn report(
 ) -> List<Period> {
   shelter = error.found(state.shelters.get(id))
   if not shelter.in_service { fail error.conflict(code: "out_of_service") }
-  nearby = neighbors.of(state, id, shelter.position).map(other => state.sensor(other))
+  trusted = trusted_neighbors(state, id, shelter.position)
 
   var sensor = state.sensor(id)
-  sensor.observe(shelter.position, reading.lux, now)
-  delay = dusk_for(shelter.position, sensor, nearby, now)
+  sensor.observe(shelter.position, reading.lux, trusted, now)
+  delay = dusk_for(shelter.position, sensor, trusted, now)
   state.sensors.put(id, sensor)
   periods = schedule.switching_times(shelter, network.zone, delay, now)
 
@@ -48,9 +48,18 @@ pub fn report(
   periods
 }
 
-pub fn dusk_for(place: Position, own: Sensor, nearby: [Sensor], now: Moment) -> Delay {
+// This is the only way that one shelter's sensor reaches another shelter.
+fn trusted_neighbors(state: State, id: Str, place: Position) -> List<Neighbor> {
+  claim every neighbor in result { not neighbor.sensor.is_faulty() }
+
+  neighbors.of(state, id, place)
+    .map(other => Neighbor { id: other, sensor: state.sensor(other) })
+    .filter(neighbor => not neighbor.sensor.is_faulty())
+}
+
+fn dusk_for(place: Position, own: Sensor, trusted: [Neighbor], now: Moment) -> Delay {
   tonight = sun.night_of(place, now)
-  var votes = nearby.filter_map(sensor => sensor.vote(tonight))
+  var votes = trusted.filter_map(neighbor => neighbor.sensor.vote(tonight))
   if own.vote(tonight) is some(vote) { votes.push(vote) }
   dusk.agreed(votes)
 }

@@ -60,3 +60,76 @@ test "a busy shelter overtakes a quiet one that went dark first" {
   town.run_to("01T22:00")
   expect town.repairs() == ["lamp no_current s3", "lamp no_current s1"]
 }
+
+// A street that has learned its shades: s0 is under a tree, and s4 beside a wall.
+fn settled_street() -> Town {
+  var town = street()
+  town.stops[0].light_percent = 20
+  town.stops[4].light_percent = 60
+  town.run_to("08T00:00")
+  town
+}
+
+test "shade and a dull day aren't faults, but two days of dirt are, until it's cleaned" {
+  var town = settled_street()
+  expect town.state.sensor("s0").shade.usual_percent() == 20
+  town.sky_percent = 10
+  town.stops[1].light_percent = 40
+  town.run_to("09T13:00")
+  expect town.repairs() == []
+  town.run_to("09T15:00")
+  expect town.repairs() == ["sensor dirty s1"]
+
+  town.stops[1].light_percent = 60
+  town.run_to("10T15:00")
+  expect town.repairs() == ["sensor dirty s1"]
+  town.stops[1].light_percent = 100
+  town.run_to("11T15:00")
+  expect town.repairs() == []
+}
+
+test "one odd day at a time is no fault" {
+  var town = settled_street()
+  for (percent, end) in [(10, "09T00:00"), (100, "10T00:00"), (10, "11T00:00")] {
+    town.stops[1].light_percent = percent
+    town.run_to(end)
+    expect town.repairs() == []
+  }
+}
+
+test "a dead or stuck sensor is found without a learned shade, and its lamp still works" {
+  (lux, repair) = each((0, "sensor dead s2"), (30_000, "sensor stuck s2"))
+  var town = street()
+  town.stops[2].stuck_lux = lux
+  town.run_to("02T17:00")
+  expect town.repairs() == [repair]
+  expect town.minutes_after_sunset(2) == town.minutes_after_sunset(1)
+  town.stops[2].stuck_lux = none
+  town.run_to("03T15:00")
+  expect town.repairs() == []
+}
+
+test "with one neighbor, there's no telling whose sensor is wrong" {
+  var town = Town(["main", "main"])
+  town.stops[0].stuck_lux = 0
+  town.run_to("04T00:00")
+  expect town.repairs() == []
+}
+
+test "faulty sensors move nobody's times, even once they outnumber the rest" {
+  var town = settled_street()
+  for (stop, end) in [(0, "10T00:00"), (1, "12T00:00"), (4, "14T00:00")] {
+    town.stops[stop].light_percent = 1
+    town.run_to(end)
+  }
+
+  expect town.repairs() == ["sensor dirty s0", "sensor dirty s1", "sensor dirty s4"]
+  var other = copy town
+  for stop in [0, 1, 4] { other.stops[stop].stuck_lux = each(0, 50_000) }
+  for time in ["14T17:00", "14T18:00", "14T19:00", "15T17:00"] {
+    town.run_to(time)
+    other.run_to(time)
+    expect town.stops.map(stop => copy stop.periods) == other.stops.map(stop => copy stop.periods)
+    expect town.minutes_after_sunset(2) >= 12
+  }
+}
