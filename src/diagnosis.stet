@@ -57,7 +57,10 @@ pub fn symptom_of(
 ) -> Symptom? {
   dark = witnesses.count(witness => witness.went_dark)
   if day.stayed_bright() and standard.is_met(dark, witnesses.size) { return :stuck }
-  if lux < dark_lux and standard.is_met(witnesses.size, witnesses.size) { return :dead }
+
+  // Deep shade can be dark on a dull day, but it still gets some of the light.
+  far_brighter = witnesses.count(witness => witness.midday.lux > 100 * lux)
+  if lux < dark_lux and standard.is_met(far_brighter, witnesses.size) { return :dead }
 
   percents = shade.percents_of_usual(lux, middays(witnesses))
   dim = percents.count(percent => percent < standard.least_percent)

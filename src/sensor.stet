@@ -97,7 +97,7 @@ fn Sensor.judge(edit self, trusted: [Neighbor], now: Moment) {
     @was_odd = false
     @shade.forget_all_but(trusted.map(neighbor => copy neighbor.id))
     @shade.learn(lux, middays)
-  } else if @today.darkest is not none and @shade.can_compare(middays) {
+  } else if @today.went_dark() and @shade.can_compare(middays) {
     // It's cleared only by a day that would have shown each symptom.
     @was_odd = false
     @repair = none

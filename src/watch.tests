@@ -133,3 +133,23 @@ test "faulty sensors move nobody's times, even once they outnumber the rest" {
     expect town.minutes_after_sunset(2) >= 12
   }
 }
+
+test "deep shade on dull days isn't a dead sensor" {
+  var town = street()
+  town.stops[0].light_percent = 5
+  town.sky_percent = 3
+  town.run_to("04T00:00")
+  expect town.repairs() == []
+}
+
+test "a stuck sensor isn't cleared by a night that its neighbors missed" {
+  var town = Town(["a", "b", "b"])
+  town.stops[0].stuck_lux = 30_000
+  town.run_to("02T23:00")
+  for (has_power, end) in [(false, "03T03:00"), (true, "03T15:00")] {
+    for stop in 1..3 { town.stops[stop].has_power = has_power }
+    town.run_to(end)
+  }
+
+  expect town.repairs() == ["sensor stuck s0"]
+}
