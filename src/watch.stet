@@ -1,15 +1,14 @@
 // Applies what the office and the controllers say to the stored data.
 import error
-import ./dusk { Delay }
 import ./lamp { Current, Lamp }
 import ./neighbors
 import ./network { Network }
 import ./reading { Reading }
 import ./schedule { Period }
 import ./sensor { Neighbor, Sensor }
-import ./shelter { Position, Shelter }
+import ./shelter { Shelter }
 import ./state { State }
-import ./sun
+import ./trust
 
 const max_shelters = 10_000
 
@@ -34,11 +33,10 @@ pub fn report(
 ) -> List<Period> {
   shelter = error.found(state.shelters.get(id))
   if not shelter.in_service { fail error.conflict(code: "out_of_service") }
-  trusted = trusted_neighbors(state, id, shelter.position)
+  nearby = neighbors.of(state, id, shelter.position)
+    .map(other => Neighbor { id: other, sensor: state.sensor(other) })
 
-  var sensor = state.sensor(id)
-  sensor.observe(shelter.position, reading.lux, trusted, now)
-  delay = dusk_for(shelter.position, sensor, trusted, now)
+  (sensor, delay) = trust.sense(state.sensor(id), nearby, shelter.position, reading.lux, now)
   state.sensors.put(id, sensor)
   periods = schedule.switching_times(shelter, network.zone, delay, now)
 
@@ -46,20 +44,4 @@ pub fn report(
   lamp.observe(shelter, Current { at: now, ma: reading.lamp_ma }, periods)
   state.lamps.put(id, lamp)
   periods
-}
-
-// This is the only way that one shelter's sensor reaches another shelter.
-fn trusted_neighbors(state: State, id: Str, place: Position) -> List<Neighbor> {
-  claim every neighbor in result { not neighbor.sensor.is_faulty() }
-
-  neighbors.of(state, id, place)
-    .map(other => Neighbor { id: other, sensor: state.sensor(other) })
-    .filter(neighbor => not neighbor.sensor.is_faulty())
-}
-
-fn dusk_for(place: Position, own: Sensor, trusted: [Neighbor], now: Moment) -> Delay {
-  tonight = sun.night_of(place, now)
-  var votes = trusted.filter_map(neighbor => neighbor.sensor.vote(tonight))
-  if own.vote(tonight) is some(vote) { votes.push(vote) }
-  dusk.agreed(votes)
 }
