@@ -1,0 +1,117 @@
+// Watches the shelters on one power circuit for silence, and decides whose repair that is.
+import server/store
+
+// `quiet_since` is a shelter's last report, or else when it was put in service.
+pub data Member { quiet_since: Moment, repair_opened_at: Moment? = none }
+
+pub type Circuit {
+  pub readonly members: Map<Text, Member> = Map(),  // its shelters in service
+  pub readonly repair_opened_at: Moment? = none,    // the repair for the whole circuit
+  pub readonly restored_at: Moment = Moment.epoch(),
+  pub readonly check_at: Moment? = none,  // when `check` is next needed
+}
+  // While the circuit has a repair, none of its shelters has a power repair of its own.
+  claim if @repair_opened_at is not none {
+    every _, member in @members { member.repair_opened_at is none }
+  }
+
+pub Circuit is store.Row
+
+pub fn Circuit.new() -> Circuit { Circuit {} }
+
+pub fn Circuit.join(edit self, id: Str, quiet_since: Moment, now: Moment) {
+  @members[id] = Member { quiet_since }
+  @check_at = now
+}
+
+pub fn Circuit.leave(edit self, id: Str, now: Moment) -> Member? {
+  @check_at = now
+  @members.swap_remove(id)
+}
+
+// A report shows that the shelter has power, and so has its circuit.
+pub fn Circuit.hear(edit self, id: Str, silent_after: Duration, now: Moment) {
+  claim @repair_opened_at is none and @members.get(id) == Member { quiet_since: now }
+
+  if @repair_opened_at is not none {
+    @repair_opened_at = none
+    @restored_at = now
+  }
+
+  @members[id] = Member { quiet_since: now }
+  deadline = now + silent_after
+  @check_at = min(@check_at else deadline, deadline)
+}
+
+// Opens the repairs that silence calls for. A shelter isn't blamed for the time before the server
+// `started`, or before its circuit came back.
+pub fn Circuit.check(edit self, silent_after: Duration, started: Moment, now: Moment) {
+  require silent_after > 0s
+  spec before = old @members
+  spec counted_from = max(started, old @restored_at)
+
+  // When every shelter is silent, the circuit gets the repair.
+  claim if before.size > 0
+      and now - counted_from >= silent_after
+      and every _, member in before { now - member.quiet_since >= silent_after } {
+    @repair_opened_at is not none
+  }
+
+  // Shelters that went quiet at about the same time never get repairs of their own, even briefly.
+  claim if every _, a in before {
+    a.repair_opened_at is none
+      and every _, b in before { a.quiet_since - b.quiet_since <= silent_after / 2 }
+  } {
+    every _, member in @members { member.repair_opened_at is none }
+  }
+
+  // No silent shelter is overlooked.
+  claim every id, was in before {
+    @members.get(id) is some(member)
+      and member.quiet_since == was.quiet_since
+      and if now - max(was.quiet_since, counted_from) >= silent_after {
+        @repair_opened_at is not none or member.repair_opened_at is not none
+      }
+  }
+
+  // Nobody is sent to a shelter, or a circuit, that has just been heard from.
+  claim every id, was in before {
+    if was.repair_opened_at is none and now - was.quiet_since < silent_after / 2 {
+      @members.get(id)?.repair_opened_at is none and @repair_opened_at == old @repair_opened_at
+    }
+  }
+
+  @check_at = none
+  if @repair_opened_at is not none { return }
+  from = max(started, @restored_at)
+
+  if is_down(@members, silent_after, from, now) {
+    for _, edit member in @members { member.repair_opened_at = none }
+    @repair_opened_at = now
+    return
+  }
+
+  for _, edit member in @members {
+    if member.repair_opened_at is none and member.quiet_for(from, now) >= silent_after {
+      member.repair_opened_at = now
+    }
+  }
+
+  @check_at = next_deadline(@members, silent_after, from)
+}
+
+fn Member.quiet_for(self, from: Moment, now: Moment) -> Duration { now - max(@quiet_since, from) }
+
+// Controllers report at different moments, so they don't all reach `silent_after` together. When
+// the first does, it's enough that the others are half way there.
+fn is_down(members: Map<Text, Member>, silent_after: Duration, from: Moment, now: Moment) -> Bool {
+  members.any((_, member) => member.quiet_for(from, now) >= silent_after)
+    and members.all((_, member) => {
+      member.repair_opened_at is not none or member.quiet_for(from, now) >= silent_after / 2
+    })
+}
+
+fn next_deadline(members: Map<Text, Member>, silent_after: Duration, from: Moment) -> Moment? {
+  watched = members.values().filter(member => member.repair_opened_at is none)
+  watched.map(member => max(member.quiet_since, from) + silent_after).min()
+}

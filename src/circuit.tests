@@ -1,0 +1,66 @@
+const start = Moment.from_seconds(1_800_000_000)
+
+// Plays `minutes` of reports from the shelters a, b and c, and checks whenever that's due. Each
+// report is a minute and a shelter. Returns each change to the open repairs, as in "35: a b".
+fn play(reports: [(Int, Str)], minutes: Int, started: Int = 0) -> List<Text> {
+  var circuit = Circuit(), changes = List<Text>(), open: Text = ""
+  for id in ["a", "b", "c"] { circuit.join(id, start, start) }
+  for minute in 0..=minutes {
+    now = start + 1m * minute
+    for (time, id) in reports {
+      if time == minute { circuit.hear(id, 30m, now) }
+    }
+
+    if minute >= started and circuit.check_at is some(due) and due <= now {
+      circuit.check(30m, start + 1m * started, now)
+    }
+
+    if repairs_of(circuit) != open {
+      open = repairs_of(circuit)
+      changes.push("{minute}: {open}")
+    }
+  }
+
+  changes
+}
+
+fn repairs_of(circuit: Circuit) -> Text {
+  var names = circuit.members.keys().filter(id => circuit.members[id].repair_opened_at is not none)
+  if circuit.repair_opened_at is not none { names.push("circuit") }
+  names.join(" ")
+}
+
+test "shelters that go silent together get one repair, though their last reports are apart" {
+  expect play([(1, "a"), (6, "b"), (16, "c")], 90) == ["31: circuit"]
+}
+
+test "shelters that go silent on a live circuit get their own repairs" {
+  reports = [(5, "b"), (10, "c"), (20, "c"), (30, "c"), (40, "c"), (45, "a"), (50, "c")]
+  expect play(reports, 60) == ["30: a", "35: a b", "45: b"]
+}
+
+test "a shelter's own repair is folded into its circuit's, and comes back if it stays silent" {
+  reports = [(20, "b"), (20, "c"), (100, "b"), (104, "c"), (120, "b"), (124, "c")]
+  expect play(reports, 140) == ["30: a", "50: circuit", "100: ", "130: a"]
+}
+
+test "time that the server was down isn't silence" {
+  expect play([], 200, started: 100) == ["130: circuit"]
+}
+
+type Minute = Int where 0 <= it <= 150
+type Who = a | b | c
+
+test "whatever is heard, a shelter that has been silent for an hour is on the list" (
+  heard: List<(Minute, Who)>,
+) {
+  reports = heard.map(((minute, who)) => (Int(minute), who.name))
+  open = play(reports, 150).last() else ""
+  for who in Who.all {
+    last = heard.filter(report => report.1 == who).map(report => report.0).max() else 0
+    is_listed = open.contains("circuit") or open.words().has(who.name)
+    is_restoring = heard.any(report => report.0 > 120)
+    if last <= 90 and not is_restoring { expect is_listed }
+    if last > 135 { expect not is_listed }
+  }
+}
