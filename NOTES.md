@@ -26,3 +26,6 @@
 - A day is odd if the sensor stayed bright after midnight (`stuck`), was dark at midday with under 1% of the neighbors' light (`dead`), or got under half its usual share of the light (`dirty`). A sensor that reads brighter than usual by day isn't faulty.
 - Shade takes seven good days to learn. After that it follows more light by 1% a day and less by 0.2%, so a tree that comes into leaf may be reported as dirt.
 - A sensor repair closes after one whole good day, with at least 70% of the usual light. It counts no passenger hours.
+- A shelter is silent after `SILENT_AFTER` without a report, counted from when it was put in service if it has never reported. It's taken to be dark from then on.
+- A circuit is down when one of its shelters is silent and the others have been quiet for at least half as long. Its repair takes the place of their own power repairs, but not of lamp or sensor repairs. A circuit of one shelter gets a circuit repair.
+- Any report closes its shelter's power repair and its circuit's. After that, or after the server restarts, the count of silence starts again. A break in the network, or a full disk on the server, looks like a power cut until reports get through.

@@ -19,6 +19,23 @@ pub Circuit is store.Row
 
 pub fn Circuit.new() -> Circuit { Circuit {} }
 
+pub data Outage { is_whole_circuit: Bool, shelters: List<Text>, opened_at: Moment }
+
+// The repairs that the crew gets for this circuit's power.
+pub fn Circuit.outages(self) -> List<Outage> {
+  claim if @repair_opened_at is not none {
+    result.size == 1 and result[0].is_whole_circuit and result[0].shelters == @members.keys()
+  }
+
+  if @repair_opened_at is some(opened_at) {
+    return [Outage { is_whole_circuit: true, shelters: @members.keys(), opened_at }]
+  }
+
+  @members.filter_map((id, member) => {
+    Outage { is_whole_circuit: false, shelters: [copy id], opened_at: try member.repair_opened_at }
+  })
+}
+
 pub fn Circuit.join(edit self, id: Str, quiet_since: Moment, now: Moment) {
   @members[id] = Member { quiet_since }
   @check_at = now

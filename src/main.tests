@@ -1,7 +1,7 @@
 // These tests run the real server on a simulated network, disk and clock, which starts on
 // 2027-03-01 just after 09:00 UTC.
 import json
-import server/scenarios { Reply, TestClient, anonymous, as_user, kill, move_clock, start }
+import server/scenarios { Reply, TestClient, anonymous, as_user, kill, move_clock, start, wait }
 import ./samples { shelter_at }
 import ./shelter { Shelter }
 
@@ -139,5 +139,42 @@ test "a lamp repair lists its parts, survives a crash, and closes when the lamp 
 
     _ = send(controller, 0, 400)
     expect crew().get("/repairs").int_at("repairs.size") == 0
+  })
+}
+
+fn listed_kinds() -> List<Text> {
+  listed = crew().get("/repairs")
+  List.filled_by(listed.int_at("repairs.size"), i => listed.text_at("repairs.{i}.kind"))
+}
+
+test "a circuit that goes silent gets one repair, which outlasts a restart" {
+  with_server(() => {
+    controllers = [install(0), install(1), install(2)]
+    for controller in controllers {
+      _ = send(controller, 20_000, 0)
+      move_clock(3m)
+    }
+
+    move_clock(20m)
+    wait(5s)
+    expect listed_kinds() == []
+    wait(2m)
+    expect listed_kinds() == ["circuit"]
+    kill()
+    start([])
+    expect listed_kinds() == ["circuit"]
+    _ = send(controllers[1], 20_000, 0)
+    expect listed_kinds() == []
+  })
+}
+
+test "shelters aren't blamed for the time that the server was down" {
+  with_server(() => {
+    _ = send(install(0), 20_000, 0)
+    kill()
+    move_clock(5h)
+    start([])
+    wait(1m)
+    expect listed_kinds() == []
   })
 }

@@ -1,13 +1,14 @@
 // The crew's list: each open repair, with where to go and what to bring.
 import json { Json }
 import zone { Zone }
+import ./circuit { Circuit, Outage }
 import ./darkness { Hours }
 import ./lamp
 import ./sensor
 import ./shelter { Position, Shelter }
 import ./state { State }
 
-pub type Kind = lamp | sensor
+pub type Kind = lamp | sensor | power | circuit
 
 pub data Site { id: Text, name: Text, position: Position }
 
@@ -33,6 +34,12 @@ pub fn list(state: State, local: Zone, now: Moment) -> List<Entry> {
     }
 
     if state.sensor(id).repair is some(repair) { entries.push(for_sensor(id, shelter, repair)) }
+  }
+
+  for (id, circuit) in state.circuits.all().to_list() {
+    for outage in circuit.outages() {
+      entries.push(for_outage(state, id, circuit, outage, local, now))
+    }
   }
 
   ranked(entries)
@@ -86,4 +93,44 @@ fn for_sensor(id: Str, shelter: Shelter, repair: sensor.Repair) -> Entry {
     passenger_hours: 0,
     passenger_hours_per_night: 0,
   }
+}
+
+// A silent shelter is taken to have been dark since it was last heard from.
+fn for_outage(
+  state: State,
+  circuit_id: Str,
+  circuit: Circuit,
+  outage: Outage,
+  local: Zone,
+  now: Moment,
+) -> Entry {
+  var entry = Entry {
+    kind: if outage.is_whole_circuit { :circuit } else { :power },
+    symptom: "silent",
+    circuit: circuit_id,
+    shelters: [],
+    parts: if outage.is_whole_circuit { ["circuit breaker", "cable joint"] } else { [] },
+    opened_at: outage.opened_at,
+    passenger_hours: 0,
+    passenger_hours_per_night: 0,
+  }
+
+  // One shelter can't show whether the fault is in it or in its supply.
+  if outage.shelters.size == 1 {
+    entry.parts.append(["shelter fuse", "power supply", "controller"])
+  }
+
+  for id in outage.shelters.sorted() {
+    shelter = state.shelters.get(id) else panic("a shelter is never removed")
+    entry.shelters.push(site(id, shelter))
+    entry.passenger_hours += darkness.passenger_hours(
+      shelter,
+      local,
+      circuit.members[id].quiet_since,
+      now,
+    )
+    entry.passenger_hours_per_night += darkness.passenger_hours(shelter, local, now, now + 24h)
+  }
+
+  entry
 }

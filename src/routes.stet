@@ -5,6 +5,7 @@ import json { Json }
 import settings
 import server/auth
 import server/http { Request, Response }
+import server/jobs
 import server/verbs { Verbs }
 import ./access { Controller, Crew, Office }
 import ./network { Network }
@@ -22,12 +23,25 @@ pub fn add_routes(edit router: http.Router<Text>) {
   router.write("POST /reports", report)
   router.read("GET /repairs", list_repairs)
   router.health("/healthz", () => true)
+  router.background(watch_for_silence)
+}
+
+fn watch_for_silence() {
+  network = settings.Given<Network>.get()
+  started = Clock.now()
+  jobs.when_due(
+    database,
+    state => state.circuits.times(it => it.checks),
+    (state, tx, id) => {
+      watch.check_circuit(edit state, network, id, started, tx.now)
+    },
+  )
 }
 
 fn put_shelter(office: Office, request: Request, id: Id, shelter: Shelter) -> Response {
-  database.write(request, office.caller, (state, _) => {
+  database.write(request, office.caller, (state, tx) => {
     is_new = not state.shelters.has(id)
-    watch.describe(edit state, id, shelter)
+    watch.describe(edit state, id, shelter, tx.now)
     http.json_of(if is_new { 201 } else { 200 }, shelter)
   })
 }

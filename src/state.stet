@@ -2,17 +2,19 @@
 import error
 import server/saved_state { Tx }
 import server/store
+import ./circuit { Circuit }
 import ./lamp { Lamp }
 import ./neighbors
 import ./sensor { Sensor }
 import ./shelter { Shelter }
 
-// Each table is keyed by a shelter's id.
+// Circuits are keyed by their own ids, and the rest by a shelter's.
 pub type State {
   pub shelters: store.Table<Text, Shelter, store.InMemory, ShelterIndexes> = store.Table(),
   pub keys: store.Table<Text, ControllerKey, store.InMemory, KeyIndexes> = store.Table(),
   pub sensors: store.Table<Text, Sensor> = store.Table(),
   pub lamps: store.Table<Text, Lamp> = store.Table(),
+  pub circuits: store.Table<Text, Circuit, store.InMemory, CircuitIndexes> = store.Table(),
 }
 
 pub State is store.Tables
@@ -32,6 +34,16 @@ pub fn State.sensor(self, id: Str) -> Sensor {
 }
 
 pub fn State.lamp(self, id: Str) -> Lamp { @lamps.get(id) else panic("every shelter has a lamp") }
+
+pub data CircuitIndexes { checks: store.Due }
+
+CircuitIndexes is store.Indexes<Text, Circuit> {
+  fn add_keys(edit self, _id: Text, circuit: Circuit) { @checks.add(circuit.check_at) }
+}
+
+pub fn State.circuit(self, id: Str) -> Circuit {
+  @circuits.get(id) else panic("every shelter in service is on a circuit")
+}
 
 pub data ControllerKey { hash: Text }
 pub data KeyIndexes { hash: store.Index<Text> }
@@ -54,7 +66,7 @@ pub State is saved_state.Stored {
 
   fn rules(before: State, after: State, edit tx: Tx) {
     // A new table won't compile until it's listed here. Give it a rule, or write `name: _`.
-    State { shelters, keys: _, sensors: _, lamps } = after
+    State { shelters, keys: _, sensors: _, lamps, circuits: _ } = after
 
     none_removed = shelters.all_changes(before.shelters, (_, _, shelter) => shelter is not none)
     tx.guard_rule("a shelter is never removed", none_removed)

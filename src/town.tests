@@ -5,9 +5,12 @@ import ./reading { Lux, Milliamps, Reading }
 import ./repairs
 import ./samples { at, london, shelter_at }
 import ./schedule { Period }
+import ./shelter { Shelter }
 import ./state { State }
 import ./sun
 import ./watch
+
+const first_moment = at("2027-03-01T00:00")
 
 pub data Stop {
   light_percent: Int = 100,  // what gets through the shade and the dirt
@@ -27,13 +30,17 @@ pub data Town {
 
 // There's a stop on each of these circuits in turn, named s0, s1 and so on.
 pub fn Town.new(circuits: [Str]) -> Town {
-  var town = Town { network: Network { zone: london() }, now: at("2027-03-01T00:00") }
+  var town = Town { network: Network { zone: london(), silent_after: 30m }, now: first_moment }
   for stop, circuit in circuits {
-    watch.describe(edit town.state, "s{stop}", shelter_at(stop, circuit))
+    town.describe(stop, shelter_at(stop, circuit))
     town.stops.push(Stop {})
   }
 
   town
+}
+
+pub fn Town.describe(edit self, stop: Int, shelter: Shelter) {
+  watch.describe(edit @state, "s{stop}", shelter, @now)
 }
 
 // Under a clear sky it's 400 lux at sunset, and the light halves every five minutes around then.
@@ -56,6 +63,12 @@ pub fn Town.run_to(edit self, time: Str) {
       lamp_ma = if stop.periods.any(period => period.has(@now)) { stop.lamp_ma } else { 0 }
       stop.periods =
         watch.report(edit @state, @network, "s{number}", Reading { lux, lamp_ma }, @now)
+    }
+
+    for (id, circuit) in @state.circuits.all().to_list() {
+      if circuit.check_at is some(due) and due <= @now {
+        watch.check_circuit(edit @state, @network, id, first_moment, @now)
+      }
     }
   }
 }

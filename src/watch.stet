@@ -1,5 +1,6 @@
 // Applies what the office and the controllers say to the stored data.
 import error
+import ./circuit { Circuit }
 import ./lamp { Current, Lamp }
 import ./neighbors
 import ./network { Network }
@@ -12,15 +13,52 @@ import ./trust
 
 const max_shelters = 10_000
 
+// Each report saves its whole circuit.
+const max_shelters_on_circuit = 250
+
 // Adds a shelter, or replaces what's known about one.
-pub fn describe(edit state: State, id: Str, shelter: Shelter) {
-  if not state.shelters.has(id) {
+pub fn describe(edit state: State, id: Str, shelter: Shelter, now: Moment) {
+  before = state.shelters.get(id)
+  if before is none {
     if state.shelters.size() >= max_shelters { fail error.conflict(code: "too_many_shelters") }
     state.sensors.insert(id, Sensor())
     state.lamps.insert(id, Lamp())
   }
 
+  rewire(edit state, id, watched_circuit(before), watched_circuit(shelter), now)
   state.shelters.put(id, shelter)
+}
+
+fn watched_circuit(shelter: Shelter?) -> Text? {
+  if shelter is some(known) and known.in_service { known.circuit } else { none }
+}
+
+// A shelter takes its silence with it to another circuit.
+fn rewire(edit state: State, id: Str, from: Text?, to: Text?, now: Moment) {
+  if from == to { return }
+  var quiet_since = now
+  if from is some(name) {
+    var circuit = state.circuit(name)
+    quiet_since = circuit.leave(id, now)?.quiet_since else panic("it's a member of its circuit")
+    if circuit.members.is_empty() {
+      state.circuits.remove(name)
+    } else {
+      state.circuits.put(name, circuit)
+    }
+  }
+
+  if to is some(name) {
+    var circuit = state.circuits.get(name) else Circuit()
+    if circuit.members.size >= max_shelters_on_circuit { fail error.conflict(code: "circuit_full") }
+    circuit.join(id, quiet_since, now)
+    state.circuits.put(name, circuit)
+  }
+}
+
+pub fn check_circuit(edit state: State, network: Network, id: Str, started: Moment, now: Moment) {
+  var circuit = state.circuit(id)
+  circuit.check(network.silent_after, started, now)
+  state.circuits.put(id, circuit)
 }
 
 // Takes in a controller's report, and returns its switching times.
@@ -43,5 +81,9 @@ pub fn report(
   var lamp = state.lamp(id)
   lamp.observe(shelter, Current { at: now, ma: reading.lamp_ma }, periods)
   state.lamps.put(id, lamp)
+
+  var circuit = state.circuit(shelter.circuit)
+  circuit.hear(id, network.silent_after, now)
+  state.circuits.put(shelter.circuit, circuit)
   periods
 }

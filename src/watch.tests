@@ -1,3 +1,4 @@
+import ./repairs
 import ./samples { shelter_at }
 import ./town { Town }
 
@@ -43,15 +44,15 @@ test "taking a shelter out of service hides its lamp repair, and doesn't close i
   var town = street()
   town.stops[1].lamp_ma = 0
   town.run_to("01T12:00")
-  describe(edit town.state, "s1", Shelter { ..shelter_at(1), in_service: false })
+  town.describe(1, Shelter { ..shelter_at(1), in_service: false })
   expect town.repairs() == []
-  describe(edit town.state, "s1", shelter_at(1))
+  town.describe(1, shelter_at(1))
   expect town.repairs() == ["lamp no_current s1"]
 }
 
 test "a busy shelter overtakes a quiet one that went dark first" {
   var town = street()
-  describe(edit town.state, "s3", Shelter { ..shelter_at(3), boardings: [50; 24] })
+  town.describe(3, Shelter { ..shelter_at(3), boardings: [50; 24] })
   town.stops[1].lamp_ma = 0
   town.run_to("01T20:00")
   town.stops[3].lamp_ma = 0
@@ -152,4 +153,44 @@ test "a stuck sensor isn't cleared by a night that its neighbors missed" {
   }
 
   expect town.repairs() == ["sensor stuck s0"]
+}
+
+test "a dead circuit is one repair, with all of its passengers, beside a failed lamp on it" {
+  var town = Town(["east", "east", "east", "west", "west"])
+  town.stops[0].lamp_ma = 0
+  town.run_to("01T20:00")
+  for stop in 0..4 { town.stops[stop].has_power = false }
+  town.run_to("01T23:00")
+  expect town.repairs() == ["circuit silent s0 s1 s2", "lamp no_current s0", "power silent s3"]
+  listed = repairs.list(town.state, town.network.zone, town.now)
+  expect listed[0].passenger_hours == 9 and listed[2].passenger_hours == 3
+  expect listed[0].parts == ["circuit breaker", "cable joint"]
+  expect listed[2].parts == ["shelter fuse", "power supply", "controller"]
+
+  for edit stop in town.stops { stop.has_power = true }
+  town.run_to("01T23:10")
+  expect town.repairs() == ["lamp no_current s0"]
+}
+
+test "a shelter that never reports is listed until it's out of service" {
+  var town = street()
+  town.stops[2].has_power = false
+  town.run_to("01T01:00")
+  expect town.repairs() == ["power silent s2"]
+  town.describe(2, Shelter { ..shelter_at(2), in_service: false })
+  expect town.repairs() == []
+}
+
+test "correcting a silent shelter's circuit leaves one repair" {
+  var town = Town(["east", "west", "west"])
+  for stop in 0..2 { town.stops[stop].has_power = false }
+  town.run_to("01T01:00")
+  expect town.repairs() == ["circuit silent s0", "power silent s1"]
+  town.describe(1, shelter_at(1, "east"))
+  expect town.repairs() == ["circuit silent s0 s1"]
+}
+
+test "a circuit has room for 250 shelters" {
+  var town = Town(List.filled(250, "main"))
+  expect town.describe(250, shelter_at(250)) fails error.Error { status: 409, .. }
 }
