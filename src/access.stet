@@ -1,4 +1,4 @@
-// Who may call. The office describes the shelters, the crew reads about them, and each controller
+// Who may call. The office describes the shelters, the crew repairs them, and each controller
 // reports for its own.
 import codec
 import error

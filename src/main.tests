@@ -178,3 +178,27 @@ test "shelters aren't blamed for the time that the server was down" {
     expect listed_kinds() == []
   })
 }
+
+test "the crew can look at shelters, a page at a time" {
+  with_server(() => {
+    controller = install(0)
+    _ = install(1)
+    _ = send(controller, 20_000, 7)
+    shown = crew().get("/shelters/s0")
+    expect shown.json_at("shelter") == json.encode(shelter_at(0))
+    expect shown.json_at("neighbors") == `["s1"]` and shown.int_at("last_current.ma") == 7
+    expect crew().get("/shelters/s9").status() == 404
+
+    next = crew().get("/shelters?limit=1").text_at("next")
+    expect crew().get("/shelters?from={next}").text_at("shelters.0.id") == "s1"
+    expect controller.get(each("/shelters", "/shelters/s0")).status() == 403
+  })
+}
+
+test "the crew can have a shade learned again, and a controller can't" {
+  with_server(() => {
+    expect install(0).post("/shelters/s0/relearn-shade", "").status() == 403
+    expect crew().post("/shelters/s0/relearn-shade", "").status() == 204
+    expect crew().post("/shelters/s9/relearn-shade", "").status() == 404
+  })
+}

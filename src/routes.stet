@@ -8,18 +8,23 @@ import server/http { Request, Response }
 import server/jobs
 import server/verbs { Verbs }
 import ./access { Controller, Crew, Office }
+import ./lamp { Current }
+import ./neighbors
 import ./network { Network }
 import ./reading { Reading }
 import ./repairs
 import ./schedule { Period }
 import ./shelter { Id, Shelter }
-import ./state { ControllerKey, database }
+import ./state { ControllerKey, State, database }
 import ./watch
 
 pub fn add_routes(edit router: http.Router<Text>) {
   // allow(mass-assignment): a Shelter holds only what the office sets.
   router.write("PUT /shelters/:id", put_shelter)
+  router.read("GET /shelters", list_shelters)
+  router.read("GET /shelters/:id", show_shelter)
   router.write("POST /shelters/:id/key", issue_key)
+  router.write("POST /shelters/:id/relearn-shade", relearn_shade)
   router.write("POST /reports", report)
   router.read("GET /repairs", list_repairs)
   router.health("/healthz", () => true)
@@ -43,6 +48,54 @@ fn put_shelter(office: Office, request: Request, id: Id, shelter: Shelter) -> Re
     is_new = not state.shelters.has(id)
     watch.describe(edit state, id, shelter, tx.now)
     http.json_of(if is_new { 201 } else { 200 }, shelter)
+  })
+}
+
+data ShelterView {
+  id: Text,
+  shelter: Shelter,
+  neighbors: List<Text>,
+  usual_light_percent: Int?,
+  sensor_is_faulty: Bool,
+  last_current: Current?,
+}
+
+ShelterView is Json { writes_null = true }
+
+fn view(state: State, id: Str, shelter: Shelter) -> ShelterView {
+  sensor = state.sensor(id)
+  ShelterView {
+    id,
+    shelter,
+    neighbors: neighbors.of(state, id, shelter.position),
+    usual_light_percent: sensor.shade.usual_percent(),
+    sensor_is_faulty: sensor.is_faulty(),
+    last_current: state.lamp(id).last,
+  }
+}
+
+fn show_shelter(_: Crew, request: Request, id: Id) -> ShelterView {
+  database.read(request, state => view(state, id, error.found(state.shelters.get(id))))
+}
+
+type PageSize = Int where 1 <= it <= 200
+data Wanted is http.Query { from: Text = "", limit: PageSize = 50 }
+
+data Shelters { shelters: List<ShelterView>, next: Text? }
+Shelters is Json { writes_null = true }
+
+fn list_shelters(_: Crew, request: Request, wanted: Wanted) -> Shelters {
+  database.read(request, state => {
+    page = state.shelters.all()
+      .page(wanted.from, wanted.limit, (id, shelter) => some(view(state, id, shelter)))
+    Shelters { shelters: page.items, next: page.next }
+  })
+}
+
+fn relearn_shade(crew: Crew, request: Request, id: Id) -> Response {
+  database.write(request, crew.caller, (state, _) => {
+    if not state.sensors.update(id, sensor => sensor.relearn_shade()) { fail error.not_found() }
+    http.empty(204)
   })
 }
 

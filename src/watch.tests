@@ -194,3 +194,14 @@ test "a circuit has room for 250 shelters" {
   var town = Town(List.filled(250, "main"))
   expect town.describe(250, shelter_at(250)) fails error.Error { status: 409, .. }
 }
+
+test "new shade is accepted once the crew says so, and a dead sensor isn't" {
+  (percent, left) = each((30, 0), (0, 1))
+  var town = settled_street()
+  town.stops[1].light_percent = percent
+  town.run_to("10T00:00")
+  expect town.state.sensors.update("s1", sensor => sensor.relearn_shade())
+  expect town.repairs().size == 1
+  town.run_to("13T00:00")
+  expect town.repairs().size == left
+}
