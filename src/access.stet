@@ -20,6 +20,11 @@ pub type Office = verbs.HasRole<Text, office_role>
 // A controller's caller id is this and its shelter's id, which keeps it apart from staff names.
 const controller_prefix = "shelter:"
 
+// Returns none unless the caller is a controller.
+pub fn shelter_of(caller_id: Str, role: Int) -> Text? {
+  if role == controller_role { copy try caller_id.strip_prefix(controller_prefix) } else { none }
+}
+
 // A report's shelter comes from its key, and never from the request.
 pub check Controller { pub caller: http.SignedIn<Text>, pub shelter: Text }
 
@@ -27,8 +32,7 @@ pub Controller is verbs.Caller<Text> {
   checks = ["controller"]
 
   fn admit(take by: http.SignedIn<Text>, _given: (), edit _tx: verbs.NoDatabase) -> Controller {
-    if by.role != controller_role { fail error.forbidden(code: "not_a_controller") }
-    shelter: Text = by.id.strip_prefix(controller_prefix) else panic("sign_in adds the prefix")
+    shelter = shelter_of(by.id, by.role) else fail error.forbidden(code: "not_a_controller")
     Controller { caller: by, shelter }
   }
 }

@@ -2,6 +2,7 @@
 import error
 import server/saved_state { Tx }
 import server/store
+import ./access
 import ./circuit { Circuit }
 import ./lamp { Lamp }
 import ./neighbors
@@ -66,10 +67,20 @@ pub State is saved_state.Stored {
 
   fn rules(before: State, after: State, edit tx: Tx) {
     // A new table won't compile until it's listed here. Give it a rule, or write `name: _`.
-    State { shelters, keys: _, sensors: _, lamps, circuits: _ } = after
+    State { shelters, keys, sensors, lamps, circuits } = after
 
     none_removed = shelters.all_changes(before.shelters, (_, _, shelter) => shelter is not none)
     tx.guard_rule("a shelter is never removed", none_removed)
+
+    if access.shelter_of(tx.user_id, tx.role) is some(own) {
+      only_its_own = sensors.all_changes(before.sensors, (id, _, _) => id == own)
+        and lamps.all_changes(before.lamps, (id, _, _) => id == own)
+        and circuits.all_changes(before.circuits, (id, _, _) => shelters.get(own)?.circuit == id)
+        and shelters.all_changes(before.shelters, (_, _, _) => false)
+        and keys.all_changes(before.keys, (_, _, _) => false)
+
+      tx.guard_rule("a controller speaks only for its own shelter", only_its_own)
+    }
 
     closed_by_report = lamps.all_changes(before.lamps, (id, was, is_now) => {
       if was?.repair is none or is_now?.repair is not none { return true }

@@ -6,8 +6,13 @@ import ./town { Town }
 
 const night = at("2027-03-01T20:00")
 
-fn is_allowed(before: State, make_edit: fn(edit State), now: Moment = night) -> Bool {
-  var after = copy before, tx = saved_state.fake_tx("", now)
+fn is_allowed(
+  before: State,
+  make_edit: fn(edit State),
+  now: Moment = night,
+  caller: Str = "",
+) -> Bool {
+  var after = copy before, tx = saved_state.fake_tx(caller, now)
   make_edit(edit after)
   saved_state.run_rules(before, after, edit tx)
   tx.broken_rule is none
@@ -46,4 +51,20 @@ test "a lamp repair closes only on normal current at night" {
   expect not is_allowed(town.state, state => state.lamps.put("s0", lamp_after(current)), now)
   expect not is_allowed(town.state, state => state.lamps.put("s0", Lamp()))
   expect not is_allowed(town.state, state => state.lamps.remove("s0"))
+}
+
+fn controller_may(make_edit: fn(edit State)) -> Bool {
+  var town = Town(["east", "west"])
+  town.run_to("01T00:10")
+  is_allowed(town.state, make_edit, caller: "shelter:s0")
+}
+
+test "a controller speaks only for its own shelter" {
+  expect controller_may(state => state.lamps.put("s0", Lamp()))
+  expect controller_may(state => state.circuits.put("east", Circuit()))
+  expect not controller_may(state => state.lamps.put("s1", Lamp()))
+  expect not controller_may(state => state.sensors.put("s1", Sensor()))
+  expect not controller_may(state => state.circuits.put("west", Circuit()))
+  expect not controller_may(state => state.shelters.put("s0", shelter_at(5)))
+  expect not controller_may(state => state.keys.put("s0", ControllerKey { hash: "00" }))
 }
