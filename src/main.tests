@@ -1,7 +1,12 @@
 // These tests run the real server on a simulated network, disk and clock, which starts on
 // 2027-03-01 just after 09:00 UTC.
 import json
-import server/scenarios { Reply, TestClient, anonymous, as_user, kill, move_clock, start, wait }
+import tasks
+import server/access_test { Customer }
+import server/request_search
+import server/scenarios {
+  Reply, TestClient, anonymous, as_user, becomes_true, kill, move_clock, start, wait,
+}
 import ./samples { shelter_at }
 import ./shelter { Shelter }
 
@@ -201,4 +206,61 @@ test "the crew can have a shade learned again, and a controller can't" {
     expect crew().post("/shelters/s0/relearn-shade", "").status() == 204
     expect crew().post("/shelters/s9/relearn-shade", "").status() == 404
   })
+}
+
+test "controllers that report at once are all heard, while the office moves one of them" {
+  with_server(() => {
+    controllers = [install(0), install(1), install(2)]
+    move_clock(31m)
+    expect becomes_true(5s, () => listed_kinds() == ["circuit"])
+    statuses = simulate(only: [], () => tasks.map_index(4, i => {
+      if i == 3 {
+        put("s2", shelter_at(2, "spur")).status()
+      } else {
+        send(controllers[i], 9_000, 0).status()
+      }
+    }))
+
+    expect statuses == [200, 200, 200, 200]
+    move_clock(25m)
+    wait(5s)
+    expect listed_kinds() == []
+  })
+}
+
+test "whatever fails, a lamp repair is closed if its report was answered" {
+  with_server(() => {
+    controller = install(0)
+    fail_lamp(controller)
+    reply = simulate(() => send(controller, 0, 400))
+    if reply.end is :status(200) { expect listed_kinds() == [] }
+    expect send(controller, 0, 400).status() == 200 and listed_kinds() == []
+  })
+}
+
+test "whatever fails while a circuit is found to be down, it gets one repair" {
+  with_server(() => {
+    for stop in 0..2 { _ = install(stop) }
+    simulate(() => {
+      move_clock(31m)
+      wait(3s)
+    })
+
+    move_clock(31m)  // A restart begins the count again.
+    expect becomes_true(2m, () => listed_kinds() == ["circuit"])
+  })
+}
+
+fn set_up_operator(name: Str) -> Customer {
+  _ = put(name, shelter_at(0, name))
+  controller = new_key(name)
+  _ = send(controller, 100, 0)
+  _ = crew().post("/shelters/{name}/relearn-shade", "")
+  Customer { people: [office(), crew(), controller] }
+}
+
+// This sends generated requests, moves the clock and restarts the server. It fails if a request
+// breaks a rule in state.stet, causes a panic or gets a 500.
+test "no sequence of requests breaks a rule" (seed: request_search.Seed) {
+  request_search.run(with_server, seed, set_up_operator)
 }
