@@ -1,0 +1,105 @@
+#!/usr/bin/env python3
+"""Runs the built server with as many shelters as it allows, on full circuits, through a power cut."""
+import http.client
+import json
+import os
+import subprocess
+import threading
+import time
+from concurrent.futures import ThreadPoolExecutor
+
+SHELTERS = 10_000
+PER_CIRCUIT = 250
+OFFICE_TOKEN = "office-0123456789abcdef"
+
+connections = threading.local()
+
+
+def start(silent_after):
+    settings = {
+        "OFFICE_TOKENS": f"olga:{OFFICE_TOKEN}",
+        "TIME_ZONE": "Europe/London",
+        "SILENT_AFTER": silent_after,
+    }
+    with open("server.log", "a") as log:
+        server = subprocess.Popen(
+            [os.environ["PROGRAM"]], env=os.environ | settings, stdout=subprocess.PIPE, stderr=log
+        )
+    assert server.stdout.readline(), "the server didn't start"
+    connections.__dict__.clear()
+    return server
+
+
+def call(method, path, status, body=None, token=OFFICE_TOKEN):
+    if not hasattr(connections, "open"):
+        connections.open = http.client.HTTPConnection("127.0.0.1", int(os.environ["PORT"]), timeout=120)
+    headers = {"authorization": f"Bearer {token}", "content-type": "application/json"}
+    connections.open.request(method, path, body and json.dumps(body), headers)
+    response = connections.open.getresponse()
+    text = response.read()
+    assert response.status == status, (method, path, response.status, text)
+    return json.loads(text)
+
+
+def shelter(number):
+    """The shelters stand on a grid, about 200 m apart."""
+    return {
+        "name": f"Stop {number}".ljust(200, "."),
+        "position": {"latitude": 51.4 + number // 100 * 0.002, "longitude": number % 100 * 0.003},
+        "circuit": f"c{number // PER_CIRCUIT}",
+        "rated_ma": 400,
+        "first_bus": "05:30",
+        "last_bus": "00:30",
+        "boardings": [100_000] * 24,
+        "wait_minutes": 1_440,
+    }
+
+
+def install(number):
+    call("PUT", f"/shelters/s{number}", 201, shelter(number))
+    return call("POST", f"/shelters/s{number}/key", 201)["key"]
+
+
+def report(key):
+    assert call("POST", "/reports", 200, {"lux": 1_000_000, "lamp_ma": 400}, key)["periods"]
+
+
+def for_all(what, work, items):
+    began = time.monotonic()
+    with ThreadPoolExecutor(32) as pool:
+        results = list(pool.map(work, items))
+    print(f"{what}: {time.monotonic() - began:.1f} s")
+    return results
+
+
+def repairs():
+    return call("GET", "/repairs", 200)["repairs"]
+
+
+server = start("30m")
+try:
+    keys = for_all("installing", install, range(SHELTERS))
+    assert call("PUT", "/shelters/extra", 409, shelter(SHELTERS))["error"] == "too_many_shelters"
+    for_all("one report each", report, keys)
+    assert repairs() == []
+    page = call("GET", "/shelters?limit=200", 200)["shelters"]
+    assert [len(view["neighbors"]) for view in page] == [8] * 200
+
+    # Half an hour of silence is too long to wait for, so the restart shortens it.
+    server.kill()
+    server.wait()
+    server = start("2s")
+    assert call("GET", f"/shelters/s{SHELTERS - 1}", 200)["last_current"]["ma"] == 400
+    for key in keys[::PER_CIRCUIT]:  # The shorter limit applies from each circuit's next report.
+        report(key)
+
+    expected = [("circuit", PER_CIRCUIT)] * (SHELTERS // PER_CIRCUIT)
+    deadline = time.monotonic() + 60
+    while [(entry["kind"], len(entry["shelters"])) for entry in repairs()] != expected:
+        assert time.monotonic() < deadline, "each circuit should get one repair"
+        time.sleep(0.5)
+
+    server.terminate()
+    assert server.wait(30) == 0
+finally:
+    server.kill()
