@@ -222,7 +222,10 @@ test "controllers that report at once are all heard, while the office moves one 
     }))
 
     expect statuses == [200, 200, 200, 200]
-    for stop in 0..3 { expect crew().get("/shelters/s{stop}").int_at("last_current.ma") == 0 }
+    for stop in 0..3 {
+      expect crew().get("/shelters/s{stop}").int_at("last_current.ma") == 0
+    }
+
     move_clock(25m)
     wait(5s)
     expect listed_kinds() == []
