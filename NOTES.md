@@ -11,21 +11,22 @@
 2. When every shelter on a circuit goes silent together, the crew gets one repair for that circuit.
 3. A lamp repair closes only after the shelter reports normal current at night.
 4. Whatever the sensors say, a lamp is told to be on from half an hour after sunset until sunrise, for as long as buses run.
-5. The repair that has kept passengers in the dark longest is at the top of the list.
+5. The repair that has cost the most passenger hours in darkness is at the top of the list.
 6. A controller speaks only for its own shelter.
 
 ## Other rules
 - A shelter's neighbors are the nearest eight in service within a kilometer.
 - A sensor sees dusk when its reading falls below 70 lux, between reports at most 30 minutes apart. A fall more than an hour after sunset is ignored.
 - A shelter's dusk is the median of its own and its neighbors' last sightings, tonight's or last night's, so the evening after a storm the lamps come on early too. With fewer than two sightings it's sunset. It's never more than two hours before sunset.
+- A controller gets new times only in the reply to a report, so a sensor that has just been judged faulty drops out of each neighbor's times at that neighbor's next report.
 - Lamps go off at the almanac's sunrise, whatever the sensors say, and are off from 15 minutes after the last bus until 15 before the first.
 - A normal current is 70% to 130% of `rated_ma`. A lamp repair opens once the current has been wrong for ten minutes while the lamp was told to be on. A lamp that's on when it shouldn't be isn't reported.
 - "At night" means between the almanac's sunset and sunrise, so no sensor can close a lamp repair.
-- Passenger hours are boardings times the wait, between sunset and sunrise while buses run, by the figures that the shelter has now. A lamp with any wrong current counts as dark. Ties go to the repair that will cost more in the next 24 hours, and then to the older.
+- Passenger hours are boardings times the wait, between sunset and sunrise while buses run, by the figures that the shelter has now. A lamp with any wrong current counts as dark until its repair closes, even through a spell out of service. Ties go to the repair that will cost more in the next 24 hours, and then to the older.
 - A sensor is judged once a day, at its first report after 14:00 solar time, against trusted neighbors that saw at least 500 lux at midday. It's faulty after two odd days running, on the word of most of them and at least two. So a shelter with fewer than two neighbors never gets a sensor repair, and nor do sensors that all fail alike.
 - A day is odd if the sensor stayed bright after midnight (`stuck`), was dark at midday with under 1% of the neighbors' light (`dead`), or got under half its usual share of the light (`dirty`). A sensor that reads brighter than usual by day isn't faulty.
 - Shade takes seven good days to learn. After that it follows more light by 1% a day and less by 0.2%, so a tree that comes into leaf may be reported as dirt.
 - A sensor repair closes after one whole good day, with at least 70% of the usual light. It counts no passenger hours.
-- A shelter is silent after `SILENT_AFTER` without a report, counted from when it was put in service if it has never reported. It's taken to be dark from then on.
+- A shelter is silent after `SILENT_AFTER` without a report, counted from when it was put in service if it has never reported. It's taken to have been dark since it was last heard from.
 - A circuit is down when one of its shelters is silent and the others have been quiet for at least half as long. Its repair takes the place of their own power repairs, but not of lamp or sensor repairs. A circuit of one shelter gets a circuit repair.
 - Any report closes its shelter's power repair and its circuit's. After that, or after the server restarts, the count of silence starts again. A break in the network, or a full disk on the server, looks like a power cut until reports get through.

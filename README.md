@@ -42,9 +42,9 @@ After ten seconds of silence, its circuit is on the list:
 
 ## What's proved
 - Whatever a shelter's faulty neighbors have read, it gets the same dusk, and its own sensor is judged the same. Finding the neighbors, judging who is faulty and passing that dusk to the schedule are only tested.
-- An agreed dusk is the median of the votes. Whatever it is, the part of a night from half an hour after sunset to sunrise in which buses run is lit. Working out the sun's and the buses' times, and joining the nights into a reply, are only tested.
-- When a circuit is checked and all its shelters are silent, it gets one repair, and none of them has a power repair of its own. Shelters that went quiet together never get their own, even briefly, and no silent shelter is overlooked. That the check runs on time, and copying its repair to the crew's list, are only tested.
-- No route or job closes a lamp repair unless that shelter has just reported 70% to 130% of its rated current between sunset and sunrise, and such a report does close it. The store also checks the first on every change. When the sun sets is only tested.
-- The repair list is in order of passenger hours. Counting those hours is only tested, against a count by the minute.
+- An agreed dusk is the median of the votes, or sunset if there are fewer than two. Whatever it is, the part of a night from half an hour after sunset to sunrise in which buses run is lit. Working out the sun's and the buses' times, and joining the nights into a reply, are only tested.
+- When a circuit is checked and all its shelters are silent, it gets one repair, and none of them has a power repair of its own. Shelters that all went quiet within half of `SILENT_AFTER` never get their own, even briefly, and no silent shelter is overlooked. That the check runs on time, and copying its repair to the crew's list, are only tested.
+- No route or job closes a lamp repair unless that shelter has just reported 70% to 130% of its rated current between sunset and sunrise. The store also checks that on every change. When the sun sets, and that the route does close the repair on such a report, are only tested.
+- The repair list is in order of passenger hours. That every open repair is on it is only tested, and so is counting the hours, against a count by the minute.
 
 That a controller changes only its own shelter and circuit is checked on every change. Learning shade, opening sensor and lamp repairs, who may call each route, and surviving crashes are tested, on simulated streets and not real ones.

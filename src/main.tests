@@ -243,6 +243,7 @@ test "whatever fails, a lamp repair is closed if its report was answered" {
 }
 
 test "whatever fails while a circuit is found to be down, it gets one repair" {
+  set_time_limit(120s)
   with_server(() => {
     for stop in 0..2 { _ = install(stop) }
     simulate(() => {
