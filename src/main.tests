@@ -5,7 +5,7 @@ import tasks
 import server/access_test { Customer }
 import server/request_search
 import server/scenarios {
-  Reply, TestClient, anonymous, as_user, becomes_true, kill, move_clock, start, wait,
+  Reply, TestClient, anonymous, as_user, becomes_true, checkpoint, kill, move_clock, start, wait,
 }
 import ./samples { shelter_at }
 import ./shelter { Shelter }
@@ -59,6 +59,15 @@ test "a shelter survives a crash" {
   })
 }
 
+test "the server doesn't start with a zone or a silence that makes no sense" {
+  with_server(() => {
+    kill()
+    since = checkpoint()
+    start([each("TIME_ZONE=", "TIME_ZONE=Europe/Nowhere", "SILENT_AFTER=0s")])
+    expect since.exit_codes() == [2]
+  })
+}
+
 test "only the office describes shelters" {
   with_server(() => {
     body = json.encode(shelter_at(0))
@@ -88,6 +97,16 @@ test "a controller's report is answered with its switching times" {
     reply = send(install(0), 20_000, 0)
     expect reply.text_at("periods.0.on").starts_with("2027-03-01T17:39:")
     expect reply.text_at("periods.0.off") == "2027-03-01T23:45:00.000Z"
+  })
+}
+
+// From 28 March, London is an hour ahead of UTC.
+test "in summer time, a lamp is on for the first bus and off after the last" {
+  with_server(() => {
+    move_clock(24h * 35)
+    reply = send(install(0), 20_000, 0)
+    expect reply.text_at("periods.0.off") == "2027-04-05T22:45:00.000Z"
+    expect reply.text_at("periods.1.on") == "2027-04-06T04:15:00.000Z"
   })
 }
 
@@ -144,6 +163,18 @@ test "a lamp repair lists its parts, survives a crash, and closes when the lamp 
 
     _ = send(controller, 0, 400)
     expect crew().get("/repairs").int_at("repairs.size") == 0
+  })
+}
+
+test "in summer time, passengers are counted by the local hour" {
+  with_server(() => {
+    move_clock(24h * 35)
+    controller = install(0)
+    var shelter = Shelter { ..shelter_at(0), boardings: [0; 24] }
+    shelter.boardings[20] = 30  // This is from 19:00 UTC.
+    expect put("s0", shelter).status() == 200
+    fail_lamp(controller)
+    expect crew().get("/repairs").json_at("repairs.0.passenger_hours") == "1.00"
   })
 }
 

@@ -1,5 +1,6 @@
+import tzdata
 import ./samples { at, clock, london, shelter_at }
-import ./shelter { Position }
+import ./shelter { Latitude, Longitude, Position }
 
 fn shown(shelter: Shelter, now: Str) -> Text {
   switching_times(shelter, london(), 0, at(now))
@@ -63,4 +64,68 @@ test "a lamp is on just when it's night and a bus is near, by the wall clock" (
 
   is_on = switching_times(shelter, local, delay, now).any(period => period.has(now))
   expect is_on == (is_dark and bus_is_near)
+}
+
+// Some are far from UTC, and some change their clocks at midnight or by half an hour.
+table City  | zone_name: Str        | latitude: Latitude | longitude: Longitude {
+  london    | "Europe/London"       | 51.5               | -0.1
+  tromso    | "Europe/Oslo"         | 69.6               | 18.9
+  santiago  | "America/Santiago"    | -33.4              | -70.7
+  st_johns  | "America/St_Johns"    | 47.6               | -52.7
+  lord_howe | "Australia/Lord_Howe" | -31.6              | 159.1
+  apia      | "Pacific/Apia"        | -13.8              | -171.8
+}
+
+fn City.zone(self) -> Zone { tzdata.load(@zone_name) else panic("no such zone") }
+
+// Checks the times that are sent at `now` against a passenger who looks at the wall clock `later`.
+fn check_lit(
+  city: City,
+  local: Zone,
+  first: MinuteOfDay,
+  last: MinuteOfDay,
+  now: Moment,
+  later: Moment,
+) {
+  position = Position { latitude: city.latitude, longitude: city.longitude }
+  shelter = Shelter {
+    ..shelter_at(0),
+    position,
+    first_bus: TimeOfDay.from_ms_since_midnight(first * 60_000),
+    last_bus: TimeOfDay.from_ms_since_midnight(last * 60_000),
+  }
+
+  wall = local.to_local(later).time.ms_since_midnight() / 60_000
+  buses_run = if first < last { first <= wall <= last } else { wall >= first or wall <= last }
+
+  // In a polar night, the almanac's sunset is at noon.
+  night = sun.night(position, sun.night_of(position, later))
+  if buses_run and night.sunset + 30m <= later < night.sunrise {
+    expect switching_times(shelter, local, dusk.latest, now).any(period => period.has(later))
+  }
+}
+
+test "in any zone, nobody waits in the dark for a day after the last reply" (
+  city: City,
+  first: MinuteOfDay,
+  last: MinuteOfDay,
+  minute: MinuteOfYear,
+) {
+  (local, now) = (city.zone(), at("2027-01-01T00:00") + 1m * minute)
+  for hours in 0..24 { check_lit(city, local, first, last, now, now + 1h * hours) }
+}
+
+test "nobody waits in the dark as the clocks change" {
+  city = each(City.london, :tromso, :santiago, :st_johns, :lord_howe)
+  local = city.zone()
+  change = local.next_change(at(each("2027-01-01T00:00", "2027-07-01T00:00"))) else panic("none")
+
+  // A first or a last bus at each half hour from 23:00 until 03:00.
+  for half_hours in -2..=6 {
+    bus = (30 * half_hours).floor_mod(1_440)
+    for step in -12..=12 {
+      check_lit(city, local, bus, 720, change - 6h, change + 10m * step)
+      check_lit(city, local, 720, bus, change - 6h, change + 10m * step)
+    }
+  }
 }
