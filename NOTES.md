@@ -23,7 +23,7 @@
 - A normal current is 70% to 130% of `rated_ma`. A lamp repair opens once the current has been wrong for ten minutes while the lamp was told to be on. A lamp that's on when it shouldn't be isn't reported.
 - "At night" means between the almanac's sunset and sunrise, so no sensor can close a lamp repair.
 - Passenger hours are boardings times the wait, between sunset and sunrise while buses run, by the figures that the shelter has now. A lamp with any wrong current counts as dark until its repair closes, even through a spell out of service. Ties go to the repair that will cost more in the next 24 hours, and then to the older.
-- A sensor is judged once a day, at its first report after 14:00 solar time, against trusted neighbors that saw at least 500 lux at midday. It's faulty after two odd days running, on the word of most of them and at least two. So a shelter with fewer than two neighbors never gets a sensor repair, and nor do sensors that all fail alike.
+- A sensor is judged once a day, at its first report after 14:00 solar time, against trusted neighbors that saw at least 500 lux at midday that same day. It's faulty after two odd days running, on the word of most of them and at least two. A day on which it can't be judged is skipped. So a shelter with fewer than two neighbors never gets a sensor repair, and nor do sensors that all fail alike.
 - A day is odd if the sensor stayed bright after midnight (`stuck`), was dark at midday with under 1% of the neighbors' light (`dead`), or got under half its usual share of the light (`dirty`). A sensor that reads brighter than usual by day isn't faulty.
 - Shade takes seven good days to learn. After that it follows more light by 1% a day and less by 0.2%, so a tree that comes into leaf may be reported as dirt.
 - A sensor repair closes after one whole good day, with at least 70% of the usual light. It counts no passenger hours.

@@ -28,3 +28,87 @@ test "a dark cloud is forgotten once real dusk comes, and headlights aren't dusk
 test "dusk isn't timed across a long gap, or a clock that went back" {
   expect after_readings([(-20, 900), (each(20, -25), 5)]).vote(tonight) is none
 }
+
+// Plays a day, counted from 1 March, with a reading after midnight and one in each hour from ten
+// until two. The last of them has the sensor judged.
+fn Sensor.play_day(edit self, day: Int, lux: Lux, trusted: [Neighbor] = [], at_night: Lux = 0) {
+  midnight = sun.start_of(place, tonight + day)
+  @observe(place, at_night, trusted, midnight + 1h)
+  for hour in 10..=14 { @observe(place, lux, trusted, midnight + 1h * hour) }
+}
+
+// Neighbors whose last reports were on that day, one for each of these readings at midday.
+fn neighbors_on(day: Int, middays: [Lux] = [10_000, 10_000]) -> List<Neighbor> {
+  List.filled_by(middays.size, i => {
+    var sensor = Sensor()
+    sensor.play_day(day, middays[i])
+    Neighbor { id: "n{i}", sensor }
+  })
+}
+
+fn after_two_days(lux: Lux, middays: [Lux], at_night: Lux = 0) -> Symptom? {
+  var sensor = Sensor()
+  for day in 0..2 {
+    sensor.play_day(day, lux, neighbors_on(day, middays), at_night)
+  }
+
+  sensor.repair?.symptom
+}
+
+// A sensor that has learned that it gets as much light as its two neighbors. Its next day is 7.
+fn settled() -> Sensor {
+  var sensor = Sensor()
+  for day in 0..7 { sensor.play_day(day, 10_000, neighbors_on(day)) }
+  sensor
+}
+
+test "neighbors that last reported on a sunny day don't accuse a sensor on the dull days after" {
+  var sensor = settled()
+  for day in 7..10 { sensor.play_day(day, 1_000, neighbors_on(6)) }
+  expect not sensor.is_faulty()
+}
+
+test "neighbors that last reported on a dull day don't clear a dirty sensor on a sunny one" {
+  var sensor = settled()
+  for day in 7..9 { sensor.play_day(day, 1_000, neighbors_on(day)) }
+  sensor.play_day(9, 1_000, neighbors_on(8, [1_000, 1_000]))
+  expect sensor.repair?.symptom == :dirty
+}
+
+test "it takes most of the neighbors that saw daylight, and at least two, to accuse a sensor" {
+  expect after_two_days(0, [500, 500]) == :dead
+  expect after_two_days(0, [500, 499]) is none
+  expect after_two_days(10, [1_001, 1_001, 1_000]) == :dead
+  expect after_two_days(10, [1_001, 1_001, 1_000, 1_000]) is none
+}
+
+test "a sensor is dead only if it's dark at midday, and stuck only if it's bright at night" {
+  expect after_two_days(69, [50_000, 50_000]) == :dead
+  expect after_two_days(70, [50_000, 50_000]) is none
+  expect after_two_days(9_000, [9_000, 9_000], at_night: 70) == :stuck
+  expect after_two_days(9_000, [9_000, 9_000], at_night: 69) is none
+}
+
+test "a sensor is dirty under half of its usual light, and one neighbor clears it at 70%" {
+  var sensor = settled(), at_half = settled()
+  for day in 7..9 {
+    sensor.play_day(day, 4_999, neighbors_on(day))
+    at_half.play_day(day, 5_000, neighbors_on(day))
+  }
+
+  expect not at_half.is_faulty()
+  opened_at = sun.start_of(place, tonight + 8) + 14h
+  sensor.play_day(9, 6_999, neighbors_on(9, [10_000]))
+  expect sensor.repair == Repair { opened_at, symptom: :dirty }
+  sensor.play_day(10, 7_000, neighbors_on(10, [10_000]))
+  expect not sensor.is_faulty()
+}
+
+test "a day on which a sensor can't be judged counts neither for it nor against it" {
+  var sensor = Sensor()
+  sensor.play_day(0, 0, neighbors_on(0))
+  sensor.play_day(1, 0, neighbors_on(1, [100, 100]))
+  expect not sensor.is_faulty()
+  sensor.play_day(2, 0, neighbors_on(2))
+  expect sensor.is_faulty()
+}
