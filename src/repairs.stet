@@ -24,7 +24,7 @@ pub data Entry is Json {
 }
 
 pub fn list(state: State, local: Zone, now: Moment) -> List<Entry> {
-  claim every i in 1..result.size { result[i - 1].passenger_hours >= result[i].passenger_hours }
+  claim every i in 1..result.size { may_precede(result[i - 1], result[i]) }
 
   var entries = List<Entry>()
   for (id, shelter) in state.shelters.all().to_list() {
@@ -45,11 +45,20 @@ pub fn list(state: State, local: Zone, now: Moment) -> List<Entry> {
   ranked(entries)
 }
 
-// Among repairs that have cost the same so far, the one that will cost more tonight is first, and
-// then the older.
+// The repair that has cost more is first. Among those that have cost the same so far, it's the one
+// that will cost more tonight, and then the older.
+spec fn may_precede(a: Entry, b: Entry) -> Bool {
+  if a.passenger_hours != b.passenger_hours { return a.passenger_hours > b.passenger_hours }
+  if a.passenger_hours_per_night != b.passenger_hours_per_night {
+    return a.passenger_hours_per_night > b.passenger_hours_per_night
+  }
+
+  a.opened_at <= b.opened_at
+}
+
 fn ranked(entries: [Entry]) -> List<Entry> {
   claim is_permutation(result, entries)
-  claim every i in 1..result.size { result[i - 1].passenger_hours >= result[i].passenger_hours }
+  claim every i in 1..result.size { may_precede(result[i - 1], result[i]) }
 
   entries.sorted_by(
     entry => (-entry.passenger_hours, -entry.passenger_hours_per_night, entry.opened_at)

@@ -190,6 +190,39 @@ test "correcting a silent shelter's circuit leaves one repair" {
   expect town.repairs() == ["circuit silent s0 s1"]
 }
 
+test "a silent shelter takes its passenger hours with it to another circuit" {
+  var town = Town(["east", "east", "west"])
+  town.run_to("01T19:00")
+  town.stops[0].has_power = false
+  town.run_to("01T21:00")
+  town.describe(0, shelter_at(0, "west"))
+  town.run_to("01T21:10")
+  expect town.repairs() == ["power silent s0"]
+  entry = repairs.list(town.state, town.network.zone, town.now)[0]
+  expect entry.circuit == "west" and entry.passenger_hours == 2.16
+}
+
+test "describing a silent shelter again leaves its repair as it was" {
+  var town = street()
+  town.stops[0].has_power = false
+  town.run_to("01T21:00")
+  before = repairs.list(town.state, town.network.zone, town.now)
+  town.describe(0, shelter_at(0))
+  expect before.size == 1 and repairs.list(town.state, town.network.zone, town.now) == before
+}
+
+test "a shelter that's back in service isn't blamed for the time that it was out" {
+  var town = street()
+  town.stops[0].has_power = false
+  town.describe(0, Shelter { ..shelter_at(0), in_service: false })
+  town.run_to("01T21:00")
+  town.describe(0, shelter_at(0))
+  town.run_to("01T21:20")
+  expect town.repairs() == []
+  town.run_to("01T21:30")
+  expect repairs.list(town.state, town.network.zone, town.now)[0].passenger_hours == 0.5
+}
+
 test "a circuit has room for 250 shelters" {
   var town = Town(List.filled(250, "main"))
   expect town.describe(250, shelter_at(250)) fails error.Error { status: 409, .. }

@@ -1,0 +1,64 @@
+import ./diagnosis
+import ./samples { at, london, shelter_at }
+import ./town { Town }
+
+const night = at("2027-03-01T20:00")
+const fitted = Shelter { ..shelter_at(0), lamp_part: "LED tray", sensor_part: "photocell" }
+
+fn Town.entries(self) -> List<Entry> { list(@state, @network.zone, @now) }
+
+fn lamp_parts(symptom: lamp.Symptom) -> Text {
+  repair = lamp.Repair { opened_at: night, dark_since: night, symptom }
+  for_lamp("s0", fitted, repair, london(), night).parts.join(", ")
+}
+
+test lamp_parts {
+  :no_current   => "LED tray, lamp driver, lamp fuse"
+  :low_current  => "LED tray, lamp driver"
+  :high_current => "lamp driver, LED tray"
+}
+
+fn sensor_parts(symptom: diagnosis.Symptom) -> Text {
+  for_sensor("s0", fitted, sensor.Repair { opened_at: night, symptom }).parts.join(", ")
+}
+
+test sensor_parts {
+  :dirty => "cleaning kit, sensor cover"
+  :dead  => "photocell, sensor cable"
+  :stuck => "photocell"
+}
+
+test "a circuit of one shelter lists the parts for both" {
+  var town = Town(["spur"])
+  town.stops[0].has_power = false
+  town.run_to("01T01:00")
+  expect town.entries()[0].parts
+    == ["circuit breaker", "cable joint", "shelter fuse", "power supply", "controller"]
+}
+
+test "before dark, the repair that will cost more tonight is first, and then the older" {
+  var town = Town(["a", "b", "c"])
+  town.describe(0, Shelter { ..shelter_at(0, "a"), boardings: [50; 24] })
+  town.run_to("01T08:00")
+  for (stop, end) in [(2, "01T09:00"), (1, "01T10:00"), (0, "01T11:00")] {
+    town.stops[stop].has_power = false
+    town.run_to(end)
+  }
+
+  expect town.entries().all(entry => entry.passenger_hours == 0)
+  expect town.repairs() == ["circuit silent s0", "circuit silent s2", "circuit silent s1"]
+}
+
+// Lamps are needed from 21:00 to 23:45, 05:15 to 06:41 and 17:43 to 21:00, which is about 7.5
+// hours.
+test "each kind of repair shows its hours so far, and those of the next 24" {
+  var town = Town(["east", "east", "west", "west", "west"])
+  town.stops[4].stuck_lux = 0
+  town.run_to("02T19:00")
+  for stop in 0..2 { town.stops[stop].has_power = false }
+  town.stops[2].lamp_ma = 0
+  town.run_to("02T21:00")
+  expect town.entries().map(entry => {
+    "{entry.kind.name} {entry.circuit} {entry.passenger_hours} {entry.passenger_hours_per_night}"
+  }) == ["circuit east 4.00 14.92", "lamp west 1.83 7.46", "sensor west 0.00 0.00"]
+}
