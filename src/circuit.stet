@@ -37,11 +37,15 @@ pub fn Circuit.outages(self) -> List<Outage> {
 }
 
 pub fn Circuit.join(edit self, id: Str, quiet_since: Moment, now: Moment) {
+  claim @check_at == now
+
   @members[id] = Member { quiet_since }
   @check_at = now
 }
 
 pub fn Circuit.leave(edit self, id: Str, now: Moment) -> Member? {
+  claim @check_at == now
+
   @check_at = now
   @members.swap_remove(id)
 }
@@ -49,6 +53,9 @@ pub fn Circuit.leave(edit self, id: Str, now: Moment) -> Member? {
 // A report shows that the shelter has power, and so has its circuit.
 pub fn Circuit.hear(edit self, id: Str, silent_after: Duration, now: Moment) {
   claim @repair_opened_at is none and @members.get(id) == Member { quiet_since: now }
+
+  // A check is due by the time that this shelter could be silent, and none is put off.
+  claim @check_at is some(due) and due <= now + silent_after and due <= (old @check_at else due)
 
   if @repair_opened_at is not none {
     @repair_opened_at = none
@@ -98,6 +105,22 @@ pub fn Circuit.check(edit self, silent_after: Duration, started: Moment, now: Mo
     }
   }
 
+  // Until the circuit has a repair, another check is due by the time that all of its shelters could
+  // be silent, and by the time that any could need a repair of its own.
+  claim if before.size > 0 and @repair_opened_at is none {
+    @check_at is some(due)
+      and (any _, member in @members {
+        due <= max(member.quiet_since, counted_from) + silent_after
+      })
+      and every _, member in @members {
+        member.repair_opened_at is not none
+          or due <= max(member.quiet_since, counted_from) + silent_after
+      }
+  }
+
+  // It isn't due again at once, unless the clock has reached the last moment that it can hold.
+  claim if @check_at is some(due) and now < now + silent_after { now < due }
+
   @check_at = none
   if @repair_opened_at is not none { return }
   from = max(started, @restored_at)
@@ -128,7 +151,10 @@ fn is_down(members: Map<Text, Member>, silent_after: Duration, from: Moment, now
     })
 }
 
+// If every member has a repair of its own and the circuit isn't down, the count has started again
+// since they got them. It's still to be checked, or they would never become one repair.
 fn next_deadline(members: Map<Text, Member>, silent_after: Duration, from: Moment) -> Moment? {
-  watched = members.values().filter(member => member.repair_opened_at is none)
+  var watched = members.values().filter(member => member.repair_opened_at is none)
+  if watched.is_empty() { watched = members.values() }
   watched.map(member => max(member.quiet_since, from) + silent_after).min()
 }

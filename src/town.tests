@@ -24,6 +24,7 @@ pub data Town {
   state: State = State {},
   network: Network,
   now: Moment,
+  started: Moment = first_moment,  // when the server last started
   stops: List<Stop> = [],
   sky_percent: Int = 100,
 }
@@ -52,8 +53,10 @@ pub fn clear_sky(now: Moment) -> Int {
 }
 
 // Plays up to a time in March 2027, such as "02T18:00".
-pub fn Town.run_to(edit self, time: Str) {
-  end = at("2027-03-{time}")
+pub fn Town.run_to(edit self, time: Str) { @run_for(at("2027-03-{time}") - @now) }
+
+pub fn Town.run_for(edit self, time: Duration) {
+  end = @now + time
   while @now < end {
     @now += 10m
     sky = clear_sky(@now) * @sky_percent / 100
@@ -67,7 +70,7 @@ pub fn Town.run_to(edit self, time: Str) {
 
     for (id, circuit) in @state.circuits.all().to_list() {
       if circuit.check_at is some(due) and due <= @now {
-        watch.check_circuit(edit @state, @network, id, first_moment, @now)
+        watch.check_circuit(edit @state, @network, id, @started, @now)
       }
     }
   }

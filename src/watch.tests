@@ -238,3 +238,59 @@ test "new shade is accepted once the crew says so, and a dead sensor isn't" {
   town.run_to("13T00:00")
   expect town.repairs().size == left
 }
+
+test "shelters that are left alone and silent on a circuit get one repair, even after a restart" {
+  var town = Town(["east", "east", "east"])
+  for stop in 0..2 { town.stops[stop].has_power = false }
+  town.run_to("01T01:00")
+  expect town.repairs() == ["power silent s0", "power silent s1"]
+  town.started = town.now
+  town.describe(2, shelter_at(2, "west"))
+  town.run_to("01T01:30")
+  expect town.repairs() == ["circuit silent s0 s1"]
+}
+
+type StopNumber = Int where 0 <= it < 3
+type Feed = east | west
+
+type Event =
+  | cut(StopNumber)
+  | mend(StopNumber)
+  | move(StopNumber, Feed)
+  | retire(StopNumber)
+  | restart
+  | wait
+
+type Events = List<Event> where it.size <= 30
+
+test "whatever came before, half an hour without power leaves one repair for each circuit" (
+  events: Events,
+) {
+  var town = Town(["east", "east", "east"]), feeds: [Feed?; 3] = [:east, :east, :east]
+  for event in events {
+    match event {
+      :cut(stop) => town.stops[stop].has_power = false
+      :mend(stop) => town.stops[stop].has_power = feeds[stop] is not none
+      :move(stop, feed) => {
+        town.describe(stop, shelter_at(stop, feed.name))
+        feeds[stop] = feed
+      }
+      :retire(stop) => {
+        town.describe(stop, Shelter { ..shelter_at(stop), in_service: false })
+        town.stops[stop].has_power = false
+        feeds[stop] = none
+      }
+      :restart => town.started = town.now
+      :wait => town.run_for(30m)
+    }
+  }
+
+  for edit stop in town.stops { stop.has_power = false }
+  town.run_for(30m)
+  expected = Feed.all.filter_map(feed => {
+    ids = [0, 1, 2].filter(stop => feeds[stop] == feed).map(stop => "s{stop}")
+    if ids.is_empty() { none } else { "circuit silent {ids.join(" ")}" }
+  })
+
+  expect town.repairs().sorted() == expected.sorted()
+}
