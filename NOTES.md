@@ -28,5 +28,9 @@
 - Shade takes seven good days to learn. After that it follows more light by 1% a day and less by 0.2%, so a tree that comes into leaf may be reported as dirt.
 - A sensor repair closes after one whole good day, with at least 70% of the usual light. It counts no passenger hours.
 - A shelter is silent after `SILENT_AFTER` without a report, counted from when it was put in service if it has never reported. It's taken to have been dark since it was last heard from.
-- A circuit is down when one of its shelters is silent and the others have been quiet for at least half as long. Its repair takes the place of their own power repairs, but not of lamp or sensor repairs. A circuit of one shelter gets a circuit repair.
+- A circuit's repair opens between half of `SILENT_AFTER` and all of it after the last report from any of its shelters: 15 to 30 minutes by default. It opens at the first check that finds one shelter silent and the others quiet for half as long. A check is due when a shelter without a power repair could fall silent, and when the office adds or removes one. So where a shelter already has a power repair, the circuit's may open anywhere in that range, by when a check happens to be due.
+- Shelters go silent "together" if their last reports are within half of `SILENT_AFTER`. If they're further apart, the first may get power repairs of their own until the circuit's opens.
+- A circuit's repair takes the place of its shelters' power repairs, but not of lamp or sensor repairs. A circuit of one shelter gets a circuit repair.
+- A shelter that's moved to another circuit takes its silence and its passenger hours with it.
+- A shorter `SILENT_AFTER` applies to a circuit from its next report or check.
 - Any report closes its shelter's power repair and its circuit's. After that, or after the server restarts, the count of silence starts again. A break in the network, or a full disk on the server, looks like a power cut until reports get through.

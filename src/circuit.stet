@@ -81,12 +81,29 @@ pub fn Circuit.check(edit self, silent_after: Duration, started: Moment, now: Mo
     @repair_opened_at is not none
   }
 
+  // It gets one sooner only if a shelter is silent, which may be one that has its own repair
+  // already, and those that have none have been quiet for half as long.
+  claim if old @repair_opened_at is none {
+    (@repair_opened_at is not none)
+      == ((any _, member in before { now - max(member.quiet_since, counted_from) >= silent_after })
+        and every _, member in before {
+          member.repair_opened_at is not none
+            or now - max(member.quiet_since, counted_from) >= silent_after / 2
+        })
+  }
+
   // Shelters that went quiet at about the same time never get repairs of their own, even briefly.
+  // That holds beside others that had their own already.
   claim if every _, a in before {
-    a.repair_opened_at is none
-      and every _, b in before { a.quiet_since - b.quiet_since <= silent_after / 2 }
+    every _, b in before {
+      a.repair_opened_at is not none
+        or b.repair_opened_at is not none
+        or a.quiet_since - b.quiet_since <= silent_after / 2
+    }
   } {
-    every _, member in @members { member.repair_opened_at is none }
+    every id, member in @members {
+      member.repair_opened_at is none or before.get(id)?.repair_opened_at is not none
+    }
   }
 
   // No silent shelter is overlooked.
