@@ -115,6 +115,16 @@ data SwitchingTimes is Json { now: Moment, periods: List<Period> }
 fn report(controller: Controller, request: Request, reading: Reading) -> Response {
   network = settings.Given<Network>.get()
   database.write(request, controller.caller, (state, tx) => {
+    // The reply has exactly the times that `watch.report` gave, so its claims are about the reply.
+    claim if succeeds {
+      any watch.report(_, used, id, _, now) returned given {
+        identical(used, network)
+          and id == controller.shelter
+          and now == tx.now
+          and identical(result, http.json_of(200, SwitchingTimes { now, periods: given }))
+      }
+    }
+
     periods = watch.report(edit state, network, controller.shelter, reading, tx.now)
     http.json_of(200, SwitchingTimes { now: tx.now, periods })
   })

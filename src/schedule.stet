@@ -36,15 +36,48 @@ pub fn lit_parts(spells: [Period], night: Night, delay: Delay) -> List<Period> {
     .filter(period => period.on < period.off)
 }
 
+// A time is from the first bus to the last, of the timetable's day that's `days` after `date`.
+spec fn is_in_service_day(
+  shelter: Shelter,
+  local: Zone,
+  date: time.Date,
+  days: Int,
+  at: Moment,
+) -> Bool {
+  runs_past_midnight = shelter.last_bus.ms_since_midnight() <= shelter.first_bus.ms_since_midnight()
+  instants(local, date, days, shelter.first_bus).0
+    <= at
+    <= instants(local, date, if runs_past_midnight { days + 1 } else { days }, shelter.last_bus).1
+}
+
+// Buses run at a time, by the local timetable of the five days around a night.
+spec fn buses_run(shelter: Shelter, local: Zone, night: Night, at: Moment) -> Bool {
+  any days in -2..=2 {
+    is_in_service_day(shelter, local, local.to_local(night.sunset).date, days, at)
+  }
+}
+
 // The spells around a night in which buses run, with their margins. They're in order and apart.
 pub fn service_around(shelter: Shelter, local: Zone, night: Night) -> List<Period> {
+  claim every time: Moment {
+    if buses_run(shelter, local, night, time) { result.any(spell => spell.has(time)) }
+  }
+
   ends_next_day = shelter.last_bus.ms_since_midnight() <= shelter.first_bus.ms_since_midnight()
   evening = local.to_local(night.sunset).date
   var spells = List<Period>()
 
   // A last bus at 23:55 runs into a second day by its margin, and a first at 00:05 into the one
   // before.
-  for day in -2..=2 {
+  for day in -2..3 {
+    invariant every time: Moment {
+      every done in -2..day {
+        if is_in_service_day(shelter, local, evening, done, time) {
+          spells.any(spell => spell.has(time))
+        }
+      }
+    }
+
     (first, _) = instants(local, evening, day, shelter.first_bus)
     (_, last) =
       instants(local, evening, if ends_next_day { day + 1 } else { day }, shelter.last_bus)
@@ -56,6 +89,12 @@ pub fn service_around(shelter: Shelter, local: Zone, night: Night) -> List<Perio
 
 // Adds a period that ends later than the others, and joins it to the last if they meet.
 pub fn add_period(edit periods: List<Period>, period: Period) {
+  claim every time: Moment {
+    if period.has(time) or (old periods).any(earlier => earlier.has(time)) {
+      periods.any(joined => joined.has(time))
+    }
+  }
+
   if periods.last() is some(last) and period.on <= last.off {
     periods[periods.size - 1] = Period {
       on: min(last.on, period.on),
@@ -76,17 +115,63 @@ fn instants(local: Zone, date: time.Date, days: Int, clock: TimeOfDay) -> (Momen
   }
 }
 
+// A passenger could be waiting in the dark at a time: it's from half an hour after sunset until
+// sunrise, on the night with this number, and buses run.
+spec fn needs_light(shelter: Shelter, local: Zone, number: Int, time: Moment) -> Bool {
+  night = sun.night(shelter.position, number)
+  time - night.sunset >= 30m and time < night.sunrise and buses_run(shelter, local, night, time)
+}
+
+// The same, for a time from `now` to the end of tomorrow night.
+pub spec fn needs_light_ahead(shelter: Shelter, local: Zone, now: Moment, time: Moment) -> Bool {
+  tonight = sun.night_of(shelter.position, now)
+  now <= time
+    and (needs_light(shelter, local, tonight, time)
+      or needs_light(shelter, local, tonight + 1, time))
+}
+
 // The switching times from now to the end of tomorrow night, so that a controller which loses its
 // link for a day still has some.
 pub fn switching_times(shelter: Shelter, local: Zone, delay: Delay, now: Moment) -> List<Period> {
-  tonight = sun.night_of(shelter.position, now)
-  var periods = List<Period>()
-  for number in tonight..=tonight + 1 {
-    night = sun.night(shelter.position, number)
-    for period in lit_parts(service_around(shelter, local, night), night, delay) {
-      if now < period.off { add_period(edit periods, period) }
+  claim every time: Moment {
+    if needs_light_ahead(shelter, local, now, time) {
+      result.any(period => period.on <= time < period.off)
     }
   }
 
+  tonight = sun.night_of(shelter.position, now)
+  var periods = List<Period>()
+  add_night(edit periods, shelter, local, tonight, delay, now)
+  add_night(edit periods, shelter, local, tonight + 1, delay, now)
   periods
+}
+
+// Adds the periods of one night that aren't over yet.
+fn add_night(
+  edit periods: List<Period>,
+  shelter: Shelter,
+  local: Zone,
+  number: Int,
+  delay: Delay,
+  now: Moment,
+) {
+  claim every time: Moment {
+    if (old periods).any(period => period.has(time))
+        or (now <= time and needs_light(shelter, local, number, time)) {
+      periods.any(period => period.has(time))
+    }
+  }
+
+  night = sun.night(shelter.position, number)
+  parts = lit_parts(service_around(shelter, local, night), night, delay)
+  for at, part in parts {
+    invariant every time: Moment {
+      if (old periods).any(period => period.has(time))
+          or (now <= time and parts[..at].any(period => period.has(time))) {
+        periods.any(period => period.has(time))
+      }
+    }
+
+    if now < part.off { add_period(edit periods, part) }
+  }
 }

@@ -69,6 +69,19 @@ pub fn report(
   reading: Reading,
   now: Moment,
 ) -> List<Period> {
+  // A report is only refused if its shelter isn't in service.
+  claim succeeds == ((old state).shelters.row(id)?.in_service == true)
+
+  // Whatever any sensor has said, the lamp is told to be on whenever a passenger could be waiting
+  // in the dark, from now to the end of tomorrow night.
+  claim if succeeds and (old state).shelters.row(id) is some(known) {
+    every time: Moment {
+      if schedule.needs_light_ahead(known, network.zone, now, time) {
+        result.any(period => period.on <= time < period.off)
+      }
+    }
+  }
+
   shelter = error.found(state.shelters.get(id))
   if not shelter.in_service { fail error.conflict(code: "out_of_service") }
   nearby = neighbors.of(state, id, shelter.position)
