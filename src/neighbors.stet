@@ -1,18 +1,21 @@
 // Finds the shelters that are near enough to be under the same sky.
-import ./shelter { Position }
-import ./state { State }
+import server/store
+import ./shelter { Position, Shelter }
+import ./state { ShelterIndexes }
 
 const max_neighbors = 8
 const radius_meters = 1_000.0
 const meters_per_degree = 111_195.0
 
+pub type Shelters = store.Table<Text, Shelter, store.InMemory, ShelterIndexes>
+
 // The nearest shelters in service, nearest first. Who they are depends only on where they stand.
-pub fn of(state: State, id: Str, place: Position) -> List<Text> {
+pub fn of(shelters: Shelters, id: Str, place: Position) -> List<Text> {
   reach = radius_meters / meters_per_degree
   south = latitude_key(place.latitude - reach)
   north = latitude_key(place.latitude + reach)
   var near = List<(F64, Text)>()
-  for row in state.shelters.all_by(it => it.latitude).from(south).through(north) {
+  for row in shelters.all_by(it => it.latitude).from(south).through(north) {
     meters = meters_between(place, row.value().position)
     if meters <= radius_meters and row.key() != id { near.push((meters, row.key())) }
   }

@@ -1,5 +1,5 @@
 import ./samples { shelter_at }
-import ./shelter { Shelter }
+import ./state { State }
 
 fn street(stops: [Int]) -> State {
   var state = State {}
@@ -7,7 +7,7 @@ fn street(stops: [Int]) -> State {
   state
 }
 
-fn of_first(state: State) -> Text { of(state, "s0", shelter_at(0).position).join(" ") }
+fn of_first(state: State) -> Text { of(state.shelters, "s0", shelter_at(0).position).join(" ") }
 
 test "neighbors are the nearest eight within a kilometer" {
   expect of_first(street([0, 10, 8, -3, 1, -10])) == "s1 s-3 s8"
@@ -30,5 +30,6 @@ test "east and west count too, even across the date line" {
     })
   }
 
-  expect of(state, "s0", Position { latitude: 0.0, longitude: 179.998 }) == ["across", "near"]
+  expect of(state.shelters, "s0", Position { latitude: 0.0, longitude: 179.998 })
+    == ["across", "near"]
 }

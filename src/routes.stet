@@ -67,7 +67,7 @@ fn view(state: State, id: Str, shelter: Shelter) -> ShelterView {
   ShelterView {
     id,
     shelter,
-    neighbors: neighbors.of(state, id, shelter.position),
+    neighbors: neighbors.of(state.shelters, id, shelter.position),
     usual_light_percent: sensor.shade.usual_percent(),
     sensor_is_faulty: sensor.is_faulty(),
     last_current: state.lamp(id).last,

@@ -22,7 +22,7 @@ pub State is store.Tables
 
 pub data ShelterIndexes { latitude: store.Index<Int> }
 
-ShelterIndexes is store.Indexes<Text, Shelter> {
+pub ShelterIndexes is store.Indexes<Text, Shelter> {
   fn add_keys(edit self, _id: Text, shelter: Shelter) {
     if shelter.in_service {
       @latitude.add(neighbors.latitude_key(shelter.position.latitude))

@@ -84,9 +84,7 @@ pub fn report(
 
   shelter = error.found(state.shelters.get(id))
   if not shelter.in_service { fail error.conflict(code: "out_of_service") }
-  nearby = neighbors.of(state, id, shelter.position)
-    .map(other => Neighbor { id: other, sensor: state.sensor(other) })
-
+  nearby = sensors_of(state, neighbors.of(state.shelters, id, shelter.position))
   (sensor, delay) = trust.sense(state.sensor(id), nearby, shelter.position, reading.lux, now)
   state.sensors.put(id, sensor)
   periods = schedule.switching_times(shelter, network.zone, delay, now)
@@ -99,4 +97,51 @@ pub fn report(
   circuit.hear(id, network.silent_after, now)
   state.circuits.put(shelter.circuit, circuit)
   periods
+}
+
+fn sensors_of(state: State, ids: [Text]) -> List<Neighbor> {
+  claim result.size == ids.size and every i in 0..ids.size {
+    result[i].id == ids[i] and identical(state.sensors.row(ids[i]), some(result[i].sensor))
+  }
+
+  ids.map(id => Neighbor { id, sensor: state.sensor(id) })
+}
+
+// Both have the same shelters and the same sensors, except for some that are faulty in both.
+spec fn differ_only_in_faulty_sensors(a: State, b: State) -> Bool {
+  identical(a.shelters, b.shelters) and every id: Text {
+    identical(a.sensors.row(id), b.sensors.row(id))
+      or (a.sensors.row(id)?.repair is not none and b.sensors.row(id)?.repair is not none)
+  }
+}
+
+// Whatever the other shelters' faulty sensors have read, a report gets the same times. They leave
+// no trace in its own sensor either, so the same goes for later reports. Nothing calls this.
+pub fn faulty_sensors_change_no_reply(
+  edit a: State,
+  edit b: State,
+  network: Network,
+  id: Str,
+  reading: Reading,
+  now: Moment,
+) -> Bool fails nothing {
+  proved require differ_only_in_faulty_sensors(a, b)
+  proved require identical(a.sensors.row(id), b.sensors.row(id))
+  claim result and differ_only_in_faulty_sensors(a, b)
+
+  proof if a.shelters.row(id) is some(shelter) {
+    ids = neighbors.of(a.shelters, id, shelter.position)
+    trust.faulty_sensors_have_no_influence(
+      a.sensor(id),
+      sensors_of(a, ids),
+      sensors_of(b, ids),
+      shelter.position,
+      reading.lux,
+      now,
+    )
+  }
+
+  first: List<Period>? = some(report(edit a, network, id, reading, now)) catch _ { none }
+  second: List<Period>? = some(report(edit b, network, id, reading, now)) catch _ { none }
+  first == second
 }
