@@ -23,8 +23,36 @@ pub data Entry is Json {
   passenger_hours_per_night: Hours,  // what the next 24 hours would add
 }
 
+spec fn Entry.is_outage_on(self, circuit_id: Str) -> Bool {
+  @kind is :circuit | :power and @circuit == circuit_id
+}
+
+spec fn Entry.names(self, id: Str) -> Bool { @shelters.any(site => site.id == id) }
+
+// There's one repair for this circuit's power, which is for the whole of it and names each shelter.
+pub spec fn has_one_repair_for(entries: [Entry], circuit_id: Str, circuit: Circuit) -> Bool {
+  entries.count(entry => entry.is_outage_on(circuit_id)) == 1 and every entry in entries {
+    if entry.is_outage_on(circuit_id) {
+      entry.kind is :circuit and every id, _ in circuit.members { entry.names(id) }
+    }
+  }
+}
+
 pub fn list(state: State, local: Zone, now: Moment) -> List<Entry> {
   claim every i in 1..result.size { may_precede(result[i - 1], result[i]) }
+
+  // A circuit that's down is one repair, and none of its shelters has a power repair beside it.
+  claim every id: Text {
+    if state.circuits.row(id) is some(circuit) and circuit.repair_opened_at is not none {
+      has_one_repair_for(result, id, circuit)
+    }
+  }
+
+  ranked(for_shelters(state, local, now) + for_circuits(state, local, now))
+}
+
+fn for_shelters(state: State, local: Zone, now: Moment) -> List<Entry> {
+  claim every entry in result { entry.kind is :lamp | :sensor }
 
   var entries = List<Entry>()
   for (id, shelter) in state.shelters.all().to_list() {
@@ -36,13 +64,40 @@ pub fn list(state: State, local: Zone, now: Moment) -> List<Entry> {
     if state.sensor(id).repair is some(repair) { entries.push(for_sensor(id, shelter, repair)) }
   }
 
-  for (id, circuit) in state.circuits.all().to_list() {
-    for outage in circuit.outages() {
-      entries.push(for_outage(state, id, circuit, outage, local, now))
+  entries
+}
+
+fn for_circuits(state: State, local: Zone, now: Moment) -> List<Entry> {
+  claim every id: Text {
+    if state.circuits.row(id) is some(circuit) and circuit.repair_opened_at is not none {
+      has_one_repair_for(result, id, circuit)
     }
   }
 
-  ranked(entries)
+  var entries = List<Entry>()
+  circuits = state.circuits.all().to_list()
+  for at, (id, circuit) in circuits {
+    invariant every entry in entries {
+      any i in 0..at { entry.circuit == circuits[i].0 }
+    }
+
+    invariant every i in 0..at {
+      if circuits[i].1.repair_opened_at is not none {
+        has_one_repair_for(entries, circuits[i].0, circuits[i].1)
+      }
+    }
+
+    entries.append(for_circuit(state, id, circuit, local, now))
+  }
+
+  entries
+}
+
+fn for_circuit(state: State, id: Str, circuit: Circuit, local: Zone, now: Moment) -> List<Entry> {
+  claim every entry in result { entry.circuit == id }
+  claim if circuit.repair_opened_at is not none { has_one_repair_for(result, id, circuit) }
+
+  circuit.outages().map(outage => for_outage(state, id, circuit, outage, local, now))
 }
 
 // The repair that has cost more is first. Among those that have cost the same so far, it's the one
@@ -113,6 +168,10 @@ fn for_outage(
   local: Zone,
   now: Moment,
 ) -> Entry {
+  claim result.circuit == circuit_id
+  claim result.kind == if outage.is_whole_circuit { Kind.circuit } else { Kind.power }
+  claim every id in outage.shelters { result.names(id) }
+
   var entry = Entry {
     kind: if outage.is_whole_circuit { :circuit } else { :power },
     symptom: "silent",

@@ -5,6 +5,7 @@ import ./lamp { Current, Lamp }
 import ./neighbors
 import ./network { Network }
 import ./reading { Reading }
+import ./repairs
 import ./schedule { Period }
 import ./sensor { Neighbor, Sensor }
 import ./shelter { Shelter }
@@ -144,4 +145,26 @@ pub fn faulty_sensors_change_no_reply(
   first: List<Period>? = some(report(edit a, network, id, reading, now)) catch _ { none }
   second: List<Period>? = some(report(edit b, network, id, reading, now)) catch _ { none }
   first == second
+}
+
+// Once a circuit whose shelters are all silent has been checked, the crew's list has one repair for
+// it. Nothing calls this.
+pub fn silent_circuit_is_one_repair(
+  edit state: State,
+  network: Network,
+  id: Str,
+  started: Moment,
+  now: Moment,
+  read_at: Moment,
+) -> ProofOnly<Bool> {
+  claim result
+
+  circuit = state.circuit(id)
+  are_all_silent = circuit.members.size > 0 and circuit.members.all((_, member) => {
+    now - max(member.quiet_since, max(started, circuit.restored_at)) >= network.silent_after
+  })
+
+  check_circuit(edit state, network, id, started, now)
+  listed = repairs.list(state, network.zone, read_at)
+  proof_only(not are_all_silent or repairs.has_one_repair_for(listed, id, circuit))
 }
