@@ -27,6 +27,12 @@ pub fn Circuit.outages(self) -> List<Outage> {
     result.size == 1 and result[0].is_whole_circuit and result[0].shelters == @members.keys()
   }
 
+  claim every id, member in @members {
+    if member.repair_opened_at is not none {
+      any outage in result { not outage.is_whole_circuit and outage.shelters == [id] }
+    }
+  }
+
   if @repair_opened_at is some(opened_at) {
     return [Outage { is_whole_circuit: true, shelters: @members.keys(), opened_at }]
   }

@@ -38,6 +38,25 @@ pub spec fn has_one_repair_for(entries: [Entry], circuit_id: Str, circuit: Circu
   }
 }
 
+// One of the entries is a repair of this kind that names this shelter.
+spec fn has_repair(entries: [Entry], kind: Kind, id: Str) -> Bool {
+  entries.any(entry => entry.kind == kind and entry.names(id))
+}
+
+// A shelter in service has its open lamp and sensor repairs among the entries.
+spec fn has_repairs_of_shelter(entries: [Entry], state: State, id: Str) -> Bool {
+  if state.shelters.row(id)?.in_service == true {
+    (state.lamps.row(id)?.repair is none or has_repair(entries, :lamp, id))
+      and (state.sensors.row(id)?.repair is none or has_repair(entries, :sensor, id))
+  }
+}
+
+spec fn has_power_repairs(entries: [Entry], circuit: Circuit) -> Bool {
+  every id, member in circuit.members {
+    member.repair_opened_at is none or has_repair(entries, :power, id)
+  }
+}
+
 pub fn list(state: State, local: Zone, now: Moment) -> List<Entry> {
   claim every i in 1..result.size { may_precede(result[i - 1], result[i]) }
 
@@ -48,14 +67,24 @@ pub fn list(state: State, local: Zone, now: Moment) -> List<Entry> {
     }
   }
 
+  // No other open repair is left out, unless its shelter is out of service.
+  claim every id: Text { has_repairs_of_shelter(result, state, id) }
+  claim every id: Text {
+    if state.circuits.row(id) is some(circuit) { has_power_repairs(result, circuit) }
+  }
+
   ranked(for_shelters(state, local, now) + for_circuits(state, local, now))
 }
 
 fn for_shelters(state: State, local: Zone, now: Moment) -> List<Entry> {
   claim every entry in result { entry.kind is :lamp | :sensor }
+  claim every id: Text { has_repairs_of_shelter(result, state, id) }
 
   var entries = List<Entry>()
-  for (id, shelter) in state.shelters.all().to_list() {
+  shelters = state.shelters.all().to_list()
+  for at, (id, shelter) in shelters {
+    invariant every i in 0..at { has_repairs_of_shelter(entries, state, shelters[i].0) }
+
     if not shelter.in_service { continue }
     if state.lamp(id).repair is some(repair) {
       entries.push(for_lamp(id, shelter, repair, local, now))
@@ -74,6 +103,10 @@ fn for_circuits(state: State, local: Zone, now: Moment) -> List<Entry> {
     }
   }
 
+  claim every id: Text {
+    if state.circuits.row(id) is some(circuit) { has_power_repairs(result, circuit) }
+  }
+
   var entries = List<Entry>()
   circuits = state.circuits.all().to_list()
   for at, (id, circuit) in circuits {
@@ -81,6 +114,7 @@ fn for_circuits(state: State, local: Zone, now: Moment) -> List<Entry> {
       any i in 0..at { entry.circuit == circuits[i].0 }
     }
 
+    invariant every i in 0..at { has_power_repairs(entries, circuits[i].1) }
     invariant every i in 0..at {
       if circuits[i].1.repair_opened_at is not none {
         has_one_repair_for(entries, circuits[i].0, circuits[i].1)
@@ -96,6 +130,7 @@ fn for_circuits(state: State, local: Zone, now: Moment) -> List<Entry> {
 fn for_circuit(state: State, id: Str, circuit: Circuit, local: Zone, now: Moment) -> List<Entry> {
   claim every entry in result { entry.circuit == id }
   claim if circuit.repair_opened_at is not none { has_one_repair_for(result, id, circuit) }
+  claim has_power_repairs(result, circuit)
 
   circuit.outages().map(outage => for_outage(state, id, circuit, outage, local, now))
 }
