@@ -46,6 +46,18 @@ pub fn State.circuit(self, id: Str) -> Circuit {
   @circuits.get(id) else panic("every shelter in service is on a circuit")
 }
 
+// A circuit's members are exactly the shelters in service that the office has put on it.
+spec fn State.is_wired_as_described(self) -> Bool {
+  every id: Text {
+    every name: Text {
+      (@circuits.row(name) is some(circuit) and circuit.members.has(id))
+        == (@shelters.row(id) is some(shelter) and shelter.in_service and shelter.circuit == name)
+    }
+  }
+}
+
+pub proof fn new_state_is_wired() { claim State {}.is_wired_as_described() }
+
 pub data ControllerKey { hash: Text }
 pub data KeyIndexes { hash: store.Index<Text> }
 
@@ -92,5 +104,11 @@ pub State is saved_state.Stored {
     kept_lamp_repairs =
       tx.keeps_rule("a lamp repair closes only on normal current at night", closed_by_report)
     proved require kept_lamp_repairs
+
+    // This isn't checked as the server runs, since each report would have to read its whole
+    // circuit.
+    if not tx.skips_proof {
+      proved require if before.is_wired_as_described() { after.is_wired_as_described() }
+    }
   }
 }
