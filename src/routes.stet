@@ -117,9 +117,10 @@ fn report(controller: Controller, request: Request, reading: Reading) -> Respons
   database.write(request, controller.caller, (state, tx) => {
     // The reply has exactly the times that `watch.report` gave, so its claims are about the reply.
     claim if succeeds {
-      any watch.report(_, used, id, _, now) returned given {
+      any watch.report(_, used, id, taken, now) returned given {
         identical(used, network)
           and id == controller.shelter
+          and taken == reading
           and now == tx.now
           and identical(result, http.json_of(200, SwitchingTimes { now, periods: given }))
       }

@@ -1,6 +1,6 @@
 // Applies what the office and the controllers say to the stored data.
 import error
-import ./circuit { Circuit }
+import ./circuit { Circuit, Member }
 import ./lamp { Current, Lamp }
 import ./neighbors
 import ./network { Network }
@@ -81,6 +81,26 @@ pub fn report(
         result.any(period => period.on <= time < period.off)
       }
     }
+  }
+
+  // It changes only its own shelter's sensor and lamp, and that shelter's circuit.
+  claim identical(state.shelters, (old state).shelters)
+    and identical(state.keys, (old state).keys)
+    and state.sensors.differs_only_at((old state).sensors, id)
+    and state.lamps.differs_only_at((old state).lamps, id)
+    and every name: Text {
+      state.shelters.row(id)?.circuit == name
+        or identical(state.circuits.row(name), (old state).circuits.row(name))
+    }
+
+  // It closes its power repair and its circuit's, and a normal current at night closes its lamp's.
+  claim if succeeds and state.shelters.row(id) is some(known) {
+    state.circuits.row(known.circuit) is some(feed)
+      and feed.repair_opened_at is none
+      and feed.members.get(id) == Member { quiet_since: now }
+      and if (Current { at: now, ma: reading.lamp_ma }).is_normal_at_night(known) {
+        state.lamps.row(id)?.repair is none
+      }
   }
 
   shelter = error.found(state.shelters.get(id))
