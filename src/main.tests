@@ -5,8 +5,10 @@ import tasks
 import server/access_test { Customer }
 import server/request_search
 import server/scenarios {
-  Reply, TestClient, anonymous, as_user, becomes_true, checkpoint, kill, move_clock, start, wait,
+  Reply, TestClient, anonymous, as_user, becomes_true, checkpoint, count_writes_containing, kill,
+  move_clock, served_routes, start, wait,
 }
+import server/two_worlds
 import ./samples { shelter_at }
 import ./shelter { Shelter }
 
@@ -126,6 +128,80 @@ test "a new key replaces the old one" {
     (first, second) = (install(0), new_key("s0"))
     expect send(first, 0, 0).status() == 401 and send(second, 0, 0).status() == 200
     expect office().post("/shelters/s9/key", "").status() == 404
+  })
+}
+
+test "a report that's still arriving when its key is replaced is refused" {
+  with_server(() => {
+    slow = install(0).with_slow_body(400ms)
+    replies = tasks.map_index(2, i => {
+      if i == 0 { return send(slow, 0, 7) }
+      wait(100ms)
+      office().post("/shelters/s0/key", "")
+    })
+
+    expect replies[0].status() == 401 and replies[0].text_at("error") == "key_replaced"
+    expect crew().get("/shelters/s0").json_at("last_current") == "null"
+  })
+}
+
+test "a controller's key is shown once, and is never stored or logged" {
+  with_server(() => {
+    since = checkpoint()
+    expect put("s0", shelter_at(0)).status() == 201
+    repeating = office().with_header("idempotency-key", "the-first-key")
+    key = repeating.post("/shelters/s0/key", "").text_at("key")
+    expect not repeating.post("/shelters/s0/key", "").contains(key)
+    expect send(bearer("s0", key), 0, 0).status() == 200
+    expect send(bearer("s0", key), -1, 0).status() == 400
+    expect count_writes_containing("Stop 0") > 0 and count_writes_containing(key) == 0
+    expect since.places_reached(key) == []
+  })
+}
+
+// In one world, s0's key is replaced by another, which only its controller should notice.
+test "no reply to the crew or to another controller depends on a shelter's key" {
+  two_worlds.run(with_server, worlds => {
+    (owner, neighbor) = (install(0), install(1))
+    _ = worlds.secretly(
+      owner: owner,
+      outsiders: [crew(), neighbor, anonymous()],
+      () => office().post("/shelters/s0/key", ""),
+    )
+  })
+}
+
+// A new route fails the test below until it has a row here.
+table callers_of(route: Str) -> Str {
+  "PUT /shelters/:id"                => "office"
+  "POST /shelters/:id/key"           => "office"
+  "GET /shelters"                    => "crew office"
+  "GET /shelters/:id"                => "crew office"
+  "POST /shelters/:id/relearn-shade" => "crew office"
+  "GET /repairs"                     => "crew office"
+  "POST /reports"                    => "controller"
+  "GET /healthz"                     => "stranger controller crew office"
+  else                               => "not listed"
+}
+
+test "each route lets in just the callers that it's for" {
+  with_server(() => {
+    _ = install(0)
+    expect served_routes().size == 8
+    for (method, path) in served_routes() {
+      // The office is last, since it may replace the controller's key.
+      callers = [
+        ("stranger", anonymous()),
+        ("controller", new_key("s0")),
+        ("crew", crew()),
+        ("office", office()),
+      ]
+      admitted = callers.filter(((_, client)) => {
+        client.call(method, path.replace(":id", "s0"), "").status() is not 401 | 403
+      })
+
+      expect admitted.map(((name, _)) => name).join(" ") == callers_of("{method} {path}")
+    }
   })
 }
 
