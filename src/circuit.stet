@@ -60,6 +60,9 @@ pub fn Circuit.leave(edit self, id: Str, now: Moment) -> Member? {
 pub fn Circuit.hear(edit self, id: Str, silent_after: Duration, now: Moment) {
   claim @repair_opened_at is none and @members.get(id) == Member { quiet_since: now }
 
+  // The others' silence is counted afresh only when the circuit comes back.
+  claim @restored_at == if old @repair_opened_at is none { old @restored_at } else { now }
+
   // A check is due by the time that this shelter could be silent, and none is put off.
   claim @check_at is some(due) and due <= now + silent_after and due <= (old @check_at else due)
 

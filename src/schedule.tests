@@ -19,6 +19,10 @@ test "a lamp is off between the last bus and the first" {
     == "02 05:15-06:43, 02 17:41-23:45, 03 05:15-06:41"
 }
 
+test "a period that has just ended isn't sent" {
+  expect shown(shelter_at(0), "2027-03-01T23:45").starts_with("02 05:15-06:43")
+}
+
 test "a last bus may be after midnight, and buses may run all night or only by day" {
   expect shown(with_buses("08:00", "01:10"), "2027-03-01T13:00") == "01 17:39-01:25, 02 17:41-01:25"
   expect shown(with_buses("04:00", "04:00"), "2027-03-01T13:00") == "01 17:39-06:43, 02 17:41-06:41"

@@ -29,6 +29,15 @@ test "dusk isn't timed across a long gap, or a clock that went back" {
   expect after_readings([(-20, 900), (each(20, -25), 5)]).vote(tonight) is none
 }
 
+test "dusk is a fall below 70 lux within 30 minutes, from two hours early to an hour late" {
+  expect after_readings([(0, 140), (30, 0)]).vote(tonight) == 15 * 60
+  expect after_readings([(0, 140), (31, 0)]).vote(tonight) is none
+  expect after_readings([(0, 140), (10, 70)]).vote(tonight) is none
+  expect after_readings([(-121, 70), (-120, 0)]).vote(tonight) == -120 * 60
+  expect after_readings([(60, 70), (65, 0)]).vote(tonight) == 30 * 60
+  expect after_readings([(61, 70), (65, 0)]).vote(tonight) is none
+}
+
 // Plays a day, counted from 1 March, with a reading after midnight and one in each hour from ten
 // until two. The last of them has the sensor judged.
 fn Sensor.play_day(edit self, day: Int, lux: Lux, trusted: [Neighbor] = [], at_night: Lux = 0) {
@@ -111,4 +120,27 @@ test "a day on which a sensor can't be judged counts neither for it nor against 
   expect not sensor.is_faulty()
   sensor.play_day(2, 0, neighbors_on(2))
   expect sensor.is_faulty()
+}
+
+test "it takes two more odd days to accuse a sensor that's been cleared" {
+  var sensor = settled()
+  for (day, lux) in [(7, 0), (8, 0), (9, 10_000), (10, 0)] {
+    sensor.play_day(day, lux, neighbors_on(day))
+    expect sensor.is_faulty() == (day == 8)
+  }
+}
+
+test "an odd day from before the shade is learned again doesn't count" {
+  var sensor = settled()
+  sensor.play_day(7, 1_000, neighbors_on(7))
+  sensor.relearn_shade()
+  sensor.play_day(8, 0, neighbors_on(8))
+  expect not sensor.is_faulty()
+}
+
+test "the usual light is forgotten when the neighbors that it was learned from are gone" {
+  var sensor = settled()
+  others = neighbors_on(7).map(neighbor => Neighbor { ..neighbor, id: "new-{neighbor.id}" })
+  sensor.play_day(7, 10_000, others)
+  expect settled().shade.usual_percent() == 100 and sensor.shade.usual_percent() is none
 }

@@ -16,6 +16,19 @@ test "shade is learned in a week, whatever the weather" {
   expect after_days(7).percents_of_usual(2_000, neighbors(20_000)) == [40, 40]
 }
 
+test "the first week is averaged, and after that one dark day hardly counts" {
+  var shade = Shade()
+  for lux in [2_000, 4_000, 3_000, 3_000, 3_000, 3_000, 10_000] {
+    shade.learn(lux, [Midday { neighbor: "open", lux: 10_000 }])
+  }
+
+  expect shade.usual["open"].share == 4_000
+  shade.learn(0, [Midday { neighbor: "open", lux: 10_000 }])
+  expect shade.usual["open"].share == 3_992
+  shade.learn(10_000, [Midday { neighbor: "open", lux: 10_000 }])
+  expect shade.usual["open"].share == 4_032
+}
+
 test "dirt that builds up over three months isn't learned as shade" {
   var shade = after_days(7)
   for day in 1..=90 { shade.learn(5_000 - day * 35, neighbors(20_000)) }

@@ -223,6 +223,19 @@ test "a shelter that's back in service isn't blamed for the time that it was out
   expect repairs.list(town.state, town.network.zone, town.now)[0].passenger_hours == 0.5
 }
 
+test "when a circuit comes back, its other shelters have half an hour to report" {
+  var town = Town(["east", "east", "west"])
+  for stop in 0..2 { town.stops[stop].has_power = false }
+  town.run_to("01T02:00")
+  town.stops[0].has_power = true
+  town.run_to("01T02:10")
+  town.describe(2, shelter_at(2, "east"))  // This has the circuit checked.
+  town.run_to("01T02:30")
+  expect town.repairs() == []
+  town.run_to("01T02:40")
+  expect town.repairs() == ["power silent s1"]
+}
+
 test "a circuit has room for 250 shelters" {
   var town = Town(List.filled(250, "main"))
   expect town.describe(250, shelter_at(250)) fails error.Error { status: 409, .. }
