@@ -5,6 +5,7 @@
 - **Does the last bus differ by weekday?** A shelter has one timetable for every day. Enter the earliest first bus and the latest last bus of the week.
 - **Is "passenger hours spent in darkness" the total so far, or the rate?** We rank by the total since the shelter went dark, so a quiet stop reaches the top in the end.
 - **What becomes of the lamp repair of a shelter that's been taken down?** It can never report normal current. So the repair stays open, but is off the crew's list while the shelter is out of service.
+- **Should a circuit wait longer where a shelter already has a power repair?** Today the others need only be quiet for half of `SILENT_AFTER`. So if there's just one other, one lost report can turn the power repair into a circuit repair. Its next report closes that, and the power repair is then off the list for `SILENT_AFTER`.
 
 ## Rules that must always hold
 1. A sensor judged faulty never influences its neighbors' switching times.
@@ -22,7 +23,7 @@
 - Lamps go off at the almanac's sunrise, whatever the sensors say, and are off from 15 minutes after the last bus until 15 before the first.
 - A normal current is 70% to 130% of `rated_ma`. A lamp repair opens once the current has been wrong for ten minutes while the lamp was told to be on. A lamp that's on when it shouldn't be isn't reported.
 - "At night" means between the almanac's sunset and sunrise, so no sensor can close a lamp repair.
-- Passenger hours are boardings times the wait, between sunset and sunrise while buses run, by the figures that the shelter has now. A lamp with any wrong current counts as dark until its repair closes, even through a spell out of service. Ties go to the repair that will cost more in the next 24 hours, and then to the older.
+- Passenger hours are boardings times the wait, between sunset and sunrise while buses run and for 15 minutes on each side, by the figures that the shelter has now. A lamp with any wrong current counts as dark until its repair closes, even through a spell out of service. Ties go to the repair that will cost more in the next 24 hours, and then to the older.
 - A sensor is judged once a day, at its first report after 14:00 solar time, against trusted neighbors that saw at least 500 lux at midday that same day. It's faulty after two odd days running, on the word of most of them and at least two. A day on which it can't be judged is skipped. So a shelter with fewer than two neighbors never gets a sensor repair, and nor do sensors that all fail alike.
 - A day is odd if the sensor stayed bright after midnight (`stuck`), was dark at midday with under 1% of the neighbors' light (`dead`), or got under half its usual share of the light (`dirty`). A sensor that reads brighter than usual by day isn't faulty.
 - Shade takes seven good days to learn. After that it follows more light by 1% a day and less by 0.2%, so a tree that comes into leaf may be reported as dirt.

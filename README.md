@@ -41,10 +41,17 @@ After ten seconds of silence, its circuit is on the list:
 | `GET /healthz` | Anyone | Says that the server is up |
 
 ## What's proved
-- Whatever a shelter's faulty neighbors have read, it gets the same dusk, and its own sensor is judged the same. Finding the neighbors, judging who is faulty and passing that dusk to the schedule are only tested.
-- An agreed dusk is the median of the votes, or sunset if there are fewer than two. Whatever it is, the part of a night from half an hour after sunset to sunrise in which buses run is lit. Working out the sun's and the buses' times, and joining the nights into a reply, are only tested.
-- When a circuit is checked and all its shelters are silent, it gets one repair, and none of them has a power repair of its own. Shelters that all went quiet within half of `SILENT_AFTER` never get their own, even briefly, and no silent shelter is overlooked. That the check runs on time, and copying its repair to the crew's list, are only tested.
-- No route or job closes a lamp repair unless that shelter has just reported 70% to 130% of its rated current between sunset and sunrise. The store also checks that on every change. When the sun sets, and that the route does close the repair on such a report, are only tested.
-- The repair list is in order of passenger hours. That every open repair is on it is only tested, and so is counting the hours, against a count by the minute.
+The numbers are those of the rules in NOTES.md. The proofs are about calls that return, and take the store's word for what it saves.
 
-That a controller changes only its own shelter and circuit is checked on every change. Learning shade, opening sensor and lamp repairs, who may call each route, and surviving crashes are tested, on simulated streets and not real ones.
+1. **Faulty sensors.** Whatever the other shelters' faulty sensors have read, a report is answered with the same times, and leaves its own sensor the same for later reports. An agreed dusk is the median of the votes, or sunset if there are fewer than two. Finding the neighbors, judging who is faulty, and that the reply follows the agreed dusk are only tested.
+2. **Silent circuits.**
+   - Once a circuit whose shelters are all silent has been checked, the crew's list has one repair for its power, which names every one of them. A circuit's shelters are exactly those in service that the office put on it.
+   - Shelters without a power repair never get their own, even briefly, if they all went quiet within half of `SILENT_AFTER`. A check overlooks no silent shelter.
+   - A check opens a circuit's repair just when one shelter is silent, and each that has no power repair has been quiet for half of `SILENT_AFTER`. Until then, another check is due by the time that all of them could be silent. A report closes its shelter's power repair and its circuit's.
+   - That a check runs when it's due, and that a moved shelter keeps its silence, are only tested.
+3. **Lamp repairs.** No route or job closes one unless that shelter has just reported 70% to 130% of its rated current between sunset and sunrise, and such a report does close it. The store also checks the first half on every change. When the sun sets and rises, and when a lamp repair opens, are only tested.
+4. **Light for passengers.** Whatever any sensor has said, the reply to a report has the lamp on from half an hour after sunset until sunrise, between the first bus and the last, from now to the end of tomorrow night. The code that takes in a report refuses only a shelter that's out of service. The sun's times, turning a timetable's local times into instants, and looking at enough days of it are only tested, in six time zones and as their clocks change. So is switching the lamp off.
+5. **The list.** It's in order of passenger hours, then of the next 24 hours' cost, and then of age. Every open repair of a shelter in service is on it. Counting the hours is only tested, against a count by the minute. So are the parts, that nothing else is listed, and that `GET /repairs` sends that list.
+6. **Controllers.** A report changes only its own shelter's sensor and lamp, and that shelter's circuit. For every route, the store checks that on each change that a controller makes. Finding the shelter that a key belongs to is only tested.
+
+These are only tested too: learning shade, who may call each route, that a controller's key is never stored, logged or shown again, and surviving crashes. All of the tests use simulated streets, and not real ones.
