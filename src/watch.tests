@@ -143,6 +143,27 @@ test "deep shade on dull days isn't a dead sensor" {
   expect town.repairs() == []
 }
 
+test "a dead sensor that reads a little stays listed as dead through a dull day" {
+  var town = if each(false, true) { settled_street() } else { street() }
+  town.stops[2].stuck_lux = 20
+  town.run_for(48h)
+  expect town.repairs() == ["sensor dead s2"]
+  town.sky_percent = 5
+  town.run_for(24h)
+  expect town.repairs() == ["sensor dead s2"]
+}
+
+test "a dull day between two bright ones doesn't hide a dead sensor" {
+  var town = street()
+  town.stops[2].stuck_lux = 20
+  for sky_percent in [100, 5, 100] {
+    town.sky_percent = sky_percent
+    town.run_for(24h)
+  }
+
+  expect town.repairs() == ["sensor dead s2"]
+}
+
 test "a stuck sensor isn't cleared by a night that its neighbors missed" {
   var town = Town(["a", "b", "b"])
   town.stops[0].stuck_lux = 30_000
