@@ -35,6 +35,16 @@ pub fn Sensor.new() -> Sensor { Sensor {} }
 pub fn Sensor.is_faulty(self) -> Bool { @repair is not none }
 
 pub fn Sensor.observe(edit self, place: Position, lux: Lux, trusted: [Neighbor], now: Moment) {
+  // A faulty sensor isn't cleared, or put down to dirt, until it has told night from day.
+  claim if old @repair is some(before) and not tells_night_from_day(@today) {
+    @repair is some(after) and (after.symptom != :dirty or before.symptom == :dirty)
+  }
+
+  // Whatever the weather, a day on which it's dark at midday never counts in its favor.
+  claim if @today.midday_lux() is some(midday) and midday < dark_lux {
+    identical(@shade, old @shade) and (@was_odd or not old @was_odd)
+  }
+
   sample = Sample { at: now, lux }
   if not @is_faulty()
       and @last is some(before)
@@ -56,6 +66,10 @@ pub fn Sensor.observe(edit self, place: Position, lux: Lux, trusted: [Neighbor],
     @is_judged_today = true
     @judge(trusted, now)
   }
+}
+
+spec fn tells_night_from_day(day: Day) -> Bool {
+  day.darkest is some(night) and day.midday_lux() is some(midday) and night < dark_lux <= midday
 }
 
 // The sensor's vote on tonight's dusk: what it saw tonight, or until then what it saw last night.

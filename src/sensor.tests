@@ -144,3 +144,28 @@ test "the usual light is forgotten when the neighbors that it was learned from a
   sensor.play_day(7, 10_000, others)
   expect settled().shade.usual_percent() == 100 and sensor.shade.usual_percent() is none
 }
+
+type DarkLux = Int where 0 <= it < 70
+type Sky = dark | dull | bright
+type Skies = List<Sky> where it.size <= 20
+
+table midday_under(sky: Sky) -> Lux {
+  :dark   => 400
+  :dull   => 600
+  :bright => 20_000
+}
+
+test "in any weather, a sensor that sees nothing is listed as dead from its second bright day on" (
+  lux: DarkLux,
+  skies: Skies,
+  has_learned_shade: Bool,
+) {
+  var sensor = if has_learned_shade { settled() } else { Sensor() }
+  for day, sky in skies {
+    midday = midday_under(sky)
+    sensor.play_day(7 + day, lux, neighbors_on(7 + day, [midday, midday]), at_night: lux)
+    if skies[..day + 1].count(past => past is :bright) >= 2 {
+      expect sensor.repair?.symptom == :dead
+    }
+  }
+}
