@@ -99,7 +99,13 @@ fn Sensor.judge(edit self, trusted: [Neighbor], now: Moment) {
   if witnesses.size < standard.witnesses { return }
   middays = diagnosis.middays(witnesses)
 
+  // On a dull day a dead sensor may look like a dirty one, or like a good one in deep shade.
+  saw_daylight = lux >= dark_lux
+  follows_the_light = saw_daylight and @today.went_dark()
+
   if diagnosis.symptom_of(@today, lux, @shade, witnesses, standard) is some(symptom) {
+    if @is_faulty() and symptom is :dirty and not follows_the_light { return }
+
     // One odd day may be a parked truck.
     if @is_faulty() or @was_odd {
       @sighting = none
@@ -107,11 +113,11 @@ fn Sensor.judge(edit self, trusted: [Neighbor], now: Moment) {
     }
 
     @was_odd = true
-  } else if not @is_faulty() {
+  } else if not @is_faulty() and saw_daylight {
     @was_odd = false
     @shade.forget_all_but(trusted.map(neighbor => copy neighbor.id))
     @shade.learn(lux, middays)
-  } else if @today.went_dark() and @shade.can_compare(middays) {
+  } else if follows_the_light and @shade.can_compare(middays) {
     // It's cleared only by a day that would have shown each symptom.
     @was_odd = false
     @repair = none
