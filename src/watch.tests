@@ -89,6 +89,17 @@ test "shade and a dull day aren't faults, but two days of dirt are, until it's c
   expect town.repairs() == []
 }
 
+test "a dirty sensor isn't cleared when one of its two neighbors gets dirty too" {
+  var town = Town(["main", "main", "main"])
+  town.run_to("08T00:00")
+  town.stops[0].light_percent = 10
+  town.run_to("10T00:00")
+  expect town.repairs() == ["sensor dirty s0"]
+  town.stops[1].light_percent = 10
+  town.run_to("20T00:00")
+  expect town.repairs() == ["sensor dirty s0"]
+}
+
 test "one odd day at a time is no fault" {
   var town = settled_street()
   for (percent, end) in [(10, "09T00:00"), (100, "10T00:00"), (10, "11T00:00")] {
