@@ -169,3 +169,23 @@ test "in any weather, a sensor that sees nothing is listed as dead from its seco
     }
   }
 }
+
+type Percent = Int where 10 <= it <= 100
+type Percents = List<Percent> where 1 <= it.size <= 8
+
+test "a faulty sensor is cleared just when most of its neighbors find it clean" (
+  own: Percent,
+  others: Percents,
+  was_dead: Bool,
+) {
+  var sensor = Sensor()
+  for day in 0..9 {
+    lux = if day < 7 { 10_000 } else if was_dead { 0 } else { 1_000 }
+    sensor.play_day(day, lux, neighbors_on(day, [10_000; 8]))
+  }
+
+  expect sensor.is_faulty()
+  sensor.play_day(9, 100 * own, neighbors_on(9, others.map(percent => 100 * percent)))
+  find_it_clean = others.count(other => 100 * own >= 70 * other)
+  expect sensor.repair?.symptom == if 2 * find_it_clean > others.size { none } else { :dirty }
+}
