@@ -27,7 +27,7 @@
 - A sensor is judged once a day, at its first report after 14:00 solar time, against trusted neighbors that saw at least 500 lux at midday that same day. It's faulty after two odd days running, on the word of most of them and at least two. A day on which it can't be judged is skipped, as is one on which it's dark at midday but not odd. So a shelter with fewer than two neighbors never gets a sensor repair, and nor do sensors that all fail alike.
 - A day is odd if the sensor stayed bright after midnight (`stuck`), was dark at midday with under 1% of the neighbors' light (`dead`), or got under half its usual share of the light (`dirty`). A sensor that reads brighter than usual by day isn't faulty.
 - Shade takes seven good days to learn. After that it follows more light by 1% a day and less by 0.2%, so a tree that comes into leaf may be reported as dirt.
-- A sensor repair closes after one whole good day: dark after midnight, and at midday at least 70 lux and 70% of the usual light. Until the sensor tells night from day like that, `dead` or `stuck` doesn't change to `dirty`. It counts no passenger hours.
+- A sensor repair closes after one whole good day: dark after midnight, and at midday at least 70 lux, and 70% of the usual light by the word of more than half of its neighbors. Until the sensor tells night from day like that, `dead` or `stuck` doesn't change to `dirty`. It counts no passenger hours.
 - A shelter is silent after `SILENT_AFTER` without a report, counted from when it was put in service if it has never reported. It's taken to have been dark since it was last heard from.
 - A circuit's repair opens between half of `SILENT_AFTER` and all of it after the last report from any of its shelters: 15 to 30 minutes by default. It opens at the first check that finds one shelter silent and the others quiet for half as long. A check is due when a shelter without a power repair could fall silent, and when the office adds or removes one. So where a shelter already has a power repair, the circuit's may open anywhere in that range, by when a check happens to be due.
 - Shelters go silent "together" if their last reports are within half of `SILENT_AFTER`. If they're further apart, the first may get power repairs of their own until the circuit's opens.

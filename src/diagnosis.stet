@@ -42,12 +42,13 @@ pub fn Day.as_witness(self, neighbor: Str) -> Witness? {
 }
 
 // It takes more to accuse a sensor than to keep it accused, so that one near the line doesn't flip.
-pub table Standard | witnesses: Int | least_percent: Int {
-  accuse           | 2              | 50
-  keep             | 1              | 70
+// When the witnesses are evenly split, it stays as it was.
+pub table Standard | witnesses: Int | least_percent: Int | half_is_enough: Bool {
+  accuse           | 2              | 50                 | false
+  keep             | 1              | 70                 | true
 }
 
-// What most of the witnesses show to be wrong with a sensor that read `lux` at midday.
+// What enough of the witnesses show to be wrong with a sensor that read `lux` at midday.
 pub fn symptom_of(
   day: Day,
   lux: Lux,
@@ -68,7 +69,8 @@ pub fn symptom_of(
 }
 
 fn Standard.is_met(self, agreeing: Int, asked: Int) -> Bool {
-  agreeing >= @witnesses and 2 * agreeing > asked
+  agreeing >= @witnesses
+    and if @half_is_enough { 2 * agreeing >= asked } else { 2 * agreeing > asked }
 }
 
 pub fn middays(witnesses: [Witness]) -> List<Midday> {
