@@ -58,6 +58,15 @@ test "beside a power repair, a circuit's opens 15 to 30 minutes after the rest g
   expect second.strip_suffix(": circuit")?.to_int() is some(opened) and 15 <= opened - last <= 30
 }
 
+// Reports are ten minutes apart, and those after the lost one are a minute late.
+test "beside a power repair, one lost report doesn't bring the circuit down" {
+  lost = each(4..10)
+  var reports = List<(Int, Str)>()
+  for round in 0..lost { reports.push((10 * round, "c")) }
+  for round in (lost + 1)..18 { reports.push((10 * round + 1, "c")) }
+  expect play(reports, 180) == ["30: a b"]
+}
+
 // The check at 30 minutes makes the next one due at 60.
 test "where it opens in that range depends on when a check is due" {
   expect after_a_power_repair(45) == ["30: a", "60: circuit"]
