@@ -131,6 +131,14 @@ pub fn Circuit.check(edit self, silent_after: Duration, started: Moment, now: Mo
     }
   }
 
+  // While the shelters that aren't on the list are at worst late, the list stays as it is.
+  claim if (any _, was in before { was.repair_opened_at is none }) and every _, was in before {
+    was.repair_opened_at is not none or now - was.quiet_since < silent_after
+  } {
+    @repair_opened_at == old @repair_opened_at
+      and every id, was in before { @members.get(id) == was }
+  }
+
   // Until the circuit has a repair, another check is due by the time that all of its shelters could
   // be silent, and by the time that any could need a repair of its own.
   claim if before.size > 0 and @repair_opened_at is none {
