@@ -5,7 +5,7 @@
 - **Does the last bus differ by weekday?** A shelter has one timetable for every day. Enter the earliest first bus and the latest last bus of the week.
 - **Is "passenger hours spent in darkness" the total so far, or the rate?** We rank by the total since the shelter went dark, so a quiet stop reaches the top in the end.
 - **What becomes of the lamp repair of a shelter that's been taken down?** It can never report normal current. So the repair stays open, but is off the crew's list while the shelter is out of service.
-- **Should a circuit wait longer where a shelter already has a power repair?** Today the others need only be quiet for half of `SILENT_AFTER`. So if there's just one other, one lost report can turn the power repair into a circuit repair. Its next report closes that, and the power repair is then off the list for `SILENT_AFTER`.
+- **Should a circuit's repair wait until every shelter is silent?** Today, when one falls silent, the others need only have been quiet for half of `SILENT_AFTER`. So if there's just one other, and it loses a report at that moment, the circuit gets a repair. Its next report closes that, and the power repair comes `SILENT_AFTER` later. Waiting would end this, and list a real power cut up to 15 minutes later.
 
 ## Rules that must always hold
 1. A sensor judged faulty never influences its neighbors' switching times.
@@ -29,7 +29,7 @@
 - Shade takes seven good days to learn. After that it follows more light by 1% a day and less by 0.2%, so a tree that comes into leaf may be reported as dirt.
 - A sensor repair closes after one whole good day: dark after midnight, and at midday at least 70 lux, and 70% of the usual light by the word of more than half of its neighbors. Until the sensor tells night from day like that, `dead` or `stuck` doesn't change to `dirty`. It counts no passenger hours.
 - A shelter is silent after `SILENT_AFTER` without a report, counted from when it was put in service if it has never reported. It's taken to have been dark since it was last heard from.
-- A circuit's repair opens between half of `SILENT_AFTER` and all of it after the last report from any of its shelters: 15 to 30 minutes by default. It opens at the first check that finds one shelter silent and the others quiet for half as long. A check is due when a shelter without a power repair could fall silent, and when the office adds or removes one. So where a shelter already has a power repair, the circuit's may open anywhere in that range, by when a check happens to be due.
+- A circuit's repair opens between half of `SILENT_AFTER` and all of it after the last report from any of its shelters: 15 to 30 minutes by default. It opens when a shelter without a power repair falls silent, and the others have been quiet for half as long. It also opens if the office leaves a circuit with only silent shelters.
 - Shelters go silent "together" if their last reports are within half of `SILENT_AFTER`. If they're further apart, the first may get power repairs of their own until the circuit's opens.
 - A circuit's repair takes the place of its shelters' power repairs, but not of lamp or sensor repairs. A circuit of one shelter gets a circuit repair.
 - A shelter that's moved to another circuit takes its silence and its passenger hours with it.

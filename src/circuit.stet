@@ -90,11 +90,15 @@ pub fn Circuit.check(edit self, silent_after: Duration, started: Moment, now: Mo
     @repair_opened_at is not none
   }
 
-  // It gets one sooner only if a shelter is silent, which may be one that has its own repair
+  // It gets one sooner only if a shelter has newly fallen silent, or each has its own repair
   // already, and those that have none have been quiet for half as long.
+  spec are_all_listed = every _, member in before { member.repair_opened_at is not none }
   claim if old @repair_opened_at is none {
     (@repair_opened_at is not none)
-      == ((any _, member in before { now - max(member.quiet_since, counted_from) >= silent_after })
+      == ((any _, member in before {
+        (member.repair_opened_at is none or are_all_listed)
+          and now - max(member.quiet_since, counted_from) >= silent_after
+      })
         and every _, member in before {
           member.repair_opened_at is not none
             or now - max(member.quiet_since, counted_from) >= silent_after / 2
@@ -132,7 +136,7 @@ pub fn Circuit.check(edit self, silent_after: Duration, started: Moment, now: Mo
   }
 
   // While the shelters that aren't on the list are at worst late, the list stays as it is.
-  claim if (any _, was in before { was.repair_opened_at is none }) and every _, was in before {
+  claim if not are_all_listed and every _, was in before {
     was.repair_opened_at is not none or now - was.quiet_since < silent_after
   } {
     @repair_opened_at == old @repair_opened_at
@@ -176,19 +180,22 @@ pub fn Circuit.check(edit self, silent_after: Duration, started: Moment, now: Mo
 
 fn Member.quiet_for(self, from: Moment, now: Moment) -> Duration { now - max(@quiet_since, from) }
 
+// The members whose silence would be news. If each has a repair of its own, they're all still
+// watched, or they would never become one repair.
+fn watched(members: Map<Text, Member>) -> List<Member> {
+  unlisted = members.values().filter(member => member.repair_opened_at is none)
+  if unlisted.is_empty() { members.values() } else { unlisted }
+}
+
 // Controllers report at different moments, so they don't all reach `silent_after` together. When
 // the first does, it's enough that the others are half way there.
 fn is_down(members: Map<Text, Member>, silent_after: Duration, from: Moment, now: Moment) -> Bool {
-  members.any((_, member) => member.quiet_for(from, now) >= silent_after)
+  watched(members).any(member => member.quiet_for(from, now) >= silent_after)
     and members.all((_, member) => {
       member.repair_opened_at is not none or member.quiet_for(from, now) >= silent_after / 2
     })
 }
 
-// If every member has a repair of its own and the circuit isn't down, the count has started again
-// since they got them. It's still to be checked, or they would never become one repair.
 fn next_deadline(members: Map<Text, Member>, silent_after: Duration, from: Moment) -> Moment? {
-  var watched = members.values().filter(member => member.repair_opened_at is none)
-  if watched.is_empty() { watched = members.values() }
-  watched.map(member => max(member.quiet_since, from) + silent_after).min()
+  watched(members).map(member => max(member.quiet_since, from) + silent_after).min()
 }

@@ -45,17 +45,11 @@ test "a shelter's own repair is folded into its circuit's, and comes back if it 
 }
 
 // The shelter a never reports. The others do every five minutes, and for the last time at `last`.
-fn after_a_power_repair(last: Int) -> List<Text> {
+test "beside a power repair, a circuit's opens 30 minutes after the rest go quiet" {
+  last = each(30..120)
   var reports = List<(Int, Str)>()
   for minute in (last % 5)..=last by 5 { reports.append([(minute, "b"), (minute, "c")]) }
-  play(reports, last + 60)
-}
-
-test "beside a power repair, a circuit's opens 15 to 30 minutes after the rest go quiet" {
-  last = each(30..120)
-  [first, second] = after_a_power_repair(last) else panic("the list should change twice")
-  expect first == "30: a"
-  expect second.strip_suffix(": circuit")?.to_int() is some(opened) and 15 <= opened - last <= 30
+  expect play(reports, last + 60) == ["30: a", "{last + 30}: circuit"]
 }
 
 // Reports are ten minutes apart, and those after the lost one are a minute late.
@@ -65,12 +59,6 @@ test "beside a power repair, one lost report doesn't bring the circuit down" {
   for round in 0..lost { reports.push((10 * round, "c")) }
   for round in (lost + 1)..18 { reports.push((10 * round + 1, "c")) }
   expect play(reports, 180) == ["30: a b"]
-}
-
-// The check at 30 minutes makes the next one due at 60.
-test "where it opens in that range depends on when a check is due" {
-  expect after_a_power_repair(45) == ["30: a", "60: circuit"]
-  expect after_a_power_repair(50) == ["30: a", "80: circuit"]
 }
 
 test "shelters whose last reports are over 15 minutes apart become one repair after the later" {
