@@ -102,6 +102,14 @@ test "a controller's report is answered with its switching times" {
   })
 }
 
+test "a report in the morning is answered to the end of tomorrow night" {
+  with_server(() => {
+    reply = send(install(0), 20_000, 0)
+    expect reply.int_at("periods.size") == 4
+    expect reply.text_at("periods.3.off").starts_with("2027-03-03T06:41:")
+  })
+}
+
 // From 28 March, London is an hour ahead of UTC.
 test "in summer time, a lamp is on for the first bus and off after the last" {
   with_server(() => {
