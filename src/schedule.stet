@@ -122,12 +122,15 @@ spec fn needs_light(shelter: Shelter, local: Zone, number: Int, time: Moment) ->
   time - night.sunset >= 30m and time < night.sunrise and buses_run(shelter, local, night, time)
 }
 
-// The same, for a time from `now` to the end of tomorrow night.
+// The same, for a time from `now` to the end of tomorrow night. A night that's over isn't one of
+// the two.
 pub spec fn needs_light_ahead(shelter: Shelter, local: Zone, now: Moment, time: Moment) -> Bool {
-  tonight = sun.night_of(shelter.position, now)
+  latest = sun.night_of(shelter.position, now)
+  is_over = sun.night(shelter.position, latest).sunrise <= now
   now <= time
-    and (needs_light(shelter, local, tonight, time)
-      or needs_light(shelter, local, tonight + 1, time))
+    and (needs_light(shelter, local, latest, time)
+      or needs_light(shelter, local, latest + 1, time)
+      or (is_over and needs_light(shelter, local, latest + 2, time)))
 }
 
 // The switching times from now to the end of tomorrow night, so that a controller which loses its

@@ -119,6 +119,24 @@ test "in any zone, nobody waits in the dark for a day after the last reply" (
   for hours in 0..24 { check_lit(city, local, first, last, now, now + 1h * hours) }
 }
 
+test "whenever it's sent, a reply lasts until the second sunrise from then" (
+  position: Position,
+  minute: MinuteOfYear,
+) {
+  now = at("2027-01-01T00:00") + 1m * minute
+  shelter = Shelter { ..with_buses("04:00", "04:00"), position }
+  periods = switching_times(shelter, london(), 0, now)
+  today = sun.day_of(position, now)
+  nights = List.filled_by(6, i => sun.night(position, today - 2 + i))
+  for night in nights.filter(night => now < night.sunrise).first_items(2) {
+    if night.sunset < night.sunrise {
+      expect periods.any(
+        period => period.on <= max(now, night.sunset) and night.sunrise <= period.off
+      )
+    }
+  }
+}
+
 test "nobody waits in the dark as the clocks change" {
   city = each(City.london, :tromso, :santiago, :st_johns, :lord_howe)
   local = city.zone()
