@@ -142,7 +142,8 @@ pub fn switching_times(shelter: Shelter, local: Zone, delay: Delay, now: Moment)
     }
   }
 
-  tonight = sun.night_of(shelter.position, now)
+  latest = sun.night_of(shelter.position, now)
+  tonight = if now < sun.night(shelter.position, latest).sunrise { latest } else { latest + 1 }
   var periods = List<Period>()
   add_night(edit periods, shelter, local, tonight, delay, now)
   add_night(edit periods, shelter, local, tonight + 1, delay, now)

@@ -22,7 +22,8 @@ pub fn day_of(place: Position, time: Moment) -> Int {
 // The solar midnight at which a day begins.
 pub fn start_of(place: Position, day: Int) -> Moment { Moment.epoch() + 24h * day - lead(place) }
 
-// The night that belongs to a time. That changes when the sun is highest.
+// The night that belongs to a time. That changes when the sun is highest, so in the morning it's
+// the one that's over.
 pub fn night_of(place: Position, time: Moment) -> Int {
   day = day_of(place, time)
   (noon, _) = noon_and_half_day(place, day)
