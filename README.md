@@ -49,7 +49,7 @@ The numbers are those of the rules in NOTES.md. The proofs are about calls that 
    - Shelters without a power repair never get their own, even briefly, if they all went quiet within half of `SILENT_AFTER`. A check overlooks no silent shelter.
    - A check opens a circuit's repair just when one shelter has newly fallen silent, or all have power repairs, and each that has none has been quiet for half of `SILENT_AFTER`. So while the shelters without one are at worst late, a check changes no repair. Until the circuit's opens, another check is due by the time that all of them could be silent. A report closes its shelter's power repair and its circuit's.
    - That a check runs when it's due, and that a moved shelter keeps its silence, are only tested.
-3. **Lamp repairs.** No route or job closes one unless that shelter has just reported 70% to 130% of its rated current between sunset and sunrise, and such a report does close it. The store also checks the first half on every change. When the sun sets and rises, and when a lamp repair opens, are only tested.
+3. **Lamp repairs.** No route or job closes one without saving, at that moment, a current of 70% to 130% of the rating between sunset and sunrise. A report saves the current that it was sent, and such a report does close it. That only the shelter's own controller saves a current isn't proved, but the store checks it on every change. When the sun sets and rises, and when a lamp repair opens, are only tested.
 4. **Light for passengers.** Whatever any sensor has said, the reply to a report has the lamp on from half an hour after sunset until sunrise, between the first bus and the last, from now to the end of tomorrow night. The code that takes in a report refuses only a shelter that's out of service. The sun's times, turning a timetable's local times into instants, and looking at enough days of it are only tested, in six time zones and as their clocks change. So is switching the lamp off.
 5. **The list.** It's in order of passenger hours, then of the next 24 hours' cost, and then of age. Every open repair of a shelter in service is on it. Counting the hours is only tested, against a count by the minute. So are the parts, that nothing else is listed, and that `GET /repairs` sends that list.
 6. **Controllers.** A report changes only its own shelter's sensor and lamp, and that shelter's circuit. For every route, the store checks that on each change that a controller makes. Finding the shelter that a key belongs to is only tested.

@@ -92,6 +92,9 @@ pub State is saved_state.Stored {
         and keys.all_changes(before.keys, (_, _, _) => false)
 
       tx.guard_rule("a controller speaks only for its own shelter", only_its_own)
+    } else {
+      only_added = lamps.all_changes(before.lamps, (_, was, _) => was is none)
+      tx.guard_rule("only a controller says how a lamp is", only_added)
     }
 
     closed_by_report = lamps.all_changes(before.lamps, (id, was, is_now) => {

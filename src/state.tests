@@ -10,7 +10,7 @@ fn is_allowed(
   before: State,
   make_edit: fn(edit State),
   now: Moment = night,
-  caller: Str = "",
+  caller: Str = "shelter:s0",
 ) -> Bool {
   var after = copy before, tx = saved_state.fake_tx(caller, now)
   make_edit(edit after)
@@ -21,8 +21,8 @@ fn is_allowed(
 test "a shelter is never removed" {
   var before = State {}
   before.shelters.insert("s0", shelter_at(0))
-  expect is_allowed(before, state => state.shelters.put("s0", shelter_at(1)))
-  expect not is_allowed(before, state => state.shelters.remove("s0"))
+  expect is_allowed(before, state => state.shelters.put("s0", shelter_at(1)), caller: "olga")
+  expect not is_allowed(before, state => state.shelters.remove("s0"), caller: "olga")
 }
 
 // A lamp with no repair, whose last report was this.
@@ -37,10 +37,9 @@ test "a lamp repair closes only on normal current at night" {
   town.stops[0].lamp_ma = 0
   town.run_to("01T06:00")
   noon = at("2027-03-01T12:00")
-  expect is_allowed(town.state, state => state.lamps.put("s0", lamp_after(Current {
-    at: night,
-    ma: 400,
-  })))
+  mended = lamp_after(Current { at: night, ma: 400 })
+  expect is_allowed(town.state, state => state.lamps.put("s0", mended))
+  expect not is_allowed(town.state, state => state.lamps.put("s0", mended), caller: "olga")
 
   (now, current) = each(
     (night, Current { at: night, ma: 100 }),
@@ -56,7 +55,7 @@ test "a lamp repair closes only on normal current at night" {
 fn controller_may(make_edit: fn(edit State)) -> Bool {
   var town = Town(["east", "west"])
   town.run_to("01T00:10")
-  is_allowed(town.state, make_edit, caller: "shelter:s0")
+  is_allowed(town.state, make_edit)
 }
 
 test "a controller speaks only for its own shelter" {

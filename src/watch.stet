@@ -103,6 +103,12 @@ pub fn report(
       }
   }
 
+  // The current that's saved, which is what the store's rule on lamp repairs goes by, is the one
+  // that was reported.
+  claim if succeeds {
+    state.lamps.row(id)?.last == Current { at: now, ma: reading.lamp_ma }
+  }
+
   shelter = error.found(state.shelters.get(id))
   if not shelter.in_service { fail error.conflict(code: "out_of_service") }
   nearby = sensors_of(state, neighbors.of(state.shelters, id, shelter.position))
