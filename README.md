@@ -34,23 +34,24 @@ After ten seconds of silence, its circuit is on the list:
 |-|-|-|
 | `PUT /shelters/:id` | Office | Adds or replaces a shelter. It may also have a `sensor_part`, and `"in_service": false` takes it out of the watch. There's room for 10,000, and 250 on a circuit |
 | `POST /shelters/:id/key` | Office | Issues the controller's key, which is shown once and replaces the old one |
-| `POST /reports` | Controller | Takes a reading, every five to ten minutes, day and night. The reply has the time, and the `periods` in which the lamp should be on, to the end of tomorrow night, which is the second sunrise from now |
+| `POST /reports` | Controller | Takes a reading, every five to ten minutes, day and night. `lux` and `lamp_ma` are whole numbers from 0 to 1,000,000. The reply has the time, and the `periods` in which the lamp should be on, to the end of tomorrow night, which is the second sunrise from now |
 | `GET /repairs` | Crew, office | Lists the open repairs, worst first. A `kind` is `lamp`, `sensor`, `power` or `circuit`. Nobody closes one by hand: it goes when the reports show that it's mended |
 | `GET /shelters`, `GET /shelters/:id` | Crew, office | Shows shelters, with their neighbors, usual light and last current. The list takes `limit`, and the last page's `next` as `from` |
-| `POST /shelters/:id/relearn-shade` | Crew, office | For a sensor that was reported dirty, but is under new shade |
+| `POST /shelters/:id/relearn-shade` | Crew, office | For a sensor that's clean and working but still listed, because its shade or its neighbors have changed |
 | `GET /healthz` | Anyone | Says that the server is up |
 
 ## What's proved
 The numbers are those of the rules in NOTES.md. The proofs are about calls that return, and take the store's word for what it saves.
 
-1. **Faulty sensors.** Whatever the other shelters' faulty sensors have read, a report is answered with the same times, and leaves its own sensor the same for later reports. An agreed dusk is the median of the votes, or sunset if there are fewer than two. Finding the neighbors, judging who is faulty, and that the reply follows the agreed dusk are only tested.
+1. **Faulty sensors.** Whatever the other shelters' faulty sensors have read, a report is answered with the same times, and leaves its own sensor the same for later reports. An agreed dusk is the median of the votes, or sunset if there are fewer than two. A faulty sensor is never cleared by a day on which it wasn't dark at night and light at midday. Finding the neighbors, the rest of judging who is faulty, and that the reply follows the agreed dusk are only tested.
 2. **Silent circuits.**
    - Once a circuit whose shelters are all silent has been checked, the crew's list has one repair for its power, which names every one of them. A circuit's shelters are exactly those in service that the office put on it.
    - Shelters without a power repair never get their own, even briefly, if they all went quiet within half of `SILENT_AFTER`. A check overlooks no silent shelter.
-   - A check opens a circuit's repair just when one shelter has newly fallen silent, or all have power repairs, and each that has none has been quiet for half of `SILENT_AFTER`. So while the shelters without one are at worst late, a check changes no repair. Until the circuit's opens, another check is due by the time that all of them could be silent. A report closes its shelter's power repair and its circuit's.
+   - While some shelters have no power repair, a check opens the circuit's just when one of those is silent, and the rest of them have been quiet for half of `SILENT_AFTER`. If none of them is silent, it changes no repair.
+   - Until a circuit has a repair, another check is due by the time that all of its shelters could be silent. A report closes its shelter's power repair and its circuit's.
    - That a check runs when it's due, and that a moved shelter keeps its silence, are only tested.
 3. **Lamp repairs.** No route or job closes one without saving, at that moment, a current of 70% to 130% of the rating between sunset and sunrise. A report saves the current that it was sent, and such a report does close it. That only the shelter's own controller saves a current isn't proved, but the store checks it on every change. When the sun sets and rises, and when a lamp repair opens, are only tested.
-4. **Light for passengers.** Whatever any sensor has said, the reply to a report has the lamp on from half an hour after sunset until sunrise, between the first bus and the last, from now to the end of tomorrow night. The code that takes in a report refuses only a shelter that's out of service. The sun's times, turning a timetable's local times into instants, and looking at enough days of it are only tested, in six time zones and as their clocks change. So is switching the lamp off.
+4. **Light for passengers.** Whatever any sensor has said, the reply to a report has the lamp on from half an hour after sunset until sunrise, between the first bus and the last, from now to the end of tomorrow night. A report whose numbers are in range is refused by this code only if its shelter is out of service. The sun's times, turning a timetable's local times into instants, and looking at enough days of it are only tested, in six time zones and as their clocks change. So is switching the lamp off.
 5. **The list.** It's in order of passenger hours, then of the next 24 hours' cost, and then of age. Every open repair of a shelter in service is on it. Counting the hours is only tested, against a count by the minute. So are the parts, that nothing else is listed, and that `GET /repairs` sends that list.
 6. **Controllers.** A report changes only its own shelter's sensor and lamp, and that shelter's circuit. For every route, the store checks that on each change that a controller makes. Finding the shelter that a key belongs to is only tested.
 
