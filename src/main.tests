@@ -52,6 +52,11 @@ fn send(controller: TestClient, lux: Int, lamp_ma: Int) -> Reply {
   controller.post("/reports", json.object().put("lux", lux).put("lamp_ma", lamp_ma).finish())
 }
 
+// Sends `lux` just as it's written, with the lamp off.
+fn send_lux(controller: TestClient, lux: Str) -> Reply {
+  controller.post("/reports", "\{\"lux\":{lux},\"lamp_ma\":0}")
+}
+
 test "a shelter survives a crash" {
   with_server(() => {
     expect put("s0", shelter_at(0)).status() == 201
@@ -285,6 +290,32 @@ test "a circuit that goes silent gets one repair, which outlasts a restart" {
     expect listed_kinds() == ["circuit"]
     _ = send(controllers[1], 20_000, 0)
     expect listed_kinds() == []
+  })
+}
+
+test "a controller that can't read its sensor gets its times, and a sensor repair after an hour" {
+  with_server(() => {
+    move_clock(3h)
+    controller = install(0)
+    others = List.filled_by(each(0, 2), i => install(i + 1))
+    for round in 0..7 {
+      expect listed_kinds() == []
+      reply = send_lux(controller, if round % 2 == 0 { "-1" } else { "null" })
+      expect reply.status() == 200 and reply.int_at("periods.size") == 4
+      for other in others { _ = send(other, 9_000, 0) }
+      move_clock(10m)
+      wait(3s)
+    }
+
+    kill()
+    start([])
+    expect listed_kinds() == ["sensor"]
+    listed = crew().get("/repairs")
+    expect listed.text_at("repairs.0.symptom") == "unreadable"
+    expect listed.text_at("repairs.0.opened_at").starts_with("2027-03-01T13:00:")
+    expect listed.json_at("repairs.0.passenger_hours") == "0.00"
+    expect listed.json_at("repairs.0.parts") == `["daylight sensor","sensor cable"]`
+    expect send(controller, 9_000, 0).status() == 200 and listed_kinds() == []
   })
 }
 
