@@ -9,6 +9,7 @@ import server/scenarios {
   move_clock, served_routes, start, wait,
 }
 import server/two_worlds
+import ./reading { Lux }
 import ./samples { shelter_at }
 import ./shelter { Shelter }
 
@@ -316,6 +317,44 @@ test "a controller that can't read its sensor gets its times, and a sensor repai
     expect listed.json_at("repairs.0.passenger_hours") == "0.00"
     expect listed.json_at("repairs.0.parts") == `["daylight sensor","sensor cable"]`
     expect send(controller, 9_000, 0).status() == 200 and listed_kinds() == []
+  })
+}
+
+type ErrorCode = Int where it < 0
+type Sensed = light(Lux) | error_code(ErrorCode) | null
+
+// A run is a few reports that say the same. They're `Gap` minutes apart, which is short of silence.
+type Repeats = Int where 1 <= it <= 4
+type Gap = Int where 1 <= it < 30
+type Runs = List<(Sensed, Repeats, Gap)> where it.size <= 6
+
+test "whatever its sensor says, a controller is heard, and is listed just for an hour of errors" (
+  runs: Runs,
+) {
+  with_server(() => {
+    controller = install(0)
+    var minutes_unread: Int? = none
+    for (sensed, repeats, gap) in runs {
+      for _ in 0..repeats {
+        move_clock(1m * gap)
+        wait(3s)
+        expect listed_kinds().all(kind => kind == "sensor")
+        reply = match sensed {
+          :light(lux) => send(controller, lux, 400)
+          :error_code(code) => send(controller, code, 400)
+          :null => controller.post("/reports", `{"lux":null,"lamp_ma":400}`)
+        }
+
+        expect reply.status() == 200 and reply.int_at("periods.size") >= 3
+        minutes_unread = if sensed is :light(_) {
+          none
+        } else {
+          minutes_unread.map(sum => sum + gap) else 0
+        }
+
+        expect listed_kinds() == if (minutes_unread else 0) >= 60 { ["sensor"] } else { [] }
+      }
+    }
   })
 }
 
