@@ -7,7 +7,6 @@
 - **What becomes of the lamp repair of a shelter that's been taken down?** It can never report normal current. So the repair stays open, but is off the crew's list while the shelter is out of service. Its hours go on counting, so a shelter that's put back after a month may top the list until its lamp is seen working. Should they pause?
 - **Should a circuit's repair wait until every shelter is silent?** Today, when one falls silent, the others need only have been quiet for half of `SILENT_AFTER`. So if there's just one other, and it loses a report at that moment, the circuit gets a repair. Its next report closes that, and the power repair comes `SILENT_AFTER` later. Waiting would end this, and list a real power cut up to 15 minutes later.
 - **Should a power repair outlast its circuit's?** Today a shelter that was already silent before a power cut is off the list for `SILENT_AFTER` once the circuit is back, which is just when the crew is there. Keeping it would also send them to shelters that are merely slow to start.
-- **Can a broken sensor send something other than 0 to 1,000,000 lux?** Such a report is refused whole. So a controller that sends -1 or null for a sensor error gets a power repair, and no new switching times. We could take the rest of the report, and count the sensor as dead.
 
 ## Rules that must always hold
 1. A sensor judged faulty never influences its neighbors' switching times.
@@ -16,6 +15,7 @@
 4. Whatever the sensors say, a lamp is told to be on from half an hour after sunset until sunrise, for as long as buses run.
 5. The repair that has cost the most passenger hours in darkness is at the top of the list.
 6. A controller speaks only for its own shelter.
+7. A controller that can't read its sensor still gets its times, and is never taken to be silent while it reports. Once listed, its sensor has no say in any neighbor's times.
 
 ## Other rules
 - A shelter's neighbors are the nearest eight in service within a kilometer.
@@ -27,11 +27,15 @@
 - A normal current is 70% to 130% of `rated_ma`. A lamp repair opens once the current has been wrong for ten minutes while the lamp was told to be on. Two wrong reports running are enough, however long the silence between them. A lamp that's on when it shouldn't be isn't reported.
 - "At night" means between the almanac's sunset and sunrise, so no sensor can close a lamp repair.
 - Passenger hours are boardings times the wait, between sunset and sunrise while buses run and for 15 minutes on each side, by the figures that the shelter has now. A lamp with any wrong current counts as dark until its repair closes, even through a spell out of service. Ties go to the repair that will cost more in the next 24 hours, and then to the older.
-- A sensor is judged once a day, at its first report after 14:00 solar time, against trusted neighbors that saw at least 500 lux at midday that same day. It's faulty after two odd days running, on the word of most of them and at least two. A day on which it can't be judged is skipped, as is one on which it's dark at midday but not odd. So a shelter with fewer than two neighbors never gets a sensor repair, and nor do sensors that all fail alike.
+- A sensor is judged once a day, at its first report after 14:00 solar time, against trusted neighbors that saw at least 500 lux at midday that same day. It's faulty after two odd days running, on the word of most of them and at least two. A day on which it can't be judged is skipped, as is one on which it's dark at midday but not odd. So a shelter with fewer than two neighbors is never listed as dirty, dead or stuck, and nor are sensors that all fail alike.
 - A day is odd if the sensor stayed bright after midnight (`stuck`), was dark at midday with under 1% of the neighbors' light (`dead`), or got under half its usual share of the light (`dirty`). A sensor that reads brighter than usual by day isn't faulty.
 - Shade takes seven good days to learn. After that it follows more light by 1% a day and less by 0.2%, so a tree that comes into leaf may be reported as dirt.
-- A sensor repair closes after one whole good day: dark after midnight, and at midday at least 70 lux, and 70% of the usual light by the word of more than half of its neighbors. Until the sensor tells night from day like that, `dead` or `stuck` doesn't change to `dirty`. It counts no passenger hours.
+- A repair for a dirty, dead or stuck sensor closes after one whole good day: dark after midnight, and at midday at least 70 lux, and 70% of the usual light by the word of more than half of its neighbors. Until the sensor tells night from day like that, `dead` or `stuck` doesn't change to `dirty`. It counts no passenger hours.
 - If the neighbors that a sensor's shade was learned from are all gone, or half of them have become much brighter, its repair stays open until the crew has the shade learned again.
+- A report with no reading ends silence and has its current judged. For seeing dusk, learning shade and judging days, it's as if it had been lost.
+- A sensor is `unreadable` once its reports have all had no reading, and the latest is an hour or more after the first, however long the silence between them. That needs no neighbors. It has the parts of a dead sensor and no passenger hours, and the next reading closes it.
+- A sensor that's already listed keeps its one repair and its opening time while it's `unreadable`. Then it goes back to its old symptom, and still needs a good day.
+- Like any faulty sensor, an unreadable one loses its last sighting of dusk when it's listed, and a neighbor that has a good day meanwhile learns its shade against it afresh.
 - A shelter is silent after `SILENT_AFTER` without a report, counted from when it was put in service if it has never reported. It's taken to have been dark since it was last heard from.
 - A circuit's repair opens between half of `SILENT_AFTER` and all of it after the last report from any of its shelters: 15 to 30 minutes by default. It opens when a shelter without a power repair falls silent, and the others have been quiet for half as long. It also opens if the office leaves a circuit with only silent shelters.
 - Shelters go silent "together" if their last reports are within half of `SILENT_AFTER`. If they're further apart, the first may get power repairs of their own until the circuit's opens.

@@ -34,7 +34,7 @@ After ten seconds of silence, its circuit is on the list:
 |-|-|-|
 | `PUT /shelters/:id` | Office | Adds or replaces a shelter. It may also have a `sensor_part`, and `"in_service": false` takes it out of the watch. There's room for 10,000, and 250 on a circuit |
 | `POST /shelters/:id/key` | Office | Issues the controller's key, which is shown once and replaces the old one |
-| `POST /reports` | Controller | Takes a reading, every five to ten minutes, day and night. `lux` and `lamp_ma` are whole numbers from 0 to 1,000,000. The reply has the time, and the `periods` in which the lamp should be on, to the end of tomorrow night, which is the second sunrise from now |
+| `POST /reports` | Controller | Takes a reading, every five to ten minutes, day and night. `lux` and `lamp_ma` are whole numbers from 0 to 1,000,000, written without an exponent. If the sensor can't be read, `lux` is `null` or any negative whole number. The reply has the time, and the `periods` in which the lamp should be on, to the end of tomorrow night, which is the second sunrise from now |
 | `GET /repairs` | Crew, office | Lists the open repairs, worst first. A `kind` is `lamp`, `sensor`, `power` or `circuit`. Nobody closes one by hand: it goes when the reports show that it's mended |
 | `GET /shelters`, `GET /shelters/:id` | Crew, office | Shows shelters, with their neighbors, usual light and last current. The list takes `limit`, and the last page's `next` as `from` |
 | `POST /shelters/:id/relearn-shade` | Crew, office | For a sensor that's clean and working but still listed, because its shade or its neighbors have changed |

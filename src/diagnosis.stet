@@ -2,7 +2,8 @@
 import ./reading { Lux, dark_lux }
 import ./shade { Midday, Shade, least_daylight }
 
-pub type Symptom = dirty | dead | stuck
+// Only the first three come from judging a day. A controller says itself that it has no reading.
+pub type Symptom = dirty | dead | stuck | unreadable
 
 // What a sensor saw in one solar day.
 pub data Day {

@@ -167,7 +167,7 @@ test "a controller's key is shown once, and is never stored or logged" {
     key = repeating.post("/shelters/s0/key", "").text_at("key")
     expect not repeating.post("/shelters/s0/key", "").contains(key)
     expect send(bearer("s0", key), 0, 0).status() == 200
-    expect send(bearer("s0", key), -1, 0).status() == 400
+    expect send(bearer("s0", key), 1_000_001, 0).status() == 400
     expect count_writes_containing("Stop 0") > 0 and count_writes_containing(key) == 0
     expect since.places_reached(key) == []
   })
@@ -182,6 +182,9 @@ test "no reply to the crew or to another controller depends on a shelter's key" 
       outsiders: [crew(), neighbor, anonymous()],
       () => office().post("/shelters/s0/key", ""),
     )
+
+    // The search can't make up a report by itself.
+    _ = send(neighbor, 100, 0)
   })
 }
 
@@ -222,9 +225,19 @@ test "each route lets in just the callers that it's for" {
 test "a report is refused if it's out of range, or its shelter is out of service" {
   with_server(() => {
     controller = install(0)
-    expect send(controller, -1, 0).status() == 400 and send(controller, 0, -1).status() == 400
+    for body in [
+      `{"lamp_ma": 0}`,
+      `{"lux": 3.4, "lamp_ma": 0}`,
+      `{"lux": 1000001, "lamp_ma": 0}`,
+      `{"lux": 0, "lamp_ma": -1}`,
+      `{"lux": null, "lamp_ma": -1}`,
+    ] {
+      expect controller.post("/reports", body).status() == 400
+    }
+
+    expect crew().get("/shelters/s0").json_at("last_current") == "null"
     _ = put("s0", Shelter { ..shelter_at(0), in_service: false })
-    expect send(controller, 0, 0).status() == 409
+    expect send(controller, 0, 0).status() == 409 and send(controller, -1, 0).status() == 409
   })
 }
 

@@ -185,7 +185,7 @@ fn for_sensor(id: Str, shelter: Shelter, repair: sensor.Repair) -> Entry {
     shelters: [site(id, shelter)],
     parts: match repair.symptom {
       :dirty => ["cleaning kit", "sensor cover"]
-      :dead => [shelter.sensor_part, "sensor cable"]
+      :dead | :unreadable => [shelter.sensor_part, "sensor cable"]
       :stuck => [shelter.sensor_part]
     },
     opened_at: repair.opened_at,

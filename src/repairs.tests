@@ -23,9 +23,10 @@ fn sensor_parts(symptom: diagnosis.Symptom) -> Text {
 }
 
 test sensor_parts {
-  :dirty => "cleaning kit, sensor cover"
-  :dead  => "photocell, sensor cable"
-  :stuck => "photocell"
+  :dirty      => "cleaning kit, sensor cover"
+  :dead       => "photocell, sensor cable"
+  :stuck      => "photocell"
+  :unreadable => "photocell, sensor cable"
 }
 
 test "a circuit of one shelter lists the parts for both" {

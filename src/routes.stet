@@ -11,7 +11,7 @@ import ./access { Controller, Crew, Office }
 import ./lamp { Current }
 import ./neighbors
 import ./network { Network }
-import ./reading { Reading }
+import ./reading { Report }
 import ./repairs
 import ./schedule { Period }
 import ./shelter { Id, Shelter }
@@ -112,7 +112,8 @@ fn issue_key(office: Office, request: Request, id: Id) -> Response {
 // `now` lets a controller set its clock.
 data SwitchingTimes is Json { now: Moment, periods: List<Period> }
 
-fn report(controller: Controller, request: Request, reading: Reading) -> Response {
+fn report(controller: Controller, request: Request, sent: Report) -> Response {
+  reading = sent.reading()
   network = settings.Given<Network>.get()
   database.write(request, controller.caller, (state, tx) => {
     // The reply has exactly the times that `watch.report` gave, so its claims are about the reply.

@@ -10,6 +10,9 @@ import ./sun
 // Dusk can't be timed between two readings that are further apart than this.
 const longest_gap = 30m
 
+// A sensor that gives no reading for this long is faulty.
+const unreadable_after = 1h
+
 data Sample { at: Moment, lux: Lux }
 data Sighting { night: Int, delay: Delay }
 pub data Repair { opened_at: Moment, symptom: Symptom }
@@ -21,10 +24,13 @@ pub type Sensor {
   sighting: Sighting? = none,
   today: Day = Day { number: 0 },
   is_judged_today: Bool = false,
-  was_odd: Bool = false,  // on the last day that it was judged
+  was_odd: Bool = false,         // on the last day that it was judged
+  unread_since: Moment? = none,  // the first report with no reading, if none since has had one
+  set_aside: Repair? = none,     // while it's listed as unreadable, the repair that it had before
 }
   // A faulty sensor has no dusk to offer, so it doesn't bring a bad one back when it's cleared.
   claim if @repair is not none { @sighting is none }
+  claim @set_aside?.symptom != :unreadable
 
 pub Sensor is store.Row
 
@@ -34,9 +40,46 @@ pub fn Sensor.new() -> Sensor { Sensor {} }
 
 pub fn Sensor.is_faulty(self) -> Bool { @repair is not none }
 
+fn Sensor.is_unreadable(self) -> Bool { @repair?.symptom == :unreadable }
+
+// Its repair for being dirty, dead or stuck, whether or not that's what the crew is shown.
+spec fn Sensor.judged_repair(self) -> Repair? {
+  if @is_unreadable() { @set_aside } else { @repair }
+}
+
+// Takes in a report that has no reading.
+pub fn Sensor.miss_reading(edit self, now: Moment) {
+  claim @unread_since == (old @unread_since else now)
+  claim @is_unreadable() == ((old self).is_unreadable() or now - (old @unread_since else now) >= 1h)
+
+  // A repair that it already had is kept, with its opening time.
+  claim @judged_repair() == (old self).judged_repair()
+  claim if @repair is some(after) { after.opened_at == (old @repair?.opened_at else now) }
+
+  // What it has seen and learned is as if the report had been lost.
+  claim identical(self, Sensor {
+    ..old self,
+    unread_since: @unread_since,
+    repair: @repair,
+    set_aside: @set_aside,
+    sighting: if @is_faulty() { none } else { old @sighting },
+  })
+
+  since = @unread_since else now
+  @unread_since = since
+  if now - since >= unreadable_after and not @is_unreadable() {
+    @sighting = none
+    @set_aside = @repair
+    @repair = Repair { opened_at: @repair?.opened_at else now, symptom: :unreadable }
+  }
+}
+
 pub fn Sensor.observe(edit self, place: Position, lux: Lux, trusted: [Neighbor], now: Moment) {
-  // A faulty sensor isn't cleared, or put down to dirt, until it has told night from day.
-  claim if old @repair is some(before) and not tells_night_from_day(@today) {
+  claim @unread_since is none and not @is_unreadable()
+
+  // A dirty, dead or stuck sensor isn't cleared, or put down to dirt, until it has told night from
+  // day.
+  claim if (old self).judged_repair() is some(before) and not tells_night_from_day(@today) {
     @repair is some(after) and (after.symptom != :dirty or before.symptom == :dirty)
   }
 
@@ -44,6 +87,9 @@ pub fn Sensor.observe(edit self, place: Position, lux: Lux, trusted: [Neighbor],
   claim if @today.midday_lux() is some(midday) and midday < dark_lux {
     identical(@shade, old @shade) and (@was_odd or not old @was_odd)
   }
+
+  @unread_since = none
+  if @is_unreadable() { @repair = @set_aside.take() }
 
   sample = Sample { at: now, lux }
   if not @is_faulty()

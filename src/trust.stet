@@ -10,7 +10,7 @@ pub fn sense(
   own: Sensor,
   nearby: [Neighbor],
   place: Position,
-  lux: Lux,
+  lux: Lux?,
   now: Moment,
 ) -> (Sensor, Delay) {
   sense_with(own, trusted_among(nearby), place, lux, now)
@@ -24,11 +24,15 @@ fn sense_with(
   own: Sensor,
   trusted: [Neighbor],
   place: Position,
-  lux: Lux,
+  lux: Lux?,
   now: Moment,
 ) -> (Sensor, Delay) {
   var sensor = copy own
-  sensor.observe(place, lux, trusted, now)
+  match lux {
+    some(light) => sensor.observe(place, light, trusted, now)
+    none => sensor.miss_reading(now)
+  }
+
   tonight = sun.night_of(place, now)
   var votes = trusted.filter_map(neighbor => neighbor.sensor.vote(tonight))
   if sensor.vote(tonight) is some(vote) { votes.push(vote) }
@@ -48,7 +52,7 @@ pub proof fn faulty_sensors_have_no_influence(
   a: [Neighbor],
   b: [Neighbor],
   place: Position,
-  lux: Lux,
+  lux: Lux?,
   now: Moment,
 ) {
   require differ_only_in_faulty_sensors(a, b)
