@@ -1,11 +1,12 @@
 // A street of simulated controllers, which drive the stored data without a server, so that a test
 // can play many days. Each one reports every ten minutes, and obeys the times that it's sent.
+import zone
 import ./network { Network }
 import ./reading { Lux, Milliamps, Reading }
 import ./repairs
 import ./samples { at, london, shelter_at }
 import ./schedule { Period }
-import ./shelter { Shelter }
+import ./shelter { Position, Shelter }
 import ./state { State }
 import ./sun
 import ./watch
@@ -15,6 +16,7 @@ const first_moment = at("2027-03-01T00:00")
 pub data Stop {
   light_percent: Int = 100,  // what gets through the shade and the dirt
   stuck_lux: Lux? = none,
+  has_reading: Bool = true,
   lamp_ma: Milliamps = 400,  // when it's switched on
   has_power: Bool = true,
   periods: List<Period> = [],
@@ -24,19 +26,39 @@ pub data Town {
   state: State = State {},
   network: Network,
   now: Moment,
-  started: Moment = first_moment,  // when the server last started
+  started: Moment,  // when the server last started
   stops: List<Stop> = [],
   sky_percent: Int = 100,
 }
 
 // There's a stop on each of these circuits in turn, named s0, s1 and so on.
-pub fn Town.new(circuits: [Str]) -> Town {
-  var town = Town { network: Network { zone: london(), silent_after: 30m }, now: first_moment }
+pub fn Town.new(circuits: [Str], now: Moment = first_moment) -> Town {
+  var town = Town { network: Network { zone: london(), silent_after: 30m }, now, started: now }
   for stop, circuit in circuits {
     town.describe(stop, shelter_at(stop, circuit))
     town.stops.push(Stop {})
   }
 
+  town
+}
+
+// Stops are 100 m apart, and only have passengers from 21:00 to 22:00. A dark night costs 10 hours.
+pub fn evening_stop(stop: Int) -> Shelter {
+  var shelter = Shelter {
+    ..shelter_at(stop),
+    position: Position { latitude: 51.48 + F64(stop) * 0.000_9, longitude: 0.0 },
+    boardings: [0; 24],
+    wait_minutes: 10,
+  }
+
+  shelter.boardings[21] = 60
+  shelter
+}
+
+// Three of those on one circuit, from 4 January.
+pub fn january_street() -> Town {
+  var town = Town(["main", "main", "main"], at("2027-01-04T00:00"))
+  for stop in 0..3 { town.describe(stop, evening_stop(stop)) }
   town
 }
 
@@ -55,6 +77,9 @@ pub fn clear_sky(now: Moment) -> Int {
 // Plays up to a time in March 2027, such as "02T18:00".
 pub fn Town.run_to(edit self, time: Str) { @run_for(at("2027-03-{time}") - @now) }
 
+// Plays up to a time in any month of 2027, such as "01-04T18:00".
+pub fn Town.run_to_date(edit self, time: Str) { @run_for(at("2027-{time}") - @now) }
+
 pub fn Town.run_for(edit self, time: Duration) {
   end = @now + time
   while @now < end {
@@ -62,7 +87,8 @@ pub fn Town.run_for(edit self, time: Duration) {
     sky = clear_sky(@now) * @sky_percent / 100
     for number, edit stop in @stops {
       if not stop.has_power { continue }
-      lux = stop.stuck_lux else (sky * stop.light_percent / 100)
+      light: Lux = stop.stuck_lux else (sky * stop.light_percent / 100)
+      lux = if stop.has_reading { some(light) } else { none }
       lamp_ma = if stop.periods.any(period => period.has(@now)) { stop.lamp_ma } else { 0 }
       stop.periods =
         watch.report(edit @state, @network, "s{number}", Reading { lux, lamp_ma }, @now)
@@ -84,7 +110,16 @@ pub fn Town.minutes_after_sunset(self, stop: Int) -> Int {
 
 // The crew's list in short, as in "lamp no_current s1".
 pub fn Town.repairs(self) -> List<Text> {
+  repairs.list(@state, @network.zone, @now).map(entry => in_short(entry))
+}
+
+// The same with each repair's opening time and hours, as in "lamp no_current s1 01-04T18:10 2.50".
+pub fn Town.repairs_in_full(self) -> List<Text> {
   repairs.list(@state, @network.zone, @now).map(entry => {
-    "{entry.kind.name} {entry.symptom} {entry.shelters.map(site => copy site.id).join(" ")}"
+    "{in_short(entry)} {zone.format("%m-%dT%H:%M", entry.opened_at)} {entry.passenger_hours}"
   })
+}
+
+fn in_short(entry: repairs.Entry) -> Text {
+  "{entry.kind.name} {entry.symptom} {entry.shelters.map(site => copy site.id).join(" ")}"
 }

@@ -1,6 +1,6 @@
 import ./repairs
 import ./samples { shelter_at }
-import ./town { Town }
+import ./town { Town, january_street }
 
 fn street() -> Town { Town(["main", "main", "main", "main", "main"]) }
 
@@ -185,6 +185,79 @@ test "a stuck sensor isn't cleared by a night that its neighbors missed" {
   }
 
   expect town.repairs() == ["sensor stuck s0"]
+}
+
+test "a reading starts the hour again, and a lamp is judged without one" {
+  var town = january_street()
+  for (has_reading, end) in [(true, "11:50"), (false, "12:50"), (true, "13:00"), (false, "14:00")] {
+    town.stops[0].has_reading = has_reading
+    town.run_to_date("01-04T{end}")
+    expect town.repairs() == []
+  }
+
+  unreadable = "sensor unreadable s0 01-04T14:10 0.00"
+  town.run_to_date("01-04T14:10")
+  expect town.repairs_in_full() == [unreadable]
+  town.run_to_date("01-04T17:50")
+  town.stops[0].lamp_ma = 0
+  town.run_to_date("01-04T18:10")
+  expect town.repairs_in_full() == ["lamp no_current s0 01-04T18:10 0.00", unreadable]
+  town.stops[0].lamp_ma = 400
+  town.run_to_date("01-04T18:20")
+  expect town.repairs_in_full() == [unreadable]
+}
+
+test "a dirty sensor keeps its one repair while it's unreadable, and still needs a good day" {
+  var town = january_street()
+  town.run_to_date("01-19T00:00")
+  town.stops[0].light_percent = 10
+  for (has_reading, end, symptom) in [
+    (true, "21T15:50", "dirty"),
+    (false, "21T16:50", "dirty"),
+    (false, "21T17:00", "unreadable"),
+    (true, "21T17:10", "dirty"),
+    (false, "21T20:00", "unreadable"),
+    (true, "21T20:10", "dirty"),
+  ] {
+    town.stops[0].has_reading = has_reading
+    town.run_to_date("01-{end}")
+    expect town.repairs_in_full() == ["sensor {symptom} s0 01-20T14:00 0.00"]
+  }
+
+  town.stops[0].light_percent = 100
+  town.run_to_date("01-22T13:50")
+  expect town.repairs() == ["sensor dirty s0"]
+  town.run_to_date("01-22T14:00")
+  expect town.repairs() == []
+}
+
+test "the reading that closes an unreadable repair may be the one that has its day judged" {
+  var town = settled_street()
+  town.stops[1].light_percent = 10
+  town.run_to("08T13:00")
+  town.stops[1].has_reading = false
+  town.run_to("08T14:10")
+  expect town.repairs() == ["sensor unreadable s1"]
+  town.stops[1].has_reading = true
+  town.run_to("09T13:50")
+  expect town.repairs() == []  // One odd day isn't enough.
+  town.run_to("09T14:00")
+  expect town.repairs_in_full() == ["sensor dirty s1 03-09T14:00 0.00"]
+}
+
+// The shaded s0 sees dusk first, and of two votes the earlier wins. One vote alone means sunset.
+test "once it's listed as unreadable, a sensor's last dusk has no say in its neighbor's" {
+  var town = Town(["main", "main"])
+  town.stops[0].light_percent = 5
+  town.run_to("02T12:00")
+  town.stops[0].has_reading = false
+  town.run_to("02T13:00")
+  expect town.minutes_after_sunset(1) < 0
+  for (has_reading, end) in [(false, "02T13:10"), (true, "02T13:20")] {
+    town.stops[0].has_reading = has_reading
+    town.run_to(end)
+    expect town.minutes_after_sunset(0) == 0 and town.minutes_after_sunset(1) == 0
+  }
 }
 
 test "a dead circuit is one repair, with all of its passengers, beside a failed lamp on it" {
