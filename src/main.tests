@@ -307,6 +307,25 @@ test "a circuit that goes silent gets one repair, which outlasts a restart" {
   })
 }
 
+test "a power repair outlasts its circuit's, through cuts and restarts" {
+  with_server(() => {
+    (_, live) = (install(0), install(1))
+    move_clock(20m)
+    _ = send(live, 20_000, 0)
+    move_clock(11m)
+    expect becomes_true(5s, () => listed_kinds() == ["power"])
+    opened_at = crew().get("/repairs").text_at("repairs.0.opened_at")
+    for _ in 0..2 {
+      move_clock(31m)
+      expect becomes_true(5s, () => listed_kinds() == ["circuit"])
+      kill()
+      start([])
+      expect send(live, 20_000, 0).status() == 200 and listed_kinds() == ["power"]
+      expect crew().get("/repairs").text_at("repairs.0.opened_at") == opened_at
+    }
+  })
+}
+
 test "a controller that can't read its sensor gets its times, and a sensor repair after an hour" {
   with_server(() => {
     move_clock(3h)

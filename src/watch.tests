@@ -341,6 +341,40 @@ test "when a circuit comes back, its other shelters have half an hour to report"
   expect town.repairs() == ["power silent s1"]
 }
 
+// s0 has been silent for a week when its circuit is cut, and the server restarts during the cut.
+fn cut_beside_a_dead_shelter() -> Town {
+  var town = january_street()
+  town.run_to_date("01-04T12:00")
+  town.stops[0].has_power = false
+  town.run_to_date("01-11T09:00")
+  for edit stop in town.stops { stop.has_power = false }
+  town.run_to_date("01-11T10:00")
+  town.started = town.now
+  town.run_to_date("01-11T10:50")
+  expect town.repairs_in_full() == ["circuit silent s0 s1 s2 01-11T09:30 70.00"]
+  town
+}
+
+test "a shelter that's still dead has its repair back the moment that its circuit's closes" {
+  var town = cut_beside_a_dead_shelter()
+  dead = "power silent s0 01-04T12:30 70.00"
+  town.stops[1].has_power = true
+  for time in ["11:00", "11:20"] {
+    town.run_to_date("01-11T{time}")
+    expect town.repairs_in_full() == [dead]
+  }
+
+  town.run_to_date("01-11T11:30")
+  expect town.repairs_in_full() == [dead, "power silent s2 01-11T11:30 0.00"]
+}
+
+test "a dead shelter that's the first to report after a cut has no repair left" {
+  var town = cut_beside_a_dead_shelter()
+  town.stops[0].has_power = true
+  town.run_to_date("01-11T11:00")
+  expect town.repairs() == []
+}
+
 test "a circuit has room for 250 shelters" {
   var town = Town(List.filled(250, "main"))
   expect town.describe(250, shelter_at(250)) fails error.Error { status: 409, .. }
