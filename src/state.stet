@@ -58,6 +58,23 @@ spec fn State.is_wired_as_described(self) -> Bool {
 
 pub proof fn new_state_is_wired() { claim State {}.is_wired_as_described() }
 
+// A power repair is kept, with its opening time and its silence, until its shelter reports or the
+// office moves it or takes it out of service.
+spec fn keeps_power_repairs(before: State, after: State, now: Moment) -> Bool {
+  every name: Text {
+    every id: Text {
+      if before.circuits.row(name) is some(circuit)
+          and circuit.members.get(id) is some(member)
+          and member.repair_opened_at is not none {
+        (after.circuits.row(name) is some(kept) and kept.members.get(id) == member)
+          or after.lamps.row(id)?.last?.at == now
+          or (after.shelters.row(id) is some(shelter)
+            and (shelter.circuit != name or not shelter.in_service))
+      }
+    }
+  }
+}
+
 pub data ControllerKey { hash: Text }
 pub data KeyIndexes { hash: store.Index<Text> }
 
@@ -108,10 +125,13 @@ pub State is saved_state.Stored {
       tx.keeps_rule("a lamp repair closes only on normal current at night", closed_by_report)
     proved require kept_lamp_repairs
 
-    // This isn't checked as the server runs, since each report would have to read its whole
+    // These aren't checked as the server runs, since each report would have to read its whole
     // circuit.
     if not tx.skips_proof {
       proved require if before.is_wired_as_described() { after.is_wired_as_described() }
+      proved require if before.is_wired_as_described() {
+        keeps_power_repairs(before, after, tx.now)
+      }
     }
   }
 }
