@@ -6,7 +6,6 @@
 - **Is "passenger hours spent in darkness" the total so far, or the rate?** We rank by the total since the shelter went dark, so a quiet stop reaches the top in the end.
 - **What becomes of the lamp repair of a shelter that's been taken down?** It can never report normal current. So the repair stays open, but is off the crew's list while the shelter is out of service. Its hours go on counting, so a shelter that's put back after a month may top the list until its lamp is seen working. Should they pause?
 - **Should a circuit's repair wait until every shelter is silent?** Today, when one falls silent, the others need only have been quiet for half of `SILENT_AFTER`. So if there's just one other, and it loses a report at that moment, the circuit gets a repair. Its next report closes that, and the power repair comes `SILENT_AFTER` later. Waiting would end this, and list a real power cut up to 15 minutes later.
-- **Should a power repair outlast its circuit's?** Today a shelter that was already silent before a power cut is off the list for `SILENT_AFTER` once the circuit is back, which is just when the crew is there. Keeping it would also send them to shelters that are merely slow to start.
 
 ## Rules that must always hold
 1. A sensor judged faulty never influences its neighbors' switching times.
@@ -16,6 +15,7 @@
 5. The repair that has cost the most passenger hours in darkness is at the top of the list.
 6. A controller speaks only for its own shelter.
 7. A controller that can't read its sensor still gets its times, and is never taken to be silent while it reports. Once listed, its sensor has no say in any neighbor's times.
+8. A shelter with a power repair stays on the list, alone or under its circuit, until it reports or the office changes its circuit or takes it out of service.
 
 ## Other rules
 - A shelter's neighbors are the nearest eight in service within a kilometer.
@@ -39,7 +39,8 @@
 - A shelter is silent after `SILENT_AFTER` without a report, counted from when it was put in service if it has never reported. It's taken to have been dark since it was last heard from.
 - A circuit's repair opens between half of `SILENT_AFTER` and all of it after the last report from any of its shelters: 15 to 30 minutes by default. It opens when a shelter without a power repair falls silent, and the others have been quiet for half as long. It also opens if the office leaves a circuit with only silent shelters.
 - Shelters go silent "together" if their last reports are within half of `SILENT_AFTER`. If they're further apart, the first may get power repairs of their own until the circuit's opens.
-- A circuit's repair takes the place of its shelters' power repairs, but not of lamp or sensor repairs. A circuit of one shelter gets a circuit repair.
+- A circuit's repair takes the place of its shelters' power repairs on the list, but not of lamp or sensor repairs. A circuit of one shelter gets a circuit repair.
+- When a circuit's repair closes, each shelter that had a power repair before it and hasn't reported since has that back at once, with its first opening time and all of its hours. The others get `SILENT_AFTER` to start up.
 - A shelter that's moved to another circuit takes its silence and its passenger hours with it.
 - A shorter `SILENT_AFTER` applies to a circuit from its next report or check.
-- Any report closes its shelter's power repair and its circuit's. After that, or after the server restarts, the count of silence starts again. A break in the network, or a full disk on the server, looks like a power cut until reports get through.
+- Any report closes its shelter's power repair and its circuit's. After that, or after the server restarts, the count of silence starts again for shelters that have no power repair. A break in the network, or a full disk on the server, looks like a power cut until reports get through.

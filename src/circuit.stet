@@ -10,10 +10,6 @@ pub type Circuit {
   pub readonly restored_at: Moment = Moment.epoch(),
   pub readonly check_at: Moment? = none,  // when `check` is next needed
 }
-  // While the circuit has a repair, none of its shelters has a power repair of its own.
-  claim if @repair_opened_at is not none {
-    every _, member in @members { member.repair_opened_at is none }
-  }
 
 pub Circuit is store.Row
 
@@ -21,15 +17,18 @@ pub fn Circuit.new() -> Circuit { Circuit {} }
 
 pub data Outage { is_whole_circuit: Bool, shelters: List<Text>, opened_at: Moment }
 
-// The repairs that the crew gets for this circuit's power.
+// The repairs that the crew gets for this circuit's power. While the circuit has one, its shelters'
+// own are kept but not shown.
 pub fn Circuit.outages(self) -> List<Outage> {
   claim if @repair_opened_at is not none {
     result.size == 1 and result[0].is_whole_circuit and result[0].shelters == @members.keys()
   }
 
   claim every id, member in @members {
-    if member.repair_opened_at is not none {
-      any outage in result { not outage.is_whole_circuit and outage.shelters == [id] }
+    if @repair_opened_at is none and member.repair_opened_at is some(opened_at) {
+      any outage in result {
+        not outage.is_whole_circuit and outage.shelters == [id] and outage.opened_at == opened_at
+      }
     }
   }
 
@@ -128,6 +127,11 @@ pub fn Circuit.check(edit self, silent_after: Duration, started: Moment, now: Mo
       }
   }
 
+  // A shelter's own repair is kept as it is, even if the circuit's opens.
+  claim every id, was in before {
+    if was.repair_opened_at is not none { @members.get(id) == was }
+  }
+
   // Nobody is sent to a shelter, or a circuit, that has just been heard from.
   claim every id, was in before {
     if was.repair_opened_at is none and now - was.quiet_since < silent_after / 2 {
@@ -164,7 +168,6 @@ pub fn Circuit.check(edit self, silent_after: Duration, started: Moment, now: Mo
   from = max(started, @restored_at)
 
   if is_down(@members, silent_after, from, now) {
-    for _, edit member in @members { member.repair_opened_at = none }
     @repair_opened_at = now
     return
   }

@@ -25,9 +25,9 @@ fn play(reports: [(Int, Str)], minutes: Int, started: Int = 0) -> List<Text> {
 }
 
 fn repairs_of(circuit: Circuit) -> Text {
-  var names = circuit.members.keys().filter(id => circuit.members[id].repair_opened_at is not none)
-  if circuit.repair_opened_at is not none { names.push("circuit") }
-  names.join(" ")
+  circuit.outages()
+    .map(outage => if outage.is_whole_circuit { "circuit" } else { outage.shelters.join(" ") })
+    .join(" ")
 }
 
 test "shelters that go silent together get one repair, though their last reports are apart" {
@@ -39,9 +39,9 @@ test "shelters that go silent on a live circuit get their own repairs" {
   expect play(reports, 60) == ["30: a", "35: a b", "45: b"]
 }
 
-test "a shelter's own repair is folded into its circuit's, and comes back if it stays silent" {
+test "a shelter's own repair is folded into its circuit's, and is back when that closes" {
   reports = [(20, "b"), (20, "c"), (100, "b"), (104, "c"), (120, "b"), (124, "c")]
-  expect play(reports, 140) == ["30: a", "50: circuit", "100: ", "130: a"]
+  expect play(reports, 140) == ["30: a", "50: circuit", "100: a"]
 }
 
 // The shelter a never reports. The others do every five minutes, and for the last time at `last`.

@@ -51,9 +51,11 @@ spec fn has_repairs_of_shelter(entries: [Entry], state: State, id: Str) -> Bool 
   }
 }
 
+// Each shelter with a power repair is among the entries, alone or under its circuit.
 spec fn has_power_repairs(entries: [Entry], circuit: Circuit) -> Bool {
+  kind = if circuit.repair_opened_at is none { Kind.power } else { Kind.circuit }
   every id, member in circuit.members {
-    member.repair_opened_at is none or has_repair(entries, :power, id)
+    member.repair_opened_at is none or has_repair(entries, kind, id)
   }
 }
 
