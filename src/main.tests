@@ -269,6 +269,19 @@ test "a lamp repair lists its parts, survives a crash, and closes when the lamp 
   })
 }
 
+test "a month out of service adds no hours to a lamp repair, through a crash" {
+  with_server(() => {
+    controller = install(0)
+    fail_lamp(controller)
+    _ = put("s0", Shelter { ..shelter_at(0), in_service: false })
+    kill()
+    move_clock(24h * 30)
+    start([])
+    _ = put("s0", shelter_at(0))
+    expect crew().get("/repairs").json_at("repairs.0.passenger_hours") == "0.33"
+  })
+}
+
 test "in summer time, passengers are counted by the local hour" {
   with_server(() => {
     move_clock(24h * 35)

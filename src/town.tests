@@ -86,7 +86,7 @@ pub fn Town.run_for(edit self, time: Duration) {
     @now += 10m
     sky = clear_sky(@now) * @sky_percent / 100
     for number, edit stop in @stops {
-      if not stop.has_power { continue }
+      if not stop.has_power or @state.shelters.get("s{number}")?.in_service == false { continue }
       light: Lux = stop.stuck_lux else (sky * stop.light_percent / 100)
       lux = if stop.has_reading { some(light) } else { none }
       lamp_ma = if stop.periods.any(period => period.has(@now)) { stop.lamp_ma } else { 0 }

@@ -1,6 +1,6 @@
 import ./repairs
-import ./samples { shelter_at }
-import ./town { Town, january_street }
+import ./samples { at, shelter_at }
+import ./town { Town, evening_stop, january_street }
 
 fn street() -> Town { Town(["main", "main", "main", "main", "main"]) }
 
@@ -48,6 +48,40 @@ test "taking a shelter out of service hides its lamp repair, and doesn't close i
   expect town.repairs() == []
   town.describe(1, shelter_at(1))
   expect town.repairs() == ["lamp no_current s1"]
+}
+
+// Takes s0 out of service or puts it back, at a time that may be between two rounds of reports.
+fn Town.set_service_at(edit self, time: Str, in_service: Bool) {
+  now = at("2027-{time}")
+  @run_for(10m * ((now - @now) / 10m))
+  describe(edit @state, "s0", Shelter { ..evening_stop(0), in_service }, now)
+}
+
+fn street_whose_lamp_has_just_failed() -> Town {
+  var town = january_street()
+  town.run_to_date("01-04T17:50")
+  town.stops[0].lamp_ma = 0
+  town.run_to_date("01-04T18:00")
+  town
+}
+
+test "a lamp repair keeps its hours, and adds none, in each spell out of service" {
+  var town = street_whose_lamp_has_just_failed()
+  town.set_service_at("01-06T12:00", false)
+  town.set_service_at("02-05T12:00", true)
+  expect town.repairs_in_full() == ["lamp no_current s0 01-04T18:10 20.00"]
+  town.set_service_at("02-06T21:30", false)
+  town.set_service_at("02-08T21:45", true)
+  town.run_to_date("02-09T12:00")
+  expect town.repairs_in_full() == ["lamp no_current s0 01-04T18:10 37.50"]
+}
+
+test "a spell out of service counts no hours, even if the lamp's repair only opens after it" {
+  var town = street_whose_lamp_has_just_failed()
+  town.set_service_at("01-04T18:05", false)
+  town.set_service_at("01-05T17:55", true)
+  town.run_to_date("01-05T18:00")
+  expect town.repairs_in_full() == ["lamp no_current s0 01-05T18:00 0.00"]
 }
 
 test "a busy shelter overtakes a quiet one that went dark first" {
