@@ -1,5 +1,5 @@
 import ./diagnosis
-import ./samples { at, london, shelter_at }
+import ./samples { at, clock, london, shelter_at }
 import ./town { Town }
 
 const night = at("2027-03-01T20:00")
@@ -62,4 +62,65 @@ test "each kind of repair shows its hours so far, and those of the next 24" {
   expect town.entries().map(entry => {
     "{entry.kind.name} {entry.circuit} {entry.passenger_hours} {entry.passenger_hours_per_night}"
   }) == ["circuit east 4.00 14.92", "lamp west 1.83 7.46", "sensor west 0.00 0.00"]
+}
+
+type StopNumber = Int where 0 <= it < 2
+type Rounds = Int where 1 <= it <= 6
+
+type Change =
+  | in_service(StopNumber, Bool)
+  | lamp_works(StopNumber, Bool)
+  | has_power(StopNumber, Bool)
+  | nothing
+
+// Each change is followed by so many rounds of ten minutes.
+type Changes = List<(Change, Rounds)> where it.size <= 14
+
+// It's dark from 17:00 to 07:00, and buses run all night. Each round costs a shelter one hour.
+test "every repair counts just the dark time in which its shelters were in service" (
+  changes: Changes,
+) {
+  var town = Town(["main", "main"], at("2027-01-04T16:50"))
+  var shelters = List.filled_by(2, stop => {
+    Shelter { ..shelter_at(stop), last_bus: clock("05:30"), boardings: [60; 24] }
+  })
+
+  for stop in 0..2 { town.describe(stop, shelters[stop]) }
+  town.stops[0].lamp_ma = 0
+  town.run_for(10m)
+  var rounds_in_service: [List<Moment>; 2] = [[], []], rounds_unheard = [0, 0]
+  for (change, rounds) in changes {
+    match change {
+      :in_service(stop, in_service) => {
+        shelters[stop].in_service = in_service
+        town.describe(stop, shelters[stop])
+        if not in_service { rounds_unheard[stop] = 0 }
+      }
+      :lamp_works(stop, works) => town.stops[stop].lamp_ma = if works { 400 } else { 0 }
+      :has_power(stop, has_power) => town.stops[stop].has_power = has_power
+      :nothing => {}
+    }
+
+    for _ in 0..rounds {
+      for stop in 0..2 {
+        if not shelters[stop].in_service { continue }
+        rounds_in_service[stop].push(town.now)
+        rounds_unheard[stop] = if town.stops[stop].has_power { 0 } else { rounds_unheard[stop] + 1 }
+      }
+
+      town.run_for(10m)
+    }
+
+    for entry in town.entries() {
+      expected = [0, 1]
+        .filter(stop => entry.shelters.any(site => site.id == "s{stop}"))
+        .sum(stop => {
+          if entry.kind is not :lamp { return rounds_unheard[stop] }
+          repair = town.state.lamp("s{stop}").repair else panic("it's listed")
+          rounds_in_service[stop].count(began => began >= repair.dark_since)
+        })
+
+      expect entry.passenger_hours == Hours.units(100 * expected)
+    }
+  }
 }
