@@ -4,7 +4,6 @@
 - **What are the real thresholds?** The spec gives no numbers, so those below are our own, and none has been tried on readings from a real street.
 - **Does the last bus differ by weekday?** A shelter has one timetable for every day. Enter the earliest first bus and the latest last bus of the week.
 - **Is "passenger hours spent in darkness" the total so far, or the rate?** We rank by the total since the shelter went dark, so a quiet stop reaches the top in the end.
-- **What becomes of the lamp repair of a shelter that's been taken down?** It can never report normal current. So the repair stays open, but is off the crew's list while the shelter is out of service. Its hours go on counting, so a shelter that's put back after a month may top the list until its lamp is seen working. Should they pause?
 - **Should a circuit's repair wait until every shelter is silent?** Today, when one falls silent, the others need only have been quiet for half of `SILENT_AFTER`. So if there's just one other, and it loses a report at that moment, the circuit gets a repair. Its next report closes that, and the power repair comes `SILENT_AFTER` later. Waiting would end this, and list a real power cut up to 15 minutes later.
 
 ## Rules that must always hold
@@ -16,6 +15,7 @@
 6. A controller speaks only for its own shelter.
 7. A controller that can't read its sensor still gets its times, and is never taken to be silent while it reports. Once listed, its sensor has no say in any neighbor's times.
 8. A shelter with a power repair stays on the list, alone or under its circuit, until it reports or the office changes its circuit or takes it out of service.
+9. No repair counts passenger hours for time when its shelter was out of service.
 
 ## Other rules
 - A shelter's neighbors are the nearest eight in service within a kilometer.
@@ -26,7 +26,9 @@
 - Lamps go off at the almanac's sunrise, whatever the sensors say, and are off from 15 minutes after the last bus until 15 before the first.
 - A normal current is 70% to 130% of `rated_ma`. A lamp repair opens once the current has been wrong for ten minutes while the lamp was told to be on. Two wrong reports running are enough, however long the silence between them. A lamp that's on when it shouldn't be isn't reported.
 - "At night" means between the almanac's sunset and sunrise, so no sensor can close a lamp repair.
-- Passenger hours are boardings times the wait, between sunset and sunrise while buses run and for 15 minutes on each side, by the figures that the shelter has now. A lamp with any wrong current counts as dark until its repair closes, even through a spell out of service. Ties go to the repair that will cost more in the next 24 hours, and then to the older.
+- Passenger hours are boardings times the wait, between sunset and sunrise while buses run and for 15 minutes on each side, by the figures that the shelter has now. A lamp with any wrong current counts as dark until its repair closes. Ties go to the repair that will cost more in the next 24 hours, and then to the older.
+- While a shelter is out of service, its lamp and sensor repairs stay open but are off the list, and a lamp's keeps the hours from before. Its power repair ends, and its silence and those hours start again when it's put back.
+- A spell out of service that began before the server recorded them still counts in a lamp repair's hours.
 - A sensor is judged once a day, at its first report after 14:00 solar time, against trusted neighbors that saw at least 500 lux at midday that same day. It's faulty after two odd days running, on the word of most of them and at least two. A day on which it can't be judged is skipped, as is one on which it's dark at midday but not odd. So a shelter with fewer than two neighbors is never listed as dirty, dead or stuck, and nor are sensors that all fail alike.
 - A day is odd if the sensor stayed bright after midnight (`stuck`), was dark at midday with under 1% of the neighbors' light (`dead`), or got under half its usual share of the light (`dirty`). A sensor that reads brighter than usual by day isn't faulty.
 - Shade takes seven good days to learn. After that it follows more light by 1% a day and less by 0.2%, so a tree that comes into leaf may be reported as dirt.

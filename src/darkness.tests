@@ -12,6 +12,12 @@ test "only waiting after dark counts, while buses run" {
   expect hours("01T21:00", "01T20:00") == "0.00"
 }
 
+test "many short spells out of service lose nothing to rounding" {
+  from = at("2027-03-01T20:00")
+  closed = List.filled_by(360, i => Period { on: from + 10s * i, off: from + 10s * i + 5s })
+  expect passenger_hours(shelter_at(0), london(), from, from + 1h, closed) == 0.5
+}
+
 type StartMinute = Int where 0 <= it < 525_600
 type Minutes = Int where 0 <= it <= 3_000
 type SmallCount = Int where 0 <= it <= 60

@@ -24,6 +24,9 @@ pub Lamp is store.Row
 
 pub fn Lamp.new() -> Lamp { Lamp {} }
 
+// It has a repair, or may get one that counts from a wrong current that it has already drawn.
+pub fn Lamp.may_be_dark(self) -> Bool { @repair is not none or @wrong_since is not none }
+
 // Returns none for a normal current.
 pub fn symptom_of(ma: Milliamps, rated: RatedMilliamps) -> Symptom? {
   claim (result is none) == (70 * rated <= 100 * ma <= 130 * rated)

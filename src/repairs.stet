@@ -2,6 +2,7 @@
 import json { Json }
 import zone { Zone }
 import ./circuit { Circuit, Outage }
+import ./closures { Closures }
 import ./darkness { Hours }
 import ./lamp
 import ./sensor
@@ -89,7 +90,8 @@ fn for_shelters(state: State, local: Zone, now: Moment) -> List<Entry> {
 
     if not shelter.in_service { continue }
     if state.lamp(id).repair is some(repair) {
-      entries.push(for_lamp(id, shelter, repair, local, now))
+      closures = state.closures.get(id) else Closures()
+      entries.push(for_lamp(id, shelter, repair, closures, local, now))
     }
 
     if state.sensor(id).repair is some(repair) { entries.push(for_sensor(id, shelter, repair)) }
@@ -161,7 +163,14 @@ fn site(id: Str, shelter: Shelter) -> Site {
   Site { id, name: shelter.name, position: shelter.position }
 }
 
-fn for_lamp(id: Str, shelter: Shelter, repair: lamp.Repair, local: Zone, now: Moment) -> Entry {
+fn for_lamp(
+  id: Str,
+  shelter: Shelter,
+  repair: lamp.Repair,
+  closures: Closures,
+  local: Zone,
+  now: Moment,
+) -> Entry {
   Entry {
     kind: :lamp,
     symptom: repair.symptom.name,
@@ -173,7 +182,9 @@ fn for_lamp(id: Str, shelter: Shelter, repair: lamp.Repair, local: Zone, now: Mo
       :high_current => ["lamp driver", shelter.lamp_part]
     },
     opened_at: repair.opened_at,
-    passenger_hours: darkness.passenger_hours(shelter, local, repair.dark_since, now),
+    passenger_hours: darkness.passenger_hours(
+      shelter, local, repair.dark_since, now, closures.past,
+    ),
     passenger_hours_per_night: darkness.passenger_hours(shelter, local, now, now + 24h),
   }
 }

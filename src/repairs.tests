@@ -9,7 +9,7 @@ fn Town.entries(self) -> List<Entry> { list(@state, @network.zone, @now) }
 
 fn lamp_parts(symptom: lamp.Symptom) -> Text {
   repair = lamp.Repair { opened_at: night, dark_since: night, symptom }
-  for_lamp("s0", fitted, repair, london(), night).parts.join(", ")
+  for_lamp("s0", fitted, repair, Closures(), london(), night).parts.join(", ")
 }
 
 test lamp_parts {

@@ -4,6 +4,7 @@ import server/saved_state { Tx }
 import server/store
 import ./access
 import ./circuit { Circuit }
+import ./closures { Closures }
 import ./lamp { Lamp }
 import ./neighbors
 import ./sensor { Sensor }
@@ -16,6 +17,7 @@ pub type State {
   pub sensors: store.Table<Text, Sensor> = store.Table(),
   pub lamps: store.Table<Text, Lamp> = store.Table(),
   pub circuits: store.Table<Text, Circuit, store.InMemory, CircuitIndexes> = store.Table(),
+  pub closures: store.Table<Text, Closures> = store.Table(),
 }
 
 pub State is store.Tables
@@ -96,7 +98,7 @@ pub State is saved_state.Stored {
 
   fn rules(before: State, after: State, edit tx: Tx) {
     // A new table won't compile until it's listed here. Give it a rule, or write `name: _`.
-    State { shelters, keys, sensors, lamps, circuits } = after
+    State { shelters, keys, sensors, lamps, circuits, closures } = after
 
     none_removed = shelters.all_changes(before.shelters, (_, _, shelter) => shelter is not none)
     tx.guard_rule("a shelter is never removed", none_removed)
@@ -107,6 +109,7 @@ pub State is saved_state.Stored {
         and circuits.all_changes(before.circuits, (id, _, _) => shelters.get(own)?.circuit == id)
         and shelters.all_changes(before.shelters, (_, _, _) => false)
         and keys.all_changes(before.keys, (_, _, _) => false)
+        and closures.all_changes(before.closures, (_, _, _) => false)
 
       tx.guard_rule("a controller speaks only for its own shelter", only_its_own)
     } else {

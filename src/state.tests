@@ -1,5 +1,6 @@
 // These tests break each rule in `State.rules` on purpose. The routes never do, so nothing else
 // would notice if a rule were weakened.
+import ./closures { Closures }
 import ./lamp { Current }
 import ./samples { at, shelter_at }
 import ./town { Town }
@@ -66,4 +67,5 @@ test "a controller speaks only for its own shelter" {
   expect not controller_may(state => state.circuits.put("west", Circuit()))
   expect not controller_may(state => state.shelters.put("s0", shelter_at(5)))
   expect not controller_may(state => state.keys.put("s0", ControllerKey { hash: "00" }))
+  expect not controller_may(state => state.closures.put("s0", Closures()))
 }

@@ -1,6 +1,7 @@
 // Applies what the office and the controllers say to the stored data.
 import error
 import ./circuit { Circuit, Member }
+import ./closures { Closures }
 import ./lamp { Current, Lamp }
 import ./neighbors
 import ./network { Network }
@@ -27,7 +28,17 @@ pub fn describe(edit state: State, id: Str, shelter: Shelter, now: Moment) {
   }
 
   rewire(edit state, id, watched_circuit(before), watched_circuit(shelter), now)
+  record_service(edit state, id, shelter.in_service, now)
   state.shelters.put(id, shelter)
+}
+
+// Spells out of service are only kept for a lamp that may be dark. No other repair reaches back
+// past one, since a shelter's silence starts again when it's put back.
+fn record_service(edit state: State, id: Str, in_service: Bool, now: Moment) {
+  if not state.lamp(id).may_be_dark() { return state.closures.remove(id) }
+  var closures = state.closures.get(id) else Closures()
+  closures.record(in_service, now)
+  state.closures.put(id, closures)
 }
 
 fn watched_circuit(shelter: Shelter?) -> Text? {
@@ -86,6 +97,7 @@ pub fn report(
   // It changes only its own shelter's sensor and lamp, and that shelter's circuit.
   claim identical(state.shelters, (old state).shelters)
     and identical(state.keys, (old state).keys)
+    and identical(state.closures, (old state).closures)
     and state.sensors.differs_only_at((old state).sensors, id)
     and state.lamps.differs_only_at((old state).lamps, id)
     and every name: Text {
