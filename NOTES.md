@@ -1,10 +1,7 @@
 # Notes
 
 ## Open questions about the spec
-- **What are the real thresholds?** The spec gives no numbers, so those below are our own, and none has been tried on readings from a real street.
-- **Does the last bus differ by weekday?** A shelter has one timetable for every day. Enter the earliest first bus and the latest last bus of the week.
-- **Is "passenger hours spent in darkness" the total so far, or the rate?** We rank by the total since the shelter went dark, so a quiet stop reaches the top in the end.
-- **Should a circuit's repair wait until every shelter is silent?** Today, when one falls silent, the others need only have been quiet for half of `SILENT_AFTER`. So if there's just one other, and it loses a report at that moment, the circuit gets a repair. Its next report closes that, and the power repair comes `SILENT_AFTER` later. Waiting would end this, and list a real power cut up to 15 minutes later.
+- **Should a power repair keep its hours through a spell out of service, as a lamp repair does?** Today it ends when the shelter is taken out of service. If the shelter is still silent once it's back, it gets a new one that counts from then.
 
 ## Rules that must always hold
 1. A sensor judged faulty never influences its neighbors' switching times.
@@ -18,15 +15,18 @@
 9. No repair counts passenger hours for time when its shelter was out of service.
 
 ## Other rules
+- The spec gives no numbers. The thresholds below are the ones to use.
 - A shelter's neighbors are the nearest eight in service within a kilometer.
 - A sensor sees dusk when its reading falls below 70 lux, between reports at most 30 minutes apart. A fall more than an hour after sunset is ignored.
 - A shelter's dusk is the median of its own and its neighbors' last sightings, tonight's or last night's, so the evening after a storm the lamps come on early too. With fewer than two sightings it's sunset. It's never more than two hours before sunset.
 - A controller gets new times only in the reply to a report, so a sensor that has just been judged faulty drops out of each neighbor's times at that neighbor's next report.
+- A shelter has one timetable for every day. Enter the earliest first bus and the latest last bus of the week.
 - A last bus that's no later than the first is on the next day, so the same time for both means buses all day and night.
 - Lamps go off at the almanac's sunrise, whatever the sensors say, and are off from 15 minutes after the last bus until 15 before the first.
 - A normal current is 70% to 130% of `rated_ma`. A lamp repair opens once the current has been wrong for ten minutes while the lamp was told to be on. Two wrong reports running are enough, however long the silence between them. A lamp that's on when it shouldn't be isn't reported.
 - "At night" means between the almanac's sunset and sunrise, so no sensor can close a lamp repair.
-- Passenger hours are boardings times the wait, between sunset and sunrise while buses run and for 15 minutes on each side, by the figures that the shelter has now. A lamp with any wrong current counts as dark until its repair closes. Ties go to the repair that will cost more in the next 24 hours, and then to the older.
+- Passenger hours are boardings times the wait, between sunset and sunrise while buses run and for 15 minutes on each side, by the figures that the shelter has now. A lamp with any wrong current counts as dark until its repair closes.
+- The list is ranked by the total so far, and not the rate, so a quiet stop reaches the top in the end. Ties go to the repair that will cost more in the next 24 hours, and then to the older.
 - While a shelter is out of service, its lamp and sensor repairs stay open but are off the list, and a lamp's keeps the hours from before. Its power repair ends, and its silence and those hours start again when it's put back.
 - A spell out of service that began before the server recorded them still counts in a lamp repair's hours.
 - A sensor is judged once a day, at its first report after 14:00 solar time, against trusted neighbors that saw at least 500 lux at midday that same day. It's faulty after two odd days running, on the word of most of them and at least two. A day on which it can't be judged is skipped, as is one on which it's dark at midday but not odd. So a shelter with fewer than two neighbors is never listed as dirty, dead or stuck, and nor are sensors that all fail alike.
@@ -40,6 +40,7 @@
 - Like any faulty sensor, an unreadable one loses its last sighting of dusk when it's listed, and a neighbor that has a good day meanwhile learns its shade against it afresh.
 - A shelter is silent after `SILENT_AFTER` without a report, counted from when it was put in service if it has never reported. It's taken to have been dark since it was last heard from.
 - A circuit's repair opens between half of `SILENT_AFTER` and all of it after the last report from any of its shelters: 15 to 30 minutes by default. It opens when a shelter without a power repair falls silent, and the others have been quiet for half as long. It also opens if the office leaves a circuit with only silent shelters.
+- A circuit's repair doesn't wait until every shelter is silent. So if one falls silent just as the only other loses a report, the circuit briefly gets a repair. The next report closes that, and the power repair comes `SILENT_AFTER` later.
 - Shelters go silent "together" if their last reports are within half of `SILENT_AFTER`. If they're further apart, the first may get power repairs of their own until the circuit's opens.
 - A circuit's repair takes the place of its shelters' power repairs on the list, but not of lamp or sensor repairs. A circuit of one shelter gets a circuit repair.
 - When a circuit's repair closes, each shelter that had a power repair before it and hasn't reported since has that back at once, with its first opening time and all of its hours. The others get `SILENT_AFTER` to start up.

@@ -1,6 +1,6 @@
 # Bus Shelter Lighting Watch
 
-An HTTP service that switches bus shelter lamps on at the dusk that neighboring shelters agree on, and off after the last bus. It learns each shelter's usual shade, tells dirty sensors from failed lamps and dead circuits, and gives the crew a repair list with likely parts, ranked by passenger hours spent in darkness. NOTES.md has its thresholds, and the questions that the spec leaves open.
+An HTTP service that switches bus shelter lamps on at the dusk that neighboring shelters agree on, and off after the last bus. It learns each shelter's usual shade, tells dirty sensors from failed lamps and dead circuits, and gives the crew a repair list with likely parts, ranked by passenger hours spent in darkness. NOTES.md has its rules and thresholds.
 
 ## Running it
 
@@ -39,6 +39,8 @@ After ten seconds of silence, its circuit is on the list:
 | `GET /shelters`, `GET /shelters/:id` | Crew, office | Shows shelters, with their neighbors, usual light and last current. The list takes `limit`, and the last page's `next` as `from` |
 | `POST /shelters/:id/relearn-shade` | Crew, office | For a sensor that's clean and working but still listed, because its shade or its neighbors have changed |
 | `GET /healthz` | Anyone | Says that the server is up |
+
+Reports need no `idempotency-key`, since one that's sent twice is just one more reading. A key costs the server up to about 700 bytes of memory for a day. That's about 2 GB if 10,000 controllers each send one every five minutes.
 
 ## What's proved
 The numbers are those of the rules in NOTES.md. The proofs are about calls that return, and take the store's word for what it saves.
