@@ -45,7 +45,7 @@ Reports need no `idempotency-key`, since one that's sent twice is just one more 
 ## What's proved
 The numbers are those of the rules in NOTES.md. The proofs are about calls that return, and take the store's word for what it saves.
 
-1. **Faulty sensors.** Whatever the other shelters' faulty sensors have read, a report is answered with the same times, and leaves its own sensor the same for later reports. An agreed dusk is the median of the votes, or sunset if there are fewer than two. A faulty sensor is never cleared by a day on which it wasn't dark at night and light at midday. Finding the neighbors, the rest of judging who is faulty, and that the reply follows the agreed dusk are only tested.
+1. **Faulty sensors.** Whatever the other shelters' faulty sensors have read, a report is answered with the same times, and leaves its own sensor the same for later reports. An agreed dusk is the median of the votes, or sunset if there are fewer than two. A dirty, dead or stuck sensor is never cleared by a day on which it wasn't dark at night and light at midday, even if it was unreadable in between. Finding the neighbors, the rest of judging who is faulty, and that the reply follows the agreed dusk are only tested.
 2. **Silent circuits.**
    - Once a circuit whose shelters are all silent has been checked, the crew's list has one repair for its power, which names every one of them. A circuit's shelters are exactly those in service that the office put on it.
    - Shelters without a power repair never get their own, even briefly, if they all went quiet within half of `SILENT_AFTER`. A check overlooks no silent shelter.
@@ -54,7 +54,10 @@ The numbers are those of the rules in NOTES.md. The proofs are about calls that 
    - That a check runs when it's due, and that a moved shelter keeps its silence, are only tested.
 3. **Lamp repairs.** No route or job closes one without saving, at that moment, a current of 70% to 130% of the rating between sunset and sunrise. A report saves the current that it was sent, and such a report does close it. That only the shelter's own controller saves a current isn't proved, but the store checks it on every change. When the sun sets and rises, and when a lamp repair opens, are only tested.
 4. **Light for passengers.** Whatever any sensor has said, the reply to a report has the lamp on from half an hour after sunset until sunrise, between the first bus and the last, from now to the end of tomorrow night. A report whose numbers are in range is refused by this code only if its shelter is out of service. The sun's times, turning a timetable's local times into instants, and looking at enough days of it are only tested, in six time zones and as their clocks change. So is switching the lamp off.
-5. **The list.** It's in order of passenger hours, then of the next 24 hours' cost, and then of age. Every open repair of a shelter in service is on it. Counting the hours is only tested, against a count by the minute. So are the parts, that nothing else is listed, and that `GET /repairs` sends that list.
+5. **The list.** It's in order of passenger hours, then of the next 24 hours' cost, and then of age. Every open repair of a shelter in service is on it, with a power repair under its circuit's while that's open. Counting the hours is only tested, against a count by the minute. So are the parts, that nothing else is listed, and that `GET /repairs` sends that list.
 6. **Controllers.** A report changes only its own shelter's sensor and lamp, and that shelter's circuit. For every route, the store checks that on each change that a controller makes. Finding the shelter that a key belongs to is only tested.
+7. **Unreadable sensors.** What 1, 2 and 4 say of a report holds for one with no reading too, and a sensor that's listed as unreadable counts as faulty in 1. A sensor that's told of such reports is listed just when one is an hour or more after the first, and until its next reading. It keeps any repair that it had, with its opening time. What it has seen and learned is left as it was, except that it loses its last dusk once it's listed. Which values of `lux` mean no reading, and passing that on to the sensor, are only tested.
+8. **Power repairs.** No route or job ends one, or changes when it opened or when its shelter was last heard from, unless it saves a current for that shelter at that moment, or leaves the shelter on another circuit or out of service. While it's open, the crew's list names the shelter, alone or under its circuit. The opening time and the hours that the list shows for it are only tested.
+9. **Time out of service.** The time in which a lamp repair's hours are counted has none of the spells that the count is given, and all of the rest, once each. Recording the spells, giving them to the count, and that power and circuit repairs count no such time are only tested, against a separate count on drawn histories.
 
 These are only tested too: learning shade, who may call each route, that a controller's key is never stored, logged or shown again, and surviving crashes. All of the tests use simulated streets, and not real ones.

@@ -60,8 +60,8 @@ def install(number):
     return call("POST", f"/shelters/s{number}/key", 201)["key"]
 
 
-def report(key):
-    assert call("POST", "/reports", 200, {"lux": 1_000_000, "lamp_ma": 400}, key)["periods"]
+def report(key, lux=1_000_000):
+    assert call("POST", "/reports", 200, {"lux": lux, "lamp_ma": 400}, key)["periods"]
 
 
 def for_all(what, work, items):
@@ -81,6 +81,7 @@ try:
     keys = for_all("installing", install, range(SHELTERS))
     assert call("PUT", "/shelters/extra", 409, shelter(SHELTERS))["error"] == "too_many_shelters"
     for_all("one report each", report, keys)
+    for_all("one each with no reading", lambda key: report(key, None), keys)
     assert repairs() == []
     page = call("GET", "/shelters?limit=200", 200)["shelters"]
     assert [len(view["neighbors"]) for view in page] == [8] * 200
