@@ -2,6 +2,7 @@
 
 ## Open questions about the spec
 - **Should a power repair keep its hours through a spell out of service, as a lamp repair does?** Today it ends when the shelter is taken out of service. If the shelter is still silent once it's back, it gets a new one that counts from then.
+- **Should an unreadable sensor be forgotten, as other faulty ones are?** Today it loses its last sighting of dusk when it's listed, and a neighbor that has a good day meanwhile takes seven days to learn its shade against it again. That suits a sensor that gets replaced. Where several neighbors have loose cables, it may delay finding dirt.
 
 ## Rules that must always hold
 1. A sensor judged faulty never influences its neighbors' switching times.
@@ -37,7 +38,6 @@
 - A report with no reading ends silence and has its current judged. For seeing dusk, learning shade and judging days, it's as if it had been lost.
 - A sensor is `unreadable` once its reports have all had no reading, and the latest is an hour or more after the first, however long the silence between them. That needs no neighbors. It has the parts of a dead sensor and no passenger hours, and the next reading closes it.
 - A sensor that's already listed keeps its one repair and its opening time while it's `unreadable`. Then it goes back to its old symptom, and still needs a good day.
-- Like any faulty sensor, an unreadable one loses its last sighting of dusk when it's listed, and a neighbor that has a good day meanwhile learns its shade against it afresh.
 - A shelter is silent after `SILENT_AFTER` without a report, counted from when it was put in service if it has never reported. It's taken to have been dark since it was last heard from.
 - A circuit's repair opens between half of `SILENT_AFTER` and all of it after the last report from any of its shelters: 15 to 30 minutes by default. It opens when a shelter without a power repair falls silent, and the others have been quiet for half as long. It also opens if the office leaves a circuit with only silent shelters.
 - A circuit's repair doesn't wait until every shelter is silent. So if one falls silent just as the only other loses a report, the circuit briefly gets a repair. The next report closes that, and the power repair comes `SILENT_AFTER` later.
