@@ -1,8 +1,7 @@
 # Notes
 
 ## Open questions about the spec
-- **Should a power repair keep its hours through a spell out of service, as a lamp repair does?** Today it ends when the shelter is taken out of service. If the shelter is still silent once it's back, it gets a new one that counts from then.
-- **Should an unreadable sensor be forgotten, as other faulty ones are?** Today it loses its last sighting of dusk when it's listed, and a neighbor that has a good day meanwhile takes seven days to learn its shade against it again. That suits a sensor that gets replaced. Where several neighbors have loose cables, it may delay finding dirt.
+- **Should a lamp's record leave out the time that its shelter was silent?** The ticket on history says that no silent time is in two records, but also that a lamp repair's own hours are as before. They are, so a night on which a shelter with a failed lamp is also silent is in the lamp's record and in the power or circuit record. Adding up records of all kinds counts that night twice. Rule 11 is kept for power and circuit records.
 
 ## Rules that must always hold
 1. A sensor judged faulty never influences its neighbors' switching times.
@@ -14,6 +13,9 @@
 7. A controller that can't read its sensor still gets its times, and is never taken to be silent while it reports. Once listed, its sensor has no say in any neighbor's times.
 8. A shelter with a power repair stays on the list, alone or under its circuit, until it reports or the office changes its circuit or takes it out of service.
 9. No repair counts passenger hours for time when its shelter was out of service.
+10. Every repair that a report closes is recorded once, and its record never changes or goes.
+11. No shelter's silent time is counted in two power or circuit records.
+12. A lamp, a shelter's power or a circuit is never on the list twice.
 
 ## Other rules
 - The spec gives no numbers. The thresholds below are the ones to use.
@@ -27,7 +29,7 @@
 - A normal current is 70% to 130% of `rated_ma`. A lamp repair opens once the current has been wrong for ten minutes while the lamp was told to be on. Two wrong reports running are enough, however long the silence between them. A lamp that's on when it shouldn't be isn't reported.
 - "At night" means between the almanac's sunset and sunrise, so no sensor can close a lamp repair.
 - Passenger hours are boardings times the wait, between sunset and sunrise while buses run and for 15 minutes on each side, by the figures that the shelter has now. A lamp with any wrong current counts as dark until its repair closes.
-- The list is ranked by the total so far, and not the rate, so a quiet stop reaches the top in the end. Ties go to the repair that will cost more in the next 24 hours, and then to the older.
+- The list is ranked by each run's total so far, and not the rate, so a quiet stop reaches the top in the end. Ties go to the repair that will cost more in the next 24 hours, and then to the older.
 - While a shelter is out of service, its lamp and sensor repairs stay open but are off the list, and a lamp's keeps the hours from before. Its power repair ends, and its silence and those hours start again when it's put back.
 - A spell out of service that began before the server recorded them still counts in a lamp repair's hours.
 - A sensor is judged once a day, at its first report after 14:00 solar time, against trusted neighbors that saw at least 500 lux at midday that same day. It's faulty after two odd days running, on the word of most of them and at least two. A day on which it can't be judged is skipped, as is one on which it's dark at midday but not odd. So a shelter with fewer than two neighbors is never listed as dirty, dead or stuck, and nor are sensors that all fail alike.
@@ -37,13 +39,22 @@
 - If the neighbors that a sensor's shade was learned from are all gone, or half of them have become much brighter, its repair stays open until the crew has the shade learned again.
 - A report with no reading ends silence and has its current judged. For seeing dusk, learning shade and judging days, it's as if it had been lost.
 - A sensor is `unreadable` once its reports have all had no reading, and the latest is an hour or more after the first, however long the silence between them. That needs no neighbors. It has the parts of a dead sensor and no passenger hours, and the next reading closes it.
+- An unreadable sensor is forgotten like any other faulty one: it loses its last sighting of dusk, and a neighbor that has a good day meanwhile learns its shade against it again.
 - A sensor that's already listed keeps its one repair and its opening time while it's `unreadable`. Then it goes back to its old symptom, and still needs a good day.
-- A shelter is silent after `SILENT_AFTER` without a report, counted from when it was put in service if it has never reported. It's taken to have been dark since it was last heard from.
+- A shelter is silent after `SILENT_AFTER` without a report, counted from when it was put in service if it has never reported. It's taken to have been dark since it was last heard from, or since the closing of a circuit's repair whose record has its hours up to then. That closing doesn't count as hearing from it.
 - A circuit's repair opens between half of `SILENT_AFTER` and all of it after the last report from any of its shelters: 15 to 30 minutes by default. It opens when a shelter without a power repair falls silent, and the others have been quiet for half as long. It also opens if the office leaves a circuit with only silent shelters.
 - A circuit's repair doesn't wait until every shelter is silent. So if one falls silent just as the only other loses a report, the circuit briefly gets a repair. The next report closes that, and the power repair comes `SILENT_AFTER` later.
 - Shelters go silent "together" if their last reports are within half of `SILENT_AFTER`. If they're further apart, the first may get power repairs of their own until the circuit's opens.
 - A circuit's repair takes the place of its shelters' power repairs on the list, but not of lamp or sensor repairs. A circuit of one shelter gets a circuit repair.
 - When a circuit's repair closes, each shelter that had a power repair before it and hasn't reported since has that back at once, with its first opening time and all of its hours. The others get `SILENT_AFTER` to start up.
-- A shelter that's moved to another circuit takes its silence and its passenger hours with it.
+- A shelter that's moved to another circuit takes its silence, its unrecorded passenger hours and its runs with it. Its power repair ends, and it gets a new one there if it's still silent.
 - A shorter `SILENT_AFTER` applies to a circuit from its next report or check.
 - Any report closes its shelter's power repair and its circuit's. After that, or after the server restarts, the count of silence starts again for shelters that have no power repair. A break in the network, or a full disk on the server, looks like a power cut until reports get through.
+- A repair keeps its `id`, and no other repair has it. One that the office ends leaves no record: a power repair whose shelter is moved or taken out of service, or a circuit's that's left with no shelter in service.
+- A record has what the list last showed for its repair, and its own hours by the figures at closing. So a sensor that was last listed as `unreadable` is recorded as that, even if it had been dirty.
+- The history is in the order that repairs closed, latest first, even if the clock was set back in between. Those closed by one report go lamp, sensor, power, circuit. An empty `shelter` or `circuit` in its query filters nothing.
+- A circuit's record names all of its shelters, but leaves out the hours of those that had power repairs of their own. While it's open, the list shows those hours under it, though not their earlier runs.
+- A run is a series of failures of one lamp, one shelter's power or one circuit. A repair continues it by opening less than 72 hours after its latest record closed. A record of 0.00 hours neither counts in a run nor prolongs it, so sensors have no runs.
+- An entry's `failures` and `passenger_hours` are those of its whole run, with the open repair. The records' hours stay as they were recorded when the office changes a shelter's figures.
+- A run with three or more records and no open repair is listed as `intermittent`, until 72 hours after its latest record closed. It has the first record's `opened_at`, and the latest's `id` and `parts`. Its other fields are as an open repair's would be now.
+- A shelter's intermittent entries are hidden while it's out of service, a circuit's while it has no shelter in service, and a shelter's intermittent power while its circuit's repair is open. The 72 hours go on. An intermittent circuit hides nothing.
