@@ -41,6 +41,20 @@ pub fn Circuit.outages(self) -> List<Outage> {
   })
 }
 
+// The repairs that a report from this shelter closes: its own, and then the circuit's.
+pub fn Circuit.closed_by(self, id: Str) -> List<Outage> {
+  var closed = List<Outage>()
+  if @members.get(id)?.repair_opened_at is some(opened_at) {
+    closed.push(Outage { is_whole_circuit: false, shelters: [id], opened_at })
+  }
+
+  if @repair_opened_at is some(opened_at) {
+    closed.push(Outage { is_whole_circuit: true, shelters: @members.keys(), opened_at })
+  }
+
+  closed
+}
+
 pub fn Circuit.join(edit self, id: Str, quiet_since: Moment, now: Moment) {
   claim @check_at == now
 

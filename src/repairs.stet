@@ -4,8 +4,8 @@ import zone { Zone }
 import ./circuit { Circuit, Outage }
 import ./closures { Closures }
 import ./darkness { Hours }
-import ./lamp
-import ./sensor
+import ./lamp { Lamp }
+import ./sensor { Sensor }
 import ./shelter { Position, Shelter }
 import ./state { State }
 
@@ -14,6 +14,7 @@ pub type Kind = lamp | sensor | power | circuit
 pub data Site { id: Text, name: Text, position: Position }
 
 pub data Entry is Json {
+  id: Text,
   kind: Kind,
   symptom: Text,
   circuit: Text,
@@ -90,11 +91,12 @@ fn for_shelters(state: State, local: Zone, now: Moment) -> List<Entry> {
 
     if not shelter.in_service { continue }
     if state.lamp(id).repair is some(repair) {
-      closures = state.closures.get(id) else Closures()
-      entries.push(for_lamp(id, shelter, repair, closures, local, now))
+      entries.push(for_lamp(state, id, shelter, repair, local, now))
     }
 
-    if state.sensor(id).repair is some(repair) { entries.push(for_sensor(id, shelter, repair)) }
+    if state.sensor(id).repair is some(repair) {
+      entries.push(for_sensor(state, id, shelter, repair))
+    }
   }
 
   entries
@@ -159,19 +161,53 @@ fn ranked(entries: [Entry]) -> List<Entry> {
   )
 }
 
+// The repairs that a shelter's report closes, as they last were, in the order of their kinds. The
+// state is from before the report, and the lamp and the sensor are from after it.
+pub fn closed_by_report(
+  state: State,
+  id: Str,
+  shelter: Shelter,
+  new_lamp: Lamp,
+  new_sensor: Sensor,
+  local: Zone,
+  now: Moment,
+) -> List<Entry> {
+  var closed = List<Entry>()
+  if new_lamp.repair is none and state.lamp(id).repair is some(repair) {
+    closed.push(for_lamp(state, id, shelter, repair, local, now))
+  }
+
+  if state.sensor(id).repair_closed_in(new_sensor) is some(repair) {
+    closed.push(for_sensor(state, id, shelter, repair))
+  }
+
+  circuit = state.circuit(shelter.circuit)
+  closed + circuit.closed_by(id)
+    .map(outage => for_outage(state, shelter.circuit, circuit, outage, local, now))
+}
+
+// An open repair's id is worked out and not stored, so those from before there were ids have one
+// too. The count tells it from its owner's others, whatever the clock does, and the time tells it
+// from any that a restored backup has lost.
+fn repair_id(state: State, kind: Kind, owner: Str, opened_at: Moment) -> Text {
+  "{kind.name}.{owner}.{state.track(kind, owner).ended}.{opened_at.ms()}"
+}
+
 fn site(id: Str, shelter: Shelter) -> Site {
   Site { id, name: shelter.name, position: shelter.position }
 }
 
 fn for_lamp(
+  state: State,
   id: Str,
   shelter: Shelter,
   repair: lamp.Repair,
-  closures: Closures,
   local: Zone,
   now: Moment,
 ) -> Entry {
+  closures = state.closures.get(id) else Closures()
   Entry {
+    id: repair_id(state, :lamp, id, repair.opened_at),
     kind: :lamp,
     symptom: repair.symptom.name,
     circuit: shelter.circuit,
@@ -190,8 +226,9 @@ fn for_lamp(
 }
 
 // A faulty sensor leaves nobody in the dark, since its neighbors switch its lamp.
-fn for_sensor(id: Str, shelter: Shelter, repair: sensor.Repair) -> Entry {
+fn for_sensor(state: State, id: Str, shelter: Shelter, repair: sensor.Repair) -> Entry {
   Entry {
+    id: repair_id(state, :sensor, id, repair.opened_at),
     kind: :sensor,
     symptom: repair.symptom.name,
     circuit: shelter.circuit,
@@ -220,8 +257,15 @@ fn for_outage(
   claim result.kind == if outage.is_whole_circuit { Kind.circuit } else { Kind.power }
   claim every id in outage.shelters { result.names(id) }
 
+  (kind, owner) = if outage.is_whole_circuit {
+    (Kind.circuit, circuit_id)
+  } else {
+    (Kind.power, outage.shelters[0][..])
+  }
+
   var entry = Entry {
-    kind: if outage.is_whole_circuit { :circuit } else { :power },
+    id: repair_id(state, kind, owner, outage.opened_at),
+    kind,
     symptom: "silent",
     circuit: circuit_id,
     shelters: [],

@@ -9,7 +9,7 @@ fn Town.entries(self) -> List<Entry> { list(@state, @network.zone, @now) }
 
 fn lamp_parts(symptom: lamp.Symptom) -> Text {
   repair = lamp.Repair { opened_at: night, dark_since: night, symptom }
-  for_lamp("s0", fitted, repair, Closures(), london(), night).parts.join(", ")
+  for_lamp(State {}, "s0", fitted, repair, london(), night).parts.join(", ")
 }
 
 test lamp_parts {
@@ -19,7 +19,7 @@ test lamp_parts {
 }
 
 fn sensor_parts(symptom: diagnosis.Symptom) -> Text {
-  for_sensor("s0", fitted, sensor.Repair { opened_at: night, symptom }).parts.join(", ")
+  for_sensor(State {}, "s0", fitted, sensor.Repair { opened_at: night, symptom }).parts.join(", ")
 }
 
 test sensor_parts {
@@ -62,6 +62,50 @@ test "each kind of repair shows its hours so far, and those of the next 24" {
   expect town.entries().map(entry => {
     "{entry.kind.name} {entry.circuit} {entry.passenger_hours} {entry.passenger_hours_per_night}"
   }) == ["circuit east 4.00 14.92", "lamp west 1.83 7.46", "sensor west 0.00 0.00"]
+}
+
+fn Town.ids(self) -> List<Text> { @entries().map(entry => copy entry.id) }
+
+test "a repair keeps its id as its symptom changes, and while it's hidden" {
+  var town = Town(["main", "main", "main"])
+  town.stops[0].lamp_ma = 0
+  town.stops[2].has_power = false
+  town.stops[0].has_reading = false
+  town.run_to("02T19:00")
+  before = town.ids().sorted()
+  expect Set.of(before).size == 3
+
+  town.stops[0].lamp_ma = 200
+  town.describe(0, Shelter { ..shelter_at(0), in_service: false })
+  town.stops[1].has_power = false
+  town.run_to("02T20:00")
+  expect town.repairs().has("circuit silent s1 s2")
+  town.describe(0, shelter_at(0))
+  town.stops[1].has_power = true
+  town.run_to("02T21:00")
+  expect town.repairs().has("lamp low_current s0") and town.ids().sorted() == before
+}
+
+test "a repair that opens at the same moment as an earlier one has another id" {
+  var town = Town(["main", "main"])
+  for stop in 0..each(1, 2) { town.stops[stop].has_power = false }
+  town.run_to("01T00:30")
+  first = town.entries()[0]
+  town.now = town.started  // The clock is set back.
+  if each(true, false) {
+    for stop in 0..2 {
+      town.describe(stop, Shelter { ..shelter_at(stop), in_service: false })
+    }
+
+    for stop in 0..2 { town.describe(stop, shelter_at(stop)) }
+  } else {
+    town.report(0)
+    town.report(1)
+  }
+
+  town.run_to("01T00:30")
+  second = town.entries()[0]
+  expect second.kind == first.kind and second.opened_at == first.opened_at and second.id != first.id
 }
 
 type StopNumber = Int where 0 <= it < 2

@@ -47,6 +47,14 @@ spec fn Sensor.judged_repair(self) -> Repair? {
   if @is_unreadable() { @set_aside } else { @repair }
 }
 
+// Its repair, if the report that left it as `after` closed that. The reading that closes one for
+// being unreadable may open another for the day that it has had.
+pub fn Sensor.repair_closed_in(self, after: Sensor) -> Repair? {
+  was_only_unreadable = @is_unreadable() and @set_aside is none
+  is_closed = if was_only_unreadable { not after.is_unreadable() } else { not after.is_faulty() }
+  if is_closed { @repair } else { none }
+}
+
 // Takes in a report that has no reading.
 pub fn Sensor.miss_reading(edit self, now: Moment) {
   claim @unread_since == (old @unread_since else now)

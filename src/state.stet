@@ -7,8 +7,10 @@ import ./circuit { Circuit }
 import ./closures { Closures }
 import ./lamp { Lamp }
 import ./neighbors
+import ./repairs { Kind }
 import ./sensor { Sensor }
 import ./shelter { Shelter }
+import ./track { Track }
 
 // Circuits are keyed by their own ids, and the rest by a shelter's.
 pub type State {
@@ -18,6 +20,9 @@ pub type State {
   pub lamps: store.Table<Text, Lamp> = store.Table(),
   pub circuits: store.Table<Text, Circuit, store.InMemory, CircuitIndexes> = store.Table(),
   pub closures: store.Table<Text, Closures> = store.Table(),
+
+  // These are keyed by a kind of repair, and its shelter's or its circuit's id.
+  pub tracks: store.Table<(Text, Text), Track> = store.Table(),
 }
 
 pub State is store.Tables
@@ -37,6 +42,10 @@ pub fn State.sensor(self, id: Str) -> Sensor {
 }
 
 pub fn State.lamp(self, id: Str) -> Lamp { @lamps.get(id) else panic("every shelter has a lamp") }
+
+pub fn State.track(self, kind: Kind, owner: Str) -> Track {
+  @tracks.get((kind.name, owner)) else Track()
+}
 
 pub data CircuitIndexes { checks: store.Due }
 
@@ -98,7 +107,7 @@ pub State is saved_state.Stored {
 
   fn rules(before: State, after: State, edit tx: Tx) {
     // A new table won't compile until it's listed here. Give it a rule, or write `name: _`.
-    State { shelters, keys, sensors, lamps, circuits, closures } = after
+    State { shelters, keys, sensors, lamps, circuits, closures, tracks } = after
 
     none_removed = shelters.all_changes(before.shelters, (_, _, shelter) => shelter is not none)
     tx.guard_rule("a shelter is never removed", none_removed)
@@ -110,6 +119,9 @@ pub State is saved_state.Stored {
         and shelters.all_changes(before.shelters, (_, _, _) => false)
         and keys.all_changes(before.keys, (_, _, _) => false)
         and closures.all_changes(before.closures, (_, _, _) => false)
+        and tracks.all_changes(before.tracks, ((kind, owner), _, _) => {
+          if kind == Kind.circuit.name { shelters.get(own)?.circuit == owner } else { owner == own }
+        })
 
       tx.guard_rule("a controller speaks only for its own shelter", only_its_own)
     } else {

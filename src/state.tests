@@ -68,4 +68,10 @@ test "a controller speaks only for its own shelter" {
   expect not controller_may(state => state.shelters.put("s0", shelter_at(5)))
   expect not controller_may(state => state.keys.put("s0", ControllerKey { hash: "00" }))
   expect not controller_may(state => state.closures.put("s0", Closures()))
+  expect controller_may(
+    state => state.tracks.put(each(("lamp", "s0"), ("circuit", "east")), Track())
+  )
+  for key in [("power", "s1"), ("circuit", "west"), ("circuit", "s0"), ("lamp", "east")] {
+    expect not controller_may(state => state.tracks.put(key, Track()))
+  }
 }

@@ -84,14 +84,9 @@ pub fn Town.run_for(edit self, time: Duration) {
   end = @now + time
   while @now < end {
     @now += 10m
-    sky = clear_sky(@now) * @sky_percent / 100
-    for number, edit stop in @stops {
-      if not stop.has_power or @state.shelters.get("s{number}")?.in_service == false { continue }
-      light: Lux = stop.stuck_lux else (sky * stop.light_percent / 100)
-      lux = if stop.has_reading { some(light) } else { none }
-      lamp_ma = if stop.periods.any(period => period.has(@now)) { stop.lamp_ma } else { 0 }
-      stop.periods =
-        watch.report(edit @state, @network, "s{number}", Reading { lux, lamp_ma }, @now)
+    for number in 0..@stops.size {
+      is_retired = @state.shelters.get("s{number}")?.in_service == false
+      if @stops[number].has_power and not is_retired { @report(number) }
     }
 
     for (id, circuit) in @state.circuits.all().to_list() {
@@ -100,6 +95,15 @@ pub fn Town.run_for(edit self, time: Duration) {
       }
     }
   }
+}
+
+pub fn Town.report(edit self, number: Int) {
+  edit stop = @stops[number]
+  sky = clear_sky(@now) * @sky_percent / 100
+  light: Lux = stop.stuck_lux else (sky * stop.light_percent / 100)
+  lux = if stop.has_reading { some(light) } else { none }
+  lamp_ma = if stop.periods.any(period => period.has(@now)) { stop.lamp_ma } else { 0 }
+  stop.periods = watch.report(edit @state, @network, "s{number}", Reading { lux, lamp_ma }, @now)
 }
 
 // How long after this evening's sunset a stop has been told to switch on.

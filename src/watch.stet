@@ -6,7 +6,7 @@ import ./lamp { Current, Lamp }
 import ./neighbors
 import ./network { Network }
 import ./reading { Reading }
-import ./repairs
+import ./repairs { Kind }
 import ./schedule { Period }
 import ./sensor { Neighbor, Sensor }
 import ./shelter { Shelter }
@@ -51,8 +51,11 @@ fn rewire(edit state: State, id: Str, from: Text?, to: Text?, now: Moment) {
   var quiet_since = now
   if from is some(name) {
     var circuit = state.circuit(name)
-    quiet_since = circuit.leave(id, now)?.quiet_since else panic("it's a member of its circuit")
+    member = circuit.leave(id, now) else panic("it's a member of its circuit")
+    quiet_since = member.quiet_since
+    if member.repair_opened_at is not none { end_repair(edit state, :power, id) }
     if circuit.members.is_empty() {
+      if circuit.repair_opened_at is not none { end_repair(edit state, :circuit, name) }
       state.circuits.remove(name)
     } else {
       state.circuits.put(name, circuit)
@@ -65,6 +68,12 @@ fn rewire(edit state: State, id: Str, from: Text?, to: Text?, now: Moment) {
     circuit.join(id, quiet_since, now)
     state.circuits.put(name, circuit)
   }
+}
+
+fn end_repair(edit state: State, kind: Kind, owner: Str) {
+  var track = state.track(kind, owner)
+  track.end_repair()
+  state.tracks.put((kind.name, owner), track)
 }
 
 pub fn check_circuit(edit state: State, network: Network, id: Str, started: Moment, now: Moment) {
@@ -125,11 +134,16 @@ pub fn report(
   if not shelter.in_service { fail error.conflict(code: "out_of_service") }
   nearby = sensors_of(state, neighbors.of(state.shelters, id, shelter.position))
   (sensor, delay) = trust.sense(state.sensor(id), nearby, shelter.position, reading.lux, now)
-  state.sensors.put(id, sensor)
   periods = schedule.switching_times(shelter, network.zone, delay, now)
 
   var lamp = state.lamp(id)
   lamp.observe(shelter, Current { at: now, ma: reading.lamp_ma }, periods)
+
+  for closed in repairs.closed_by_report(state, id, shelter, lamp, sensor, network.zone, now) {
+    end_repair(edit state, closed.kind, if closed.kind is :circuit { shelter.circuit } else { id })
+  }
+
+  state.sensors.put(id, sensor)
   state.lamps.put(id, lamp)
 
   var circuit = state.circuit(shelter.circuit)
