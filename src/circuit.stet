@@ -1,8 +1,14 @@
 // Watches the shelters on one power circuit for silence, and decides whose repair that is.
 import server/store
 
-// `quiet_since` is a shelter's last report, or else when it was put in service.
-pub data Member { quiet_since: Moment, repair_opened_at: Moment? = none }
+pub data Member {
+  quiet_since: Moment,  // its last report, or else when it was put in service
+  repair_opened_at: Moment? = none,
+  recorded_until: Moment? = none,  // a circuit's record has its silence up to here
+}
+
+// Where its next record would count from.
+pub fn Member.dark_since(self) -> Moment { @recorded_until else @quiet_since }
 
 pub type Circuit {
   pub readonly members: Map<Text, Member> = Map(),  // its shelters in service
@@ -15,7 +21,16 @@ pub Circuit is store.Row
 
 pub fn Circuit.new() -> Circuit { Circuit {} }
 
-pub data Outage { is_whole_circuit: Bool, shelters: List<Text>, opened_at: Moment }
+pub data Outage {
+  is_whole_circuit: Bool,
+  shelters: List<Text>,
+  counted: List<Text>,  // the shelters whose passenger hours it has
+  opened_at: Moment,
+}
+
+fn own_outage(id: Str, opened_at: Moment) -> Outage {
+  Outage { is_whole_circuit: false, shelters: [id], counted: [id], opened_at }
+}
 
 // The repairs that the crew gets for this circuit's power. While the circuit has one, its shelters'
 // own are kept but not shown.
@@ -33,32 +48,35 @@ pub fn Circuit.outages(self) -> List<Outage> {
   }
 
   if @repair_opened_at is some(opened_at) {
-    return [Outage { is_whole_circuit: true, shelters: @members.keys(), opened_at }]
+    shelters = @members.keys()
+    return [Outage { is_whole_circuit: true, shelters, counted: shelters, opened_at }]
   }
 
-  @members.filter_map((id, member) => {
-    Outage { is_whole_circuit: false, shelters: [copy id], opened_at: try member.repair_opened_at }
-  })
+  @members.filter_map((id, member) => own_outage(id, try member.repair_opened_at))
 }
 
-// The repairs that a report from this shelter closes: its own, and then the circuit's.
+// The repairs that a report from this shelter closes: its own, and then the circuit's. That leaves
+// out the hours of shelters with their own repairs, since those keep them.
 pub fn Circuit.closed_by(self, id: Str) -> List<Outage> {
   var closed = List<Outage>()
   if @members.get(id)?.repair_opened_at is some(opened_at) {
-    closed.push(Outage { is_whole_circuit: false, shelters: [id], opened_at })
+    closed.push(own_outage(id, opened_at))
   }
 
   if @repair_opened_at is some(opened_at) {
-    closed.push(Outage { is_whole_circuit: true, shelters: @members.keys(), opened_at })
+    shelters = @members.keys()
+    counted = shelters.filter(other => @members[other].repair_opened_at is none)
+    closed.push(Outage { is_whole_circuit: true, shelters, counted, opened_at })
   }
 
   closed
 }
 
-pub fn Circuit.join(edit self, id: Str, quiet_since: Moment, now: Moment) {
+// A shelter brings its silence with it, but not its repair.
+pub fn Circuit.join(edit self, id: Str, member: Member, now: Moment) {
   claim @check_at == now
 
-  @members[id] = Member { quiet_since }
+  @members[id] = Member { ..member, repair_opened_at: none }
   @check_at = now
 }
 
@@ -82,6 +100,9 @@ pub fn Circuit.hear(edit self, id: Str, silent_after: Duration, now: Moment) {
   if @repair_opened_at is not none {
     @repair_opened_at = none
     @restored_at = now
+    for _, edit member in @members {
+      if member.repair_opened_at is none { member.recorded_until = max(member.dark_since(), now) }
+    }
   }
 
   @members[id] = Member { quiet_since: now }

@@ -4,7 +4,7 @@ const start = Moment.from_seconds(1_800_000_000)
 // report is a minute and a shelter. Returns each change to the open repairs, as in "35: a b".
 fn play(reports: [(Int, Str)], minutes: Int, started: Int = 0) -> List<Text> {
   var circuit = Circuit(), changes = List<Text>(), open: Text = ""
-  for id in ["a", "b", "c"] { circuit.join(id, start, start) }
+  for id in ["a", "b", "c"] { circuit.join(id, Member { quiet_since: start }, start) }
   for minute in 0..=minutes {
     now = start + 1m * minute
     for (time, id) in reports {

@@ -6,6 +6,7 @@ import system
 import server/config
 import server/http
 import server/saved_state
+import server/saved_state_disk
 import ./access
 import ./network
 import ./routes
@@ -21,7 +22,8 @@ fn main() {
 
   // Check the settings first, since opening the data may upgrade it, and that can't be undone.
   http_config.validate(host)
-  with saved_state.Store = database.open(), settings.Given = settings.give(configured) {
+  with saved_state.Store = saved_state_disk.open(database),
+      settings.Given = settings.give(configured) {
     cores.each(config.core_count(port), _ => {
       http.serve(
         host,

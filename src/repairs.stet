@@ -244,7 +244,7 @@ fn for_sensor(state: State, id: Str, shelter: Shelter, repair: sensor.Repair) ->
   }
 }
 
-// A silent shelter is taken to have been dark since it was last heard from.
+// A silent shelter is taken to have been dark since it was last heard from, or last recorded.
 fn for_outage(
   state: State,
   circuit_id: Str,
@@ -280,15 +280,15 @@ fn for_outage(
     entry.parts.append(["shelter fuse", "power supply", "controller"])
   }
 
+  counted = Set.of(outage.counted)
   for id in outage.shelters.sorted() {
     shelter = state.shelters.get(id) else panic("a shelter is never removed")
     entry.shelters.push(site(id, shelter))
-    entry.passenger_hours += darkness.passenger_hours(
-      shelter,
-      local,
-      circuit.members[id].quiet_since,
-      now,
-    )
+    if counted.has(id) {
+      dark_since = circuit.members[id].dark_since()
+      entry.passenger_hours += darkness.passenger_hours(shelter, local, dark_since, now)
+    }
+
     entry.passenger_hours_per_night += darkness.passenger_hours(shelter, local, now, now + 24h)
   }
 

@@ -146,10 +146,17 @@ test "every repair counts just the dark time in which its shelters were in servi
     }
 
     for _ in 0..rounds {
+      feed = town.state.circuits.get("main")
+      closes_circuit = feed?.repair_opened_at is not none
+        and [0, 1].any(stop => shelters[stop].in_service and town.stops[stop].has_power)
+
       for stop in 0..2 {
         if not shelters[stop].in_service { continue }
         rounds_in_service[stop].push(town.now)
-        rounds_unheard[stop] = if town.stops[stop].has_power { 0 } else { rounds_unheard[stop] + 1 }
+        has_own_repair =
+          feed is some(circuit) and circuit.members["s{stop}"].repair_opened_at is not none
+        starts_again = town.stops[stop].has_power or (closes_circuit and not has_own_repair)
+        rounds_unheard[stop] = if starts_again { 0 } else { rounds_unheard[stop] + 1 }
       }
 
       town.run_for(10m)

@@ -5,6 +5,7 @@ import server/store
 import ./access
 import ./circuit { Circuit }
 import ./closures { Closures }
+import ./history { History }
 import ./lamp { Lamp }
 import ./neighbors
 import ./repairs { Kind }
@@ -23,6 +24,8 @@ pub type State {
 
   // These are keyed by a kind of repair, and its shelter's or its circuit's id.
   pub tracks: store.Table<(Text, Text), Track> = store.Table(),
+
+  pub history: History = store.Table(),
 }
 
 pub State is store.Tables
@@ -107,10 +110,15 @@ pub State is saved_state.Stored {
 
   fn rules(before: State, after: State, edit tx: Tx) {
     // A new table won't compile until it's listed here. Give it a rule, or write `name: _`.
-    State { shelters, keys, sensors, lamps, circuits, closures, tracks } = after
+    State { shelters, keys, sensors, lamps, circuits, closures, tracks, history } = after
 
     none_removed = shelters.all_changes(before.shelters, (_, _, shelter) => shelter is not none)
     tx.guard_rule("a shelter is never removed", none_removed)
+
+    tx.guard_rule(
+      "a record never changes or goes",
+      history.all_old_rows(before.history, _ => false),
+    )
 
     if access.shelter_of(tx.user_id, tx.role) is some(own) {
       only_its_own = sensors.all_changes(before.sensors, (id, _, _) => id == own)
@@ -122,11 +130,16 @@ pub State is saved_state.Stored {
         and tracks.all_changes(before.tracks, ((kind, owner), _, _) => {
           if kind == Kind.circuit.name { shelters.get(own)?.circuit == owner } else { owner == own }
         })
+        and history.all_changes(before.history, (_, _, record) => {
+          record is some(added) and added.shelters.any(site => site.id == own)
+        })
 
       tx.guard_rule("a controller speaks only for its own shelter", only_its_own)
     } else {
       only_added = lamps.all_changes(before.lamps, (_, was, _) => was is none)
       tx.guard_rule("only a controller says how a lamp is", only_added)
+      none_recorded = history.all_changes(before.history, (_, _, _) => false)
+      tx.guard_rule("only a report leaves a record", none_recorded)
     }
 
     closed_by_report = lamps.all_changes(before.lamps, (id, was, is_now) => {

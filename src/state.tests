@@ -1,6 +1,7 @@
 // These tests break each rule in `State.rules` on purpose. The routes never do, so nothing else
 // would notice if a rule were weakened.
 import ./closures { Closures }
+import ./history { Record }
 import ./lamp { Current }
 import ./samples { at, shelter_at }
 import ./town { Town }
@@ -74,4 +75,23 @@ test "a controller speaks only for its own shelter" {
   for key in [("power", "s1"), ("circuit", "west"), ("circuit", "s0"), ("lamp", "east")] {
     expect not controller_may(state => state.tracks.put(key, Track()))
   }
+}
+
+test "only a shelter's own report adds its record, which never changes or goes" {
+  var town = Town(["east", "west"])
+  town.stops[0].has_power = false
+  town.run_to("01T01:00")
+  town.report(0)
+  record = town.records()[0]
+  expect is_allowed(town.state, state => state.history.put(1, record))
+  expect not is_allowed(
+    town.state,
+    state => state.history.put(1, record),
+    caller: each("shelter:s1", "olga", ""),
+  )
+
+  caller = each("shelter:s0", "olga")
+  changed = Record { ..record, passenger_hours: 1 }
+  expect not is_allowed(town.state, state => state.history.put(0, changed), caller: caller)
+  expect not is_allowed(town.state, state => state.history.remove(0), caller: caller)
 }

@@ -1,6 +1,7 @@
 // A street of simulated controllers, which drive the stored data without a server, so that a test
 // can play many days. Each one reports every ten minutes, and obeys the times that it's sent.
 import zone
+import ./history { Record }
 import ./network { Network }
 import ./reading { Lux, Milliamps, Reading }
 import ./repairs
@@ -114,16 +115,31 @@ pub fn Town.minutes_after_sunset(self, stop: Int) -> Int {
 
 // The crew's list in short, as in "lamp no_current s1".
 pub fn Town.repairs(self) -> List<Text> {
-  repairs.list(@state, @network.zone, @now).map(entry => in_short(entry))
+  repairs.list(@state, @network.zone, @now)
+    .map(entry => in_short(entry.kind, entry.symptom, entry.shelters))
 }
 
 // The same with each repair's opening time and hours, as in "lamp no_current s1 01-04T18:10 2.50".
 pub fn Town.repairs_in_full(self) -> List<Text> {
   repairs.list(@state, @network.zone, @now).map(entry => {
-    "{in_short(entry)} {zone.format("%m-%dT%H:%M", entry.opened_at)} {entry.passenger_hours}"
+    what = in_short(entry.kind, entry.symptom, entry.shelters)
+    "{what} {short_time(entry.opened_at)} {entry.passenger_hours}"
   })
 }
 
-fn in_short(entry: repairs.Entry) -> Text {
-  "{entry.kind.name} {entry.symptom} {entry.shelters.map(site => copy site.id).join(" ")}"
+// The whole history, latest first.
+pub fn Town.records(self) -> List<Record> { @state.history.all().reversed().values() }
+
+// The same in short, as in "lamp no_current s1 01-04T18:10 01-06T18:00 20.00".
+pub fn Town.history(self) -> List<Text> {
+  @records().map(record => {
+    what = in_short(record.kind, record.symptom, record.shelters)
+    "{what} {short_time(record.opened_at)} {short_time(record.closed_at)} {record.passenger_hours}"
+  })
 }
+
+fn in_short(kind: repairs.Kind, symptom: Str, shelters: [repairs.Site]) -> Text {
+  "{kind.name} {symptom} {shelters.map(site => copy site.id).join(" ")}"
+}
+
+fn short_time(time: Moment) -> Text { zone.format("%m-%dT%H:%M", time) }

@@ -2,6 +2,7 @@
 import error
 import ./circuit { Circuit, Member }
 import ./closures { Closures }
+import ./history { Record }
 import ./lamp { Current, Lamp }
 import ./neighbors
 import ./network { Network }
@@ -48,11 +49,10 @@ fn watched_circuit(shelter: Shelter?) -> Text? {
 // A shelter takes its silence with it to another circuit.
 fn rewire(edit state: State, id: Str, from: Text?, to: Text?, now: Moment) {
   if from == to { return }
-  var quiet_since = now
+  var member = Member { quiet_since: now }
   if from is some(name) {
     var circuit = state.circuit(name)
     member = circuit.leave(id, now) else panic("it's a member of its circuit")
-    quiet_since = member.quiet_since
     if member.repair_opened_at is not none { end_repair(edit state, :power, id) }
     if circuit.members.is_empty() {
       if circuit.repair_opened_at is not none { end_repair(edit state, :circuit, name) }
@@ -65,7 +65,7 @@ fn rewire(edit state: State, id: Str, from: Text?, to: Text?, now: Moment) {
   if to is some(name) {
     var circuit = state.circuits.get(name) else Circuit()
     if circuit.members.size >= max_shelters_on_circuit { fail error.conflict(code: "circuit_full") }
-    circuit.join(id, quiet_since, now)
+    circuit.join(id, member, now)
     state.circuits.put(name, circuit)
   }
 }
@@ -139,9 +139,8 @@ pub fn report(
   var lamp = state.lamp(id)
   lamp.observe(shelter, Current { at: now, ma: reading.lamp_ma }, periods)
 
-  for closed in repairs.closed_by_report(state, id, shelter, lamp, sensor, network.zone, now) {
-    end_repair(edit state, closed.kind, if closed.kind is :circuit { shelter.circuit } else { id })
-  }
+  closed = repairs.closed_by_report(state, id, shelter, lamp, sensor, network.zone, now)
+  record_all(edit state, id, closed, now)
 
   state.sensors.put(id, sensor)
   state.lamps.put(id, lamp)
@@ -150,6 +149,15 @@ pub fn report(
   circuit.hear(id, network.silent_after, now)
   state.circuits.put(shelter.circuit, circuit)
   periods
+}
+
+// Records the repairs that a shelter's report has closed. The history is read from its end, so the
+// first goes in last.
+fn record_all(edit state: State, id: Str, closed: [repairs.Entry], now: Moment) {
+  for repair in reverse closed {
+    end_repair(edit state, repair.kind, if repair.kind is :circuit { repair.circuit } else { id })
+    state.history.insert(state.history.size(), Record(repair, now))
+  }
 }
 
 fn sensors_of(state: State, ids: [Text]) -> List<Neighbor> {

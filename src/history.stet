@@ -1,0 +1,35 @@
+// The record of each repair that a report has closed.
+import json { Json }
+import server/store
+import ./darkness { Hours }
+import ./repairs { Entry, Kind, Site }
+
+pub data Record is Json {
+  id: Text,
+  kind: Kind,
+  symptom: Text,
+  circuit: Text,
+  shelters: List<Site>,
+  parts: List<Text>,
+  opened_at: Moment,
+  closed_at: Moment,
+  passenger_hours: Hours,
+}
+
+pub fn Record.new(repair: Entry, closed_at: Moment) -> Record {
+  Record {
+    id: repair.id,
+    kind: repair.kind,
+    symptom: repair.symptom,
+    circuit: repair.circuit,
+    shelters: repair.shelters,
+    parts: repair.parts,
+    opened_at: repair.opened_at,
+    closed_at,
+    passenger_hours: repair.passenger_hours,
+  }
+}
+
+// Records are numbered from 0 as they close, which keeps their order if the clock is set back.
+// They're on disk, since they would fill the memory in the end.
+pub type History = store.Table<Int, Record, store.OnDisk>
