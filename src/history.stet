@@ -32,4 +32,31 @@ pub fn Record.new(repair: Entry, closed_at: Moment) -> Record {
 
 // Records are numbered from 0 as they close, which keeps their order if the clock is set back.
 // They're on disk, since they would fill the memory in the end.
-pub type History = store.Table<Int, Record, store.OnDisk>
+pub type History = store.Table<Int, Record, store.OnDisk, Indexes>
+
+// A record is found under each shelter and circuit that could be asked for, so no page has to scan
+// for matches. "" stands for any, since it's nobody's id.
+pub data Indexes { filter: store.Index<(Text, Text)> }
+
+pub Indexes is store.Indexes<Int, Record> {
+  fn add_keys(edit self, _number: Int, record: Record) {
+    for circuit in ["", record.circuit[..]] {
+      @filter.add(("", circuit))
+      for site in record.shelters { @filter.add((site.id, circuit)) }
+    }
+  }
+}
+
+// The records that name this shelter and have this circuit, latest first. Either may be "" for any.
+pub fn page(
+  history: History,
+  shelter: Str,
+  circuit: Str,
+  from: Str,
+  limit: Int,
+) -> store.Page<Record> {
+  history
+    .all_with_key(it => it.filter, (shelter, circuit))
+    .reversed()
+    .page(from, limit, (_, record) => some(copy record))
+}

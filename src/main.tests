@@ -6,7 +6,7 @@ import server/access_test { Customer }
 import server/request_search
 import server/scenarios {
   Reply, TestClient, anonymous, as_user, becomes_true, checkpoint, count_writes_containing, kill,
-  move_clock, served_routes, start, wait,
+  move_clock, power_loss, served_routes, start, wait,
 }
 import server/two_worlds
 import ./reading { Lux }
@@ -196,6 +196,7 @@ table callers_of(route: Str) -> Str {
   "GET /shelters/:id"                => "crew office"
   "POST /shelters/:id/relearn-shade" => "crew office"
   "GET /repairs"                     => "crew office"
+  "GET /history"                     => "crew office"
   "POST /reports"                    => "controller"
   "GET /healthz"                     => "stranger controller crew office"
   else                               => "not listed"
@@ -204,7 +205,7 @@ table callers_of(route: Str) -> Str {
 test "each route lets in just the callers that it's for" {
   with_server(() => {
     _ = install(0)
-    expect served_routes().size == 8
+    expect served_routes().size == 9
     for (method, path) in served_routes() {
       // The office is last, since it may replace the controller's key.
       callers = [
@@ -430,6 +431,99 @@ test "the crew can look at shelters, a page at a time" {
   })
 }
 
+fn recorded(query: Str) -> List<Text> {
+  page = crew().get("/history?{query}")
+  List.filled_by(page.int_at("repairs.size"), i => {
+    "{page.text_at("repairs.{i}.kind")} {page.text_at("repairs.{i}.circuit")}"
+  })
+}
+
+test "a record has its repair's id, and is the same after new figures and a power failure" {
+  with_server(() => {
+    controller = install(0)
+    fail_lamp(controller)
+    listed = crew().get("/repairs")
+    expect crew().get("/history").body == `{"repairs":[],"next":null}`
+    closed_at = send(controller, 0, 400).text_at("now")
+    before = crew().get("/history")
+    for field in [
+      "id", "kind", "symptom", "circuit", "shelters", "parts", "opened_at", "passenger_hours",
+    ] {
+      expect before.json_at("repairs.0.{field}") == listed.json_at("repairs.0.{field}")
+    }
+
+    expect before.text_at("repairs.0.closed_at") == closed_at and before.int_at("repairs.size") == 1
+    _ = put("s0", Shelter { ..shelter_at(0), name: "Market", boardings: [20; 24] })
+    power_loss()
+    start([])
+    expect office().get("/history").body == before.body
+  })
+}
+
+// Lets every circuit fall silent, and then has one shelter report.
+fn report_after_a_cut(controller: TestClient) {
+  move_clock(31m)
+  wait(3s)
+  expect send(controller, 9_000, 0).status() == 200
+}
+
+test "the history keeps the records of a shelter, of a circuit, or of both" {
+  with_server(() => {
+    (first, _, third) = (install(0, "east"), install(1, "east"), install(2, "west"))
+    report_after_a_cut(first)
+    _ = put("s1", shelter_at(1, "west"))
+    report_after_a_cut(third)
+    for (query, expected) in [
+      ("", "circuit west, circuit east"),
+      ("shelter=&circuit=", "circuit west, circuit east"),
+      ("shelter=s0", "circuit east"),
+      ("shelter=s1", "circuit west, circuit east"),
+      ("circuit=west", "circuit west"),
+      ("shelter=s1&circuit=east", "circuit east"),
+      ("shelter=s0&circuit=west", ""),
+      ("shelter=s", ""),
+      ("shelter=east", ""),
+      ("circuit=a%2Fb", ""),
+    ] {
+      expect recorded(query).join(", ") == expected
+    }
+
+    expect recorded("shelter={"x".repeat(20_000)}") == []
+  })
+}
+
+test "paging skips and repeats no record, though more close and the clock is set back" {
+  filter = each("", "&shelter=s0", "&circuit=main")
+  with_server(() => {
+    controller = install(0)
+    for _ in 0..5 { report_after_a_cut(controller) }
+    all = crew().get("/history")
+    var from: Text = ""
+    for number in 0..5 {
+      page = crew().get("/history?limit=1&from={from}{filter}")
+      expect page.int_at("repairs.size") == 1
+      expect page.json_at("repairs.0") == all.json_at("repairs.{number}")
+      expect (page.json_at("next") == "null") == (number == 4)
+      if number < 4 { from = page.text_at("next") }
+
+      // This one closes at an earlier time than any of the five.
+      move_clock(31m)
+      wait(3s)
+      move_clock(0s - 12h)
+      _ = send(controller, 9_000, 0)
+      move_clock(12h)
+      expect recorded(filter).size == 6 + number
+    }
+  })
+}
+
+test "a page of the history holds 1 to 200 records" {
+  with_server(() => {
+    expect crew().get("/history?limit={each("0", "201", "x")}").status() == 400
+    expect crew().get("/history?limit=200").status() == 200
+  })
+}
+
 test "the crew can have a shade learned again, and a controller can't" {
   with_server(() => {
     expect install(0).post("/shelters/s0/relearn-shade", "").status() == 403
@@ -452,6 +546,7 @@ test "controllers that report at once are all heard, while the office moves one 
     }))
 
     expect statuses == [200, 200, 200, 200]
+    expect recorded("circuit=main") == ["circuit main"]
     for stop in 0..3 {
       expect crew().get("/shelters/s{stop}").int_at("last_current.ma") == 0
     }
@@ -462,13 +557,15 @@ test "controllers that report at once are all heard, while the office moves one 
   })
 }
 
-test "whatever fails, a lamp repair is closed if its report was answered" {
+test "whatever fails, a lamp repair is closed and recorded once if its report was answered" {
   with_server(() => {
     controller = install(0)
     fail_lamp(controller)
     reply = simulate(() => send(controller, 0, 400))
     if reply.end is :status(200) { expect listed_kinds() == [] }
+    expect (listed_kinds() + recorded("")).count(line => line.starts_with("lamp")) == 1
     expect send(controller, 0, 400).status() == 200 and listed_kinds() == []
+    expect recorded("").count(line => line == "lamp main") == 1
   })
 }
 

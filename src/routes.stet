@@ -8,6 +8,7 @@ import server/http { Request, Response }
 import server/jobs
 import server/verbs { Verbs }
 import ./access { Controller, Crew, Office }
+import ./history { Record }
 import ./lamp { Current }
 import ./neighbors
 import ./network { Network }
@@ -27,6 +28,7 @@ pub fn add_routes(edit router: http.Router<Text>) {
   router.write("POST /shelters/:id/relearn-shade", relearn_shade)
   router.write("POST /reports", report)
   router.read("GET /repairs", list_repairs)
+  router.read("GET /history", list_history)
   router.health("/healthz", () => true)
   router.background(watch_for_silence)
 }
@@ -138,4 +140,21 @@ fn list_repairs(_: Crew, request: Request) -> Repairs {
   network = settings.Given<Network>.get()
   now = Clock.now()
   Repairs { repairs: database.read(request, state => repairs.list(state, network.zone, now)) }
+}
+
+data WantedRecords is http.Query {
+  shelter: Text = "",
+  circuit: Text = "",
+  from: Text = "",
+  limit: PageSize = 50,
+}
+
+data Records { repairs: List<Record>, next: Text? }
+Records is Json { writes_null = true }
+
+fn list_history(_: Crew, request: Request, wanted: WantedRecords) -> Records {
+  database.read(request, state => {
+    page = history.page(state.history, wanted.shelter, wanted.circuit, wanted.from, wanted.limit)
+    Records { repairs: page.items, next: page.next }
+  })
 }
