@@ -1,13 +1,12 @@
 import ./shelter { Shelter }
 import ./town { Town, evening_stop, january_street }
-import ./repairs
 
 test "a mended lamp is recorded as it was last listed, whatever the office changes later" {
   var town = january_street()
   town.run_to_date("01-04T17:50")
   town.stops[0].lamp_ma = 0
   town.run_to_date("01-06T17:50")
-  listed = repairs.list(town.state, town.network.zone, town.now)[0]
+  listed = town.entries()[0]
   town.stops[0].lamp_ma = 400
   town.run_to_date("01-06T18:00")
   expect town.repairs() == []
@@ -142,5 +141,5 @@ test "an unreadable sensor is recorded when the reading that closes its repair o
   town.report(0)
   expect town.history() == ["sensor unreadable s0 03-02T14:10 03-02T14:10 0.00"]
   expect town.repairs_in_full() == ["sensor dead s0 03-02T14:10 0.00"]
-  expect repairs.list(town.state, town.network.zone, town.now)[0].id != town.records()[0].id
+  expect town.entries()[0].id != town.records()[0].id
 }

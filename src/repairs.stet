@@ -21,8 +21,14 @@ pub data Entry is Json {
   shelters: List<Site>,
   parts: List<Text>,  // the likeliest first
   opened_at: Moment,
-  passenger_hours: Hours,            // spent in darkness so far
+  failures: Int = 1,                 // the repairs in its run
+  passenger_hours: Hours,            // spent in darkness so far, in all of those
   passenger_hours_per_night: Hours,  // what the next 24 hours would add
+}
+
+// The id of the circuit or the shelter whose repair it is.
+pub fn Entry.owner(self) -> Str {
+  if @kind is :circuit { @circuit } else { @shelters[0].id }
 }
 
 spec fn Entry.is_outage_on(self, circuit_id: Str) -> Bool {
@@ -91,7 +97,7 @@ fn for_shelters(state: State, local: Zone, now: Moment) -> List<Entry> {
 
     if not shelter.in_service { continue }
     if state.lamp(id).repair is some(repair) {
-      entries.push(for_lamp(state, id, shelter, repair, local, now))
+      entries.push(with_run(state, for_lamp(state, id, shelter, repair, local, now)))
     }
 
     if state.sensor(id).repair is some(repair) {
@@ -138,7 +144,18 @@ fn for_circuit(state: State, id: Str, circuit: Circuit, local: Zone, now: Moment
   claim if circuit.repair_opened_at is not none { has_one_repair_for(result, id, circuit) }
   claim has_power_repairs(result, circuit)
 
-  circuit.outages().map(outage => for_outage(state, id, circuit, outage, local, now))
+  circuit.outages()
+    .map(outage => with_run(state, for_outage(state, id, circuit, outage, local, now)))
+}
+
+// Adds the earlier failures of the run that an open repair continues.
+fn with_run(state: State, take repair: Entry) -> Entry {
+  run = state.track(repair.kind, repair.owner()).run_at(repair.opened_at) else return repair
+  Entry {
+    ..repair,
+    failures: run.failures + 1,
+    passenger_hours: run.passenger_hours + repair.passenger_hours,
+  }
 }
 
 // The repair that has cost more is first. Among those that have cost the same so far, it's the one
@@ -161,8 +178,9 @@ fn ranked(entries: [Entry]) -> List<Entry> {
   )
 }
 
-// The repairs that a shelter's report closes, as they last were, in the order of their kinds. The
-// state is from before the report, and the lamp and the sensor are from after it.
+// The repairs that a shelter's report closes, as they last were but with only their own hours, in
+// the order of their kinds. The state is from before the report, and the lamp and the sensor are
+// from after it.
 pub fn closed_by_report(
   state: State,
   id: Str,

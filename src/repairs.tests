@@ -5,8 +5,6 @@ import ./town { Town }
 const night = at("2027-03-01T20:00")
 const fitted = Shelter { ..shelter_at(0), lamp_part: "LED tray", sensor_part: "photocell" }
 
-fn Town.entries(self) -> List<Entry> { list(@state, @network.zone, @now) }
-
 fn lamp_parts(symptom: lamp.Symptom) -> Text {
   repair = lamp.Repair { opened_at: night, dark_since: night, symptom }
   for_lamp(State {}, "s0", fitted, repair, london(), night).parts.join(", ")
@@ -171,7 +169,13 @@ test "every repair counts just the dark time in which its shelters were in servi
           rounds_in_service[stop].count(began => began >= repair.dark_since)
         })
 
-      expect entry.passenger_hours == Hours.units(100 * expected)
+      // It's all one night, so each earlier record of the same fault is in its run.
+      earlier = town.records().filter(record => {
+        record.kind == entry.kind and (entry.kind is :circuit or record.shelters == entry.shelters)
+      })
+
+      recorded = earlier.sum(record => record.passenger_hours)
+      expect entry.passenger_hours == recorded + Hours.units(100 * expected)
     }
   }
 }

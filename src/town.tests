@@ -113,15 +113,18 @@ pub fn Town.minutes_after_sunset(self, stop: Int) -> Int {
   (@stops[stop].periods[0].on - sun.night(place, sun.night_of(place, @now)).sunset) / 1m
 }
 
+pub fn Town.entries(self) -> List<repairs.Entry> { repairs.list(@state, @network.zone, @now) }
+
+pub fn Town.failures(self) -> List<Int> { @entries().map(entry => entry.failures) }
+
 // The crew's list in short, as in "lamp no_current s1".
 pub fn Town.repairs(self) -> List<Text> {
-  repairs.list(@state, @network.zone, @now)
-    .map(entry => in_short(entry.kind, entry.symptom, entry.shelters))
+  @entries().map(entry => in_short(entry.kind, entry.symptom, entry.shelters))
 }
 
 // The same with each repair's opening time and hours, as in "lamp no_current s1 01-04T18:10 2.50".
 pub fn Town.repairs_in_full(self) -> List<Text> {
-  repairs.list(@state, @network.zone, @now).map(entry => {
+  @entries().map(entry => {
     what = in_short(entry.kind, entry.symptom, entry.shelters)
     "{what} {short_time(entry.opened_at)} {entry.passenger_hours}"
   })

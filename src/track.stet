@@ -1,11 +1,43 @@
 // What's kept of the earlier repairs of one lamp, one sensor, one shelter's power or one circuit.
 // It's a fixed size, so reports and the list cost the same however many there have been.
 import server/store
+import ./darkness { Hours }
+import ./history { Record }
 
-pub type Track { pub readonly ended: Int = 0 }  // by a report or by the office
+// A run is over once this long has passed without a failure.
+const run_ends_after = 72h
+
+// A series of recorded failures.
+pub data Run {
+  failures: Int,
+  passenger_hours: Hours,
+  closed_at: Moment,  // of its latest record
+}
+
+pub type Track {
+  pub readonly ended: Int = 0,  // by a report or by the office
+  run: Run? = none,             // the latest, which may be over
+}
 
 pub Track is store.Row
 
 pub fn Track.new() -> Track { Track {} }
 
-pub fn Track.end_repair(edit self) { @ended += 1 }
+// The run that a repair would continue if it opened at this time.
+pub fn Track.run_at(self, time: Moment) -> Run? {
+  run = try @run
+  if time - run.closed_at < run_ends_after { run } else { none }
+}
+
+// There's no record if the office ended the repair.
+pub fn Track.end_repair(edit self, record: Record?) {
+  @ended += 1
+  latest = record else return
+  if latest.passenger_hours == 0 { return }
+  before = @run_at(latest.opened_at)
+  @run = Run {
+    failures: (before?.failures else 0) + 1,
+    passenger_hours: (before?.passenger_hours else 0) + latest.passenger_hours,
+    closed_at: latest.closed_at,
+  }
+}

@@ -53,9 +53,9 @@ fn rewire(edit state: State, id: Str, from: Text?, to: Text?, now: Moment) {
   if from is some(name) {
     var circuit = state.circuit(name)
     member = circuit.leave(id, now) else panic("it's a member of its circuit")
-    if member.repair_opened_at is not none { end_repair(edit state, :power, id) }
+    if member.repair_opened_at is not none { end_repair(edit state, :power, id, none) }
     if circuit.members.is_empty() {
-      if circuit.repair_opened_at is not none { end_repair(edit state, :circuit, name) }
+      if circuit.repair_opened_at is not none { end_repair(edit state, :circuit, name, none) }
       state.circuits.remove(name)
     } else {
       state.circuits.put(name, circuit)
@@ -70,9 +70,9 @@ fn rewire(edit state: State, id: Str, from: Text?, to: Text?, now: Moment) {
   }
 }
 
-fn end_repair(edit state: State, kind: Kind, owner: Str) {
+fn end_repair(edit state: State, kind: Kind, owner: Str, record: Record?) {
   var track = state.track(kind, owner)
-  track.end_repair()
+  track.end_repair(record)
   state.tracks.put((kind.name, owner), track)
 }
 
@@ -140,7 +140,7 @@ pub fn report(
   lamp.observe(shelter, Current { at: now, ma: reading.lamp_ma }, periods)
 
   closed = repairs.closed_by_report(state, id, shelter, lamp, sensor, network.zone, now)
-  record_all(edit state, id, closed, now)
+  record_all(edit state, closed, now)
 
   state.sensors.put(id, sensor)
   state.lamps.put(id, lamp)
@@ -151,12 +151,13 @@ pub fn report(
   periods
 }
 
-// Records the repairs that a shelter's report has closed. The history is read from its end, so the
+// Records the repairs that a report has closed. The history is read from its end, so the
 // first goes in last.
-fn record_all(edit state: State, id: Str, closed: [repairs.Entry], now: Moment) {
+fn record_all(edit state: State, closed: [repairs.Entry], now: Moment) {
   for repair in reverse closed {
-    end_repair(edit state, repair.kind, if repair.kind is :circuit { repair.circuit } else { id })
-    state.history.insert(state.history.size(), Record(repair, now))
+    record = Record(repair, now)
+    end_repair(edit state, repair.kind, repair.owner(), record)
+    state.history.insert(state.history.size(), record)
   }
 }
 
