@@ -96,6 +96,8 @@ test "a circuit's record leaves out the hours that power repairs keep, and those
   town.run_to_date("01-13T12:00")
   expect town.history() == ["power silent s0 01-04T12:30 01-13T12:00 90.00", cut]
   expect town.repairs_in_full() == ["power silent s2 01-12T07:30 10.00"]
+  expect page(town.state.history, "s0", "", "", 50).items == town.records()
+  expect page(town.state.history, "s1", "", "", 50).items == [town.records()[1]]
 }
 
 test "a shelter that's moved after its circuit's record takes its silence, but not those hours" {

@@ -464,7 +464,7 @@ test "a record has its repair's id, and is the same after new figures and a powe
 fn report_after_a_cut(controller: TestClient) {
   move_clock(31m)
   wait(3s)
-  expect send(controller, 9_000, 0).status() == 200
+  expect send(controller, 9_000, 400).status() == 200
 }
 
 test "the history keeps the records of a shelter, of a circuit, or of both" {
@@ -514,6 +514,20 @@ test "paging skips and repeats no record, though more close and the clock is set
       move_clock(12h)
       expect recorded(filter).size == 6 + number
     }
+  })
+}
+
+test "a circuit that trips three times in the dark is intermittent, through a crash" {
+  with_server(() => {
+    move_clock(10h)
+    controller = install(0)
+    for _ in 0..3 { report_after_a_cut(controller) }
+    kill()
+    start([])
+    listed = crew().get("/repairs")
+    expect listed_kinds() == ["circuit"] and listed.text_at("repairs.0.symptom") == "intermittent"
+    expect listed.int_at("repairs.0.failures") == 3
+    expect listed.text_at("repairs.0.id") == crew().get("/history").text_at("repairs.0.id")
   })
 }
 

@@ -1,4 +1,4 @@
-// The crew's list: each open repair, with where to go and what to bring.
+// The crew's list: each open repair and intermittent fault, with where to go and what to bring.
 import json { Json }
 import zone { Zone }
 import ./circuit { Circuit, Outage }
@@ -8,6 +8,7 @@ import ./lamp { Lamp }
 import ./sensor { Sensor }
 import ./shelter { Position, Shelter }
 import ./state { State }
+import ./track { Run }
 
 pub type Kind = lamp | sensor | power | circuit
 
@@ -98,6 +99,8 @@ fn for_shelters(state: State, local: Zone, now: Moment) -> List<Entry> {
     if not shelter.in_service { continue }
     if state.lamp(id).repair is some(repair) {
       entries.push(with_run(state, for_lamp(state, id, shelter, repair, local, now)))
+    } else if state.track(:lamp, id).intermittent(now) is some(run) {
+      entries.push(for_run(state, :lamp, shelter.circuit, [id], run, local, now))
     }
 
     if state.sensor(id).repair is some(repair) {
@@ -144,8 +147,59 @@ fn for_circuit(state: State, id: Str, circuit: Circuit, local: Zone, now: Moment
   claim if circuit.repair_opened_at is not none { has_one_repair_for(result, id, circuit) }
   claim has_power_repairs(result, circuit)
 
-  circuit.outages()
+  open = circuit.outages()
     .map(outage => with_run(state, for_outage(state, id, circuit, outage, local, now)))
+
+  if circuit.repair_opened_at is not none { return open }
+  open + intermittent_outages(state, id, circuit, local, now)
+}
+
+// The intermittent faults of a circuit that has no repair, and of its shelters that have none.
+fn intermittent_outages(
+  state: State,
+  circuit_id: Str,
+  circuit: Circuit,
+  local: Zone,
+  now: Moment,
+) -> List<Entry> {
+  var entries = circuit.members.filter_map((id, member) => {
+    if member.repair_opened_at is not none { return none }
+    run = try state.track(:power, id).intermittent(now)
+    for_run(state, :power, circuit_id, [copy id], run, local, now)
+  })
+
+  if state.track(:circuit, circuit_id).intermittent(now) is some(run) {
+    entries.push(
+      for_run(state, :circuit, circuit_id, circuit.members.keys().sorted(), run, local, now)
+    )
+  }
+
+  entries
+}
+
+fn for_run(
+  state: State,
+  kind: Kind,
+  circuit_id: Str,
+  shelters: [Text],
+  run: Run,
+  local: Zone,
+  now: Moment,
+) -> Entry {
+  Entry {
+    id: run.id,
+    kind,
+    symptom: "intermittent",
+    circuit: circuit_id,
+    shelters: shelters.map(id => site(id, state.shelter(id))),
+    parts: run.parts,
+    opened_at: run.opened_at,
+    failures: run.failures,
+    passenger_hours: run.passenger_hours,
+    passenger_hours_per_night: shelters.sum(
+      id => darkness.passenger_hours(state.shelter(id), local, now, now + 24h)
+    ),
+  }
 }
 
 // Adds the earlier failures of the run that an open repair continues.
@@ -300,7 +354,7 @@ fn for_outage(
 
   counted = Set.of(outage.counted)
   for id in outage.shelters.sorted() {
-    shelter = state.shelters.get(id) else panic("a shelter is never removed")
+    shelter = state.shelter(id)
     entry.shelters.push(site(id, shelter))
     if counted.has(id) {
       dark_since = circuit.members[id].dark_since()

@@ -164,6 +164,7 @@ test "every repair counts just the dark time in which its shelters were in servi
       expected = [0, 1]
         .filter(stop => entry.shelters.any(site => site.id == "s{stop}"))
         .sum(stop => {
+          if entry.symptom == "intermittent" { return 0 }
           if entry.kind is not :lamp { return rounds_unheard[stop] }
           repair = town.state.lamp("s{stop}").repair else panic("it's listed")
           rounds_in_service[stop].count(began => began >= repair.dark_since)

@@ -40,6 +40,10 @@ pub ShelterIndexes is store.Indexes<Text, Shelter> {
   }
 }
 
+pub fn State.shelter(self, id: Str) -> Shelter {
+  @shelters.get(id) else panic("a shelter is never removed")
+}
+
 pub fn State.sensor(self, id: Str) -> Sensor {
   @sensors.get(id) else panic("every shelter has a sensor")
 }

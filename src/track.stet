@@ -7,11 +7,17 @@ import ./history { Record }
 // A run is over once this long has passed without a failure.
 const run_ends_after = 72h
 
+// A run with this many records stays on the list between failures.
+const intermittent_from = 3
+
 // A series of recorded failures.
 pub data Run {
   failures: Int,
   passenger_hours: Hours,
-  closed_at: Moment,  // of its latest record
+  opened_at: Moment,  // of its first record
+  closed_at: Moment,  // of its latest record, as are the rest
+  id: Text,
+  parts: List<Text>,
 }
 
 pub type Track {
@@ -29,6 +35,12 @@ pub fn Track.run_at(self, time: Moment) -> Run? {
   if time - run.closed_at < run_ends_after { run } else { none }
 }
 
+// The run to list now, if no repair is open.
+pub fn Track.intermittent(self, now: Moment) -> Run? {
+  run = try @run_at(now)
+  if run.failures >= intermittent_from { run } else { none }
+}
+
 // There's no record if the office ended the repair.
 pub fn Track.end_repair(edit self, record: Record?) {
   @ended += 1
@@ -38,6 +50,9 @@ pub fn Track.end_repair(edit self, record: Record?) {
   @run = Run {
     failures: (before?.failures else 0) + 1,
     passenger_hours: (before?.passenger_hours else 0) + latest.passenger_hours,
+    opened_at: before?.opened_at else latest.opened_at,
     closed_at: latest.closed_at,
+    id: latest.id,
+    parts: latest.parts,
   }
 }

@@ -1,3 +1,6 @@
+import ./history
+import ./reading { Milliamps }
+import ./repairs
 import ./samples { at }
 import ./shelter { Shelter }
 import ./town { Town, evening_stop, january_street }
@@ -56,4 +59,139 @@ test "a run goes with its shelter, and keeps its hours when the figures change" 
   town.stops[0].has_power = false
   town.run_to_date("01-12T12:00")
   expect town.repairs_in_full() == ["power silent s0 01-11T12:30 90.00"] and town.failures() == [2]
+}
+
+fn Town.cut_nightly(edit self, stops: [Int], days: [Int]) {
+  for day in days {
+    @cut(stops, "{day.zero_pad(2)}T20:00", "{(day + 1).zero_pad(2)}T07:00")
+  }
+}
+
+test "a circuit that trips on three nights stays on the list for 72 hours" {
+  var town = january_street()
+  town.cut_nightly([0, 1, 2], [4, 5])
+  town.run_to_date("01-06T08:00")
+  expect town.repairs() == []
+  town.run_to_date("01-06T20:00")
+  for edit stop in town.stops { stop.has_power = false }
+  town.run_to_date("01-06T20:30")
+  expect town.repairs_in_full() == ["circuit silent s0 s1 s2 01-06T20:30 60.00"]
+  expect town.failures() == [3]
+
+  town.cut([0, 1, 2], "06T20:30", "07T07:00")
+  for time in ["07T08:00", "10T06:50"] {
+    town.run_to_date("01-{time}")
+    expect town.repairs_in_full() == ["circuit intermittent s0 s1 s2 01-04T20:30 90.00"]
+    expect town.failures() == [3]
+  }
+
+  expect repairs.list(town.state, town.network.zone, at("2027-01-10T06:59")).size == 1
+  town.run_to_date("01-10T07:00")
+  expect town.repairs() == []
+  expect town.records().map(record => "{record.passenger_hours}") == ["30.00", "30.00", "30.00"]
+}
+
+// On three evenings, s0's lamp draws this from 21:00 to 21:20. On the last, s1's fails at 18:00.
+fn Town.flicker(edit self, currents: [Milliamps; 3]) {
+  for number, ma in currents {
+    @run_to_date("01-0{4 + number}T17:50")
+    if number == 2 { @stops[1].lamp_ma = 0 }
+    @run_for(3h)
+    @stops[0].lamp_ma = ma
+    @run_for(30m)
+    @stops[0].lamp_ma = 400
+  }
+}
+
+test "an intermittent lamp is ranked among open repairs, and hidden while it's out of service" {
+  var town = january_street()
+  town.flicker([0, 0, 0])
+  flickering = "lamp intermittent s0 01-04T21:10 15.00"
+  town.run_to_date("01-07T12:00")
+  expect town.repairs_in_full() == [flickering, "lamp no_current s1 01-06T18:10 10.00"]
+  town.run_to_date("01-08T12:00")
+  failed = "lamp no_current s1 01-06T18:10 20.00"
+  expect town.repairs_in_full() == [failed, flickering]
+  town.describe(0, Shelter { ..evening_stop(0), in_service: false })
+  expect town.repairs_in_full() == [failed]
+
+  (back_at, entries) = each(("21:20", 2), ("21:30", 1))
+  town.run_to_date("01-09T{back_at}")
+  town.describe(0, evening_stop(0))
+  expect town.repairs().size == entries
+}
+
+test "an intermittent entry has the latest record's id and parts, and its shelter as it is now" {
+  var town = january_street()
+  town.flicker([0, 0, 600])
+  town.run_to_date("01-07T12:00")
+  town.describe(0, Shelter {
+    ..evening_stop(0),
+    name: "Market",
+    circuit: "spur",
+    wait_minutes: 20,
+    lamp_part: "tray",
+  })
+
+  entry = town.entries()[0]
+  expect entry.id == town.records()[0].id and entry.parts == ["lamp driver", "lamp"]
+  expect entry.circuit == "spur" and entry.shelters[0].name == "Market"
+  expect entry.passenger_hours == 15 and entry.passenger_hours_per_night == 20
+
+  town.stops[0].lamp_ma = 0
+  town.run_to_date("01-07T18:00")
+  expect town.repairs() == ["lamp no_current s0", "lamp no_current s1"]
+    and town.failures() == [4, 1]
+}
+
+test "intermittent power is hidden under its circuit's repair, and adds nothing to it" {
+  var town = january_street()
+  town.cut_nightly([0], [4, 5, 6])
+  town.run_to_date("01-07T08:00")
+  expect town.repairs_in_full() == ["power intermittent s0 01-04T20:30 30.00"]
+  before = town.entries()
+  town.run_to_date("01-07T09:00")
+  for edit stop in town.stops { stop.has_power = false }
+  town.run_to_date("01-07T09:30")
+  expect town.repairs_in_full() == ["circuit silent s0 s1 s2 01-07T09:30 0.00"]
+  expect town.failures() == [1]
+  town.cut([0, 1, 2], "07T09:30", "07T11:00")
+  expect town.entries() == before
+}
+
+test "an intermittent circuit hides nothing, and is hidden while it has no shelter in service" {
+  var town = january_street()
+  town.cut_nightly([0, 1, 2], [4, 5, 6])
+  town.stops[0].has_power = false
+  town.run_for(30m)
+  expect town.repairs() == ["circuit intermittent s0 s1 s2", "power silent s0"]
+  for stop in 0..3 {
+    town.describe(stop, Shelter { ..evening_stop(stop), in_service: false })
+  }
+
+  expect town.repairs() == []
+  town.describe(1, evening_stop(1))
+  expect town.repairs_in_full() == ["circuit intermittent s1 01-04T20:30 90.00"]
+}
+
+test "faults that cost nothing are recorded, and are never intermittent" {
+  var town = january_street()
+  for day in 4..=6 {
+    town.cut([0, 1, 2], "0{day}T10:00", "0{day}T12:00")
+    for (has_reading, end) in [(true, "12:50"), (false, "14:00"), (true, "15:00")] {
+      town.stops[0].has_reading = has_reading
+      town.run_to_date("01-0{day}T{end}")
+    }
+  }
+
+  expect town.repairs() == []
+  expect town.records().map(record => "{record.kind.name} {record.passenger_hours}").join(", ")
+    == "sensor 0.00, circuit 0.00, sensor 0.00, circuit 0.00, sensor 0.00, circuit 0.00"
+
+  first = history.page(town.state.history, "", "", "", 4)
+  all = town.records()
+  town.cut([0], "06T15:00", "06T16:00")
+  second = history.page(town.state.history, "", "", first.next else "", 4)
+  expect town.records().size == 7
+  expect first.items == all[..4] and second.items == all[4..] and second.next is none
 }
