@@ -1,0 +1,267 @@
+// Plays drawn histories against a slow, plain account of the history and of runs, written from the
+// rules in NOTES.md. It takes the server's word only for when repairs open and close.
+import ./darkness { Hours }
+import ./network { Network }
+import ./reading { Reading }
+import ./repairs { Kind }
+import ./samples { at, clock, london, shelter_at }
+import ./shelter { Position, Shelter }
+import ./state { State }
+import ./watch
+
+// It's the polar night, and buses never stop. Each round costs a shelter that's dark one hour,
+// except for the round from midnight, when nobody travels.
+const round = 8h
+const settings = Network { zone: london(), silent_after: round }
+const began = at("2027-01-01T00:00")
+const ids: List<Text> = ["a", "b", "c"]
+
+fn polar_shelter(circuit: Str) -> Shelter {
+  var shelter = Shelter {
+    ..shelter_at(0, circuit),
+    position: Position { latitude: 89.0, longitude: 0.0 },
+    last_bus: clock("05:30"),
+    boardings: [0; 24],
+  }
+
+  for hour in [9, 17] { shelter.boardings[hour] = 10 }
+  shelter
+}
+
+// `owner` is a circuit for a circuit's repair, and otherwise a shelter.
+data Fault { kind: Kind, owner: Text }
+data Open { fault: Fault, opened_at: Moment, dark_since: Moment? = none }
+data Closed { fault: Fault, opened_at: Moment, closed_at: Moment, hours: Int }
+
+data Model {
+  state: State = State {},
+  now: Moment = began,
+  closed: List<Closed> = [],              // oldest first
+  in_service: List<(Text, Moment)> = [],  // each shelter's costly rounds in service
+  unrecorded: Map<Text, Int> = Map(),     // its costly rounds of silence that no record has
+}
+
+fn Model.on_circuit(self, name: Str) -> List<Text> {
+  ids.filter(id => @state.shelter(id).in_service and @state.shelter(id).circuit == name)
+}
+
+// In the order lamp, sensor, power, circuit, with those that are hidden.
+fn Model.open(self) -> List<Open> {
+  var open = List<Open>()
+  for owner in ids {
+    if @state.lamp(owner).repair is some(repair) {
+      open.push(Open {
+        fault: Fault { kind: :lamp, owner },
+        opened_at: repair.opened_at,
+        dark_since: repair.dark_since,
+      })
+    }
+
+    if @state.sensor(owner).repair?.opened_at is some(opened_at) {
+      open.push(Open { fault: Fault { kind: :sensor, owner }, opened_at })
+    }
+  }
+
+  for (name, circuit) in @state.circuits.all().to_list() {
+    for owner, member in circuit.members {
+      opened_at = member.repair_opened_at else continue
+      open.push(Open { fault: Fault { kind: :power, owner }, opened_at })
+    }
+
+    opened_at = circuit.repair_opened_at else continue
+    open.push(Open { fault: Fault { kind: :circuit, owner: name }, opened_at })
+  }
+
+  open
+}
+
+fn Model.hours_of(self, repair: Open) -> Int {
+  owner = repair.fault.owner
+  match repair.fault.kind {
+    :lamp => @in_service.count(
+      ((id, time)) => id == owner and time >= (repair.dark_since else panic("a lamp's has it"))
+    )
+    :sensor => 0
+    :power => @unrecorded[owner]
+    :circuit => @on_circuit(owner).sum(id => @unrecorded[id])
+  }
+}
+
+fn Model.report(edit self, id: Str, reading: Reading) {
+  before = @open()
+  _ = watch.report(edit @state, settings, id, reading, @now)
+  after = @open()
+  for repair in reverse before {
+    if after.has(repair) { continue }
+    var hours = 0
+    if repair.fault.kind is :circuit {
+      for other in @on_circuit(repair.fault.owner) {
+        if before.any(own => own.fault == Fault { kind: :power, owner: other }) { continue }
+        hours += replace(edit @unrecorded[other], 0)
+      }
+    } else {
+      hours = @hours_of(repair)
+    }
+
+    @closed.push(Closed {
+      fault: repair.fault,
+      opened_at: repair.opened_at,
+      closed_at: @now,
+      hours,
+    })
+  }
+
+  @unrecorded[id] = 0
+}
+
+fn Model.let_a_round_pass(edit self) {
+  for id in ids {
+    if not @state.shelter(id).in_service or (@now - began) / round % 3 == 0 { continue }
+    @in_service.push((id, @now))
+    @unrecorded[id] += 1
+  }
+
+  @now += round
+}
+
+fn Model.check_circuits(edit self) {
+  for name in @state.circuits.all().keys() {
+    watch.check_circuit(edit @state, settings, name, began, @now)
+  }
+}
+
+// The records of the run that a repair opening at this time would continue.
+fn Model.run_before(self, fault: Fault, time: Moment) -> List<Closed> {
+  var run = List<Closed>(), next_opening = time
+  for record in reverse @closed {
+    if record.fault != fault or record.hours == 0 { continue }
+    if next_opening - record.closed_at >= 72h { break }
+    run.insert(0, record)
+    next_opening = record.opened_at
+  }
+
+  run
+}
+
+fn Model.is_hidden(self, fault: Fault) -> Bool {
+  if fault.kind is :circuit { return @on_circuit(fault.owner).is_empty() }
+  shelter = @state.shelter(fault.owner)
+  is_cut = @open().any(repair => repair.fault == Fault { kind: :circuit, owner: shelter.circuit })
+  not shelter.in_service or (fault.kind is :power and is_cut)
+}
+
+// A fault, whether it's intermittent, its opening time, its failures and its hours.
+fn Model.listing(self, fault: Fault) -> (Fault, Bool, Moment, Int, Hours)? {
+  if @is_hidden(fault) { return none }
+  open = @open()
+  repair = open.first_where(each_open => each_open.fault == fault)
+  run = @run_before(fault, repair?.opened_at else @now)
+  recorded = run.sum(record => record.hours)
+  if repair is some(latest) {
+    return (
+      fault,
+      false,
+      latest.opened_at,
+      run.size + 1,
+      Hours.units(100 * (recorded + @hours_of(latest))),
+    )
+  }
+
+  if run.size < 3 { return none }
+  (fault, true, run[0].opened_at, run.size, Hours.units(100 * recorded))
+}
+
+fn fault_of(kind: Kind, circuit: Str, shelters: [repairs.Site]) -> Fault {
+  Fault { kind, owner: if kind is :circuit { circuit } else { shelters[0].id } }
+}
+
+fn Model.expect_agreement(self) {
+  records = @state.history.all().values()
+  expect records.map(record => {
+    (
+      fault_of(record.kind, record.circuit, record.shelters),
+      record.opened_at,
+      record.closed_at,
+      record.passenger_hours,
+    )
+  })
+    == @closed.map(
+      record => (record.fault, record.opened_at, record.closed_at, Hours.units(100 * record.hours))
+    )
+
+  entries = repairs.list(@state, settings.zone, @now)
+  listed = entries.map(entry => {
+    (
+      fault_of(entry.kind, entry.circuit, entry.shelters),
+      entry.symptom == "intermittent",
+      entry.opened_at,
+      entry.failures,
+      entry.passenger_hours,
+    )
+  })
+
+  expected = Kind.all.flat_map(kind => {
+    owners = if kind is :circuit { Feed.all.map(feed => copy feed.name) } else { copy ids }
+    owners.filter_map(owner => @listing(Fault { kind, owner }))
+  })
+
+  expect listed.size == expected.size and expected.all(entry => listed.has(entry))
+
+  open_ids = entries.filter(entry => entry.symptom != "intermittent").map(entry => copy entry.id)
+  expect Set.of(open_ids + records.map(record => copy record.id)).size
+    == open_ids.size + records.size
+}
+
+type Stop = Int where 0 <= it < 3
+type Feed = east | west
+type Sent = nothing | normal | no_current | no_reading
+type Rounds = Int where 1 <= it <= 10
+
+// What each shelter sends in each round, or what the office does. A fault that `returns` lasts for
+// two rounds in every three, since a run of failures would seldom be drawn otherwise.
+type Step =
+  | lasts([Sent; 3], Rounds)
+  | returns([Sent; 3], Rounds)
+  | move(Stop, Feed)
+  | in_service(Stop, Bool)
+
+type Steps = List<Step> where it.size <= 10
+
+fn Model.play(edit self, sent: [Sent; 3]) {
+  @let_a_round_pass()
+  for stop, id in ids {
+    if sent[stop] is :nothing or not @state.shelter(id).in_service { continue }
+    lux = if sent[stop] is :no_reading { none } else { some(0) }
+    @report(id, Reading { lux, lamp_ma: if sent[stop] is :no_current { 0 } else { 400 } })
+  }
+
+  @check_circuits()
+  @expect_agreement()
+}
+
+fn Model.describe(edit self, id: Str, shelter: Shelter) {
+  watch.describe(edit @state, id, shelter, @now)
+  if not shelter.in_service { @unrecorded[id] = 0 }
+  @check_circuits()
+  @expect_agreement()
+}
+
+test "the history and the list agree with a plain account of every failure" (steps: Steps) {
+  var model = Model { unrecorded: Map.of(ids, id => (copy id, 0)) }
+  for id in ids {
+    watch.describe(edit model.state, id, polar_shelter("east"), began)
+  }
+
+  for step in steps {
+    match step {
+      :lasts(sent, rounds) => for _ in 0..rounds { model.play(sent) }
+      :returns(sent, rounds) => for _ in 0..rounds {
+        for in_round in [sent, sent, [:normal; 3]] { model.play(in_round) }
+      }
+      :move(stop, feed) =>
+        model.describe(ids[stop], Shelter { ..model.state.shelter(ids[stop]), circuit: feed.name })
+      :in_service(stop, in_service) =>
+        model.describe(ids[stop], Shelter { ..model.state.shelter(ids[stop]), in_service })
+    }
+  }
+}
