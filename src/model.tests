@@ -1,5 +1,6 @@
 // Plays drawn histories against a slow, plain account of the history and of runs, written from the
 // rules in NOTES.md. It takes the server's word only for when repairs open and close.
+import random
 import ./darkness { Hours }
 import ./network { Network }
 import ./reading { Reading }
@@ -212,20 +213,8 @@ fn Model.expect_agreement(self) {
     == open_ids.size + records.size
 }
 
-type Stop = Int where 0 <= it < 3
 type Feed = east | west
 type Sent = nothing | normal | no_current | no_reading
-type Rounds = Int where 1 <= it <= 10
-
-// What each shelter sends in each round, or what the office does. A fault that `returns` lasts for
-// two rounds in every three, since a run of failures would seldom be drawn otherwise.
-type Step =
-  | lasts([Sent; 3], Rounds)
-  | returns([Sent; 3], Rounds)
-  | move(Stop, Feed)
-  | in_service(Stop, Bool)
-
-type Steps = List<Step> where it.size <= 10
 
 fn Model.play(edit self, sent: [Sent; 3]) {
   @let_a_round_pass()
@@ -246,22 +235,28 @@ fn Model.describe(edit self, id: Str, shelter: Shelter) {
   @expect_agreement()
 }
 
-test "the history and the list agree with a plain account of every failure" (steps: Steps) {
+// Shelters mostly go on as they were, so that some faults are brief and others outlast 72 hours.
+test "the history and the list agree with a plain account of every failure" (seed: u64) {
+  var rng = random.new(seed), sent = [Sent.normal; 3]
   var model = Model { unrecorded: Map.of(ids, id => (copy id, 0)) }
   for id in ids {
     watch.describe(edit model.state, id, polar_shelter("east"), began)
   }
 
-  for step in steps {
-    match step {
-      :lasts(sent, rounds) => for _ in 0..rounds { model.play(sent) }
-      :returns(sent, rounds) => for _ in 0..rounds {
-        for in_round in [sent, sent, [:normal; 3]] { model.play(in_round) }
-      }
-      :move(stop, feed) =>
-        model.describe(ids[stop], Shelter { ..model.state.shelter(ids[stop]), circuit: feed.name })
-      :in_service(stop, in_service) =>
-        model.describe(ids[stop], Shelter { ..model.state.shelter(ids[stop]), in_service })
+  for _ in 0..80 {
+    stop = rng.below(3)
+    shelter = model.state.shelter(ids[stop])
+    match rng.below(20) {
+      0..=4 => sent[stop] = Sent.all[rng.below(4)]
+      5..=6 => sent[stop] = :normal
+      7..=8 => sent = [:nothing; 3]
+      9 => sent = [:normal; 3]
+      10 => model.describe(ids[stop], Shelter { ..shelter, in_service: rng.below(3) > 0 })
+      11..=12 =>
+        model.describe(ids[stop], Shelter { ..shelter, circuit: Feed.all[rng.below(2)].name })
+      else => {}
     }
+
+    model.play(sent)
   }
 }
