@@ -58,6 +58,9 @@ pub fn Circuit.outages(self) -> List<Outage> {
 // The repairs that a report from this shelter closes: its own, and then the circuit's. That leaves
 // out the hours of shelters with their own repairs, since those keep them.
 pub fn Circuit.closed_by(self, id: Str) -> List<Outage> {
+  // No shelter's hours are in both.
+  claim every other: Text { result.count(outage => outage.counted.has(other)) <= 1 }
+
   var closed = List<Outage>()
   if @members.get(id)?.repair_opened_at is some(opened_at) {
     closed.push(own_outage(id, opened_at))
@@ -96,6 +99,32 @@ pub fn Circuit.hear(edit self, id: Str, silent_after: Duration, now: Moment) {
 
   // A check is due by the time that this shelter could be silent, and none is put off.
   claim @check_at is some(due) and due <= now + silent_after and due <= (old @check_at else due)
+
+  // No shelter comes or goes, and the others keep their silence and their own repairs.
+  claim every other: Text {
+    @members.has(other) == ((old @members).has(other) or other == id)
+  }
+
+  claim every other, was in old @members {
+    other == id
+      or (@members.get(other) is some(member)
+        and member.quiet_since == was.quiet_since
+        and member.repair_opened_at == was.repair_opened_at
+        and (member == was or was.repair_opened_at is none))
+  }
+
+  // Silence that the closed repairs count is never counted again, and the rest isn't lost.
+  claim every other, was in old @members {
+    @members.get(other) is some(member)
+      and member.dark_since()
+        == if other == id {
+          now
+        } else if (old self).closed_by(id).any(outage => outage.counted.has(other)) {
+          max(was.dark_since(), now)
+        } else {
+          was.dark_since()
+        }
+  }
 
   if @repair_opened_at is not none {
     @repair_opened_at = none

@@ -244,6 +244,19 @@ pub fn closed_by_report(
   local: Zone,
   now: Moment,
 ) -> List<Entry> {
+  claim every i in 0..result.size {
+    every j in 0..i { Int(result[j].kind) < Int(result[i].kind) }
+  }
+
+  claim result.any(entry => entry.kind == :lamp)
+    == (state.lamps.row(id)?.repair is not none and new_lamp.repair is none)
+  claim result.any(entry => entry.kind == :sensor)
+    == (state.sensors.row(id) is some(was) and was.repair_closed_in(new_sensor) is not none)
+  claim state.circuits.row(shelter.circuit) is some(feed)
+    and result.any(entry => entry.kind == :power)
+      == (feed.members.get(id)?.repair_opened_at is not none)
+    and result.any(entry => entry.kind == :circuit) == (feed.repair_opened_at is not none)
+
   var closed = List<Entry>()
   if new_lamp.repair is none and state.lamp(id).repair is some(repair) {
     closed.push(for_lamp(state, id, shelter, repair, local, now))

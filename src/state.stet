@@ -119,10 +119,9 @@ pub State is saved_state.Stored {
     none_removed = shelters.all_changes(before.shelters, (_, _, shelter) => shelter is not none)
     tx.guard_rule("a shelter is never removed", none_removed)
 
-    tx.guard_rule(
-      "a record never changes or goes",
-      history.all_old_rows(before.history, _ => false),
-    )
+    none_rewritten = history.all_old_rows(before.history, _ => false)
+    kept_records = tx.keeps_rule("a record never changes or goes", none_rewritten)
+    proved require kept_records
 
     if access.shelter_of(tx.user_id, tx.role) is some(own) {
       only_its_own = sensors.all_changes(before.sensors, (id, _, _) => id == own)

@@ -130,6 +130,29 @@ pub fn report(
     state.lamps.row(id)?.last == Current { at: now, ma: reading.lamp_ma }
   }
 
+  // The times and the sensor depend on nothing but the shelters, the sensors and the reading.
+  claim if succeeds and (old state).shelters.row(id) is some(known) {
+    if trust.sense(
+      (old state).sensor(id),
+      sensors_of(old state, neighbors.of((old state).shelters, id, known.position)),
+      known.position,
+      reading.lux,
+      now,
+    ) returns sensed {
+      identical(state.sensors.row(id), some(sensed.0))
+        and result == schedule.switching_times(known, network.zone, sensed.1, now)
+    }
+  }
+
+  claim if fails { identical(state, old state) }
+
+  // Each repair that it closes gets one record, and nothing else gets any.
+  claim if succeeds and state.shelters.row(id) is some(known) {
+    every kind: Kind {
+      records_once(old state, state, kind, closes(old state, state, kind, id, known.circuit))
+    }
+  }
+
   shelter = error.found(state.shelters.get(id))
   if not shelter.in_service { fail error.conflict(code: "out_of_service") }
   nearby = sensors_of(state, neighbors.of(state.shelters, id, shelter.position))
@@ -151,13 +174,69 @@ pub fn report(
   periods
 }
 
+// A shelter's repair of this kind, or its circuit's, was open before and isn't after.
+spec fn closes(before: State, after: State, kind: Kind, id: Str, circuit_id: Str) -> Bool {
+  match kind {
+    :lamp => before.lamps.row(id)?.repair is not none and after.lamps.row(id)?.repair is none
+    :sensor => before.sensors.row(id) is some(was)
+      and after.sensors.row(id) is some(sensor)
+      and was.repair_closed_in(sensor) is not none
+    :power => before.circuits.row(circuit_id) is some(feed)
+      and feed.members.get(id)?.repair_opened_at is not none
+    :circuit => before.circuits.row(circuit_id)?.repair_opened_at is not none
+  }
+}
+
+spec fn adds_record(before: State, after: State, kind: Kind, number: Int) -> Bool {
+  before.history.row(number) is none and after.history.row(number)?.kind == kind
+}
+
+// There's one new record of this kind if it's wanted, and otherwise none.
+spec fn records_once(before: State, after: State, kind: Kind, is_wanted: Bool) -> Bool {
+  (any number: Int { adds_record(before, after, kind, number) }) == is_wanted and every a: Int {
+    every b: Int {
+      if adds_record(before, after, kind, a) and adds_record(before, after, kind, b) { a == b }
+    }
+  }
+}
+
 // Records the repairs that a report has closed. The history is read from its end, so the
 // first goes in last.
 fn record_all(edit state: State, closed: [repairs.Entry], now: Moment) {
-  for repair in reverse closed {
+  spec first = (old state).history.count_in(:all)
+  claim identical(state, State { ..old state, tracks: state.tracks, history: state.history })
+  claim every number: Int {
+    (old state).history.row(number) is none
+      or identical(state.history.row(number), (old state).history.row(number))
+  }
+
+  claim if every i in 0..closed.size {
+    every j in 0..i { closed[j].kind != closed[i].kind }
+  } {
+    every kind: Kind {
+      records_once(old state, state, kind, closed.any(repair => repair.kind == kind))
+    }
+  }
+
+  for at, repair in reverse closed {
+    invariant identical(state, State { ..old state, tracks: state.tracks, history: state.history })
+    invariant state.history.count_in(:all) == first + closed.size - at
+    invariant every number: Int {
+      if first <= number < first + closed.size - at {
+        (old state).history.row(number) is none
+          and state.history.row(number)?.kind == closed[first + closed.size - 1 - number].kind
+      } else {
+        identical(state.history.row(number), (old state).history.row(number))
+      }
+    }
+
     record = Record(repair, now)
     end_repair(edit state, repair.kind, repair.owner(), record)
     state.history.insert(state.history.size(), record)
+  }
+
+  prove every i in 0..closed.size {
+    adds_record(old state, state, closed[i].kind, first + closed.size - 1 - i)
   }
 }
 
