@@ -47,6 +47,15 @@ pub fn Circuit.outages(self) -> List<Outage> {
     }
   }
 
+  // Otherwise there's nothing but those, once each.
+  claim if @repair_opened_at is none {
+    (every outage in result { not outage.is_whole_circuit and outage.shelters.size == 1 })
+      and every id: Text {
+        result.count(outage => outage.shelters == [id])
+          <= if @members.get(id)?.repair_opened_at is none { 0 } else { 1 }
+      }
+  }
+
   if @repair_opened_at is some(opened_at) {
     shelters = @members.keys()
     return [Outage { is_whole_circuit: true, shelters, counted: shelters, opened_at }]

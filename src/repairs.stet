@@ -12,6 +12,8 @@ import ./track { Run }
 
 pub type Kind = lamp | sensor | power | circuit
 
+const intermittent = "intermittent"
+
 pub data Site { id: Text, name: Text, position: Position }
 
 pub data Entry is Json {
@@ -38,18 +40,29 @@ spec fn Entry.is_outage_on(self, circuit_id: Str) -> Bool {
 
 spec fn Entry.names(self, id: Str) -> Bool { @shelters.any(site => site.id == id) }
 
+spec fn Entry.owner_is(self, owner: Str) -> Bool {
+  if @kind is :circuit { @circuit == owner } else { @shelters.first()?.id == owner }
+}
+
+// How often this lamp, sensor, shelter's power or circuit is among the entries.
+spec fn times_listed(entries: [Entry], kind: Kind, owner: Str) -> Int {
+  entries.count(entry => entry.kind == kind and entry.owner_is(owner))
+}
+
 // There's one repair for this circuit's power, which is for the whole of it and names each shelter.
 pub spec fn has_one_repair_for(entries: [Entry], circuit_id: Str, circuit: Circuit) -> Bool {
   entries.count(entry => entry.is_outage_on(circuit_id)) == 1 and every entry in entries {
     if entry.is_outage_on(circuit_id) {
-      entry.kind is :circuit and every id, _ in circuit.members { entry.names(id) }
+      entry.kind is :circuit
+        and entry.symptom != intermittent
+        and every id, _ in circuit.members { entry.names(id) }
     }
   }
 }
 
-// One of the entries is a repair of this kind that names this shelter.
+// One of the entries is an open repair of this kind that names this shelter.
 spec fn has_repair(entries: [Entry], kind: Kind, id: Str) -> Bool {
-  entries.any(entry => entry.kind == kind and entry.names(id))
+  entries.any(entry => entry.kind == kind and entry.symptom != intermittent and entry.names(id))
 }
 
 // A shelter in service has its open lamp and sensor repairs among the entries.
@@ -84,17 +97,33 @@ pub fn list(state: State, local: Zone, now: Moment) -> List<Entry> {
     if state.circuits.row(id) is some(circuit) { has_power_repairs(result, circuit) }
   }
 
+  // Nothing is listed twice, whether it's open or intermittent.
+  claim if state.is_wired_as_described() {
+    every kind: Kind {
+      every owner: Text { times_listed(result, kind, owner) <= 1 }
+    }
+  }
+
   ranked(for_shelters(state, local, now) + for_circuits(state, local, now))
 }
 
 fn for_shelters(state: State, local: Zone, now: Moment) -> List<Entry> {
   claim every entry in result { entry.kind is :lamp | :sensor }
   claim every id: Text { has_repairs_of_shelter(result, state, id) }
+  claim every kind: Kind {
+    every id: Text { times_listed(result, kind, id) <= 1 }
+  }
 
   var entries = List<Entry>()
   shelters = state.shelters.all().to_list()
   for at, (id, shelter) in shelters {
     invariant every i in 0..at { has_repairs_of_shelter(entries, state, shelters[i].0) }
+    invariant every kind: Kind {
+      every other: Text {
+        times_listed(entries, kind, other)
+          <= if (any i in 0..at { shelters[i].0 == other }) { 1 } else { 0 }
+      }
+    }
 
     if not shelter.in_service { continue }
     if state.lamp(id).repair is some(repair) {
@@ -122,6 +151,12 @@ fn for_circuits(state: State, local: Zone, now: Moment) -> List<Entry> {
     if state.circuits.row(id) is some(circuit) { has_power_repairs(result, circuit) }
   }
 
+  claim every entry in result { entry.kind is :power | :circuit }
+  claim every id: Text { times_listed(result, :circuit, id) <= 1 }
+  claim if state.is_wired_as_described() {
+    every id: Text { times_listed(result, :power, id) <= 1 }
+  }
+
   var entries = List<Entry>()
   circuits = state.circuits.all().to_list()
   for at, (id, circuit) in circuits {
@@ -136,6 +171,32 @@ fn for_circuits(state: State, local: Zone, now: Moment) -> List<Entry> {
       }
     }
 
+    invariant every name: Text {
+      times_listed(entries, :circuit, name)
+        <= if any i in 0..at { circuits[i].0 == name } { 1 } else { 0 }
+    }
+
+    invariant if state.is_wired_as_described() {
+      every shelter: Text {
+        times_listed(entries, :power, shelter)
+          <= if any i in 0..at { circuits[i].1.members.has(shelter) } { 1 } else { 0 }
+      }
+    }
+
+    // A shelter is on only one circuit.
+    prove if state.is_wired_as_described() {
+      every shelter: Text {
+        every i in 0..at {
+          not (circuits[i].1.members.has(shelter) and circuit.members.has(shelter))
+        }
+      }
+    } by {
+      prove state.circuits.row(id) is some(row) and identical(row, circuit)
+      prove every i in 0..at {
+        circuits[i].0 != id and identical(state.circuits.row(circuits[i].0), some(circuits[i].1))
+      }
+    }
+
     entries.append(for_circuit(state, id, circuit, local, now))
   }
 
@@ -146,11 +207,30 @@ fn for_circuit(state: State, id: Str, circuit: Circuit, local: Zone, now: Moment
   claim every entry in result { entry.circuit == id }
   claim if circuit.repair_opened_at is not none { has_one_repair_for(result, id, circuit) }
   claim has_power_repairs(result, circuit)
+  claim every entry in result { entry.kind is :power | :circuit }
+  claim every name: Text {
+    times_listed(result, :circuit, name) <= if name == id { 1 } else { 0 }
+  }
+
+  claim every shelter: Text {
+    times_listed(result, :power, shelter) <= if circuit.members.has(shelter) { 1 } else { 0 }
+  }
 
   open = circuit.outages()
     .map(outage => with_run(state, for_outage(state, id, circuit, outage, local, now)))
 
   if circuit.repair_opened_at is not none { return open }
+  spec outages = circuit.outages()
+  prove every i in 0..open.size {
+    open[i].kind is :power and every shelter: Text {
+      open[i].owner_is(shelter) == (outages[i].shelters == [shelter])
+    }
+  }
+
+  prove every shelter: Text {
+    times_listed(open, :power, shelter) == outages.count(outage => outage.shelters == [shelter])
+  }
+
   open + intermittent_outages(state, id, circuit, local, now)
 }
 
@@ -162,6 +242,20 @@ fn intermittent_outages(
   local: Zone,
   now: Moment,
 ) -> List<Entry> {
+  claim every entry in result {
+    entry.kind is :power | :circuit and entry.circuit == circuit_id
+  }
+
+  claim result.count(entry => entry.kind is :circuit) <= 1
+  claim every id: Text {
+    times_listed(result, :power, id)
+      <= if circuit.members.get(id) is some(member) and member.repair_opened_at is none {
+        1
+      } else {
+        0
+      }
+  }
+
   var entries = circuit.members.filter_map((id, member) => {
     if member.repair_opened_at is not none { return none }
     run = try state.track(:power, id).intermittent(now)
@@ -189,7 +283,7 @@ fn for_run(
   Entry {
     id: run.id,
     kind,
-    symptom: "intermittent",
+    symptom: intermittent,
     circuit: circuit_id,
     shelters: shelters.map(id => site(id, state.shelter(id))),
     parts: run.parts,
@@ -340,7 +434,11 @@ fn for_outage(
 ) -> Entry {
   claim result.circuit == circuit_id
   claim result.kind == if outage.is_whole_circuit { Kind.circuit } else { Kind.power }
+  claim result.symptom == "silent"
   claim every id in outage.shelters { result.names(id) }
+  claim if outage.shelters.size == 1 {
+    result.owner_is(if outage.is_whole_circuit { circuit_id } else { outage.shelters[0] })
+  }
 
   (kind, owner) = if outage.is_whole_circuit {
     (Kind.circuit, circuit_id)

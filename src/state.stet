@@ -65,7 +65,7 @@ pub fn State.circuit(self, id: Str) -> Circuit {
 }
 
 // A circuit's members are exactly the shelters in service that the office has put on it.
-spec fn State.is_wired_as_described(self) -> Bool {
+pub spec fn State.is_wired_as_described(self) -> Bool {
   every id: Text {
     every name: Text {
       (@circuits.row(name) is some(circuit) and circuit.members.has(id))
