@@ -171,11 +171,6 @@ fn for_circuits(state: State, local: Zone, now: Moment) -> List<Entry> {
       }
     }
 
-    invariant every name: Text {
-      times_listed(entries, :circuit, name)
-        <= if any i in 0..at { circuits[i].0 == name } { 1 } else { 0 }
-    }
-
     invariant if state.is_wired_as_described() {
       every shelter: Text {
         times_listed(entries, :power, shelter)

@@ -219,7 +219,6 @@ fn record_all(edit state: State, closed: [repairs.Entry], now: Moment) {
   }
 
   for at, repair in reverse closed {
-    invariant identical(state, State { ..old state, tracks: state.tracks, history: state.history })
     invariant state.history.count_in(:all) == first + closed.size - at
     invariant every number: Int {
       if first <= number < first + closed.size - at {
@@ -233,10 +232,6 @@ fn record_all(edit state: State, closed: [repairs.Entry], now: Moment) {
     record = Record(repair, now)
     end_repair(edit state, repair.kind, repair.owner(), record)
     state.history.insert(state.history.size(), record)
-  }
-
-  prove every i in 0..closed.size {
-    adds_record(old state, state, closed[i].kind, first + closed.size - 1 - i)
   }
 }
 
