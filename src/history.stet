@@ -1,5 +1,6 @@
 // The record of each repair that a report has closed.
 import json { Json }
+import system
 import server/store
 import ./darkness { Hours }
 import ./repairs { Entry, Kind, Site }
@@ -55,8 +56,9 @@ pub fn page(
   from: Str,
   limit: Int,
 ) -> store.Page<Record> {
+  // The usual limit on a page's bytes would end it after 15 records of full circuits.
   history
     .all_with_key(it => it.filter, (shelter, circuit))
     .reversed()
-    .page(from, limit, (_, record) => some(copy record))
+    .page(from, limit, (_, record) => some(copy record), max_bytes: system.no_limit)
 }

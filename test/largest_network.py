@@ -1,5 +1,5 @@
 #!/usr/bin/env python3
-"""Runs the built server with as many shelters as it allows, on full circuits, through a power cut."""
+"""Runs the built server with as many shelters as it allows, on full circuits, through power cuts."""
 import http.client
 import json
 import os
@@ -10,6 +10,7 @@ from concurrent.futures import ThreadPoolExecutor
 
 SHELTERS = 10_000
 PER_CIRCUIT = 250
+CIRCUITS = SHELTERS // PER_CIRCUIT
 OFFICE_TOKEN = "office-0123456789abcdef"
 
 connections = threading.local()
@@ -76,6 +77,21 @@ def repairs():
     return call("GET", "/repairs", 200)["repairs"]
 
 
+def wait_until_every_circuit_is_down():
+    expected = [("circuit", PER_CIRCUIT)] * CIRCUITS
+    deadline = time.monotonic() + 60
+    # After dark, the circuits are intermittent between their failures.
+    while [(e["kind"], len(e["shelters"])) for e in repairs() if e["symptom"] == "silent"] != expected:
+        assert time.monotonic() < deadline, "each circuit should get one repair"
+        time.sleep(0.5)
+
+
+def history(query):
+    page = call("GET", f"/history?limit=200&{query}", 200)
+    assert page["next"] is None, len(page["repairs"])
+    return page["repairs"]
+
+
 server = start("30m")
 try:
     keys = for_all("installing", install, range(SHELTERS))
@@ -94,11 +110,20 @@ try:
     for key in keys[::PER_CIRCUIT]:  # The shorter limit applies from each circuit's next report.
         report(key)
 
-    expected = [("circuit", PER_CIRCUIT)] * (SHELTERS // PER_CIRCUIT)
-    deadline = time.monotonic() + 60
-    while [(entry["kind"], len(entry["shelters"])) for entry in repairs()] != expected:
-        assert time.monotonic() < deadline, "each circuit should get one repair"
-        time.sleep(0.5)
+    # Five cuts fill the largest page with the largest records.
+    for _ in range(5):
+        wait_until_every_circuit_is_down()
+        for_all("closing every circuit's repair", report, keys[::PER_CIRCUIT])
+
+    server.kill()
+    server.wait()
+    server = start("30m")
+    records = history("")
+    assert len({record["id"] for record in records}) == 5 * CIRCUITS
+    assert all(len(record["shelters"]) == PER_CIRCUIT for record in records)
+    last = f"c{CIRCUITS - 1}"
+    expected = [record for record in records if record["circuit"] == last]
+    assert history(f"shelter=s{SHELTERS - 1}&circuit={last}") == expected
 
     server.terminate()
     assert server.wait(30) == 0
