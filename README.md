@@ -1,6 +1,6 @@
 # Bus Shelter Lighting Watch
 
-An HTTP service that switches bus shelter lamps on at the dusk that neighboring shelters agree on, and off after the last bus. It learns each shelter's usual shade, tells dirty sensors from failed lamps and dead circuits, and gives the crew a repair list with likely parts, ranked by passenger hours spent in darkness. NOTES.md has its rules and thresholds.
+An HTTP service that switches bus shelter lamps on at the dusk that neighboring shelters agree on, and off after the last bus. It learns each shelter's usual shade, tells dirty sensors from failed lamps and dead circuits, and gives the crew a repair list with likely parts, ranked by passenger hours spent in darkness. It keeps a history of repairs, and lists faults that keep coming back. NOTES.md has its rules and thresholds.
 
 ## Running it
 
@@ -35,12 +35,15 @@ After ten seconds of silence, its circuit is on the list:
 | `PUT /shelters/:id` | Office | Adds or replaces a shelter. It may also have a `sensor_part`, and `"in_service": false` takes it out of the watch. There's room for 10,000, and 250 on a circuit |
 | `POST /shelters/:id/key` | Office | Issues the controller's key, which is shown once and replaces the old one |
 | `POST /reports` | Controller | Takes a reading, every five to ten minutes, day and night. `lux` and `lamp_ma` are whole numbers from 0 to 1,000,000, written without an exponent. If the sensor can't be read, `lux` is `null` or any negative whole number. The reply has the time, and the `periods` in which the lamp should be on, to the end of tomorrow night, which is the second sunrise from now |
-| `GET /repairs` | Crew, office | Lists the open repairs, worst first. A `kind` is `lamp`, `sensor`, `power` or `circuit`. Nobody closes one by hand: it goes when the reports show that it's mended |
+| `GET /repairs` | Crew, office | Lists the open repairs and the `intermittent` faults, worst first. Each has an `id`, and a `kind` of `lamp`, `sensor`, `power` or `circuit`. Its `failures` and `passenger_hours` are those of its whole run of failures. Nobody closes a repair by hand: it goes when the reports show that it's mended |
+| `GET /history` | Crew, office | Lists the `repairs` that reports have closed, latest first, each with its `closed_at` and its own `passenger_hours`. It takes `limit` and `from` as `GET /shelters` does. `shelter` and `circuit` keep just the records that match |
 | `GET /shelters`, `GET /shelters/:id` | Crew, office | Shows shelters, with their neighbors, usual light and last current. The list takes `limit`, and the last page's `next` as `from` |
 | `POST /shelters/:id/relearn-shade` | Crew, office | For a sensor that's clean and working but still listed, because its shade or its neighbors have changed |
 | `GET /healthz` | Anyone | Says that the server is up |
 
-Reports need no `idempotency-key`, since one that's sent twice is just one more reading. A key costs the server up to about 700 bytes of memory for a day. That's about 2 GB if 10,000 controllers each send one every five minutes.
+Reports need no `idempotency-key`, since one that's sent twice is just one more reading. The server keeps each key and its reply on disk for a day, which is about 3 million of them if 10,000 controllers each send one every five minutes.
+
+The history is on disk too, and is never trimmed. The store holds up to 350 MB of the disk in reserve. A report that closes a circuit's repair counts its hours, which takes about 0.1 s for each year that 250 shelters were silent. Past about ten such years, as after a clock that was decades slow, it gets 422 until the office takes those shelters out of service and puts them back.
 
 ## What's proved
 The numbers are those of the rules in NOTES.md. The proofs are about calls that return, and take the store's word for what it saves.
@@ -54,10 +57,13 @@ The numbers are those of the rules in NOTES.md. The proofs are about calls that 
    - That a check runs when it's due, and that a moved shelter keeps its silence, are only tested.
 3. **Lamp repairs.** No route or job closes one without saving, at that moment, a current of 70% to 130% of the rating between sunset and sunrise. A report saves the current that it was sent, and such a report does close it. That only the shelter's own controller saves a current isn't proved, but the store checks it on every change. When the sun sets and rises, and when a lamp repair opens, are only tested.
 4. **Light for passengers.** Whatever any sensor has said, the reply to a report has the lamp on from half an hour after sunset until sunrise, between the first bus and the last, from now to the end of tomorrow night. A report whose numbers are in range is refused by this code only if its shelter is out of service. The sun's times, turning a timetable's local times into instants, and looking at enough days of it are only tested, in six time zones and as their clocks change. So is switching the lamp off.
-5. **The list.** It's in order of passenger hours, then of the next 24 hours' cost, and then of age. Every open repair of a shelter in service is on it, with a power repair under its circuit's while that's open. Counting the hours is only tested, against a count by the minute. So are the parts, that nothing else is listed, and that `GET /repairs` sends that list.
+5. **The list.** It's in order of passenger hours, then of the next 24 hours' cost, and then of age. Every open repair of a shelter in service is on it, not as intermittent, and with a power repair under its circuit's while that's open. Counting the hours is only tested, against a count by the minute. So are the parts, that nothing else is listed, and that `GET /repairs` sends that list.
 6. **Controllers.** A report changes only its own shelter's sensor and lamp, and that shelter's circuit. For every route, the store checks that on each change that a controller makes. Finding the shelter that a key belongs to is only tested.
 7. **Unreadable sensors.** What 1, 2 and 4 say of a report holds for one with no reading too, and a sensor that's listed as unreadable counts as faulty in 1. A sensor that's told of such reports is listed just when one is an hour or more after the first, and until its next reading. It keeps any repair that it had, with its opening time. What it has seen and learned is left as it was, except that it loses its last dusk once it's listed. Which values of `lux` mean no reading, and passing that on to the sensor, are only tested.
 8. **Power repairs.** No route or job ends one, or changes when it opened or when its shelter was last heard from, unless it saves a current for that shelter at that moment, or leaves the shelter on another circuit or out of service. While it's open, the crew's list names the shelter, alone or under its circuit. The opening time and the hours that the list shows for it are only tested.
 9. **Time out of service.** The time in which a lamp repair's hours are counted has none of the spells that the count is given, and all of the rest, once each. Recording the spells, giving them to the count, and that power and circuit repairs count no such time are only tested, against a separate count on drawn histories.
+10. **The history.** A report adds one record of each kind of repair that it closes, and no others. No route or job changes or removes a record. Telling when a sensor's repair has closed, what's in a record besides its kind, that ids are unique, and the order, filters and pages of `GET /history` are only tested. That only a report adds a record isn't proved, but the store checks it on every change.
+11. **Silent time.** No shelter is counted in both the power and the circuit repair that one report closes. A shelter that's counted in either counts next from no earlier than that report, and any other that's still silent counts from where it did. Turning that into a record's hours, and carrying it to another circuit, are only tested. A lamp's record does overlap them: see the question in NOTES.md.
+12. **Nothing twice.** No lamp, sensor, shelter's power or circuit is on the list twice, whether it's open or intermittent. Runs, their hours, and when an intermittent fault is shown are only tested, on examples and against a plain model on drawn histories.
 
 These are only tested too: learning shade, who may call each route, that a controller's key is never stored, logged or shown again, and surviving crashes. All of the tests use simulated streets, and not real ones.
