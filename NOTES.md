@@ -1,7 +1,8 @@
 # Notes
 
 ## Open questions about the spec
-- **Should a lamp's record leave out the time that its shelter was silent?** The ticket on history says that no silent time is in two records, but also that a lamp repair's own hours are as before. They are, so a night on which a shelter with a failed lamp is also silent is in the lamp's record and in the power or circuit record. Adding up records of all kinds counts that night twice. Rule 11 is kept for power and circuit records.
+- **Should the crew be able to tick off an open lamp repair?** The ticket on ticks says that an open repair closes, and only excepts power and circuit repairs. But SPEC.md says that a lamp repair closes only after normal current at night (rule 3), and the ticket doesn't lift that. So the tick gets 409, and a lamp that's mended in the morning stays on the list until that evening, which may still bring a second van. To stop that, either rule 3 has to go, or a tick could hide the repair and leave it open until the night's reports decide.
+- **Should a tick give a dirty, dead or stuck sensor back its say in its neighbors' times?** The ticket doesn't say, and the mend may not hold, so rule 1 is kept: the sensor leaves the list at once, but has no say until it has had a good day.
 
 ## Rules that must always hold
 1. A sensor judged faulty never influences its neighbors' switching times.
@@ -13,9 +14,11 @@
 7. A controller that can't read its sensor still gets its times, and is never taken to be silent while it reports. Once listed, its sensor has no say in any neighbor's times.
 8. A shelter with a power repair stays on the list, alone or under its circuit, until it reports or the office changes its circuit or takes it out of service.
 9. No repair counts passenger hours for time when its shelter was out of service.
-10. Every repair that a report closes is recorded once, and its record never changes or goes.
+10. Every repair that a report or a tick closes is recorded once, and its record never changes or goes.
 11. No shelter's silent time is counted in two power or circuit records.
 12. A lamp, a shelter's power or a circuit is never on the list twice.
+13. A job that's been ticked off comes back on the list only if its fault shows again afterwards.
+14. A tick changes no other entry, and no record that's already in the history.
 
 ## Other rules
 - The spec gives no numbers. The thresholds below are the ones to use.
@@ -28,7 +31,7 @@
 - Lamps go off at the almanac's sunrise, whatever the sensors say, and are off from 15 minutes after the last bus until 15 before the first.
 - A normal current is 70% to 130% of `rated_ma`. A lamp repair opens once the current has been wrong for ten minutes while the lamp was told to be on. Two wrong reports running are enough, however long the silence between them. A lamp that's on when it shouldn't be isn't reported.
 - "At night" means between the almanac's sunset and sunrise, so no sensor can close a lamp repair.
-- Passenger hours are boardings times the wait, between sunset and sunrise while buses run and for 15 minutes on each side, by the figures that the shelter has now. A lamp with any wrong current counts as dark until its repair closes.
+- Passenger hours are boardings times the wait, between sunset and sunrise while buses run and for 15 minutes on each side, by the figures that the shelter has now. A lamp with any wrong current counts as dark until its repair closes, even while its shelter is silent. So such a night is in the lamp's record and in the power or circuit record.
 - The list is ranked by each run's total so far, and not the rate, so a quiet stop reaches the top in the end. Ties go to the repair that will cost more in the next 24 hours, and then to the older.
 - While a shelter is out of service, its lamp and sensor repairs stay open but are off the list, and a lamp's keeps the hours from before. Its power repair ends, and its silence and those hours start again when it's put back.
 - A spell out of service that began before the server recorded them still counts in a lamp repair's hours.
@@ -36,7 +39,7 @@
 - A day is odd if the sensor stayed bright after midnight (`stuck`), was dark at midday with under 1% of the neighbors' light (`dead`), or got under half its usual share of the light (`dirty`). A sensor that reads brighter than usual by day isn't faulty.
 - Shade takes seven good days to learn. After that it follows more light by 1% a day and less by 0.2%, so a tree that comes into leaf may be reported as dirt.
 - A repair for a dirty, dead or stuck sensor closes after one whole good day: dark after midnight, and at midday at least 70 lux, and 70% of the usual light by the word of more than half of its neighbors. Until the sensor tells night from day like that, `dead` or `stuck` doesn't change to `dirty`. It counts no passenger hours.
-- If the neighbors that a sensor's shade was learned from are all gone, or half of them have become much brighter, its repair stays open until the crew has the shade learned again.
+- If the neighbors that a sensor's shade was learned from are all gone, or half of them have become much brighter, its repair stays open until the crew has the shade learned again or ticks it off.
 - A report with no reading ends silence and has its current judged. For seeing dusk, learning shade and judging days, it's as if it had been lost.
 - A sensor is `unreadable` once its reports have all had no reading, and the latest is an hour or more after the first, however long the silence between them. That needs no neighbors. It has the parts of a dead sensor and no passenger hours, and the next reading closes it.
 - An unreadable sensor is forgotten like any other faulty one: it loses its last sighting of dusk, and a neighbor that has a good day meanwhile learns its shade against it again.
@@ -58,3 +61,7 @@
 - An entry's `failures` and `passenger_hours` are those of its whole run, with the open repair. The records' hours stay as they were recorded when the office changes a shelter's figures.
 - A run with three or more records and no open repair is listed as `intermittent`, until 72 hours after its latest record closed. It has the first record's `opened_at`, and the latest's `id` and `parts`. Its other fields are as an open repair's would be now.
 - A shelter's intermittent entries are hidden while it's out of service, a circuit's while it has no shelter in service, and a shelter's intermittent power while its circuit's repair is open. The 72 hours go on. An intermittent circuit hides nothing.
+- A tick of an open lamp, power or circuit repair is refused. An entry that's hidden isn't on the list, so it can't be ticked off.
+- A tick closes a sensor's repair, along with any older symptom behind `unreadable`. To be listed again, it needs two more odd days, or a fresh hour of reports with no reading. Nothing that it sent before the tick counts against it, so the day of the tick can be odd only by the readings that follow. It keeps its shade.
+- A dirty, dead or stuck sensor that's been ticked off isn't shown as faulty, but has no say in dusk or in judging its neighbors until it has the good day that would have closed its repair. If the tick comes after 11:00 solar time, or the sensor was bright that night, that's the next day at the earliest.
+- A tick of an intermittent entry adds no record, and neither ends its run nor prolongs it. The entry is `intermittent` again only once the run has gained a record.

@@ -63,7 +63,7 @@ The numbers are those of the rules in NOTES.md. The proofs are about calls that 
 8. **Power repairs.** No route or job ends one, or changes when it opened or when its shelter was last heard from, unless it saves a current for that shelter at that moment, or leaves the shelter on another circuit or out of service. While it's open, the crew's list names the shelter, alone or under its circuit. The opening time and the hours that the list shows for it are only tested.
 9. **Time out of service.** The time in which a lamp repair's hours are counted has none of the spells that the count is given, and all of the rest, once each. Recording the spells, giving them to the count, and that power and circuit repairs count no such time are only tested, against a separate count on drawn histories.
 10. **The history.** A report adds one record of each kind of repair that it closes, and no others. No route or job changes or removes a record. Telling when a sensor's repair has closed, what's in a record besides its kind, that ids are unique, and the order, filters and pages of `GET /history` are only tested. That only a report adds a record isn't proved, but the store checks it on every change.
-11. **Silent time.** No shelter is counted in both the power and the circuit repair that one report closes. A shelter that's counted in either counts next from no earlier than that report, and any other that's still silent counts from where it did. Turning that into a record's hours, and carrying it to another circuit, are only tested. A lamp's record does overlap them: see the question in NOTES.md.
+11. **Silent time.** No shelter is counted in both the power and the circuit repair that one report closes. A shelter that's counted in either counts next from no earlier than that report, and any other that's still silent counts from where it did. Turning that into a record's hours, and carrying it to another circuit, are only tested. A lamp's record may overlap them.
 12. **Nothing twice.** No lamp, sensor, shelter's power or circuit is on the list twice, whether it's open or intermittent. Runs, their hours, and when an intermittent fault is shown are only tested, on examples and against a plain model on drawn histories.
 
 These are only tested too: learning shade, who may call each route, that a controller's key is never stored, logged or shown again, and surviving crashes. All of the tests use simulated streets, and not real ones.

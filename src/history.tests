@@ -65,7 +65,7 @@ test "one report's records go lamp, sensor, power, circuit" {
   town.stops[0].has_power = true
   town.run_to_date("01-04T22:00")
 
-  // The lamp's record has the silent hour too. NOTES.md asks whether it should.
+  // The lamp's record has the silent hour too.
   expect town.history() == [
     "lamp no_current s0 01-04T18:10 01-04T22:00 10.00",
     "sensor unreadable s0 01-04T19:00 01-04T22:00 0.00",
