@@ -40,6 +40,7 @@ data Model {
   closed: List<Closed> = [],              // oldest first
   in_service: List<(Text, Moment)> = [],  // each shelter's costly rounds in service
   unrecorded: Map<Text, Int> = Map(),     // its costly rounds of silence that no record has
+  seen: Set<Text> = Set(),                // every id that has been on the list
 }
 
 fn Model.on_circuit(self, name: Str) -> List<Text> {
@@ -176,7 +177,7 @@ fn fault_of(kind: Kind, circuit: Str, shelters: [repairs.Site]) -> Fault {
   Fault { kind, owner: if kind is :circuit { circuit } else { shelters[0].id } }
 }
 
-fn Model.expect_agreement(self) {
+fn Model.expect_agreement(edit self) {
   records = @state.history.all().values()
   expect records.map(record => {
     (
@@ -211,6 +212,12 @@ fn Model.expect_agreement(self) {
   open_ids = entries.filter(entry => entry.symptom != "intermittent").map(entry => copy entry.id)
   expect Set.of(open_ids + records.map(record => copy record.id)).size
     == open_ids.size + records.size
+
+  @seen.extend(entries.map(entry => copy entry.id))
+  for id in @seen {
+    expect repairs.find(@state, id, settings.zone, @now)
+      == entries.first_where(entry => entry.id == id)
+  }
 }
 
 type Feed = east | west

@@ -107,6 +107,22 @@ pub fn list(state: State, local: Zone, now: Moment) -> List<Entry> {
   ranked(for_shelters(state, local, now) + for_circuits(state, local, now))
 }
 
+// The entry that has this id, if it's on the list now. An id begins with its kind and its owner, so
+// only that part of the list is worked out.
+pub fn find(state: State, id: Str, local: Zone, now: Moment) -> Entry? {
+  [kind, owner, ..] = id.split('.').list() else return none
+  entries = match try Kind.from_name(kind) {
+    :lamp | :sensor => for_shelter(state, owner, try state.shelters.get(owner), local, now)
+    :power => {
+      name = try state.shelters.get(owner)?.circuit
+      for_circuit(state, name, try state.circuits.get(name), local, now)
+    }
+    :circuit => for_circuit(state, owner, try state.circuits.get(owner), local, now)
+  }
+
+  entries.first_where(entry => entry.id == id)
+}
+
 fn for_shelters(state: State, local: Zone, now: Moment) -> List<Entry> {
   claim every entry in result { entry.kind is :lamp | :sensor }
   claim every id: Text { has_repairs_of_shelter(result, state, id) }
@@ -125,16 +141,23 @@ fn for_shelters(state: State, local: Zone, now: Moment) -> List<Entry> {
       }
     }
 
-    if not shelter.in_service { continue }
-    if state.lamp(id).repair is some(repair) {
-      entries.push(with_run(state, for_lamp(state, id, shelter, repair, local, now)))
-    } else if state.track(:lamp, id).intermittent(now) is some(run) {
-      entries.push(for_run(state, :lamp, shelter.circuit, [id], run, local, now))
-    }
+    entries.append(for_shelter(state, id, shelter, local, now))
+  }
 
-    if state.sensor(id).repair is some(repair) {
-      entries.push(for_sensor(state, id, shelter, repair))
-    }
+  entries
+}
+
+fn for_shelter(state: State, id: Str, shelter: Shelter, local: Zone, now: Moment) -> List<Entry> {
+  var entries = List<Entry>()
+  if not shelter.in_service { return entries }
+  if state.lamp(id).repair is some(repair) {
+    entries.push(with_run(state, for_lamp(state, id, shelter, repair, local, now)))
+  } else if state.track(:lamp, id).intermittent(now) is some(run) {
+    entries.push(for_run(state, :lamp, shelter.circuit, [id], run, local, now))
+  }
+
+  if state.sensor(id).repair is some(repair) {
+    entries.push(for_sensor(state, id, shelter, repair))
   }
 
   entries
@@ -362,7 +385,7 @@ pub fn closed_by_report(
 
 // An open repair's id is worked out and not stored, so those from before there were ids have one
 // too. The count tells it from its owner's others, whatever the clock does, and the time tells it
-// from any that a restored backup has lost.
+// from any that a restored backup has lost. `find` reads the kind and the owner back.
 fn repair_id(state: State, kind: Kind, owner: Str, opened_at: Moment) -> Text {
   "{kind.name}.{owner}.{state.track(kind, owner).ended}.{opened_at.ms()}"
 }
