@@ -196,6 +196,7 @@ table callers_of(route: Str) -> Str {
   "GET /shelters/:id"                => "crew office"
   "POST /shelters/:id/relearn-shade" => "crew office"
   "GET /repairs"                     => "crew office"
+  "POST /repairs/:id/done"           => "crew office"
   "GET /history"                     => "crew office"
   "POST /reports"                    => "controller"
   "GET /healthz"                     => "stranger controller crew office"
@@ -205,7 +206,7 @@ table callers_of(route: Str) -> Str {
 test "each route lets in just the callers that it's for" {
   with_server(() => {
     _ = install(0)
-    expect served_routes().size == 9
+    expect served_routes().size == 10
     for (method, path) in served_routes() {
       // The office is last, since it may replace the controller's key.
       callers = [
@@ -528,6 +529,74 @@ test "a circuit that trips three times in the dark is intermittent, through a cr
     expect listed_kinds() == ["circuit"] and listed.text_at("repairs.0.symptom") == "intermittent"
     expect listed.int_at("repairs.0.failures") == 3
     expect listed.text_at("repairs.0.id") == crew().get("/history").text_at("repairs.0.id")
+  })
+}
+
+fn first_id() -> Text { crew().get("/repairs").text_at("repairs.0.id") }
+fn tick(client: TestClient, id: Str) -> Reply { client.post("/repairs/{id}/done", "") }
+
+test "an intermittent entry that's ticked off stays off the list through a power failure" {
+  with_server(() => {
+    move_clock(10h)
+    controller = install(0)
+    for _ in 0..3 { report_after_a_cut(controller) }
+    (id, records) = (first_id(), crew().get("/history").body)
+    expect tick(crew(), id).status() == 204 and listed_kinds() == []
+    power_loss()
+    start([])
+    expect listed_kinds() == [] and crew().get("/history").body == records
+    expect tick(crew(), id).status() == 404
+  })
+}
+
+test "a tick of an open lamp, power or circuit repair is refused with a reason" {
+  kind = each("lamp", "power", "circuit")
+  with_server(() => {
+    controller = install(0)
+    if kind == "lamp" {
+      fail_lamp(controller)
+    } else {
+      _ = install(1)
+      move_clock(20m)
+      if kind == "power" { _ = send(controller, 20_000, 0) }
+      move_clock(11m)
+    }
+
+    expect becomes_true(5s, () => listed_kinds() == [kind])
+    id = first_id()
+    reply = tick(each(crew(), office()), id)
+    expect reply.status() == 409 and reply.text_at("message").contains("closes")
+    expect reply.text_at("error")
+      == if kind == "lamp" { "needs_normal_current" } else { "needs_report" }
+    expect tick(controller, id).status() == 403 and tick(anonymous(), id).status() == 401
+    expect listed_kinds() == [kind] and first_id() == id and recorded("") == []
+  })
+}
+
+test "a tick of an id that isn't on the list gets 404" {
+  with_server(() => {
+    fail_lamp(install(0))
+    id = first_id()
+    for other in [
+      "nothing",
+      "lamp.",
+      "lamp.s0",
+      "{id}0",
+      "{id}.",
+      id.replace("lamp", "sensor"),
+      id.replace("lamp", "power"),
+      id.replace("s0", "s9"),
+      "circuit.main.0.0",
+      "circuit.s0.0.0",
+      "lamp.{"x".repeat(4_000)}.0.0",
+      "circuit.{"x".repeat(4_000)}.0.0",
+      "power.%C3%A9.0.0",
+    ] {
+      expect tick(crew(), other).status() == 404
+    }
+
+    _ = put("s0", Shelter { ..shelter_at(0), in_service: false })
+    expect tick(crew(), id).status() == 404
   })
 }
 

@@ -34,6 +34,8 @@ pub fn Entry.owner(self) -> Str {
   if @kind is :circuit { @circuit } else { @shelters[0].id }
 }
 
+pub fn Entry.is_intermittent(self) -> Bool { @symptom == intermittent }
+
 spec fn Entry.is_outage_on(self, circuit_id: Str) -> Bool {
   @kind is :circuit | :power and @circuit == circuit_id
 }

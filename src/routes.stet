@@ -28,6 +28,7 @@ pub fn add_routes(edit router: http.Router<Text>) {
   router.write("POST /shelters/:id/relearn-shade", relearn_shade)
   router.write("POST /reports", report)
   router.read("GET /repairs", list_repairs)
+  router.write("POST /repairs/:id/done", tick_off)
   router.read("GET /history", list_history)
   router.health("/healthz", () => true)
   router.background(watch_for_silence)
@@ -140,6 +141,14 @@ fn list_repairs(_: Crew, request: Request) -> Repairs {
   network = settings.Given<Network>.get()
   now = Clock.now()
   Repairs { repairs: database.read(request, state => repairs.list(state, network.zone, now)) }
+}
+
+fn tick_off(crew: Crew, request: Request, id: Str) -> Response {
+  network = settings.Given<Network>.get()
+  database.write(request, crew.caller, (state, tx) => {
+    watch.tick_off(edit state, network, id, tx.now)
+    http.empty(204)
+  })
 }
 
 data WantedRecords is http.Query {

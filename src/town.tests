@@ -107,6 +107,9 @@ pub fn Town.report(edit self, number: Int) {
   stop.periods = watch.report(edit @state, @network, "s{number}", Reading { lux, lamp_ma }, @now)
 }
 
+// The crew ticks off an entry between two rounds of reports, five minutes after the last.
+pub fn Town.tick_off(edit self, id: Str) { watch.tick_off(edit @state, @network, id, @now + 5m) }
+
 // How long after this evening's sunset a stop has been told to switch on.
 pub fn Town.minutes_after_sunset(self, stop: Int) -> Int {
   place = shelter_at(stop).position

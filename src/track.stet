@@ -23,6 +23,7 @@ pub data Run {
 pub type Track {
   pub readonly ended: Int = 0,  // by a report or by the office
   run: Run? = none,             // the latest, which may be over
+  is_ticked_off: Bool = false,  // since that run's latest record
 }
 
 pub Track is store.Row
@@ -38,14 +39,18 @@ pub fn Track.run_at(self, time: Moment) -> Run? {
 // The run to list now, if no repair is open.
 pub fn Track.intermittent(self, now: Moment) -> Run? {
   run = try @run_at(now)
-  if run.failures >= intermittent_from { run } else { none }
+  if run.failures >= intermittent_from and not @is_ticked_off { run } else { none }
 }
+
+// Takes the run off the list. It's kept, since the mend may not hold.
+pub fn Track.tick_off(edit self) { @is_ticked_off = true }
 
 // There's no record if the office ended the repair.
 pub fn Track.end_repair(edit self, record: Record?) {
   @ended += 1
   latest = record else return
   if latest.passenger_hours == 0 { return }
+  @is_ticked_off = false
   before = @run_at(latest.opened_at)
   @run = Run {
     failures: (before?.failures else 0) + 1,

@@ -1,3 +1,4 @@
+import error
 import ./history
 import ./reading { Milliamps }
 import ./repairs
@@ -194,4 +195,95 @@ test "faults that cost nothing are recorded, and are never intermittent" {
   second = history.page(town.state.history, "", "", first.next else "", 4)
   expect town.records().size == 7
   expect first.items == all[..4] and second.items == all[4..] and second.next is none
+}
+
+fn after_ticking_off_a_circuit() -> Town {
+  var town = january_street()
+  town.cut_nightly([0, 1, 2], [4, 5, 6])
+  town.run_to_date("01-07T08:00")
+  (id, records) = (town.entries()[0].id, town.records())
+  town.tick_off(id)
+  expect town.repairs() == [] and town.records() == records and records.size == 3
+  expect town.tick_off(id) fails error.Error { status: 404, .. }
+  town
+}
+
+test "a run that's ticked off goes on, and is intermittent again only once it gains a record" {
+  var town = after_ticking_off_a_circuit()
+  town.run_to_date("01-07T10:00")
+  for edit stop in town.stops { stop.has_power = false }
+  town.run_to_date("01-07T11:00")
+  expect town.repairs() == ["circuit silent s0 s1 s2"]
+  town.cut([0, 1, 2], "07T11:00", "07T12:00")
+  expect town.repairs() == []
+  expect town.history()[0] == "circuit silent s0 s1 s2 01-07T10:30 01-07T12:00 0.00"
+
+  town.run_to_date("01-08T20:00")
+  for edit stop in town.stops { stop.has_power = false }
+  town.run_to_date("01-08T20:30")
+  expect town.repairs_in_full() == ["circuit silent s0 s1 s2 01-08T20:30 90.00"]
+  expect town.failures() == [4]
+  town.cut([0, 1, 2], "08T20:30", "09T07:00")
+  town.run_to_date("01-09T08:00")
+  expect town.repairs_in_full() == ["circuit intermittent s0 s1 s2 01-04T20:30 120.00"]
+  expect town.failures() == [4]
+}
+
+test "a tick doesn't prolong a run" {
+  (last_report, failures) = each(("06:20", 4), ("06:30", 1))
+  var town = after_ticking_off_a_circuit()
+  town.run_to_date("01-10T{last_report}")
+  for edit stop in town.stops { stop.has_power = false }
+  town.run_for(30m)
+  expect town.failures() == [failures]
+}
+
+test "a run that's ticked off isn't brought back by the office" {
+  var town = after_ticking_off_a_circuit()
+  for edit stop in town.stops { stop.has_power = false }
+  town.run_for(30m)
+  for stop in 0..3 {
+    town.describe(stop, Shelter { ..evening_stop(stop), in_service: false })
+  }
+
+  town.describe(0, evening_stop(0))
+  expect town.repairs() == []
+}
+
+test "ticking off a shelter's intermittent power leaves another's repair just as it was" {
+  var town = january_street()
+  town.cut_nightly([1], [4, 5, 6])
+  town.run_to_date("01-07T09:50")
+  town.stops[2].has_reading = false
+  town.run_to_date("01-07T12:00")
+  expect town.repairs() == ["power intermittent s1", "sensor unreadable s2"]
+  before = town.entries()
+  town.tick_off(before[0].id)
+  expect town.entries() == before[1..]
+}
+
+test "an intermittent lamp can be ticked off, and an open lamp repair can't, even once it's mended" {
+  var town = january_street()
+  town.flicker([0, 0, 0])
+  town.run_to_date("01-07T09:00")
+  town.stops[1].lamp_ma = 400
+  expect town.repairs() == ["lamp intermittent s0", "lamp no_current s1"]
+  (before, records) = (town.entries(), town.records())
+  expect town.tick_off(before[1].id) fails error.Error { status: 409, .. }
+  expect town.entries() == before
+  town.tick_off(before[0].id)
+  expect town.entries() == before[1..] and town.records() == records
+  town.run_to_date("01-07T18:00")
+  expect town.repairs() == []
+}
+
+test "an open power repair can't be ticked off" {
+  var town = january_street()
+  town.run_to_date("01-04T12:00")
+  town.stops[0].has_power = false
+  town.run_to_date("01-05T09:00")
+  before = town.entries()
+  expect town.tick_off(before[0].id) fails error.Error { status: 409, .. }
+  expect town.entries() == before and town.history() == []
+  expect town.repairs_in_full() == ["power silent s0 01-04T12:30 10.00"]
 }

@@ -1,4 +1,4 @@
-// Applies what the office and the controllers say to the stored data.
+// Applies what the office, the crew and the controllers say to the stored data.
 import error
 import ./circuit { Circuit, Member }
 import ./closures { Closures }
@@ -80,6 +80,28 @@ pub fn check_circuit(edit state: State, network: Network, id: Str, started: Mome
   var circuit = state.circuit(id)
   circuit.check(network.silent_after, started, now)
   state.circuits.put(id, circuit)
+}
+
+// Takes an entry off the list, on the crew's word that the job is done.
+pub fn tick_off(edit state: State, network: Network, id: Str, now: Moment) {
+  entry = error.found(repairs.find(state, id, network.zone, now))
+  if entry.is_intermittent() {
+    var track = state.track(entry.kind, entry.owner())
+    track.tick_off()
+    return state.tracks.put((entry.kind.name, entry.owner()), track)
+  }
+
+  if entry.kind is :lamp {
+    fail error.conflict(
+      "A lamp repair closes only when its shelter reports normal current at night.",
+      code: "needs_normal_current",
+    )
+  }
+
+  fail error.conflict(
+    "This repair closes when the reports show that it's mended.",
+    code: "needs_report",
+  )
 }
 
 // Takes in a controller's report, and returns its switching times.
