@@ -33,6 +33,11 @@ pub fn Day.midday_lux(self) -> Lux? {
 pub fn Day.stayed_bright(self) -> Bool { @darkest is some(lux) and lux >= dark_lux }
 pub fn Day.went_dark(self) -> Bool { @darkest is some(lux) and lux < dark_lux }
 
+// Keeps only a dark night, since any other reading could make the day odd.
+pub fn Day.forgiven(self) -> Day {
+  Day { number: @number, darkest: if @went_dark() { @darkest } else { none } }
+}
+
 // A neighbor that saw enough daylight to be compared with.
 pub data Witness { midday: Midday, went_dark: Bool }
 

@@ -1,4 +1,4 @@
-// The record of each repair that a report has closed.
+// The record of each repair that a report or a tick has closed.
 import json { Json }
 import system
 import server/store

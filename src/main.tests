@@ -549,6 +549,30 @@ test "an intermittent entry that's ticked off stays off the list through a power
   })
 }
 
+// Gives a shelter's sensor a repair, by an hour of reports with no reading.
+fn fail_sensor(controller: TestClient) {
+  for round in 0..4 {
+    if round > 0 { move_clock(20m) }
+    expect send_lux(controller, "null").status() == 200
+  }
+}
+
+test "a sensor's repair that's ticked off is recorded, and stays closed through a power failure" {
+  with_server(() => {
+    fail_sensor(install(0))
+    id = first_id()
+    move_clock(5m)
+    expect tick(each(crew(), office()), id).status() == 204
+    power_loss()
+    start([])
+    expect listed_kinds() == [] and tick(crew(), id).status() == 404
+    records = crew().get("/history")
+    expect records.int_at("repairs.size") == 1 and records.text_at("repairs.0.id") == id
+    expect records.text_at("repairs.0.closed_at").starts_with("2027-03-01T10:05:")
+    expect crew().get("/shelters/s0").json_at("sensor_is_faulty") == "false"
+  })
+}
+
 test "a tick of an open lamp, power or circuit repair is refused with a reason" {
   kind = each("lamp", "power", "circuit")
   with_server(() => {
@@ -671,6 +695,9 @@ fn set_up_operator(name: Str) -> Customer {
   controller = new_key(name)
   _ = send(controller, 100, 0)
   _ = crew().post("/shelters/{name}/relearn-shade", "")
+  fail_sensor(controller)
+  at = listed_kinds().find("sensor") else panic("its sensor is listed")
+  expect tick(crew(), crew().get("/repairs").text_at("repairs.{at}.id")).status() == 204
   Customer { people: [office(), crew(), controller] }
 }
 

@@ -27,9 +27,11 @@ pub type Sensor {
   was_odd: Bool = false,         // on the last day that it was judged
   unread_since: Moment? = none,  // the first report with no reading, if none since has had one
   set_aside: Repair? = none,     // while it's listed as unreadable, the repair that it had before
+  is_on_trial: Bool = false,     // ticked off as dirty, dead or stuck, with no good day since
 }
   // A faulty sensor has no dusk to offer, so it doesn't bring a bad one back when it's cleared.
   claim if @repair is not none { @sighting is none }
+  claim if @is_on_trial { @sighting is none }
   claim @set_aside?.symptom != :unreadable
 
 pub Sensor is store.Row
@@ -40,7 +42,15 @@ pub fn Sensor.new() -> Sensor { Sensor {} }
 
 pub fn Sensor.is_faulty(self) -> Bool { @repair is not none }
 
+// It's listed, or it has been ticked off and has yet to show that it's mended.
+pub spec fn Sensor.is_judged_faulty(self) -> Bool { @repair is not none or @is_on_trial }
+
+// Whether it has a say in dusk, and in judging its neighbors.
+pub fn Sensor.is_trusted(self) -> Bool { not @is_faulty() and not @is_on_trial }
+
 fn Sensor.is_unreadable(self) -> Bool { @repair?.symptom == :unreadable }
+
+fn Sensor.is_only_unreadable(self) -> Bool { @is_unreadable() and @set_aside is none }
 
 // Its repair for being dirty, dead or stuck, whether or not that's what the crew is shown.
 spec fn Sensor.judged_repair(self) -> Repair? {
@@ -50,8 +60,7 @@ spec fn Sensor.judged_repair(self) -> Repair? {
 // Its repair, if the report that left it as `after` closed that. The reading that closes one for
 // being unreadable may open another for the day that it has had.
 pub fn Sensor.repair_closed_in(self, after: Sensor) -> Repair? {
-  was_only_unreadable = @is_unreadable() and @set_aside is none
-  is_closed = if was_only_unreadable { not after.is_unreadable() } else { not after.is_faulty() }
+  is_closed = if @is_only_unreadable() { not after.is_unreadable() } else { not after.is_faulty() }
   if is_closed { @repair } else { none }
 }
 
@@ -100,7 +109,7 @@ pub fn Sensor.observe(edit self, place: Position, lux: Lux, trusted: [Neighbor],
   if @is_unreadable() { @repair = @set_aside.take() }
 
   sample = Sample { at: now, lux }
-  if not @is_faulty()
+  if @is_trusted()
       and @last is some(before)
       and sighting_between(place, before, sample) is some(seen) {
     @sighting = seen
@@ -128,7 +137,7 @@ spec fn tells_night_from_day(day: Day) -> Bool {
 
 // The sensor's vote on tonight's dusk: what it saw tonight, or until then what it saw last night.
 pub fn Sensor.vote(self, tonight: Int) -> Delay? {
-  claim if @is_faulty() { result is none }
+  claim if @is_judged_faulty() { result is none }
 
   seen = try @sighting
   if seen.night == tonight or seen.night == tonight - 1 { seen.delay } else { none }
@@ -143,11 +152,23 @@ pub fn Sensor.relearn_shade(edit self) {
   @was_odd = false
 }
 
+// Closes its repair on the crew's word, so that nothing it has sent counts against it. The mend may
+// not hold, so a dirty, dead or stuck one isn't trusted until it has had a good day.
+pub fn Sensor.tick_off(edit self) {
+  self = Sensor {
+    shade: @shade,
+    today: @today.forgiven(),
+    is_on_trial: @is_on_trial or (@is_faulty() and not @is_only_unreadable()),
+  }
+}
+
 fn Sensor.judge(edit self, trusted: [Neighbor], now: Moment) {
   lux = @today.midday_lux() else return
   witnesses = trusted
     .filter(neighbor => neighbor.sensor.today.number == @today.number)
     .filter_map(neighbor => neighbor.sensor.today.as_witness(neighbor.id))
+
+  if @is_on_trial and @had_good_day(lux, witnesses) { @is_on_trial = false }
 
   standard: diagnosis.Standard = if @is_faulty() { :keep } else { :accuse }
   if witnesses.size < standard.witnesses { return }
@@ -169,13 +190,22 @@ fn Sensor.judge(edit self, trusted: [Neighbor], now: Moment) {
     @was_odd = true
   } else if not @is_faulty() and saw_daylight {
     @was_odd = false
+    if @is_on_trial and not follows_the_light { return }  // It may still be stuck.
     @shade.forget_all_but(trusted.map(neighbor => copy neighbor.id))
     @shade.learn(lux, middays)
-  } else if follows_the_light and @shade.can_compare(middays) {
-    // It's cleared only by a day that would have shown each symptom.
+  } else if @had_good_day(lux, witnesses) {
     @was_odd = false
     @repair = none
   }
+}
+
+// It's cleared only by a day that would have shown each symptom.
+fn Sensor.had_good_day(self, lux: Lux, witnesses: [Witness]) -> Bool {
+  witnesses.size >= diagnosis.Standard.keep.witnesses
+    and lux >= dark_lux
+    and @today.went_dark()
+    and @shade.can_compare(diagnosis.middays(witnesses))
+    and diagnosis.symptom_of(@today, lux, @shade, witnesses, :keep) is none
 }
 
 // Returns none unless the light went between these two readings.

@@ -189,3 +189,45 @@ test "a faulty sensor is cleared just when most of its neighbors find it clean" 
   find_it_clean = others.count(other => 100 * own >= 70 * other)
   expect sensor.repair?.symptom == if 2 * find_it_clean > others.size { none } else { :dirty }
 }
+
+test "one neighbor is enough for a sensor that's been ticked off to be trusted again, at 70%" {
+  var sensor = settled()
+  for day in 7..9 { sensor.play_day(day, 1_000, neighbors_on(day)) }
+  sensor.tick_off()
+  sensor.play_day(9, 10_000)
+  sensor.play_day(10, 6_999, neighbors_on(10, [10_000]))
+  expect not sensor.is_faulty() and not sensor.is_trusted()
+  sensor.play_day(11, 7_000, neighbors_on(11, [10_000]))
+  expect sensor.is_trusted()
+}
+
+test "a sensor that was only unreadable is trusted at its tick, unless an earlier tick is on trial" {
+  was_dead = each(false, true)
+  var sensor = settled()
+  if was_dead {
+    for day in 7..9 { sensor.play_day(day, 0, neighbors_on(day)) }
+    sensor.tick_off()
+  }
+
+  for hour in 0..2 {
+    sensor.miss_reading(sun.start_of(place, tonight + 9) + 1h * hour)
+  }
+
+  expect sensor.is_faulty()
+  sensor.tick_off()
+  expect not sensor.is_faulty() and sensor.is_trusted() == not was_dead
+}
+
+test "a sensor that's ticked off after a bright night learns no shade from the rest of that day" {
+  var sensor = settled()
+  for day in 7..9 {
+    sensor.play_day(day, 30_000, neighbors_on(day), at_night: 30_000)
+  }
+
+  sensor.tick_off()
+  for hour in 10..=14 {
+    sensor.observe(place, 30_000, neighbors_on(9), sun.start_of(place, tonight + 9) + 1h * hour)
+  }
+
+  expect sensor.shade == settled().shade and not sensor.is_trusted()
+}

@@ -141,8 +141,13 @@ pub State is saved_state.Stored {
     } else {
       only_added = lamps.all_changes(before.lamps, (_, was, _) => was is none)
       tx.guard_rule("only a controller says how a lamp is", only_added)
-      none_recorded = history.all_changes(before.history, (_, _, _) => false)
-      tx.guard_rule("only a report leaves a record", none_recorded)
+      only_closed_sensors = history.all_changes(before.history, (_, _, record) => {
+        record is some(added) and added.kind is :sensor and added.shelters.any(site => {
+          before.sensors.get(site.id)?.repair is not none and sensors.get(site.id)?.repair is none
+        })
+      })
+
+      tx.guard_rule("staff leave a record only by closing a sensor's repair", only_closed_sensors)
     }
 
     closed_by_report = lamps.all_changes(before.lamps, (id, was, is_now) => {

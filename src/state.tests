@@ -77,7 +77,7 @@ test "a controller speaks only for its own shelter" {
   }
 }
 
-test "only a shelter's own report adds its record, which never changes or goes" {
+test "only a shelter's own report adds a record of its power, which never changes or goes" {
   var town = Town(["east", "west"])
   town.stops[0].has_power = false
   town.run_to("01T01:00")
@@ -94,4 +94,21 @@ test "only a shelter's own report adds its record, which never changes or goes" 
   changed = Record { ..record, passenger_hours: 1 }
   expect not is_allowed(town.state, state => state.history.put(0, changed), caller: caller)
   expect not is_allowed(town.state, state => state.history.remove(0), caller: caller)
+}
+
+test "staff add a record only of a sensor whose repair they close" {
+  var town = Town(["main", "main"])
+  town.stops[0].has_reading = false
+  town.run_to("01T02:00")
+  before = copy town.state
+  town.tick_off(town.entries()[0].id)
+  record = town.records()[0]
+  expect not is_allowed(before, state => state.history.put(0, record), caller: "carl")
+  expect not is_allowed(town.state, state => state.history.put(1, record), caller: "carl")
+  for kind in Kind.all {
+    expect (kind is :sensor) == is_allowed(before, state => {
+      state.sensors.put("s0", Sensor())
+      state.history.put(0, Record { ..record, kind })
+    }, caller: "carl")
+  }
 }

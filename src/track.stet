@@ -21,7 +21,7 @@ pub data Run {
 }
 
 pub type Track {
-  pub readonly ended: Int = 0,  // by a report or by the office
+  pub readonly ended: Int = 0,  // by a report, a tick or the office
   run: Run? = none,             // the latest, which may be over
   is_ticked_off: Bool = false,  // since that run's latest record
 }

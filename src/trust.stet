@@ -17,7 +17,7 @@ pub fn sense(
 }
 
 fn trusted_among(nearby: [Neighbor]) -> List<Neighbor> {
-  nearby.filter(neighbor => not neighbor.sensor.is_faulty())
+  nearby.filter(neighbor => neighbor.sensor.is_trusted())
 }
 
 fn sense_with(
@@ -41,7 +41,7 @@ fn sense_with(
 
 spec fn differ_only_in_faulty_sensors(a: [Neighbor], b: [Neighbor]) -> Bool {
   a.size == b.size and every i in 0..a.size {
-    identical(a[i], b[i]) or (a[i].sensor.repair is not none and b[i].sensor.repair is not none)
+    identical(a[i], b[i]) or (a[i].sensor.is_judged_faulty() and b[i].sensor.is_judged_faulty())
   }
 }
 

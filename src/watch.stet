@@ -91,17 +91,22 @@ pub fn tick_off(edit state: State, network: Network, id: Str, now: Moment) {
     return state.tracks.put((entry.kind.name, entry.owner()), track)
   }
 
-  if entry.kind is :lamp {
-    fail error.conflict(
+  match entry.kind {
+    :sensor => {
+      var sensor = state.sensor(entry.owner())
+      sensor.tick_off()
+      record_all(edit state, [entry], now)
+      state.sensors.put(entry.owner(), sensor)
+    }
+    :lamp => fail error.conflict(
       "A lamp repair closes only when its shelter reports normal current at night.",
       code: "needs_normal_current",
     )
+    :power | :circuit => fail error.conflict(
+      "A power or circuit repair closes at the next report.",
+      code: "needs_report",
+    )
   }
-
-  fail error.conflict(
-    "This repair closes when the reports show that it's mended.",
-    code: "needs_report",
-  )
 }
 
 // Takes in a controller's report, and returns its switching times.
@@ -222,7 +227,7 @@ spec fn records_once(before: State, after: State, kind: Kind, is_wanted: Bool) -
   }
 }
 
-// Records the repairs that a report has closed. The history is read from its end, so the
+// Records the repairs that a report or a tick has closed. The history is read from its end, so the
 // first goes in last.
 fn record_all(edit state: State, closed: [repairs.Entry], now: Moment) {
   spec first = (old state).history.count_in(:all)
@@ -269,7 +274,10 @@ fn sensors_of(state: State, ids: [Text]) -> List<Neighbor> {
 spec fn differ_only_in_faulty_sensors(a: State, b: State) -> Bool {
   identical(a.shelters, b.shelters) and every id: Text {
     identical(a.sensors.row(id), b.sensors.row(id))
-      or (a.sensors.row(id)?.repair is not none and b.sensors.row(id)?.repair is not none)
+      or (a.sensors.row(id) is some(in_a)
+        and in_a.is_judged_faulty()
+        and b.sensors.row(id) is some(in_b)
+        and in_b.is_judged_faulty())
   }
 }
 

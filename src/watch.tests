@@ -1,6 +1,7 @@
 import ./repairs
 import ./samples { at, shelter_at }
-import ./town { Town, evening_stop, january_street }
+import ./town { Stop, Town, evening_stop, january_street }
+import ./sun
 
 fn street() -> Town { Town(["main", "main", "main", "main", "main"]) }
 
@@ -479,4 +480,71 @@ test "whatever came before, half an hour without power leaves one repair for eac
   })
 
   expect town.repairs().sorted() == expected.sorted()
+}
+
+// s1's sensor has this fault from midnight at the start of 9 March, and is listed on the 10th.
+fn street_with_sensor(symptom: Str) -> Town {
+  var town = settled_street()
+  town.run_to("08T23:50")
+  match symptom {
+    "dirty" => town.stops[1].light_percent = 10
+    "dead" => town.stops[1].stuck_lux = 0
+    else => town.stops[1].stuck_lux = 30_000
+  }
+
+  town.run_to("10T15:00")
+  expect town.repairs() == ["sensor {symptom} s1"]
+  town
+}
+
+test "a sensor that's ticked off keeps its shade, and is listed again after two more odd days" {
+  (symptom, ticked, listed) = each(
+    ("dirty", "09:00", "12"),
+    ("dirty", "13:50", "13"),
+    ("dead", "09:00", "12"),
+    ("dead", "11:00", "13"),
+    ("dead", "15:00", "13"),
+    ("stuck", "01:00", "12"),
+    ("stuck", "09:00", "13"),
+  )
+
+  var town = street_with_sensor(symptom)
+  town.run_to("11T{ticked}")
+  shade = town.state.sensor("s1").shade
+  town.tick_off(town.entries()[0].id)
+  expect town.state.sensor("s1").shade == shade
+  town.run_to("{listed}T13:50")
+  expect town.repairs() == [] and not town.state.sensor("s1").is_trusted()
+  town.run_for(10m)
+  expect town.repairs_in_full() == ["sensor {symptom} s1 03-{listed}T14:00 0.00"]
+}
+
+test "a sensor that's mended and ticked off is trusted after its first good day" {
+  (symptom, day) = each(("dirty", "11"), ("dead", "11"), ("stuck", "12"))
+  var town = street_with_sensor(symptom)
+  town.run_to("11T09:00")
+  town.stops[1] = Stop { periods: town.stops[1].periods }
+  town.tick_off(town.entries()[0].id)
+  town.run_to("{day}T13:50")
+  expect not town.state.sensor("s1").is_trusted()
+  town.run_to("{day}T19:00")
+  expect town.state.sensor("s1").vote(sun.night_of(shelter_at(1).position, town.now)) is not none
+  expect town.repairs() == []
+}
+
+test "sensors that are ticked off and not mended move nobody's times" {
+  var town = settled_street()
+  for (stop, end) in [(0, "10T00:00"), (1, "12T00:00"), (4, "14T09:00")] {
+    town.stops[stop].light_percent = 1
+    town.run_to(end)
+  }
+
+  var unticked = copy town
+  for entry in town.entries() { town.tick_off(entry.id) }
+  expect town.repairs() == [] and town.history().size == 3
+  for time in ["14T17:00", "14T19:00", "15T13:00", "15T17:00"] {
+    town.run_to(time)
+    unticked.run_to(time)
+    expect town.stops == unticked.stops
+  }
 }
