@@ -676,6 +676,37 @@ test "whatever fails, a lamp repair is closed and recorded once if its report wa
   })
 }
 
+test "when two tick off a sensor just as its reading comes back, it's recorded once" {
+  with_server(() => {
+    controller = install(0)
+    fail_sensor(controller)
+    id = first_id()
+    statuses = simulate(only: [], () => tasks.map_index(3, i => {
+      match i {
+        0 => tick(crew(), id).status()
+        1 => tick(office(), id).status()
+        else => send(controller, 9_000, 0).status()
+      }
+    }))
+
+    expect statuses.sorted() is [200, 204 | 404, 404]
+    expect listed_kinds() == [] and recorded("") == ["sensor main"]
+  })
+}
+
+test "whatever fails, a sensor's repair is closed and recorded once if its tick was answered" {
+  with_server(() => {
+    fail_sensor(install(0))
+    id = first_id()
+    reply = simulate(() => tick(crew(), id))
+    is_listed = listed_kinds().has("sensor")
+    if reply.end is :status(204) { expect not is_listed }
+    expect recorded("") == if is_listed { [] } else { ["sensor main"] }
+    expect tick(crew(), id).status() == if is_listed { 204 } else { 404 }
+    expect not listed_kinds().has("sensor") and recorded("") == ["sensor main"]
+  })
+}
+
 test "whatever fails while a circuit is found to be down, it gets one repair" {
   set_time_limit(120s)
   with_server(() => {

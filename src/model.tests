@@ -1,5 +1,6 @@
-// Plays drawn histories against a slow, plain account of the history and of runs, written from the
-// rules in NOTES.md. It takes the server's word only for when repairs open and close.
+// Plays drawn histories against a slow, plain account of the history, runs and ticks, written from
+// the rules in NOTES.md. It takes the server's word only for when reports open and close repairs.
+import error
 import random
 import ./darkness { Hours }
 import ./network { Network }
@@ -41,6 +42,7 @@ data Model {
   in_service: List<(Text, Moment)> = [],  // each shelter's costly rounds in service
   unrecorded: Map<Text, Int> = Map(),     // its costly rounds of silence that no record has
   seen: Set<Text> = Set(),                // every id that has been on the list
+  ticked: List<Closed> = [],              // the latest record of each run when it was ticked off
 }
 
 fn Model.on_circuit(self, name: Str) -> List<Text> {
@@ -169,7 +171,7 @@ fn Model.listing(self, fault: Fault) -> (Fault, Bool, Moment, Int, Hours)? {
     )
   }
 
-  if run.size < 3 { return none }
+  if run.size < 3 or @ticked.has(run[run.size - 1]) { return none }
   (fault, true, run[0].opened_at, run.size, Hours.units(100 * recorded))
 }
 
@@ -242,6 +244,29 @@ fn Model.describe(edit self, id: Str, shelter: Shelter) {
   @expect_agreement()
 }
 
+fn Model.tick_off(edit self, id: Str) {
+  before = repairs.list(@state, settings.zone, @now)
+  var expected = 404
+  if before.first_where(entry => entry.id == id) is some(entry) {
+    fault = fault_of(entry.kind, entry.circuit, entry.shelters)
+    expected = 204
+    if entry.symptom == "intermittent" {
+      @ticked.push(@run_before(fault, @now).last() else panic("it has records"))
+    } else if fault.kind is :sensor {
+      @closed.push(Closed { fault, opened_at: entry.opened_at, closed_at: @now, hours: 0 })
+    } else {
+      expected = 409
+    }
+  }
+
+  var status = 204
+  watch.tick_off(edit @state, settings, id, @now) catch error.Error(e) { status = e.status }
+  expect status == expected
+  expect repairs.list(@state, settings.zone, @now)
+    == before.filter(entry => status != 204 or entry.id != id)
+  @expect_agreement()
+}
+
 // Shelters mostly go on as they were, so that some faults are brief and others outlast 72 hours.
 test "the history and the list agree with a plain account of every failure" (seed: u64) {
   var rng = random.new(seed), sent = [Sent.normal; 3]
@@ -261,6 +286,10 @@ test "the history and the list agree with a plain account of every failure" (see
       10 => model.describe(ids[stop], Shelter { ..shelter, in_service: rng.below(3) > 0 })
       11..=12 =>
         model.describe(ids[stop], Shelter { ..shelter, circuit: Feed.all[rng.below(2)].name })
+      13..=14 => for entry in repairs.list(model.state, settings.zone, model.now) {
+        if rng.below(2) == 0 { model.tick_off(entry.id) }
+      }
+      15 => if rng.choice(model.seen.keys()) is some(id) { model.tick_off(id) }
       else => {}
     }
 

@@ -39,7 +39,7 @@ def call(method, path, status, body=None, token=OFFICE_TOKEN):
     response = connections.open.getresponse()
     text = response.read()
     assert response.status == status, (method, path, response.status, text)
-    return json.loads(text)
+    return json.loads(text) if text else None
 
 
 def shelter(number):
@@ -86,6 +86,10 @@ def wait_until_every_circuit_is_down():
         time.sleep(0.5)
 
 
+def tick(entry, status):
+    call("POST", f"/repairs/{entry['id']}/done", status)
+
+
 def history(query):
     page = call("GET", f"/history?limit=200&{query}", 200)
     assert page["next"] is None, len(page["repairs"])
@@ -113,6 +117,7 @@ try:
     # Five cuts fill the largest page with the largest records.
     for _ in range(5):
         wait_until_every_circuit_is_down()
+        for_all("refusing to tick off each", lambda entry: tick(entry, 409), repairs())
         for_all("closing every circuit's repair", report, keys[::PER_CIRCUIT])
 
     server.kill()
@@ -124,6 +129,12 @@ try:
     last = f"c{CIRCUITS - 1}"
     expected = [record for record in records if record["circuit"] == last]
     assert history(f"shelter=s{SHELTERS - 1}&circuit={last}") == expected
+
+    # These are only there after dark, since a cut by day costs nothing.
+    intermittent = [entry for entry in repairs() if entry["symptom"] == "intermittent"]
+    for_all("ticking off intermittent circuits", lambda entry: tick(entry, 204), intermittent)
+    assert all(entry["symptom"] != "intermittent" for entry in repairs())
+    assert history("") == records
 
     server.terminate()
     assert server.wait(30) == 0
