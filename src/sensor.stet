@@ -100,6 +100,12 @@ pub fn Sensor.observe(edit self, place: Position, lux: Lux, trusted: [Neighbor],
     @repair is some(after) and (after.symptom != :dirty or before.symptom == :dirty)
   }
 
+  // Nor is it trusted until then, if it's been ticked off.
+  claim if old @is_on_trial and not tells_night_from_day(@today) { @is_on_trial }
+
+  // One odd day never lists it.
+  claim if (old self).judged_repair() is none and not old @was_odd { @repair is none }
+
   // Whatever the weather, a day on which it's dark at midday never counts in its favor.
   claim if @today.midday_lux() is some(midday) and midday < dark_lux {
     identical(@shade, old @shade) and (@was_odd or not old @was_odd)
@@ -146,7 +152,7 @@ pub fn Sensor.vote(self, tonight: Int) -> Delay? {
 // For when the crew finds new shade and not dirt. A faulty sensor still has to pass a day's
 // judging.
 pub fn Sensor.relearn_shade(edit self) {
-  claim @repair == old @repair
+  claim @repair == old @repair and @is_on_trial == old @is_on_trial
 
   @shade = Shade()
   @was_odd = false
@@ -155,6 +161,16 @@ pub fn Sensor.relearn_shade(edit self) {
 // Closes its repair on the crew's word, so that nothing it has sent counts against it. The mend may
 // not hold, so a dirty, dead or stuck one isn't trusted until it has had a good day.
 pub fn Sensor.tick_off(edit self) {
+  claim @repair is none and identical(@shade, old @shade)
+
+  // It has no odd day, and no part of one or of an hour with no reading, to be listed again for.
+  claim not @was_odd and @unread_since is none and @set_aside is none
+  claim not @today.stayed_bright() and @today.brightest == [none; 4]
+
+  // The crew's word alone never gives it a say in its neighbors' times.
+  claim if (old self).judged_repair() is not none or old @is_on_trial { @is_judged_faulty() }
+  claim @sighting is none and @last is none
+
   self = Sensor {
     shade: @shade,
     today: @today.forgiven(),

@@ -43,10 +43,21 @@ pub fn Track.intermittent(self, now: Moment) -> Run? {
 }
 
 // Takes the run off the list. It's kept, since the mend may not hold.
-pub fn Track.tick_off(edit self) { @is_ticked_off = true }
+pub fn Track.tick_off(edit self) {
+  claim every time: Moment {
+    @intermittent(time) is none and @run_at(time) == (old self).run_at(time)
+  }
+
+  @is_ticked_off = true
+}
 
 // There's no record if the office ended the repair.
 pub fn Track.end_repair(edit self, record: Record?) {
+  // Only a failure that cost something puts a run back on the list.
+  claim if (record?.passenger_hours else 0) == 0 {
+    every time: Moment { @intermittent(time) == (old self).intermittent(time) }
+  }
+
   @ended += 1
   latest = record else return
   if latest.passenger_hours == 0 { return }

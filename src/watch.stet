@@ -84,6 +84,30 @@ pub fn check_circuit(edit state: State, network: Network, id: Str, started: Mome
 
 // Takes an entry off the list, on the crew's word that the job is done.
 pub fn tick_off(edit state: State, network: Network, id: Str, now: Moment) {
+  claim if fails { identical(state, old state) }
+  claim if repairs.find(old state, id, network.zone, now) returns found {
+    succeeds == (found is some(job) and (job.symptom == "intermittent" or job.kind is :sensor))
+  }
+
+  // It changes nothing that's stored for any other entry, and only a sensor's adds a record.
+  claim if succeeds and repairs.find(old state, id, network.zone, now) returns some(job) {
+    state.tracks.differs_only_at((old state).tracks, (job.kind.name, job.owner()))
+      and if job.is_intermittent() {
+        identical(state, State { ..old state, tracks: state.tracks })
+          and state.track(job.kind, job.owner()).intermittent(now) is none
+      } else {
+        identical(state, State {
+          ..old state,
+          tracks: state.tracks,
+          sensors: state.sensors,
+          history: state.history,
+        })
+          and state.sensors.differs_only_at((old state).sensors, job.owner())
+          and state.sensors.row(job.owner())?.repair is none
+          and every kind: Kind { records_once(old state, state, kind, kind is :sensor) }
+      }
+  }
+
   entry = error.found(repairs.find(state, id, network.zone, now))
   if entry.is_intermittent() {
     var track = state.track(entry.kind, entry.owner())
@@ -95,7 +119,7 @@ pub fn tick_off(edit state: State, network: Network, id: Str, now: Moment) {
     :sensor => {
       var sensor = state.sensor(entry.owner())
       sensor.tick_off()
-      record_all(edit state, [entry], now)
+      add_record(edit state, entry, now)
       state.sensors.put(entry.owner(), sensor)
     }
     :lamp => fail error.conflict(
@@ -227,7 +251,7 @@ spec fn records_once(before: State, after: State, kind: Kind, is_wanted: Bool) -
   }
 }
 
-// Records the repairs that a report or a tick has closed. The history is read from its end, so the
+// Records the repairs that a report has closed. The history is read from its end, so the
 // first goes in last.
 fn record_all(edit state: State, closed: [repairs.Entry], now: Moment) {
   spec first = (old state).history.count_in(:all)
@@ -256,10 +280,14 @@ fn record_all(edit state: State, closed: [repairs.Entry], now: Moment) {
       }
     }
 
-    record = Record(repair, now)
-    end_repair(edit state, repair.kind, repair.owner(), record)
-    state.history.insert(state.history.size(), record)
+    add_record(edit state, repair, now)
   }
+}
+
+fn add_record(edit state: State, repair: repairs.Entry, now: Moment) {
+  record = Record(repair, now)
+  end_repair(edit state, repair.kind, repair.owner(), record)
+  state.history.insert(state.history.size(), record)
 }
 
 fn sensors_of(state: State, ids: [Text]) -> List<Neighbor> {
