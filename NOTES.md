@@ -62,6 +62,6 @@
 - A run with three or more records and no open repair is listed as `intermittent`, until 72 hours after its latest record closed. It has the first record's `opened_at`, and the latest's `id` and `parts`. Its other fields are as an open repair's would be now.
 - A shelter's intermittent entries are hidden while it's out of service, a circuit's while it has no shelter in service, and a shelter's intermittent power while its circuit's repair is open. The 72 hours go on. An intermittent circuit hides nothing.
 - A tick of an open lamp, power or circuit repair is refused. An entry that's hidden isn't on the list, so it can't be ticked off.
-- A tick closes a sensor's repair, along with any older symptom behind `unreadable`. To be listed again, it needs two more odd days, or a fresh hour of reports with no reading. Nothing that it sent before the tick counts against it, so the day of the tick can be odd only by the readings that follow. It keeps its shade.
+- A tick closes a sensor's repair, along with any older symptom behind `unreadable`. To be listed again, it needs two more odd days, or a fresh hour of reports with no reading. Nothing that it sent before the tick counts against it, so the day of the tick can be odd only by the readings that follow. It keeps its shade, and until it's trusted again learns only from days on which it was dark after midnight.
 - A dirty, dead or stuck sensor that's been ticked off isn't shown as faulty, but has no say in dusk or in judging its neighbors until it has the good day that would have closed its repair. If the tick comes after 11:00 solar time, or the sensor was bright that night, that's the next day at the earliest.
 - A tick of an intermittent entry adds no record, and neither ends its run nor prolongs it. The entry is `intermittent` again only once the run has gained a record.

@@ -1,6 +1,6 @@
 # Bus Shelter Lighting Watch
 
-An HTTP service that switches bus shelter lamps on at the dusk that neighboring shelters agree on, and off after the last bus. It learns each shelter's usual shade, tells dirty sensors from failed lamps and dead circuits, and gives the crew a repair list with likely parts, ranked by passenger hours spent in darkness. It keeps a history of repairs, and lists faults that keep coming back. NOTES.md has its rules and thresholds.
+An HTTP service that switches bus shelter lamps on at the dusk that neighboring shelters agree on, and off after the last bus. It learns each shelter's usual shade, tells dirty sensors from failed lamps and dead circuits, and gives the crew a repair list with likely parts, ranked by passenger hours spent in darkness. It keeps a history of repairs, lists faults that keep coming back, and lets the crew tick off a job that's done. NOTES.md has its rules and thresholds.
 
 ## Running it
 
@@ -35,20 +35,21 @@ After ten seconds of silence, its circuit is on the list:
 | `PUT /shelters/:id` | Office | Adds or replaces a shelter. It may also have a `sensor_part`, and `"in_service": false` takes it out of the watch. There's room for 10,000, and 250 on a circuit |
 | `POST /shelters/:id/key` | Office | Issues the controller's key, which is shown once and replaces the old one |
 | `POST /reports` | Controller | Takes a reading, every five to ten minutes, day and night. `lux` and `lamp_ma` are whole numbers from 0 to 1,000,000, written without an exponent. If the sensor can't be read, `lux` is `null` or any negative whole number. The reply has the time, and the `periods` in which the lamp should be on, to the end of tomorrow night, which is the second sunrise from now |
-| `GET /repairs` | Crew, office | Lists the open repairs and the `intermittent` faults, worst first. Each has an `id`, and a `kind` of `lamp`, `sensor`, `power` or `circuit`. Its `failures` and `passenger_hours` are those of its whole run of failures. Nobody closes a repair by hand: it goes when the reports show that it's mended |
-| `GET /history` | Crew, office | Lists the `repairs` that reports have closed, latest first, each with its `closed_at` and its own `passenger_hours`. It takes `limit` and `from` as `GET /shelters` does. `shelter` and `circuit` keep just the records that match |
+| `GET /repairs` | Crew, office | Lists the open repairs and the `intermittent` faults, worst first. Each has an `id`, and a `kind` of `lamp`, `sensor`, `power` or `circuit`. Its `failures` and `passenger_hours` are those of its whole run of failures. An open repair goes when the reports show that it's mended |
+| `POST /repairs/:id/done` | Crew, office | Takes an `intermittent` entry or a sensor's repair off the list, and answers 204. It has no body. An `id` that isn't on the list gets 404. An open lamp repair gets 409 with `needs_normal_current`, and an open power or circuit repair 409 with `needs_report` |
+| `GET /history` | Crew, office | Lists the `repairs` that reports and ticks have closed, latest first, each with its `closed_at` and its own `passenger_hours`. It takes `limit` and `from` as `GET /shelters` does. `shelter` and `circuit` keep just the records that match |
 | `GET /shelters`, `GET /shelters/:id` | Crew, office | Shows shelters, with their neighbors, usual light and last current. The list takes `limit`, and the last page's `next` as `from` |
 | `POST /shelters/:id/relearn-shade` | Crew, office | For a sensor that's clean and working but still listed, because its shade or its neighbors have changed |
 | `GET /healthz` | Anyone | Says that the server is up |
 
 Reports need no `idempotency-key`, since one that's sent twice is just one more reading. The server keeps each key and its reply on disk for a day, which is about 3 million of them if 10,000 controllers each send one every five minutes.
 
-The history is on disk too, and is never trimmed. The store holds up to 350 MB of the disk in reserve. A report that closes a circuit's repair counts its hours, which takes about 0.1 s for each year that 250 shelters were silent. Past about ten such years, as after a clock that was decades slow, it gets 422 until the office takes those shelters out of service and puts them back.
+The history is on disk too, and is never trimmed. The store holds up to 350 MB of the disk in reserve. A report that closes a circuit's repair counts its hours, which takes about 0.1 s for each year that 250 shelters were silent. Past about ten such years, as after a clock that was decades slow, it gets 422 until the office takes those shelters out of service and puts them back. A tick of that circuit's power entries counts the same hours, and has the same limit.
 
 ## What's proved
 The numbers are those of the rules in NOTES.md. The proofs are about calls that return, and take the store's word for what it saves.
 
-1. **Faulty sensors.** Whatever the other shelters' faulty sensors have read, a report is answered with the same times, and leaves its own sensor the same for later reports. An agreed dusk is the median of the votes, or sunset if there are fewer than two. A dirty, dead or stuck sensor is never cleared by a day on which it wasn't dark at night and light at midday, even if it was unreadable in between. Finding the neighbors, the rest of judging who is faulty, and that the reply follows the agreed dusk are only tested.
+1. **Faulty sensors.** Whatever the other shelters' faulty sensors have read, a report is answered with the same times, and leaves its own sensor the same for later reports. An agreed dusk is the median of the votes, or sunset if there are fewer than two. A dirty, dead or stuck sensor is never cleared by a day on which it wasn't dark at night and light at midday, even if it was unreadable in between. One that's been ticked off still counts as faulty here, and isn't trusted again by such a day either. Finding the neighbors, the rest of judging who is faulty, and that the reply follows the agreed dusk are only tested.
 2. **Silent circuits.**
    - Once a circuit whose shelters are all silent has been checked, the crew's list has one repair for its power, which names every one of them. A circuit's shelters are exactly those in service that the office put on it.
    - Shelters without a power repair never get their own, even briefly, if they all went quiet within half of `SILENT_AFTER`. A check overlooks no silent shelter.
@@ -62,8 +63,10 @@ The numbers are those of the rules in NOTES.md. The proofs are about calls that 
 7. **Unreadable sensors.** What 1, 2 and 4 say of a report holds for one with no reading too, and a sensor that's listed as unreadable counts as faulty in 1. A sensor that's told of such reports is listed just when one is an hour or more after the first, and until its next reading. It keeps any repair that it had, with its opening time. What it has seen and learned is left as it was, except that it loses its last dusk once it's listed. Which values of `lux` mean no reading, and passing that on to the sensor, are only tested.
 8. **Power repairs.** No route or job ends one, or changes when it opened or when its shelter was last heard from, unless it saves a current for that shelter at that moment, or leaves the shelter on another circuit or out of service. While it's open, the crew's list names the shelter, alone or under its circuit. The opening time and the hours that the list shows for it are only tested.
 9. **Time out of service.** The time in which a lamp repair's hours are counted has none of the spells that the count is given, and all of the rest, once each. Recording the spells, giving them to the count, and that power and circuit repairs count no such time are only tested, against a separate count on drawn histories.
-10. **The history.** A report adds one record of each kind of repair that it closes, and no others. No route or job changes or removes a record. Telling when a sensor's repair has closed, what's in a record besides its kind, that ids are unique, and the order, filters and pages of `GET /history` are only tested. That only a report adds a record isn't proved, but the store checks it on every change.
+10. **The history.** A report adds one record of each kind of repair that it closes, and no others. A tick adds one sensor's record if it closes a sensor's repair, and otherwise none. No route or job changes or removes a record. Telling when a sensor's repair has closed, what's in a record besides its kind, that ids are unique, and the order, filters and pages of `GET /history` are only tested. That only a report, or the closing of a sensor's repair, adds a record isn't proved, but the store checks it on every change.
 11. **Silent time.** No shelter is counted in both the power and the circuit repair that one report closes. A shelter that's counted in either counts next from no earlier than that report, and any other that's still silent counts from where it did. Turning that into a record's hours, and carrying it to another circuit, are only tested. A lamp's record may overlap them.
 12. **Nothing twice.** No lamp, sensor, shelter's power or circuit is on the list twice, whether it's open or intermittent. Runs, their hours, and when an intermittent fault is shown are only tested, on examples and against a plain model on drawn histories.
+13. **Ticked jobs.** A run that's been ticked off isn't intermittent at any time, and is still there to be continued. A repair that ends with no record, or with no hours, doesn't put it back. A sensor that's been ticked off has no repair, keeps its shade, and has no odd day, bright night, midday reading or time without a reading left against it. One odd day never lists a sensor. That nothing else brings an entry back is only tested, on examples and against the model.
+14. **What a tick changes.** Of the entries that are found by their ids, it takes just the intermittent ones and sensors' repairs. It changes only that entry's run, or that sensor with its count of repairs and its new record, and nothing if it's refused. That an id finds just the entry that the list shows, that the rest of the list stays the same, and the statuses are only tested.
 
 These are only tested too: learning shade, who may call each route, that a controller's key is never stored, logged or shown again, and surviving crashes. All of the tests use simulated streets, and not real ones.
