@@ -337,6 +337,9 @@ pub fn faulty_sensors_change_no_reply(
 
   first: List<Period>? = some(report(edit a, network, id, reading, now)) catch _ { none }
   second: List<Period>? = some(report(edit b, network, id, reading, now)) catch _ { none }
+
+  // This step keeps the search short.
+  prove identical(a.sensors.row(id), b.sensors.row(id)) and first == second
   first == second
 }
 
