@@ -47,10 +47,10 @@ Reports need no `idempotency-key`, since one that's sent twice is just one more 
 The history is on disk too, and is never trimmed. The store holds up to 350 MB of the disk in reserve. A report that closes a circuit's repair counts its hours, which takes about 0.1 s for each year that 250 shelters were silent. Past about ten such years, as after a clock that was decades slow, it gets 422 until the office takes those shelters out of service and puts them back. A tick of that circuit's power entries counts the same hours, and has the same limit.
 
 ## What's proved
-The numbers are those of the rules in NOTES.md. The proofs are about calls that return, and take the store's word for what it saves.
+The numbers are those of the rules in NOTES.md. The proofs are about calls that return, and take the store's word for what it saves. They begin once a request has been read: getting `lux` and `lamp_ma` out of its body is only tested. What's said of a single sensor or run in 1, 7 and 13 is proved of the code that updates it. That reports and ticks go through that code is only tested.
 
-1. **Faulty sensors.** Whatever the other shelters' faulty sensors have read, a report is answered with the same times, and leaves its own sensor the same for later reports. An agreed dusk is the median of the votes, or sunset if there are fewer than two. A dirty, dead or stuck sensor is never cleared by a day on which it wasn't dark at night and light at midday, even if it was unreadable in between. One that's been ticked off still counts as faulty here, and isn't trusted again by such a day either. Finding the neighbors, the rest of judging who is faulty, and that the reply follows the agreed dusk are only tested.
-2. **Silent circuits.**
+1. **Faulty sensors.** Whatever the other shelters' faulty sensors have read, a report is answered with the same times, and leaves its own sensor the same for later reports. An agreed dusk is the median of the votes, or sunset if there are fewer than two. Only a day on which it was dark at night and light at midday can clear a dirty, dead or stuck sensor, even if it was unreadable in between. A tick takes it off the list, but it counts as faulty here until it has had such a day. Finding the neighbors, the rest of judging who is faulty, and that the reply follows the agreed dusk are only tested.
+2. **Silent circuits.** Here silence is counted afresh when the server restarts, and when the circuit comes back.
    - Once a circuit whose shelters are all silent has been checked, the crew's list has one repair for its power, which names every one of them. A circuit's shelters are exactly those in service that the office put on it.
    - Shelters without a power repair never get their own, even briefly, if they all went quiet within half of `SILENT_AFTER`. A check overlooks no silent shelter.
    - While some shelters have no power repair, a check opens the circuit's just when one of those is silent, and the rest of them have been quiet for half of `SILENT_AFTER`. If none of them is silent, it changes no repair.
@@ -59,14 +59,14 @@ The numbers are those of the rules in NOTES.md. The proofs are about calls that 
 3. **Lamp repairs.** No route or job closes one without saving, at that moment, a current of 70% to 130% of the rating between sunset and sunrise. A report saves the current that it was sent, and such a report does close it. That only the shelter's own controller saves a current isn't proved, but the store checks it on every change. When the sun sets and rises, and when a lamp repair opens, are only tested.
 4. **Light for passengers.** Whatever any sensor has said, the reply to a report has the lamp on from half an hour after sunset until sunrise, between the first bus and the last, from now to the end of tomorrow night. A report whose numbers are in range is refused by this code only if its shelter is out of service. The sun's times, turning a timetable's local times into instants, and looking at enough days of it are only tested, in six time zones and as their clocks change. So is switching the lamp off.
 5. **The list.** It's in order of passenger hours, then of the next 24 hours' cost, and then of age. Every open repair of a shelter in service is on it, not as intermittent, and with a power repair under its circuit's while that's open. Counting the hours is only tested, against a count by the minute. So are the parts, that nothing else is listed, and that `GET /repairs` sends that list.
-6. **Controllers.** A report changes only its own shelter's sensor and lamp, and that shelter's circuit. For every route, the store checks that on each change that a controller makes. Finding the shelter that a key belongs to is only tested.
-7. **Unreadable sensors.** What 1, 2 and 4 say of a report holds for one with no reading too, and a sensor that's listed as unreadable counts as faulty in 1. A sensor that's told of such reports is listed just when one is an hour or more after the first, and until its next reading. It keeps any repair that it had, with its opening time. What it has seen and learned is left as it was, except that it loses its last dusk once it's listed. Which values of `lux` mean no reading, and passing that on to the sensor, are only tested.
+6. **Controllers.** A report changes no other shelter's sensor or lamp, and no circuit but its own. That its records and runs are only its own shelter's or circuit's isn't proved, but the store checks all of this on every change that a controller makes. Finding the shelter that a key belongs to is only tested.
+7. **Unreadable sensors.** What 1, 2 and 4 say of a report holds for one with no reading too, and a sensor that's listed as unreadable counts as faulty in 1. A sensor is listed as unreadable just when such reports have gone on for an hour or more, and until its next reading or a tick. It keeps any repair that it had, with its opening time. What it has seen and learned is left as it was, except that it loses its last dusk once it's listed. Which values of `lux` mean no reading is only tested.
 8. **Power repairs.** No route or job ends one, or changes when it opened or when its shelter was last heard from, unless it saves a current for that shelter at that moment, or leaves the shelter on another circuit or out of service. While it's open, the crew's list names the shelter, alone or under its circuit. The opening time and the hours that the list shows for it are only tested.
 9. **Time out of service.** The time in which a lamp repair's hours are counted has none of the spells that the count is given, and all of the rest, once each. Recording the spells, giving them to the count, and that power and circuit repairs count no such time are only tested, against a separate count on drawn histories.
 10. **The history.** A report adds one record of each kind of repair that it closes, and no others. A tick adds one sensor's record if it closes a sensor's repair, and otherwise none. No route or job changes or removes a record. Telling when a sensor's repair has closed, what's in a record besides its kind, that ids are unique, and the order, filters and pages of `GET /history` are only tested. That only a report, or the closing of a sensor's repair, adds a record isn't proved, but the store checks it on every change.
-11. **Silent time.** No shelter is counted in both the power and the circuit repair that one report closes. A shelter that's counted in either counts next from no earlier than that report, and any other that's still silent counts from where it did. Turning that into a record's hours, and carrying it to another circuit, are only tested. A lamp's record may overlap them.
+11. **Silent time.** No shelter is counted in both the power and the circuit repair that one report closes. After that report, a shelter that was counted in either starts a new count of silence, and any other keeps its old one. Keeping that start until its next repair closes, even on another circuit, and turning it into a record's hours, are only tested. A lamp's record may overlap them.
 12. **Nothing twice.** No lamp, sensor, shelter's power or circuit is on the list twice, whether it's open or intermittent. Runs, their hours, and when an intermittent fault is shown are only tested, on examples and against a plain model on drawn histories.
-13. **Ticked jobs.** A run that's been ticked off isn't intermittent at any time, and is still there to be continued. A repair that ends with no record, or with no hours, doesn't put it back. A sensor that's been ticked off has no repair, keeps its shade, and has no odd day, bright night, midday reading or time without a reading left against it. One odd day never lists a sensor. That nothing else brings an entry back is only tested, on examples and against the model.
-14. **What a tick changes.** Of the entries that are found by their ids, it takes just the intermittent ones and sensors' repairs. It changes only that entry's run, or that sensor with its count of repairs and its new record, and nothing if it's refused. That an id finds just the entry that the list shows, that the rest of the list stays the same, and the statuses are only tested.
+13. **Ticked jobs.** A tick takes an intermittent run off the list, and keeps the run so that it can be continued. Neither time passing nor a repair that ends with no record or no hours makes it intermittent again. A sensor that's been ticked off has no repair, keeps its shade, and has no odd day, bright night, midday reading or time without a reading left against it. A sensor with no odd day against it isn't listed by its next reading. That it takes two separate odd days is only tested. So is the rule itself, that a job comes back only if its fault shows again, and REVIEWS.md has a case that breaks it: silence from before a tick can bring back a power or circuit job.
+14. **What a tick changes.** A tick is accepted just when its id finds an intermittent entry or a sensor's repair. For an intermittent entry it changes only that run. For a sensor it changes only that sensor and its count of repairs, and adds its record. A refused tick changes nothing. Finding an entry by its id, that the rest of the list stays the same, and the HTTP statuses are only tested.
 
 These are only tested too: learning shade, who may call each route, that a controller's key is never stored, logged or shown again, and surviving crashes. All of the tests use simulated streets, and not real ones.
