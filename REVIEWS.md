@@ -22,3 +22,30 @@ Each of these follows NOTES.md, and could hurt.
 3. **Correcting a dead shelter's circuit can drop its run.** A is silent from noon on the 4th, apart from one report at noon on the 11th. At noon on the 15th it has 2 failures and 110.00 hours. The office moves it and B to another circuit, and it has 1 failure and 40.00. NOTES.md says that a moved shelter takes its runs with it, but also that its new repair continues one only within 72 hours of the last record.
 4. **The office can bring back a circuit's ticked run.** The circuit is intermittent, and A has its own power repair from 07:30 on the 7th. The crew ticks off the circuit at 09:05, and the office moves B and C to another. Nothing new has gone silent, but the list has `circuit`, `silent`, for A alone, with 4 failures and the run's 90.00 hours.
 5. **Two sensors of three that fail together are never listed.** With A and B both dead, the list was still empty after a month. With both stuck at 30,000 lux under a dull sky, it had only the healthy C, as `dirty`.
+
+## 7 January 2027, second review, at 81e3999
+This looked where the first didn't. The code is the same, so that review's bug is still open.
+
+**Tried on the built server, with nothing wrong:** upgrading data from four earlier releases with power and circuit repairs open, and going back, which is refused; a journal that's cut short or missing, which is refused too; data reached through a link; two servers on one folder; and a day of switching times for 300 drawn timetables in ten zones, by the minute, against a separate almanac.
+
+**Tried on the real server with the tests' simulated clock:** a clock that's fast or slow, and is then put right.
+
+**Tried on the simulated street:** faults that come and go, light at night, and short faults in a sensor's neighbors.
+
+### Bug
+1. **After a fast clock is put right, dead shelters and circuits go unlisted for as long as the clock was ahead, even after a restart.**
+   - Input: `shelter_at(0)`, `(1)` and `(2)` of src/samples.tests are on one circuit, and report at 09:00 on 1 March 2027. The server's clock jumps 365 days ahead, all three report, and it's put right a few seconds later. They report normally until 09:30, and then the circuit loses power for good.
+   - Right answer: one `circuit` repair from 10:00, as there is without the jump. SPEC.md and rule 2 call for it, and every report since the clock was put right had the right time. NOTES.md restarts the count of silence only at a report or a restart, and it allows for a clock that's set back.
+   - What it did: `GET /repairs` was empty after 31 minutes, that night, a week later, and 30 days after a restart. The repair was there only on 29 February 2028. With a jump of one day, the list was still empty at 21:00 on the night of the cut. The store logs that the clock was set back, but nothing says that silence is no longer watched.
+   - One dead shelter is missed in the same way. With the other two reporting every ten minutes, it had no `power` repair after 12 hours, nor an hour after a restart.
+   - It also happens if the server starts with its clock 30 days fast, and that's put right while it runs. A circuit that then went silent was unlisted a week later, and 31 minutes after a restart.
+
+### For the owner to decide
+Each of these follows NOTES.md or README.md, and could hurt. A, B and C are as in the first review.
+
+1. **A lamp that keeps cutting out is never listed, unless it's wrong for ten minutes running.** For 30 nights, A drew 0 mA at two of every three reports, five minutes apart. The list and the history stayed empty. So they did with every other report wrong, ten minutes apart. Should many wrong currents in one night open a repair?
+2. **A clock that jumps ahead leaves an outage that never happened, for good.** The jump in the bug above left a circuit record of 6,900.24 hours, and the circuit's next real repair was ranked with those hours too. README.md names the worse case: I started a server with 120 shelters on a circuit in January 2000, let them report, and put the clock right. The next report ran out of CPU time, and so got no switching times. Should time that the clock skipped count as darkness?
+3. **Two short faults next door can make dirt be learned as shade.** Four shelters have learned their shades. One neighbor of the first gives no reading from 12:30 to 14:30 on 10 March, and another does on the 12th. From the 13th the first gets 30% of its light. It was still unlisted on 1 June, with its usual light learned as 43%. Without those two gaps it's listed as `dirty` on the 14th. Should a neighbor that's briefly unreadable be forgotten?
+4. **A sensor that fails every night is never on the crew's morning list.** A gave no reading from 15:00 to 07:00 for a month, so it never saw a dusk. The history gained a record each day, but the list was empty at 09:00, since sensors have no runs.
+5. **A good sensor under a street light is listed as `stuck`, and keeps coming back.** A follows the daylight, but never reads under 80 lux. It was listed on the second day. After a tick and `relearn-shade`, it was back two days later, and stayed. The office has no way to say that a shelter is lit at night.
+6. **A wider failure can send a job down the list.** A has a `power` repair whose run has 110.00 hours. B and C then go silent too, and the list has only the circuit's repair, with 10.00 hours. Should a circuit's entry count the runs of the repairs that it hides?
