@@ -10,8 +10,9 @@ import server/scenarios {
 }
 import server/two_worlds
 import ./reading { Lux }
-import ./samples { shelter_at }
+import ./samples { at, shelter_at }
 import ./shelter { Shelter }
+import ./town { evening_stop }
 
 with scenarios
 
@@ -718,6 +719,51 @@ test "whatever fails while a circuit is found to be down, it gets one repair" {
 
     move_clock(31m)  // A restart begins the count again.
     expect becomes_true(2m, () => listed_kinds() == ["circuit"])
+  })
+}
+
+// Sets the server's clock, and waits until its jobs have noticed.
+fn set_clock(time: Moment) {
+  move_clock(time - Clock.now())
+  wait(3s)
+}
+
+fn restart_at(time: Moment) {
+  kill()
+  move_clock(time - Clock.now())
+  start([])
+}
+
+// Puts so many shelters on one circuit, and returns the controllers of the first three. A dark
+// night costs each of them 10 hours.
+fn install_street(shelters: Int) -> List<TestClient> {
+  for stop in 0..shelters {
+    shelter = Shelter { ..evening_stop(stop), position: shelter_at(stop).position }
+    expect put("s{stop}", shelter).status() == 201
+  }
+
+  List.filled_by(3, stop => new_key("s{stop}"))
+}
+
+test "after a slow clock is put right, a full circuit's next report gets its times" {
+  with_server(() => {
+    restart_at(at("2000-01-04T09:00"))
+    controllers = install_street(250)
+    set_clock(at("2027-01-04T09:00"))
+    reply = send(controllers[0], 9_000, 0)
+    expect reply.status() == 200 and reply.int_at("periods.size") == 4
+    expect listed_kinds() == [] and recorded("") == ["circuit main"]
+  })
+}
+
+test "a circuit's repair counts only the last 365 days of silence" {
+  with_server(() => {
+    restart_at(at("2000-01-04T09:00"))
+    controllers = install_street(3)
+    set_clock(at("2027-01-04T09:05"))
+    expect crew().get("/repairs").json_at("repairs.0.passenger_hours") == "10534.05"
+    expect send(controllers[0], 9_000, 0).status() == 200 and recorded("") == ["circuit main"]
+    expect crew().get("/history").json_at("repairs.0.passenger_hours") == "10534.05"
   })
 }
 
