@@ -10,7 +10,7 @@ import server/scenarios {
 }
 import server/two_worlds
 import ./reading { Lux }
-import ./samples { at, shelter_at }
+import ./samples { at, clock, shelter_at }
 import ./shelter { Shelter }
 import ./town { evening_stop }
 
@@ -764,6 +764,28 @@ test "a circuit's repair counts only the last 365 days of silence" {
     expect crew().get("/repairs").json_at("repairs.0.passenger_hours") == "10534.05"
     expect send(controllers[0], 9_000, 0).status() == 200 and recorded("") == ["circuit main"]
     expect crew().get("/history").json_at("repairs.0.passenger_hours") == "10534.05"
+  })
+}
+
+// Buses run all night, which is the most to count. The first report after each jump closes a repair
+// for its lamp and one for its circuit.
+test "whatever the clock has read, a shelter on a full circuit gets its times" {
+  set_time_limit(120s)
+  wrong_year = each(1970, 2200)
+  with_server(() => {
+    for stop in 0..250 {
+      _ = put("s{stop}", Shelter { ..shelter_at(stop), last_bus: clock("05:30") })
+    }
+
+    controller = new_key("s0")
+    for year in [2027, wrong_year, 2027] {
+      set_clock(at("{year}-03-01T20:00"))
+      for lamp_ma in [400, 0, 0] {
+        reply = send(controller, 0, lamp_ma)
+        expect reply.status() == 200 and reply.int_at("periods.size") == 2
+        set_clock(Clock.now() + 16m)
+      }
+    }
   })
 }
 

@@ -2,6 +2,7 @@
 import error
 import ./circuit { Circuit, Member }
 import ./closures { Closures }
+import ./darkness
 import ./history { Record }
 import ./lamp { Current, Lamp }
 import ./neighbors
@@ -143,6 +144,12 @@ pub fn report(
 ) -> List<Period> {
   // A report is only refused if its shelter isn't in service.
   claim succeeds == ((old state).shelters.row(id)?.in_service == true)
+
+  // Whatever the clock has read, it never counts the hours of more than 365 days, except for its
+  // own lamp. Decades of them for a whole circuit would take more time than a request has.
+  claim before darkness.passenger_hours(_, _, from, to, _) {
+    to - from <= 24h * 365 or (old state).lamps.row(id)?.repair?.dark_since == from
+  }
 
   // Whatever any sensor has said, the lamp is told to be on whenever a passenger could be waiting
   // in the dark, from now to the end of tomorrow night.
