@@ -19,6 +19,7 @@
 12. A lamp, a shelter's power or a circuit is never on the list twice.
 13. A job that's been ticked off comes back on the list only if its fault shows again afterwards.
 14. A tick changes no other entry, and no record that's already in the history.
+15. Whatever the server's clock has read before, a shelter in service gets its times.
 
 ## Other rules
 - The spec gives no numbers. The thresholds below are the ones to use.

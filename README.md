@@ -44,7 +44,9 @@ After ten seconds of silence, its circuit is on the list:
 
 Reports need no `idempotency-key`, since one that's sent twice is just one more reading. The server keeps each key and its reply on disk for a day, which is about 3 million of them if 10,000 controllers each send one every five minutes.
 
-The history is on disk too, and is never trimmed. The store holds up to 350 MB of the disk in reserve. A report that closes a circuit's repair counts its hours, which takes about 0.1 s for each year that 250 shelters were silent. Past about ten such years, as after a clock that was decades slow, it gets 422 until the office takes those shelters out of service and puts them back. A tick of that circuit's power entries counts the same hours, and has the same limit.
+The history is on disk too, and is never trimmed. The store holds up to 350 MB of the disk in reserve.
+
+A power or circuit repair counts only the last 365 days of each shelter's silence, since a clock that jumps ahead can't be told from an outage. Counting that much for 250 shelters takes a report or a tick about 0.1 s, of the 2 s that it's allowed.
 
 ## What's proved
 The numbers are those of the rules in NOTES.md. The proofs are about calls that return, and take the store's word for what it saves. They begin once a request has been read: getting `lux` and `lamp_ma` out of its body is only tested. What's said of a single sensor or run in 1, 7 and 13 is proved of the code that updates it. That reports and ticks go through that code is only tested.
@@ -57,7 +59,7 @@ The numbers are those of the rules in NOTES.md. The proofs are about calls that 
    - Until a circuit has a repair, another check is due by the time that all of its shelters could be silent. A report closes its shelter's power repair and its circuit's.
    - That a check runs when it's due, and that a moved shelter keeps its silence, are only tested.
 3. **Lamp repairs.** No route or job closes one without saving, at that moment, a current of 70% to 130% of the rating between sunset and sunrise. A report saves the current that it was sent, and such a report does close it. That only the shelter's own controller saves a current isn't proved, but the store checks it on every change. When the sun sets and rises, and when a lamp repair opens, are only tested.
-4. **Light for passengers.** Whatever any sensor has said, the reply to a report has the lamp on from half an hour after sunset until sunrise, between the first bus and the last, from now to the end of tomorrow night. A report whose numbers are in range is refused by this code only if its shelter is out of service. The sun's times, turning a timetable's local times into instants, and looking at enough days of it are only tested, in six time zones and as their clocks change. So is switching the lamp off.
+4. **Light for passengers.** Whatever any sensor has said, the reply to a report has the lamp on from half an hour after sunset until sunrise, between the first bus and the last, from now to the end of tomorrow night. A report whose numbers are in range is refused by this code only if its shelter is out of service. Whatever the clock has read, it counts no more than 365 days of hours at a time, except for its own lamp. That this fits in a request's CPU time is only tested. The sun's times, turning a timetable's local times into instants, and looking at enough days of it are only tested, in six time zones and as their clocks change. So is switching the lamp off.
 5. **The list.** It's in order of passenger hours, then of the next 24 hours' cost, and then of age. Every open repair of a shelter in service is on it, not as intermittent, and with a power repair under its circuit's while that's open. Counting the hours is only tested, against a count by the minute. So are the parts, that nothing else is listed, and that `GET /repairs` sends that list.
 6. **Controllers.** A report changes no other shelter's sensor or lamp, and no circuit but its own. That its records and runs are only its own shelter's or circuit's isn't proved, but the store checks all of this on every change that a controller makes. Finding the shelter that a key belongs to is only tested.
 7. **Unreadable sensors.** What 1, 2 and 4 say of a report holds for one with no reading too, and a sensor that's listed as unreadable counts as faulty in 1. A sensor is listed as unreadable just when such reports have gone on for an hour or more, and until its next reading or a tick. It keeps any repair that it had, with its opening time. What it has seen and learned is left as it was, except that it loses its last dusk once it's listed. Which values of `lux` mean no reading is only tested.

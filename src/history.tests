@@ -36,6 +36,22 @@ test "a lamp's record has the figures at closing, and none of its time out of se
   expect town.history().size == 1 and town.records()[0].passenger_hours == 20
 }
 
+// At noon in winter, a day more or less of silence is 10 hours.
+test "a power repair counts only the last 365 days of its shelter's silence" {
+  var town = january_street()
+  town.run_to_date("01-04T12:00")
+  town.stops[0].has_power = false
+  town.run_for(30m)
+  hours = [364, 365, 366].map(days => {
+    repairs.list(town.state, town.network.zone, town.now + 24h * days)[0].passenger_hours
+  })
+
+  expect hours[1] == hours[0] + 10 and hours[2] == hours[1]
+  town.now += 24h * 366
+  town.report(0)
+  expect town.records()[0].passenger_hours == hours[1]
+}
+
 test "a repair that the office ends leaves no record" {
   var town = january_street()
   town.run_to_date("01-04T12:00")

@@ -14,6 +14,9 @@ pub type Kind = lamp | sensor | power | circuit
 
 const intermittent = "intermittent"
 
+// A clock that jumps ahead can't be told from an outage, and decades take too long to count.
+const longest_counted_silence = 24h * 365
+
 pub data Site { id: Text, name: Text, position: Position }
 
 pub data Entry is Json {
@@ -488,7 +491,7 @@ fn for_outage(
     shelter = state.shelter(id)
     entry.shelters.push(site(id, shelter))
     if counted.has(id) {
-      dark_since = circuit.members[id].dark_since()
+      dark_since = max(circuit.members[id].dark_since(), now - longest_counted_silence)
       entry.passenger_hours += darkness.passenger_hours(shelter, local, dark_since, now)
     }
 

@@ -26,9 +26,14 @@ pub fn add_routes(edit router: http.Router<Text>) {
   router.read("GET /shelters/:id", show_shelter)
   router.write("POST /shelters/:id/key", issue_key)
   router.write("POST /shelters/:id/relearn-shade", relearn_shade)
-  router.write("POST /reports", report)
+
+  // These may count a year of passenger hours for a whole circuit, and decades for one lamp.
+  router.with(http.Options { cpu: 2s }, counting => {
+    counting.write("POST /reports", report)
+    counting.write("POST /repairs/:id/done", tick_off)
+  })
+
   router.read("GET /repairs", list_repairs)
-  router.write("POST /repairs/:id/done", tick_off)
   router.read("GET /history", list_history)
   router.health("/healthz", () => true)
   router.background(watch_for_silence)
