@@ -789,6 +789,75 @@ test "whatever the clock has read, a shelter on a full circuit gets its times" {
   })
 }
 
+// Plays up to a time on 4 January, with a report from each of these every ten minutes, on the ten.
+fn play_to(time: Str, reporting: [TestClient] = []) {
+  while Clock.now() < at("2027-01-04T{time}") {
+    move_clock(Duration.from_ms(600_000 - Clock.now().ms() % 600_000))
+    for controller in reporting { expect send(controller, 9_000, 400).status() == 200 }
+    wait(3s)
+  }
+}
+
+// The list in short, as in "power silent s0 1 10.00".
+fn listed_in_short() -> List<Text> {
+  listed = crew().get("/repairs")
+  List.filled_by(listed.int_at("repairs.size"), i => {
+    ids = List.filled_by(listed.int_at("repairs.{i}.shelters.size"), j => {
+      listed.text_at("repairs.{i}.shelters.{j}.id")
+    })
+
+    what = ["kind", "symptom"].map(field => listed.text_at("repairs.{i}.{field}"))
+    cost = ["failures", "passenger_hours"].map(field => listed.json_at("repairs.{i}.{field}"))
+    (what + ids + cost).join(" ")
+  })
+}
+
+// At 11:55 the clock jumps a year ahead. Three shelters report, and it's put right at 11:56.
+fn street_after_a_fast_clock() -> List<TestClient> {
+  restart_at(at("2027-01-04T09:00"))
+  controllers = install_street(3)
+  play_to("11:50", controllers)
+  set_clock(at("2028-01-04T11:55"))
+  expect listed_kinds() == ["circuit"]
+  for controller in controllers { _ = send(controller, 9_000, 400) }
+  set_clock(at("2027-01-04T11:56"))
+  controllers
+}
+
+test "after a fast clock is put right, silence is listed on time and with just its own hours" {
+  (silent, entry) = each((3, "circuit silent s0 s1 s2 1 30.00"), (1, "power silent s0 1 10.00"))
+  with_server(() => {
+    controllers = street_after_a_fast_clock()
+    false_outage = crew().get("/history").body
+    play_to("12:30", controllers)
+    play_to("23:00", controllers[silent..])
+    expect listed_in_short() == [entry]
+    expect crew().get("/repairs").text_at("repairs.0.opened_at").starts_with("2027-01-04T13:00:")
+    expect recorded("") == ["circuit main"] and crew().get("/history").body == false_outage
+  })
+}
+
+test "a fast clock that's put right is noticed without a report" {
+  restart = each("never", "afterwards", "while fast")
+  with_server(() => {
+    if restart == "while fast" {
+      restart_at(at("2028-01-04T09:00"))
+      for controller in install_street(3) { _ = send(controller, 9_000, 400) }
+      set_clock(at("2027-01-04T11:56"))
+    } else {
+      _ = street_after_a_fast_clock()
+    }
+
+    if restart == "afterwards" { restart_at(at("2027-01-04T12:00")) }
+    play_to("12:20")
+    expect listed_kinds() == []
+    play_to("13:00")
+    expect listed_kinds() == ["circuit"]
+    play_to("23:00")
+    expect listed_in_short() == ["circuit silent s0 s1 s2 1 30.00"]
+  })
+}
+
 fn set_up_operator(name: Str) -> Customer {
   _ = put(name, shelter_at(0, name))
   controller = new_key(name)

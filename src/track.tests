@@ -92,6 +92,30 @@ test "a circuit that trips on three nights stays on the list for 72 hours" {
   expect town.records().map(record => "{record.passenger_hours}") == ["30.00", "30.00", "30.00"]
 }
 
+test "a run whose latest record closed at a time still to come is neither listed nor continued" {
+  var town = january_street()
+  town.cut_nightly([0], [4, 5, 6])
+  expect town.repairs() == ["power intermittent s0"]
+  town.now = at("2027-01-06T12:00")
+  expect town.repairs() == []
+
+  // Nor does the repair join the run when the clock catches up.
+  town.cut([0], "06T20:00", "07T08:00")
+  town.stops[0].has_power = false
+  town.run_for(30m)
+  expect town.repairs_in_full() == ["power silent s0 01-07T08:30 10.00"] and town.failures() == [2]
+}
+
+test "a repair that opened under a fast clock doesn't carry that clock's run back with it" {
+  var town = january_street()
+  town.cut_nightly([0, 1, 2], [8, 9])
+  for edit stop in town.stops { stop.has_power = false }
+  town.run_for(30m)
+  expect town.failures() == [3]
+  town.now = at("2027-01-04T12:00")
+  expect town.failures() == [1]
+}
+
 // On three evenings, s0's lamp draws this from 21:00 to 21:20. On the last, s1's fails at 18:00.
 fn Town.flicker(edit self, currents: [Milliamps; 3]) {
   for number, ma in currents {
