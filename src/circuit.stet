@@ -21,6 +21,19 @@ pub Circuit is store.Row
 
 pub fn Circuit.new() -> Circuit { Circuit {} }
 
+// No silence that has yet to be listed is counted from a time still to come, and the next check is
+// at most `silent_after` away.
+pub spec fn Circuit.is_watched(self, silent_after: Duration, now: Moment) -> Bool {
+  @restored_at <= now
+    and (every _, member in @members {
+      member.repair_opened_at is not none
+        or (member.quiet_since <= now and member.dark_since() <= now)
+    })
+    and (@repair_opened_at is not none
+      or @members.size == 0
+      or (@check_at is some(due) and due <= now + silent_after))
+}
+
 pub data Outage {
   is_whole_circuit: Bool,
   shelters: List<Text>,

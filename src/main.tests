@@ -9,7 +9,9 @@ import server/scenarios {
   move_clock, power_loss, served_routes, start, wait,
 }
 import server/two_worlds
+import ./darkness { Hours }
 import ./reading { Lux }
+import ./repairs { Entry }
 import ./samples { at, clock, shelter_at }
 import ./shelter { Shelter }
 import ./town { evening_stop }
@@ -855,6 +857,67 @@ test "a fast clock that's put right is noticed without a report" {
     expect listed_kinds() == ["circuit"]
     play_to("23:00")
     expect listed_in_short() == ["circuit silent s0 s1 s2 1 30.00"]
+  })
+}
+
+table ClockError | ahead: Duration {
+  year_slow      | -8_760h
+  hour_slow      | -1h
+  right          | 0s
+  minutes_fast   | 20m
+  hours_fast     | 5h
+  year_fast      | 8_760h
+}
+
+type StopNumber = Int where 0 <= it < 3
+type Feed = main | spur
+type Act = report(StopNumber) | report_all | rewire(StopNumber, Feed) | restart | nothing
+type WrongClockActs = List<(ClockError, Act)> where it.size <= 8
+
+fn listed_as_silent(stop: Int) -> Bool {
+  listed_in_short().any(line => line.contains(" silent ") and line.contains(" s{stop} "))
+}
+
+// The hours of the repairs that are open, with their runs.
+fn silent_hours() -> Hours {
+  json.decode<List<Entry>>(crew().get("/repairs").json_at("repairs"))
+    .filter(entry => entry.symptom == "silent")
+    .sum(entry => entry.passenger_hours)
+}
+
+// Each act comes 20 minutes after the last. The clock is put right at noon.
+test "whatever the clock has read, just the silent shelters are listed, and their night counts" (
+  acts: WrongClockActs,
+  is_silent: [Bool; 3],
+) {
+  with_server(() => {
+    began = at("2027-01-04T09:00")
+    restart_at(began)
+    controllers = install_street(3)
+    for number, (error, act) in acts {
+      set_clock(began + 20m * number + error.ahead)
+      match act {
+        :report(stop) => expect send(controllers[stop], 9_000, 400).status() == 200
+        :report_all => for each_one in controllers { _ = send(each_one, 9_000, 400) }
+        :rewire(stop, feed) =>
+          _ = put("s{stop}", Shelter { ..evening_stop(stop), circuit: feed.name })
+        :restart => restart_at(Clock.now())
+        :nothing => {}
+      }
+
+      wait(3s)
+    }
+
+    // A repair that's open already may keep the wrong clock's times.
+    had_repair = [0, 1, 2].any(stop => listed_as_silent(stop))
+    set_clock(at("2027-01-04T12:00"))
+    reporting = [0, 1, 2].filter(stop => not is_silent[stop]).map(stop => copy controllers[stop])
+    play_to("13:00", reporting)
+    for stop in 0..3 { expect listed_as_silent(stop) == is_silent[stop] }
+    if had_repair { return }
+    by_day = silent_hours()
+    play_to("22:00", reporting)
+    expect silent_hours() - by_day == Hours.units(1_000 * (3 - reporting.size))
   })
 }
 

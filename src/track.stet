@@ -38,6 +38,8 @@ pub fn Track.run_at(self, time: Moment) -> Run? {
 
 // The run to list now, if no repair is open.
 pub fn Track.intermittent(self, now: Moment) -> Run? {
+  claim if result is some(run) { 0s <= now - run.closed_at < 72h }
+
   run = try @run_at(now)
   if run.failures >= intermittent_from and not @is_ticked_off { run } else { none }
 }

@@ -78,6 +78,9 @@ fn end_repair(edit state: State, kind: Kind, owner: Str, record: Record?) {
 }
 
 pub fn check_circuit(edit state: State, network: Network, id: Str, started: Moment, now: Moment) {
+  // This holds whatever the clock has read before.
+  claim state.circuits.row(id) is some(feed) and feed.is_watched(network.silent_after, now)
+
   var circuit = state.circuit(id)
   circuit.check(network.silent_after, started, now)
   state.circuits.put(id, circuit)
@@ -180,6 +183,11 @@ pub fn report(
       and if (Current { at: now, ma: reading.lamp_ma }).is_normal_at_night(known) {
         state.lamps.row(id)?.repair is none
       }
+  }
+
+  // Whatever the clock has read before, it leaves its circuit watched.
+  claim if succeeds and state.shelters.row(id) is some(known) {
+    state.circuits.row(known.circuit) is some(feed) and feed.is_watched(network.silent_after, now)
   }
 
   // The current that's saved, which is what the store's rule on lamp repairs goes by, is the one
