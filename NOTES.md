@@ -19,7 +19,7 @@
 12. A lamp, a shelter's power or a circuit is never on the list twice.
 13. A job that's been ticked off comes back on the list only if its fault shows again afterwards.
 14. A tick changes no other entry, and no record that's already in the history.
-15. Whatever the server's clock has read before, a shelter in service gets its times.
+15. Whatever the server's clock has read before, a shelter in service gets its times, and one that goes silent reaches the list.
 
 ## Other rules
 - The spec gives no numbers. The thresholds below are the ones to use.
@@ -52,13 +52,16 @@
 - A circuit's repair takes the place of its shelters' power repairs on the list, but not of lamp or sensor repairs. A circuit of one shelter gets a circuit repair.
 - When a circuit's repair closes, each shelter that had a power repair before it and hasn't reported since has that back at once, with its first opening time and all of its hours. The others get `SILENT_AFTER` to start up.
 - A shelter that's moved to another circuit takes its silence, its unrecorded passenger hours and its runs with it. Its power repair ends, and it gets a new one there if it's still silent.
-- A shorter `SILENT_AFTER` applies to a circuit from its next report or check.
+- A shorter `SILENT_AFTER` applies to every circuit soon after the restart.
+- A clock that's been set back is noticed within `SILENT_AFTER`, and usually within seconds, with or without a report or a restart. Silence that would count from a time still to come counts from then. A repair that's already open keeps its times, so it may count no hours until the clock has caught up.
+- A clock that jumps ahead looks like an outage. Its record stays, but takes no hours from a real outage after the clock is put right. Rule 11 doesn't count the skipped time as silence.
 - Any report closes its shelter's power repair and its circuit's. After that, or after the server restarts, the count of silence starts again for shelters that have no power repair. A break in the network, or a full disk on the server, looks like a power cut until reports get through.
 - A repair keeps its `id`, and no other repair has it. One that the office ends leaves no record: a power repair whose shelter is moved or taken out of service, or a circuit's that's left with no shelter in service.
 - A record has what the list last showed for its repair, and its own hours by the figures at closing. So a sensor that was last listed as `unreadable` is recorded as that, even if it had been dirty.
 - The history is in the order that repairs closed, latest first, even if the clock was set back in between. Those closed by one report go lamp, sensor, power, circuit. An empty `shelter` or `circuit` in its query filters nothing.
 - A circuit's record names all of its shelters, but leaves out the hours of those that had power repairs of their own. While it's open, the list shows those hours under it, though not their earlier runs.
 - A run is a series of failures of one lamp, one shelter's power or one circuit. A repair continues it by opening less than 72 hours after its latest record closed. A record of 0.00 hours neither counts in a run nor prolongs it, so sensors have no runs.
+- A run whose latest record closed at a time still to come is neither listed nor continued. A repair that opens before that time doesn't join it when the clock catches up. Only a fault's latest run is kept, so a false outage ends a real run before it.
 - An entry's `failures` and `passenger_hours` are those of its whole run, with the open repair. The records' hours stay as they were recorded when the office changes a shelter's figures.
 - A run with three or more records and no open repair is listed as `intermittent`, until 72 hours after its latest record closed. It has the first record's `opened_at`, and the latest's `id` and `parts`. Its other fields are as an open repair's would be now.
 - A shelter's intermittent entries are hidden while it's out of service, a circuit's while it has no shelter in service, and a shelter's intermittent power while its circuit's repair is open. The 72 hours go on. An intermittent circuit hides nothing.

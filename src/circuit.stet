@@ -21,14 +21,17 @@ pub Circuit is store.Row
 
 pub fn Circuit.new() -> Circuit { Circuit {} }
 
-// No silence that has yet to be listed is counted from a time still to come, and the next check is
-// at most `silent_after` away.
+// No silence that has yet to be listed is counted from a time still to come.
+spec fn Circuit.counts_from_the_past(self, now: Moment) -> Bool {
+  @restored_at <= now and every _, member in @members {
+    member.repair_opened_at is not none
+      or (member.quiet_since <= now and member.dark_since() <= now)
+  }
+}
+
+// That holds, and the next check is at most `silent_after` away.
 pub spec fn Circuit.is_watched(self, silent_after: Duration, now: Moment) -> Bool {
-  @restored_at <= now
-    and (every _, member in @members {
-      member.repair_opened_at is not none
-        or (member.quiet_since <= now and member.dark_since() <= now)
-    })
+  @counts_from_the_past(now)
     and (@repair_opened_at is not none
       or @members.size == 0
       or (@check_at is some(due) and due <= now + silent_after))
@@ -112,6 +115,31 @@ pub fn Circuit.leave(edit self, id: Str, now: Moment) -> Member? {
   @members.swap_remove(id)
 }
 
+// Once the clock has been set back, silence that would count from a time still to come counts from
+// now. A shelter's own repair stays as it is.
+pub fn Circuit.rewind(edit self, now: Moment) {
+  claim @restored_at == min(old @restored_at, now) and @counts_from_the_past(now)
+  claim @repair_opened_at == old @repair_opened_at and @members.size == (old @members).size
+  claim every id: Text { @members.has(id) == (old @members).has(id) }
+  claim every id, was in old @members {
+    @members.get(id) is some(member)
+      and if was.repair_opened_at is none {
+        member.repair_opened_at is none
+          and member.quiet_since == min(was.quiet_since, now)
+          and member.dark_since() == min(was.dark_since(), now)
+      } else {
+        member == was
+      }
+  }
+
+  @restored_at = min(@restored_at, now)
+  for _, edit member in @members {
+    if member.repair_opened_at is not none { continue }
+    member.quiet_since = min(member.quiet_since, now)
+    member.recorded_until = member.recorded_until.map(until => min(until, now))
+  }
+}
+
 // A report shows that the shelter has power, and so has its circuit.
 pub fn Circuit.hear(edit self, id: Str, silent_after: Duration, now: Moment) {
   claim @repair_opened_at is none and @members.get(id) == Member { quiet_since: now }
@@ -121,6 +149,7 @@ pub fn Circuit.hear(edit self, id: Str, silent_after: Duration, now: Moment) {
 
   // A check is due by the time that this shelter could be silent, and none is put off.
   claim @check_at is some(due) and due <= now + silent_after and due <= (old @check_at else due)
+  claim if (old self).counts_from_the_past(now) { @is_watched(silent_after, now) }
 
   // No shelter comes or goes, and the others keep their silence and their own repairs.
   claim every other: Text {
@@ -182,7 +211,8 @@ pub fn Circuit.check(edit self, silent_after: Duration, started: Moment, now: Mo
     (@repair_opened_at is not none)
       == ((any _, member in before {
         (member.repair_opened_at is none or are_all_listed)
-          and now - max(member.quiet_since, counted_from) >= silent_after
+          and now - counted_from >= silent_after
+          and (are_all_listed or now - member.quiet_since >= silent_after)
       })
         and every _, member in before {
           member.repair_opened_at is not none
@@ -246,6 +276,10 @@ pub fn Circuit.check(edit self, silent_after: Duration, started: Moment, now: Mo
       }
   }
 
+  claim if (old self).counts_from_the_past(now) and started <= now {
+    @is_watched(silent_after, now)
+  }
+
   // It isn't due again at once, unless the clock has reached the last moment that it can hold.
   claim if @check_at is some(due) and now < now + silent_after { now < due }
 
@@ -267,7 +301,12 @@ pub fn Circuit.check(edit self, silent_after: Duration, started: Moment, now: Mo
   @check_at = next_deadline(@members, silent_after, from)
 }
 
-fn Member.quiet_for(self, from: Moment, now: Moment) -> Duration { now - max(@quiet_since, from) }
+// One with a repair is known to be silent, whatever the clock read when it was last heard from.
+fn Member.counts_from(self, from: Moment) -> Moment {
+  if @repair_opened_at is none { max(@quiet_since, from) } else { from }
+}
+
+fn Member.quiet_for(self, from: Moment, now: Moment) -> Duration { now - @counts_from(from) }
 
 // The members whose silence would be news. If each has a repair of its own, they're all still
 // watched, or they would never become one repair.
@@ -286,5 +325,5 @@ fn is_down(members: Map<Text, Member>, silent_after: Duration, from: Moment, now
 }
 
 fn next_deadline(members: Map<Text, Member>, silent_after: Duration, from: Moment) -> Moment? {
-  watched(members).map(member => max(member.quiet_since, from) + silent_after).min()
+  watched(members).map(member => member.counts_from(from) + silent_after).min()
 }

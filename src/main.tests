@@ -860,6 +860,23 @@ test "a fast clock that's put right is noticed without a report" {
   })
 }
 
+test "whatever fails while a fast clock is put right, a dead circuit gets its repair" {
+  set_time_limit(120s)
+  with_server(() => {
+    move_clock(24h)
+    _ = send(install(0), 9_000, 400)
+    wait(3s)
+    simulate(() => {
+      move_clock(0s - 24h)
+      wait(3s)
+    })
+
+    wait(5s)
+    move_clock(31m)
+    expect becomes_true(2m, () => listed_kinds() == ["circuit"])
+  })
+}
+
 table ClockError | ahead: Duration {
   year_slow      | -8_760h
   hour_slow      | -1h

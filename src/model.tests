@@ -139,7 +139,10 @@ fn Model.run_before(self, fault: Fault, time: Moment) -> List<Closed> {
   var run = List<Closed>(), next_opening = time
   for record in reverse @closed {
     if record.fault != fault or record.hours == 0 { continue }
-    if next_opening - record.closed_at >= 72h { break }
+    if record.closed_at > min(next_opening, @now) or next_opening - record.closed_at >= 72h {
+      break
+    }
+
     run.insert(0, record)
     next_opening = record.opened_at
   }

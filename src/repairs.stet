@@ -156,7 +156,7 @@ fn for_shelter(state: State, id: Str, shelter: Shelter, local: Zone, now: Moment
   var entries = List<Entry>()
   if not shelter.in_service { return entries }
   if state.lamp(id).repair is some(repair) {
-    entries.push(with_run(state, for_lamp(state, id, shelter, repair, local, now)))
+    entries.push(with_run(state, for_lamp(state, id, shelter, repair, local, now), now))
   } else if state.track(:lamp, id).intermittent(now) is some(run) {
     entries.push(for_run(state, :lamp, shelter.circuit, [id], run, local, now))
   }
@@ -240,7 +240,7 @@ fn for_circuit(state: State, id: Str, circuit: Circuit, local: Zone, now: Moment
   }
 
   open = circuit.outages()
-    .map(outage => with_run(state, for_outage(state, id, circuit, outage, local, now)))
+    .map(outage => with_run(state, for_outage(state, id, circuit, outage, local, now), now))
 
   if circuit.repair_opened_at is not none { return open }
   spec outages = circuit.outages()
@@ -320,8 +320,8 @@ fn for_run(
 }
 
 // Adds the earlier failures of the run that an open repair continues.
-fn with_run(state: State, take repair: Entry) -> Entry {
-  run = state.track(repair.kind, repair.owner()).run_at(repair.opened_at) else return repair
+fn with_run(state: State, take repair: Entry, now: Moment) -> Entry {
+  run = state.track(repair.kind, repair.owner()).run_at(repair.opened_at, now) else return repair
   Entry {
     ..repair,
     failures: run.failures + 1,

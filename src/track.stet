@@ -30,24 +30,28 @@ pub Track is store.Row
 
 pub fn Track.new() -> Track { Track {} }
 
-// The run that a repair would continue if it opened at this time.
-pub fn Track.run_at(self, time: Moment) -> Run? {
+// The run that a repair continues if it opened at this time. If the clock has been set back, the
+// run's latest record may have closed later than that, or later than now.
+pub fn Track.run_at(self, opened_at: Moment, now: Moment) -> Run? {
   run = try @run
-  if time - run.closed_at < run_ends_after { run } else { none }
+  if run.closed_at > min(opened_at, now) { return none }
+  if opened_at - run.closed_at < run_ends_after { run } else { none }
 }
 
 // The run to list now, if no repair is open.
 pub fn Track.intermittent(self, now: Moment) -> Run? {
   claim if result is some(run) { 0s <= now - run.closed_at < 72h }
 
-  run = try @run_at(now)
+  run = try @run_at(now, now)
   if run.failures >= intermittent_from and not @is_ticked_off { run } else { none }
 }
 
 // Takes the run off the list. It's kept, since the mend may not hold.
 pub fn Track.tick_off(edit self) {
   claim every time: Moment {
-    @intermittent(time) is none and @run_at(time) == (old self).run_at(time)
+    @intermittent(time) is none and every opened_at: Moment {
+      @run_at(opened_at, time) == (old self).run_at(opened_at, time)
+    }
   }
 
   @is_ticked_off = true
@@ -64,7 +68,7 @@ pub fn Track.end_repair(edit self, record: Record?) {
   latest = record else return
   if latest.passenger_hours == 0 { return }
   @is_ticked_off = false
-  before = @run_at(latest.opened_at)
+  before = @run_at(latest.opened_at, latest.closed_at)
   @run = Run {
     failures: (before?.failures else 0) + 1,
     passenger_hours: (before?.passenger_hours else 0) + latest.passenger_hours,

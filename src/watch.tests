@@ -437,6 +437,19 @@ test "shelters that are left alone and silent on a circuit get one repair, even 
   expect town.repairs() == ["circuit silent s0 s1"]
 }
 
+test "a silent shelter that's left alone gets its circuit's repair, though its own is from a fast clock" {
+  var town = Town(["east", "east"], at("2028-03-01T00:00"))
+  town.stops[0].has_power = false
+  town.run_for(1h)
+  town.now = at("2027-03-01T00:00")
+  town.started = town.now
+  town.describe(1, shelter_at(1, "west"))
+  town.run_for(20m)
+  expect town.repairs() == ["power silent s0"]
+  town.run_for(20m)
+  expect town.repairs() == ["circuit silent s0"]
+}
+
 type StopNumber = Int where 0 <= it < 3
 type Feed = east | west
 
