@@ -36,3 +36,8 @@ test "a normal current closes a repair after sunset, and not before" {
   expect after_reports(failed + [("17:45", 200)]).repair?.symptom == :low_current
   expect after_reports(failed + [("17:45", 520)]).repair is none
 }
+
+test "after the clock is set back, ten more minutes of wrong current open a repair" {
+  expect after_reports([("16:55", 0), ("22:00", 0), ("18:00", 0), ("18:10", 0)]).repair?.dark_since
+    == at("2027-03-01T18:00")
+}

@@ -242,6 +242,17 @@ test "a reading starts the hour again, and a lamp is judged without one" {
   expect town.repairs_in_full() == [unreadable]
 }
 
+test "after the clock is set back, another hour with no reading lists a sensor" {
+  var town = Town(["main"], at("2028-03-01T12:00"))
+  town.stops[0].has_reading = false
+  town.run_for(10m)
+  town.now = at("2027-03-01T12:00")
+  town.run_to("01T13:00")
+  expect town.repairs() == []
+  town.run_to("01T13:10")
+  expect town.repairs() == ["sensor unreadable s0"]
+}
+
 test "a dirty sensor keeps its one repair while it's unreadable, and still needs a good day" {
   var town = january_street()
   town.run_to_date("01-19T00:00")
