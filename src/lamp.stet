@@ -60,6 +60,9 @@ pub fn Lamp.observe(edit self, shelter: Shelter, current: Current, take periods:
     not is_normal and (old @told).any(period => period.has(current.at))
   }
 
+  // Whatever the clock has read before, no wrong current is counted from a time still to come.
+  claim (@wrong_since else current.at) <= current.at
+
   should_be_on = @told.any(period => period.has(current.at))
   @told = periods
   @last = current
