@@ -53,7 +53,7 @@
 - When a circuit's repair closes, each shelter that had a power repair before it and hasn't reported since has that back at once, with its first opening time and all of its hours. The others get `SILENT_AFTER` to start up.
 - A shelter that's moved to another circuit takes its silence, its unrecorded passenger hours and its runs with it. Its power repair ends, and it gets a new one there if it's still silent.
 - A shorter `SILENT_AFTER` applies to every circuit soon after the restart.
-- A clock that's been set back is noticed within `SILENT_AFTER`, and usually within seconds, with or without a report or a restart. Silence that would count from a time still to come counts from then. A repair that's already open keeps its times, so it may count no hours until the clock has caught up.
+- A clock that's been set back is noticed within `SILENT_AFTER`, and usually within seconds, with or without a report or a restart. Silence that would count from a time still to come counts from then, and a wrong current or a missing reading from the next such report. A repair that's already open keeps its times, so it may count no hours until the clock has caught up.
 - A clock that jumps ahead looks like an outage. Its record stays, but takes no hours from a real outage after the clock is put right. Rule 11 doesn't count the skipped time as silence.
 - Any report closes its shelter's power repair and its circuit's. After that, or after the server restarts, the count of silence starts again for shelters that have no power repair. A break in the network, or a full disk on the server, looks like a power cut until reports get through.
 - A repair keeps its `id`, and no other repair has it. One that the office ends leaves no record: a power repair whose shelter is moved or taken out of service, or a circuit's that's left with no shelter in service.

@@ -77,7 +77,7 @@ pub fn Lamp.observe(edit self, shelter: Shelter, current: Current, take periods:
 }
 
 fn Lamp.suspect(edit self, symptom: Symptom, now: Moment) {
-  since = @wrong_since else now
+  since = min(@wrong_since else now, now)
   @wrong_since = since
   if edit @repair is some(repair) {
     repair.symptom = symptom

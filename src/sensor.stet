@@ -68,8 +68,7 @@ pub fn Sensor.repair_closed_in(self, after: Sensor) -> Repair? {
 pub fn Sensor.miss_reading(edit self, now: Moment) {
   // Whatever the clock has read before, it's at most an hour from being listed.
   claim @unread_since is some(since) and since <= now
-
-  claim @unread_since == (old @unread_since else now)
+  claim @unread_since == min(old @unread_since else now, now)
   claim @is_unreadable() == ((old self).is_unreadable() or now - (old @unread_since else now) >= 1h)
 
   // A repair that it already had is kept, with its opening time.
@@ -85,7 +84,7 @@ pub fn Sensor.miss_reading(edit self, now: Moment) {
     sighting: if @is_faulty() { none } else { old @sighting },
   })
 
-  since = @unread_since else now
+  since = min(@unread_since else now, now)
   @unread_since = since
   if now - since >= unreadable_after and not @is_unreadable() {
     @sighting = none
