@@ -1,5 +1,6 @@
+import zone
 import ./repairs
-import ./samples { at, shelter_at }
+import ./samples { at, clock, shelter_at }
 import ./town { Stop, Town, evening_stop, january_street }
 import ./sun
 
@@ -39,6 +40,33 @@ test "a failed lamp stays on the list until it's seen working at night" {
   expect town.repairs() == ["lamp no_current s1"]
   town.run_to("01T18:00")
   expect town.repairs() == []
+}
+
+fn Town.times(self, stop: Int) -> List<Text> {
+  @stops[stop].periods.map(period => {
+    "{zone.format("%d %H:%M:%S", period.on)}-{zone.format("%H:%M:%S", period.off)}"
+  })
+}
+
+test "a mended lamp on a daytime route is tried after sunset, and its repair closes" {
+  var town = Town(["main", "main", "main"], at("2027-03-01T09:00"))
+  for stop in 0..3 {
+    town.describe(stop, Shelter {
+      ..evening_stop(stop),
+      first_bus: clock("07:30"),
+      last_bus: clock("18:30"),
+    })
+  }
+
+  town.stops[0].lamp_ma = 0
+  town.run_to("29T08:50")
+  town.stops[0].lamp_ma = 400
+  town.run_to("29T09:00")
+  expect town.times(0) == ["29 18:57:09-19:27:09", "30 18:58:48-19:28:48"] and town.times(1) == []
+  town.run_to("29T18:50")
+  expect town.repairs() == ["lamp no_current s0"]
+  town.run_to("29T19:00")
+  expect town.repairs() == [] and town.times(0) == []
 }
 
 test "taking a shelter out of service hides its lamp repair, and doesn't close it" {
