@@ -133,6 +133,22 @@ pub spec fn needs_light_ahead(shelter: Shelter, local: Zone, now: Moment, time: 
       or (is_over and needs_light(shelter, local, latest + 2, time)))
 }
 
+// A time is from 30 to 60 minutes after sunset and before sunrise, on the night with this number.
+spec fn is_trial_time(shelter: Shelter, number: Int, time: Moment) -> Bool {
+  night = sun.night(shelter.position, number)
+  30m <= time - night.sunset < 60m and time < night.sunrise
+}
+
+// The same, for a time from `now` to the end of tomorrow night.
+pub spec fn is_trial_ahead(shelter: Shelter, now: Moment, time: Moment) -> Bool {
+  latest = sun.night_of(shelter.position, now)
+  is_over = sun.night(shelter.position, latest).sunrise <= now
+  now <= time
+    and (is_trial_time(shelter, latest, time)
+      or is_trial_time(shelter, latest + 1, time)
+      or (is_over and is_trial_time(shelter, latest + 2, time)))
+}
+
 // The switching times from now to the end of tomorrow night, so that a controller which loses its
 // link for a day still has some.
 pub fn switching_times(shelter: Shelter, local: Zone, delay: Delay, now: Moment) -> List<Period> {

@@ -165,6 +165,15 @@ pub fn report(
     }
   }
 
+  // A lamp whose repair is left open gets a chance to close it each night, buses or not.
+  claim if succeeds
+      and (old state).shelters.row(id) is some(known)
+      and state.lamps.row(id)?.repair is not none {
+    every time: Moment {
+      if schedule.is_trial_ahead(known, now, time) { result.any(period => period.has(time)) }
+    }
+  }
+
   // It changes only its own shelter's sensor and lamp, and that shelter's circuit.
   claim identical(state.shelters, (old state).shelters)
     and identical(state.keys, (old state).keys)

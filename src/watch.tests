@@ -1,6 +1,8 @@
+import time { TimeOfDay }
 import zone
 import ./repairs
 import ./samples { at, clock, shelter_at }
+import ./shelter { Position }
 import ./town { Stop, Town, evening_stop, january_street }
 import ./sun
 
@@ -67,6 +69,36 @@ test "a mended lamp on a daytime route is tried after sunset, and its repair clo
   expect town.repairs() == ["lamp no_current s0"]
   town.run_to("29T19:00")
   expect town.repairs() == [] and town.times(0) == []
+}
+
+type MinuteOfDay = Int where 0 <= it < 1_440
+type DayOfYear = Int where 0 <= it < 365
+
+// The lamp fails at Greenwich, and is then given the drawn place and buses.
+test "wherever and whenever its buses run, a mended lamp leaves the list on its first night" (
+  position: Position,
+  first: MinuteOfDay,
+  last: MinuteOfDay,
+  day: DayOfYear,
+) {
+  var town = Town(["main"], at("2027-01-01T21:30") + 24h * day)
+  town.stops[0].lamp_ma = 0
+  town.run_for(30m)
+  town.describe(0, Shelter {
+    ..shelter_at(0),
+    position,
+    first_bus: TimeOfDay.from_ms_since_midnight(first * 60_000),
+    last_bus: TimeOfDay.from_ms_since_midnight(last * 60_000),
+  })
+
+  town.run_for(10m)
+  expect town.repairs() == ["lamp no_current s0"]
+  town.stops[0].lamp_ma = 400
+  night = sun.night(position, sun.night_of(position, town.now) + 1)
+  town.run_for(night.sunset + 40m - town.now)
+
+  // In a shorter night, the lamp may be on only between two reports.
+  if night.sunrise - night.sunset >= 40m { expect town.repairs() == [] }
 }
 
 test "taking a shelter out of service hides its lamp repair, and doesn't close it" {
