@@ -7,7 +7,7 @@
 ## Rules that must always hold
 1. A sensor judged faulty never influences its neighbors' switching times.
 2. When every shelter on a circuit goes silent together, the crew gets one repair for that circuit.
-3. A lamp repair closes only after the shelter reports normal current at night.
+3. A lamp repair closes only after the shelter reports normal current at night. While it's open, the lamp is told to be on for part of every night that's over half an hour long.
 4. Whatever the sensors say, a lamp is told to be on from half an hour after sunset until sunrise, for as long as buses run.
 5. The repair that has cost the most passenger hours in darkness is at the top of the list.
 6. A controller speaks only for its own shelter.
@@ -29,9 +29,10 @@
 - A controller gets new times only in the reply to a report, so a sensor that has just been judged faulty drops out of each neighbor's times at that neighbor's next report.
 - A shelter has one timetable for every day. Enter the earliest first bus and the latest last bus of the week.
 - A last bus that's no later than the first is on the next day, so the same time for both means buses all day and night.
-- Lamps go off at the almanac's sunrise, whatever the sensors say, and are off from 15 minutes after the last bus until 15 before the first.
+- Lamps go off at the almanac's sunrise, whatever the sensors say, and unless they have a repair are off from 15 minutes after the last bus until 15 before the first.
 - A normal current is 70% to 130% of `rated_ma`. A lamp repair opens once the current has been wrong for ten minutes while the lamp was told to be on. Two wrong reports running are enough, however long the silence between them. A lamp that's on when it shouldn't be isn't reported.
 - Wrong currents, while a lamp is told to be on, form a series if each is at most 30 minutes after the one before, whatever comes between. A repair also opens at the third or a later one, once the first is ten minutes old, and counts its hours from the first. After a repair closes, the next wrong current starts a new series.
+- Each reply that leaves a lamp repair open also has the lamp on from 30 to 60 minutes after each sunset that it covers, buses or not, but never past sunrise. That joins any period in the reply that it touches, and adds no passenger hours.
 - "At night" means between the almanac's sunset and sunrise, so no sensor can close a lamp repair.
 - Passenger hours are boardings times the wait, between sunset and sunrise while buses run and for 15 minutes on each side, by the figures that the shelter has now. A lamp with any wrong current counts as dark until its repair closes, even while its shelter is silent. So such a night is in the lamp's record and in the power or circuit record.
 - The list is ranked by each run's total so far, and not the rate, so a quiet stop reaches the top in the end. Ties go to the repair that will cost more in the next 24 hours, and then to the older.

@@ -51,8 +51,8 @@ pub fn Current.is_normal_at_night(self, shelter: Shelter) -> Bool {
   symptom_of(@ma, shelter.rated_ma) is none and sun.is_night(shelter.position, @at)
 }
 
-// Judges a report by the times that the controller already had, and remembers those it's now sent.
-pub fn Lamp.observe(edit self, shelter: Shelter, current: Current, take periods: List<Period>) {
+// Judges a report by the times that the controller already had.
+pub fn Lamp.observe(edit self, shelter: Shelter, current: Current) {
   spec is_normal = symptom_of(current.ma, shelter.rated_ma) is none
   claim @last == current
 
@@ -75,7 +75,6 @@ pub fn Lamp.observe(edit self, shelter: Shelter, current: Current, take periods:
   claim (@series?.latest else current.at) <= current.at
 
   should_be_on = @told.any(period => period.has(current.at))
-  @told = periods
   @last = current
   if @series is some(series) and not (0s <= current.at - series.latest <= longest_series_gap) {
     @series = none
@@ -92,6 +91,9 @@ pub fn Lamp.observe(edit self, shelter: Shelter, current: Current, take periods:
     some(symptom) => if should_be_on { @suspect(symptom, current.at) } else { @wrong_since = none }
   }
 }
+
+// Remembers the times that the controller is sent, to judge its next report by.
+pub fn Lamp.tell(edit self, take periods: List<Period>) { @told = periods }
 
 fn Lamp.suspect(edit self, symptom: Symptom, now: Moment) {
   since = min(@wrong_since else now, now)

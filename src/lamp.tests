@@ -6,7 +6,8 @@ fn after_reports(reports: [(Str, Milliamps)]) -> Lamp {
   var lamp = Lamp()
   evening = Period { on: at("2027-03-01T17:00"), off: at("2027-03-01T23:00") }
   for (time, ma) in reports {
-    lamp.observe(shelter_at(0), Current { at: at("2027-03-01T{time}"), ma }, [evening])
+    lamp.observe(shelter_at(0), Current { at: at("2027-03-01T{time}"), ma })
+    lamp.tell([evening])
   }
 
   lamp
@@ -68,12 +69,12 @@ const gaps: [Duration; 8] = [1m, 4m, 5m, 10m, 10m, 15m, 30m, 31m]
 test "a lamp's repairs agree with a plain account of all of its reports" (seed: u64) {
   var rng = random.new(seed), now = at("2027-03-01T16:00"), lamp = Lamp()
   periods = List.filled_by(14, i => Period { on: now + 1h * i, off: now + 1h * i + 50m })
-  lamp.observe(shelter_at(0), Current { at: now, ma: 400 }, periods)
+  lamp.tell(periods)
   var since_closing = List<Seen>(), expected: Repair? = none
   for _ in 0..60 {
     now += gaps[rng.below(gaps.size)]
     is_normal = rng.below(2) == 0
-    lamp.observe(shelter_at(0), Current { at: now, ma: if is_normal { 400 } else { 0 } }, periods)
+    lamp.observe(shelter_at(0), Current { at: now, ma: if is_normal { 400 } else { 0 } })
     is_dark = not is_normal and periods.any(period => period.has(now))
     since_closing.push(Seen { at: now, is_dark })
     if expected is none {

@@ -1,4 +1,4 @@
-// When a lamp should be on: while it's dark and passengers may be waiting.
+// When a lamp should be on: while it's dark and passengers may be waiting, or to try a repair.
 import json { Json }
 import time { TimeOfDay }
 import zone { LocalTime, Zone }
@@ -8,6 +8,10 @@ import ./sun { Night }
 
 // Lamps are on this long before the first bus and after the last.
 const bus_margin = 15m
+
+// A lamp repair closes only at night, so until then the lamp is tried for this part of each one.
+const trial_from_sunset = 30m
+const trial_length = 30m
 
 pub data Period is Json { on: Moment, off: Moment }
 
@@ -151,9 +155,16 @@ pub spec fn is_trial_ahead(shelter: Shelter, now: Moment, time: Moment) -> Bool 
 
 // The switching times from now to the end of tomorrow night, so that a controller which loses its
 // link for a day still has some.
-pub fn switching_times(shelter: Shelter, local: Zone, delay: Delay, now: Moment) -> List<Period> {
+pub fn switching_times(
+  shelter: Shelter,
+  local: Zone,
+  delay: Delay,
+  now: Moment,
+  has_lamp_repair: Bool = false,
+) -> List<Period> {
   claim every time: Moment {
-    if needs_light_ahead(shelter, local, now, time) {
+    if needs_light_ahead(shelter, local, now, time)
+        or (has_lamp_repair and is_trial_ahead(shelter, now, time)) {
       result.any(period => period.on <= time < period.off)
     }
   }
@@ -161,8 +172,8 @@ pub fn switching_times(shelter: Shelter, local: Zone, delay: Delay, now: Moment)
   latest = sun.night_of(shelter.position, now)
   tonight = if now < sun.night(shelter.position, latest).sunrise { latest } else { latest + 1 }
   var periods = List<Period>()
-  add_night(edit periods, shelter, local, tonight, delay, now)
-  add_night(edit periods, shelter, local, tonight + 1, delay, now)
+  add_night(edit periods, shelter, local, tonight, delay, now, has_lamp_repair)
+  add_night(edit periods, shelter, local, tonight + 1, delay, now, has_lamp_repair)
   periods
 }
 
@@ -174,16 +185,25 @@ fn add_night(
   number: Int,
   delay: Delay,
   now: Moment,
+  has_lamp_repair: Bool,
 ) {
   claim every time: Moment {
     if (old periods).any(period => period.has(time))
-        or (now <= time and needs_light(shelter, local, number, time)) {
+        or (now <= time and needs_light(shelter, local, number, time))
+        or (now <= time and has_lamp_repair and is_trial_time(shelter, number, time)) {
       periods.any(period => period.has(time))
     }
   }
 
   night = sun.night(shelter.position, number)
-  parts = lit_parts(service_around(shelter, local, night), night, delay)
+  var spells = service_around(shelter, local, night)
+  if has_lamp_repair {
+    on = night.sunset + trial_from_sunset
+    spells.push(Period { on, off: on + trial_length })
+    spells.sort_by(spell => spell.on)
+  }
+
+  parts = lit_parts(spells, night, delay)
   for at, part in parts {
     invariant every time: Moment {
       if (old periods).any(period => period.has(time))

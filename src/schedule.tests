@@ -2,8 +2,8 @@ import tzdata
 import ./samples { at, clock, london, shelter_at }
 import ./shelter { Latitude, Longitude, Position }
 
-fn shown(shelter: Shelter, now: Str) -> Text {
-  switching_times(shelter, london(), 0, at(now))
+fn shown(shelter: Shelter, now: Str, has_lamp_repair: Bool = false) -> Text {
+  switching_times(shelter, london(), 0, at(now), has_lamp_repair)
     .map(period => "{zone.format("%d %H:%M", period.on)}-{zone.format("%H:%M", period.off)}")
     .join(", ")
 }
@@ -29,6 +29,40 @@ test "a last bus may be after midnight, and buses may run all night or only by d
   expect shown(with_buses("09:00", "15:00"), "2027-03-01T13:00") == ""
 }
 
+// The sun sets at 17:39, and the next day at 17:41.
+test "a lamp's trial joins the periods that it touches, and is sent until it's over" {
+  (first, last, now, expected) = each(
+    ("09:00", "15:00", "18:38", "01 18:09-18:39, 02 18:11-18:41"),
+    ("09:00", "15:00", "18:40", "02 18:11-18:41"),
+    ("09:00", "17:45", "13:00", "01 17:39-18:00, 01 18:09-18:39, 02 17:41-18:00, 02 18:11-18:41"),
+    ("09:00", "18:00", "13:00", "01 17:39-18:39, 02 17:41-18:41"),
+    ("09:00", "22:00", "13:00", "01 17:39-22:15, 02 17:41-22:15"),
+    ("18:45", "22:00", "13:00", "01 18:09-22:15, 02 18:11-22:15"),
+    ("18:45", "18:00", "13:00", "01 17:39-06:43, 02 17:41-06:41"),
+    ("20:00", "22:00", "13:00", "01 18:09-18:39, 01 19:45-22:15, 02 18:11-18:41, 02 19:45-22:15"),
+  )
+
+  expect shown(with_buses(first, last), "2027-03-01T{now}", has_lamp_repair: true) == expected
+}
+
+test "as the nights shrink to nothing, a lamp's trial never goes past sunrise" {
+  place = Position { latitude: 66.0, longitude: 0.0 }
+  shelter = Shelter { ..with_buses("09:00", "15:00"), position: place }
+  var cut_short = 0, left_out = 0
+  for day in 0..20 {
+    now = at("2027-06-01T13:00") + 24h * day
+    nights = [0, 1].map(ahead => sun.night(place, sun.night_of(place, now) + ahead))
+    trials = nights
+      .filter(night => night.sunrise - night.sunset > 30m)
+      .map(night => Period { on: night.sunset + 30m, off: min(night.sunset + 1h, night.sunrise) })
+    expect switching_times(shelter, london(), 0, now, has_lamp_repair: true) == trials
+    cut_short += trials.count(trial => trial.off - trial.on < 30m)
+    left_out += 2 - trials.size
+  }
+
+  expect cut_short > 0 and left_out > 0
+}
+
 test "when the clocks go back, the lamp waits for the later last bus" {
   periods = switching_times(with_buses("08:00", "01:30"), london(), 0, at("2027-10-30T13:00"))
   expect periods[0].off == at("2027-10-31T01:45")
@@ -43,12 +77,13 @@ test "a polar night with buses all day is one period" {
 type MinuteOfDay = Int where 0 <= it < 1_440
 type MinuteOfYear = Int where 0 <= it < 525_600
 
-test "a lamp is on just when it's night and a bus is near, by the wall clock" (
+test "a lamp is on just when it's night and a bus is near by the wall clock, or it's being tried" (
   position: Position,
   first: MinuteOfDay,
   last: MinuteOfDay,
   minute: MinuteOfYear,
   delay: Delay,
+  has_lamp_repair: Bool,
 ) {
   now = at("2027-01-01T00:00") + 1m * minute
   local = Zone.new_utc()
@@ -62,12 +97,13 @@ test "a lamp is on just when it's night and a bus is near, by the wall clock" (
   running = if last > first { last - first } else { last - first + 1_440 }
   bus_is_near = (minute - first + 15).floor_mod(1_440) < running + 30
   tonight = sun.night_of(position, now)
-  is_dark = [tonight - 1, tonight, tonight + 1]
-    .map(number => sun.night(position, number))
-    .any(night => night.sunset + 1s * delay <= now < night.sunrise)
+  nights = [tonight - 1, tonight, tonight + 1].map(number => sun.night(position, number))
+  is_dark = nights.any(night => night.sunset + 1s * delay <= now < night.sunrise)
+  is_tried =
+    has_lamp_repair and nights.any(night => 30m <= now - night.sunset < 1h and now < night.sunrise)
 
-  is_on = switching_times(shelter, local, delay, now).any(period => period.has(now))
-  expect is_on == (is_dark and bus_is_near)
+  periods = switching_times(shelter, local, delay, now, has_lamp_repair)
+  expect periods.any(period => period.has(now)) == ((is_dark and bus_is_near) or is_tried)
 }
 
 // Some are far from UTC, and some change their clocks at midnight or by half an hour.

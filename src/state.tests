@@ -30,7 +30,7 @@ test "a shelter is never removed" {
 // A lamp with no repair, whose last report was this.
 fn lamp_after(current: Current) -> Lamp {
   var fresh = Lamp()
-  fresh.observe(shelter_at(0), current, [])
+  fresh.observe(shelter_at(0), current)
   fresh
 }
 

@@ -195,6 +195,18 @@ pub fn report(
       }
   }
 
+  // The other shelters keep their power repairs just as they were.
+  claim every name: Text {
+    every other: Text {
+      if other != id
+          and (old state).circuits.row(name) is some(feed)
+          and feed.members.get(other) is some(member)
+          and member.repair_opened_at is not none {
+        state.circuits.row(name) is some(kept) and kept.members.get(other) == member
+      }
+    }
+  }
+
   // Whatever the clock has read before, it leaves its circuit watched.
   claim if succeeds and state.shelters.row(id) is some(known) {
     state.circuits.row(known.circuit) is some(feed) and feed.is_watched(network.silent_after, now)
@@ -206,7 +218,8 @@ pub fn report(
     state.lamps.row(id)?.last == Current { at: now, ma: reading.lamp_ma }
   }
 
-  // The times and the sensor depend on nothing but the shelters, the sensors and the reading.
+  // The times, the sensor and the lamp depend on nothing but the shelters, the sensors, that lamp
+  // and the reading.
   claim if succeeds and (old state).shelters.row(id) is some(known) {
     if trust.sense(
       (old state).sensor(id),
@@ -216,7 +229,15 @@ pub fn report(
       now,
     ) returns sensed {
       identical(state.sensors.row(id), some(sensed.0))
-        and result == schedule.switching_times(known, network.zone, sensed.1, now)
+        and state.lamps.row(id) is some(lamp)
+        and lamp == lamp_after(
+          (old state).lamp(id),
+          known,
+          Current { at: now, ma: reading.lamp_ma },
+          result,
+        )
+        and result
+          == schedule.switching_times(known, network.zone, sensed.1, now, lamp.repair is not none)
     }
   }
 
@@ -233,10 +254,11 @@ pub fn report(
   if not shelter.in_service { fail error.conflict(code: "out_of_service") }
   nearby = sensors_of(state, neighbors.of(state.shelters, id, shelter.position))
   (sensor, delay) = trust.sense(state.sensor(id), nearby, shelter.position, reading.lux, now)
-  periods = schedule.switching_times(shelter, network.zone, delay, now)
 
   var lamp = state.lamp(id)
-  lamp.observe(shelter, Current { at: now, ma: reading.lamp_ma }, periods)
+  lamp.observe(shelter, Current { at: now, ma: reading.lamp_ma })
+  periods = schedule.switching_times(shelter, network.zone, delay, now, lamp.repair is not none)
+  lamp.tell(periods)
 
   closed = repairs.closed_by_report(state, id, shelter, lamp, sensor, network.zone, now)
   record_all(edit state, closed, now)
@@ -249,6 +271,13 @@ pub fn report(
   circuit.hear(id, network.silent_after, now)
   state.circuits.put(shelter.circuit, circuit)
   periods
+}
+
+spec fn lamp_after(before: Lamp, shelter: Shelter, current: Current, told: List<Period>) -> Lamp {
+  var lamp = copy before
+  lamp.observe(shelter, current)
+  lamp.tell(told)
+  lamp
 }
 
 // A shelter's repair of this kind, or its circuit's, was open before and isn't after.
@@ -324,19 +353,21 @@ fn sensors_of(state: State, ids: [Text]) -> List<Neighbor> {
   ids.map(id => Neighbor { id, sensor: state.sensor(id) })
 }
 
-// Both have the same shelters and the same sensors, except for some that are faulty in both.
+// Both have the same shelters, lamps and sensors, except for sensors that are faulty in both.
 spec fn differ_only_in_faulty_sensors(a: State, b: State) -> Bool {
   identical(a.shelters, b.shelters) and every id: Text {
-    identical(a.sensors.row(id), b.sensors.row(id))
-      or (a.sensors.row(id) is some(in_a)
-        and in_a.is_judged_faulty()
-        and b.sensors.row(id) is some(in_b)
-        and in_b.is_judged_faulty())
+    a.lamps.row(id) == b.lamps.row(id)
+      and (identical(a.sensors.row(id), b.sensors.row(id))
+        or (a.sensors.row(id) is some(in_a)
+          and in_a.is_judged_faulty()
+          and b.sensors.row(id) is some(in_b)
+          and in_b.is_judged_faulty()))
   }
 }
 
 // Whatever the other shelters' faulty sensors have read, a report gets the same times. They leave
-// no trace in its own sensor either, so the same goes for later reports. Nothing calls this.
+// no trace in its own sensor or lamp either, so the same goes for later reports. Nothing calls
+// this.
 pub fn faulty_sensors_change_no_reply(
   edit a: State,
   edit b: State,

@@ -71,6 +71,18 @@ test "a mended lamp on a daytime route is tried after sunset, and its repair clo
   expect town.repairs() == [] and town.times(0) == []
 }
 
+test "a lamp that fails its trial keeps its repair, with the new symptom and no more hours" {
+  var town = street()
+  town.stops[0].lamp_ma = 0
+  town.run_to("01T12:00")
+  town.describe(0, Shelter { ..shelter_at(0), last_bus: clock("15:00") })
+  before = town.entries()[0]
+  town.stops[0].lamp_ma = 200
+  town.run_to("01T23:00")
+  expect town.repairs() == ["lamp low_current s0"]
+  expect town.entries()[0].passenger_hours == before.passenger_hours
+}
+
 type MinuteOfDay = Int where 0 <= it < 1_440
 type DayOfYear = Int where 0 <= it < 365
 
