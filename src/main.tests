@@ -552,6 +552,22 @@ test "an intermittent entry that's ticked off stays off the list through a power
   })
 }
 
+test "a job that's ticked off just before its silence ends stays off the list through a restart" {
+  with_server(() => {
+    move_clock(10h)
+    controller = install(0)
+    for _ in 0..3 { report_after_a_cut(controller) }
+    move_clock(25m)
+    expect tick(crew(), first_id()).status() == 204
+    move_clock(6m)
+    expect becomes_true(5s, () => listed_kinds() == ["circuit"])
+    restart_at(Clock.now())
+    expect send(controller, 0, 400).status() == 200 and listed_kinds() == []
+    restart_at(Clock.now())
+    expect listed_kinds() == [] and recorded("").size == 4
+  })
+}
+
 // Gives a shelter's sensor a repair, by an hour of reports with no reading.
 fn fail_sensor(controller: TestClient) {
   for round in 0..4 {

@@ -306,6 +306,51 @@ test "a run that's ticked off goes on, and is intermittent again only once it ga
   expect town.failures() == [4]
 }
 
+// These stops are intermittent, and are switched off for mending after their report at 21:00 on the
+// 7th. The crew ticks the job off at 21:25, and the stops next report at this minute.
+fn mended_and_ticked_off(stops: [Int], minute: Int) -> Town {
+  var town = january_street()
+  town.cut_nightly(stops, [4, 5, 6])
+  town.run_to_date("01-07T21:00")
+  for stop in stops { town.stops[stop].has_power = false }
+  town.run_to_date("01-07T21:20")
+  town.tick_off(town.entries()[0].id)
+  town.run_to_date("01-07T21:30")
+  expect town.entries().map(entry => copy entry.symptom) == ["silent"] and town.failures() == [4]
+
+  town.run_for(10m * (minute / 10 - 3))
+  town.now += 1m * (minute % 10)
+  for stop in stops {
+    town.stops[stop].has_power = true
+    town.report(stop)
+  }
+
+  town
+}
+
+test "silence that ends just after a tick is recorded and counted, but doesn't bring the job back" {
+  (is_circuit, record) = each(
+    (false, "power silent s1 01-07T21:30 01-07T21:32 5.33"),
+    (true, "circuit silent s0 s1 s2 01-07T21:30 01-07T21:32 15.99"),
+  )
+
+  stops: List<Int> = if is_circuit { [0, 1, 2] } else { [1] }
+  var town = mended_and_ticked_off(stops, 32)
+  expect town.repairs() == [] and town.history().size == 4 and town.history()[0] == record
+  town.run_to_date("01-08T12:02")
+  expect town.repairs() == []
+
+  town.cut(stops, "08T20:02", "09T07:02")
+  expect town.entries()[0].is_intermittent() and town.failures() == [5]
+}
+
+test "silence that ends half an hour after a tick brings the job back" {
+  expect mended_and_ticked_off([1], 54).repairs() == []
+  town = mended_and_ticked_off([1], 55)
+  expect town.repairs_in_full() == ["power intermittent s1 01-04T20:30 39.16"]
+  expect town.failures() == [4]
+}
+
 test "a tick doesn't prolong a run" {
   (last_report, failures) = each(("06:20", 4), ("06:30", 1))
   var town = after_ticking_off_a_circuit()
