@@ -34,6 +34,7 @@ fn polar_shelter(circuit: Str) -> Shelter {
 data Fault { kind: Kind, owner: Text }
 data Open { fault: Fault, opened_at: Moment, dark_since: Moment? = none }
 data Closed { fault: Fault, opened_at: Moment, closed_at: Moment, hours: Int }
+data Tick { at: Moment, latest: Closed }  // with its run's latest record at the time
 
 data Model {
   state: State = State {},
@@ -42,7 +43,7 @@ data Model {
   in_service: List<(Text, Moment)> = [],  // each shelter's costly rounds in service
   unrecorded: Map<Text, Int> = Map(),     // its costly rounds of silence that no record has
   seen: Set<Text> = Set(),                // every id that has been on the list
-  ticked: List<Closed> = [],              // the latest record of each run when it was ticked off
+  ticks: List<Tick> = [],
 }
 
 fn Model.on_circuit(self, name: Str) -> List<Text> {
@@ -157,6 +158,14 @@ fn Model.is_hidden(self, fault: Fault) -> Bool {
   not shelter.in_service or (fault.kind is :power and is_cut)
 }
 
+// Each record that the run has gained since is of silence that ended soon after the tick.
+fn Tick.still_holds(self, run: [Closed]) -> Bool {
+  position = run.find(@latest) else return false
+  run[position + 1..].all(record => {
+    record.fault.kind is :power | :circuit and record.closed_at - @at < settings.silent_after
+  })
+}
+
 // A fault, whether it's intermittent, its opening time, its failures and its hours.
 fn Model.listing(self, fault: Fault) -> (Fault, Bool, Moment, Int, Hours)? {
   if @is_hidden(fault) { return none }
@@ -174,7 +183,7 @@ fn Model.listing(self, fault: Fault) -> (Fault, Bool, Moment, Int, Hours)? {
     )
   }
 
-  if run.size < 3 or @ticked.has(run[run.size - 1]) { return none }
+  if run.size < 3 or @ticks.any(tick => tick.still_holds(run)) { return none }
   (fault, true, run[0].opened_at, run.size, Hours.units(100 * recorded))
 }
 
@@ -228,8 +237,7 @@ fn Model.expect_agreement(edit self) {
 type Feed = east | west
 type Sent = nothing | normal | no_current | no_reading
 
-fn Model.play(edit self, sent: [Sent; 3]) {
-  @let_a_round_pass()
+fn Model.take_reports(edit self, sent: [Sent; 3]) {
   for stop, id in ids {
     if sent[stop] is :nothing or not @state.shelter(id).in_service { continue }
     lux = if sent[stop] is :no_reading { none } else { some(0) }
@@ -254,7 +262,8 @@ fn Model.tick_off(edit self, id: Str) {
     fault = fault_of(entry.kind, entry.circuit, entry.shelters)
     expected = 204
     if entry.symptom == "intermittent" {
-      @ticked.push(@run_before(fault, @now).last() else panic("it has records"))
+      latest = @run_before(fault, @now).last() else panic("it has records")
+      @ticks.push(Tick { at: @now, latest })
     } else if fault.kind is :sensor {
       @closed.push(Closed { fault, opened_at: entry.opened_at, closed_at: @now, hours: 0 })
     } else {
@@ -296,6 +305,18 @@ test "the history and the list agree with a plain account of every failure" (see
       else => {}
     }
 
-    model.play(sent)
+    model.let_a_round_pass()
+
+    // The reports may come just too late, so that silence is listed and at once ends. The crew may
+    // have ticked off some jobs just before that.
+    if rng.below(4) == 0 {
+      for entry in repairs.list(model.state, settings.zone, model.now) {
+        if rng.below(2) == 0 { model.tick_off(entry.id) }
+      }
+
+      model.check_circuits()
+    }
+
+    model.take_reports(sent)
   }
 }
