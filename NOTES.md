@@ -1,8 +1,7 @@
 # Notes
 
 ## Open questions about the spec
-- **Should the crew be able to tick off an open lamp repair?** The ticket on ticks says that an open repair closes, and only excepts power and circuit repairs. But SPEC.md says that a lamp repair closes only after normal current at night (rule 3), and the ticket doesn't lift that. So the tick gets 409, and a lamp that's mended in the morning stays on the list until that evening, which may still bring a second van. To stop that, either rule 3 has to go, or a tick could hide the repair and leave it open until the night's reports decide.
-- **Should a tick give a dirty, dead or stuck sensor back its say in its neighbors' times?** The ticket doesn't say, and the mend may not hold, so rule 1 is kept: the sensor leaves the list at once, but has no say until it has had a good day.
+None.
 
 ## Rules that must always hold
 1. A sensor judged faulty never influences its neighbors' switching times.
@@ -17,7 +16,7 @@
 10. Every repair that a report or a tick closes is recorded once, and its record never changes or goes.
 11. No shelter's silent time is counted in two power or circuit records.
 12. A lamp, a shelter's power or a circuit is never on the list twice.
-13. A job that's been ticked off comes back on the list only if its fault shows again afterwards.
+13. A job that's been ticked off comes back on the list only if its fault shows again afterwards. Silence that ends within `SILENT_AFTER` of a tick never makes that job intermittent again.
 14. A tick changes no other entry, and no record that's already in the history.
 15. Whatever the server's clock has read before, a shelter in service gets its times, and one that goes silent reaches the list.
 
@@ -71,3 +70,4 @@
 - A tick closes a sensor's repair, along with any older symptom behind `unreadable`. To be listed again, it needs two more odd days, or a fresh hour of reports with no reading. Nothing that it sent before the tick counts against it, so the day of the tick can be odd only by the readings that follow. It keeps its shade, and until it's trusted again learns only from days on which it was dark after midnight.
 - A dirty, dead or stuck sensor that's been ticked off isn't shown as faulty, but has no say in dusk or in judging its neighbors until it has the good day that would have closed its repair. If the tick comes after 11:00 solar time, or the sensor was bright that night, that's the next day at the earliest.
 - A tick of an intermittent entry adds no record, and neither ends its run nor prolongs it. The entry is `intermittent` again only once the run has gained a record.
+- That record can't be of a power or circuit repair that closes less than `SILENT_AFTER` after the tick, or as little before it by a clock that's been set back. Such a repair is still listed while it's open, is recorded, and counts in the run.

@@ -23,7 +23,8 @@ pub data Run {
 pub type Track {
   pub readonly ended: Int = 0,  // by a report, a tick or the office
   run: Run? = none,             // the latest, which may be over
-  is_ticked_off: Bool = false,  // since that run's latest record
+  is_ticked_off: Bool = false,  // since that run last failed
+  ticked_at: Moment? = none,    // the latest tick, unless it's from before their times were saved
 }
 
 pub Track is store.Row
@@ -47,7 +48,8 @@ pub fn Track.intermittent(self, now: Moment) -> Run? {
 }
 
 // Takes the run off the list. It's kept, since the mend may not hold.
-pub fn Track.tick_off(edit self) {
+pub fn Track.tick_off(edit self, now: Moment) {
+  claim @is_ticked_off and @ticked_at == now
   claim every time: Moment {
     @intermittent(time) is none and every opened_at: Moment {
       @run_at(opened_at, time) == (old self).run_at(opened_at, time)
@@ -55,19 +57,33 @@ pub fn Track.tick_off(edit self) {
   }
 
   @is_ticked_off = true
+  @ticked_at = now
 }
 
-// There's no record if the office ended the repair.
-pub fn Track.end_repair(edit self, record: Record?) {
+// The office has ended a repair, which leaves no record.
+pub fn Track.drop_repair(edit self) {
+  claim every time: Moment { @intermittent(time) == (old self).intermittent(time) }
+
+  @ended += 1
+}
+
+pub fn Track.close_repair(edit self, latest: Record, silent_after: Duration) {
   // Only a failure that cost something puts a run back on the list.
-  claim if (record?.passenger_hours else 0) == 0 {
+  claim if latest.passenger_hours == 0 {
     every time: Moment { @intermittent(time) == (old self).intermittent(time) }
   }
 
+  // Nor does silence that ends within `silent_after` of the tick.
+  claim if old @is_ticked_off
+      and old @ticked_at is some(tick)
+      and latest.kind is :power | :circuit
+      and tick <= latest.closed_at < tick + silent_after {
+    every time: Moment { @intermittent(time) is none }
+  }
+
   @ended += 1
-  latest = record else return
   if latest.passenger_hours == 0 { return }
-  @is_ticked_off = false
+  if not @is_part_of_mend(latest, silent_after) { @is_ticked_off = false }
   before = @run_at(latest.opened_at, latest.closed_at)
   @run = Run {
     failures: (before?.failures else 0) + 1,
@@ -77,4 +93,11 @@ pub fn Track.end_repair(edit self, record: Record?) {
     id: latest.id,
     parts: latest.parts,
   }
+}
+
+// The crew may have switched the power off to mend it, and ticked the job off before the next
+// report. That can seem to come first, if the clock has been set back a little in between.
+fn Track.is_part_of_mend(self, record: Record, silent_after: Duration) -> Bool {
+  tick = @ticked_at else return false
+  record.kind is :power | :circuit and (record.closed_at - tick).abs() < silent_after
 }

@@ -351,6 +351,16 @@ test "silence that ends half an hour after a tick brings the job back" {
   expect town.failures() == [4]
 }
 
+test "a tick under a fast clock excuses silence only if that ends at about the same time" {
+  (ticked, entries) = each(("07T21:35", 0), ("08T21:35", 1))
+  var town = january_street()
+  town.cut_nightly([1], [4, 5, 6])
+  town.run_to_date("01-07T20:00")
+  watch.tick_off(edit town.state, town.network, town.entries()[0].id, at("2027-01-{ticked}"))
+  town.cut([1], "07T20:00", "07T21:30")
+  expect town.repairs().size == entries
+}
+
 test "a tick doesn't prolong a run" {
   (last_report, failures) = each(("06:20", 4), ("06:30", 1))
   var town = after_ticking_off_a_circuit()

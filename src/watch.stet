@@ -54,9 +54,9 @@ fn rewire(edit state: State, id: Str, from: Text?, to: Text?, now: Moment) {
   if from is some(name) {
     var circuit = state.circuit(name)
     member = circuit.leave(id, now) else panic("it's a member of its circuit")
-    if member.repair_opened_at is not none { end_repair(edit state, :power, id, none) }
+    if member.repair_opened_at is not none { drop_repair(edit state, :power, id) }
     if circuit.members.is_empty() {
-      if circuit.repair_opened_at is not none { end_repair(edit state, :circuit, name, none) }
+      if circuit.repair_opened_at is not none { drop_repair(edit state, :circuit, name) }
       state.circuits.remove(name)
     } else {
       state.circuits.put(name, circuit)
@@ -71,9 +71,9 @@ fn rewire(edit state: State, id: Str, from: Text?, to: Text?, now: Moment) {
   }
 }
 
-fn end_repair(edit state: State, kind: Kind, owner: Str, record: Record?) {
+fn drop_repair(edit state: State, kind: Kind, owner: Str) {
   var track = state.track(kind, owner)
-  track.end_repair(record)
+  track.drop_repair()
   state.tracks.put((kind.name, owner), track)
 }
 
@@ -116,7 +116,7 @@ pub fn tick_off(edit state: State, network: Network, id: Str, now: Moment) {
   entry = error.found(repairs.find(state, id, network.zone, now))
   if entry.is_intermittent() {
     var track = state.track(entry.kind, entry.owner())
-    track.tick_off()
+    track.tick_off(now)
     return state.tracks.put((entry.kind.name, entry.owner()), track)
   }
 
@@ -124,7 +124,7 @@ pub fn tick_off(edit state: State, network: Network, id: Str, now: Moment) {
     :sensor => {
       var sensor = state.sensor(entry.owner())
       sensor.tick_off()
-      add_record(edit state, entry, now)
+      add_record(edit state, network, entry, now)
       state.sensors.put(entry.owner(), sensor)
     }
     :lamp => fail error.conflict(
@@ -261,7 +261,7 @@ pub fn report(
   lamp.tell(periods)
 
   closed = repairs.closed_by_report(state, id, shelter, lamp, sensor, network.zone, now)
-  record_all(edit state, closed, now)
+  record_all(edit state, network, closed, now)
 
   state.sensors.put(id, sensor)
   state.lamps.put(id, lamp)
@@ -308,7 +308,7 @@ spec fn records_once(before: State, after: State, kind: Kind, is_wanted: Bool) -
 
 // Records the repairs that a report has closed. The history is read from its end, so the
 // first goes in last.
-fn record_all(edit state: State, closed: [repairs.Entry], now: Moment) {
+fn record_all(edit state: State, network: Network, closed: [repairs.Entry], now: Moment) {
   spec first = (old state).history.count_in(:all)
   claim identical(state, State { ..old state, tracks: state.tracks, history: state.history })
   claim every number: Int {
@@ -335,13 +335,15 @@ fn record_all(edit state: State, closed: [repairs.Entry], now: Moment) {
       }
     }
 
-    add_record(edit state, repair, now)
+    add_record(edit state, network, repair, now)
   }
 }
 
-fn add_record(edit state: State, repair: repairs.Entry, now: Moment) {
+fn add_record(edit state: State, network: Network, repair: repairs.Entry, now: Moment) {
   record = Record(repair, now)
-  end_repair(edit state, repair.kind, repair.owner(), record)
+  var track = state.track(repair.kind, repair.owner())
+  track.close_repair(record, network.silent_after)
+  state.tracks.put((repair.kind.name, repair.owner()), track)
   state.history.insert(state.history.size(), record)
 }
 
