@@ -520,7 +520,7 @@ test "shelters that are left alone and silent on a circuit get one repair, even 
   expect town.repairs() == ["circuit silent s0 s1"]
 }
 
-test "a silent shelter that's left alone gets its circuit's repair, though its own is from a fast clock" {
+test "a shelter that's left alone gets its circuit's repair, though its own is from a fast clock" {
   var town = Town(["east", "east"], at("2028-03-01T00:00"))
   town.stops[0].has_power = false
   town.run_for(1h)
