@@ -895,6 +895,7 @@ test "whatever fails while a fast clock is put right, a dead circuit gets its re
 
 table ClockError | ahead: Duration {
   year_slow      | -8_760h
+  months_slow    | -4_800h
   hour_slow      | -1h
   right          | 0s
   minutes_fast   | 20m
@@ -947,7 +948,9 @@ test "whatever the clock has read, just the silent shelters are listed, and thei
     reporting = [0, 1, 2].filter(stop => not is_silent[stop]).map(stop => copy controllers[stop])
     play_to("13:00", reporting)
     for stop in 0..3 { expect listed_as_silent(stop) == is_silent[stop] }
-    if had_repair { return }
+
+    // After 365 days of silence, each night that's counted takes the place of one a year before.
+    if had_repair or acts.any(((error, _)) => error is :year_slow) { return }
     by_day = silent_hours()
     play_to("22:00", reporting)
     expect silent_hours() - by_day == Hours.units(1_000 * (3 - reporting.size))
