@@ -2,14 +2,14 @@ import tzdata
 import ./samples { at, london, shelter_at }
 
 fn hours(from: Str, to: Str) -> Text {
-  "{passenger_hours(shelter_at(0), london(), at("2027-03-{from}"), at("2027-03-{to}"))}"
+  "{passenger_hours(shelter_at(0), london(), at(from), at(to))}"
 }
 
 test "only waiting after dark counts, while buses run" {
-  expect hours("01T08:00", "01T17:00") == "0.00"
-  expect hours("01T20:00", "01T21:30") == "1.50"
-  expect hours("01T23:00", "02T06:00") == "1.50"
-  expect hours("01T21:00", "01T20:00") == "0.00"
+  expect hours("03-01T08:00", "03-01T17:00") == "0.00"
+  expect hours("03-01T20:00", "03-01T21:30") == "1.50"
+  expect hours("03-01T23:00", "03-02T06:00") == "1.50"
+  expect hours("03-01T21:00", "03-01T20:00") == "0.00"
 }
 
 test "many short spells out of service lose nothing to rounding" {

@@ -4,12 +4,12 @@ import ./town { Town, evening_stop, january_street }
 
 test "a mended lamp is recorded as it was last listed, whatever the office changes later" {
   var town = january_street()
-  town.run_to_date("01-04T17:50")
+  town.run_to("01-04T17:50")
   town.stops[0].lamp_ma = 0
-  town.run_to_date("01-06T17:50")
+  town.run_to("01-06T17:50")
   listed = town.entries()[0]
   town.stops[0].lamp_ma = 400
-  town.run_to_date("01-06T18:00")
+  town.run_to("01-06T18:00")
   expect town.repairs() == []
   expect town.history() == ["lamp no_current s0 01-04T18:10 01-06T18:00 20.00"]
   record = town.records()[0]
@@ -19,27 +19,27 @@ test "a mended lamp is recorded as it was last listed, whatever the office chang
   var busier = Shelter { ..evening_stop(0), name: "Market" }
   busier.boardings[21] = 120
   town.describe(0, busier)
-  town.run_to_date("01-07T18:00")
+  town.run_to("01-07T18:00")
   expect town.records() == [record]
 }
 
 test "a lamp's record has the figures at closing, and none of its time out of service" {
   var town = january_street()
-  town.run_to_date("01-04T17:50")
+  town.run_to("01-04T17:50")
   town.stops[0].lamp_ma = 0
-  town.run_to_date("01-05T12:00")
+  town.run_to("01-05T12:00")
   town.describe(0, Shelter { ..evening_stop(0), in_service: false })
-  town.run_to_date("01-07T12:00")
+  town.run_to("01-07T12:00")
   town.describe(0, Shelter { ..evening_stop(0), wait_minutes: 20 })
   town.stops[0].lamp_ma = 400
-  town.run_to_date("01-07T18:00")
+  town.run_to("01-07T18:00")
   expect town.history().size == 1 and town.records()[0].passenger_hours == 20
 }
 
 // At noon in winter, a day more or less of silence is 10 hours.
 test "a power repair counts only the last 365 days of its shelter's silence" {
   var town = january_street()
-  town.run_to_date("01-04T12:00")
+  town.run_to("01-04T12:00")
   town.stops[0].has_power = false
   town.run_for(30m)
   hours = [364, 365, 366].map(days => {
@@ -54,10 +54,10 @@ test "a power repair counts only the last 365 days of its shelter's silence" {
 
 test "a repair that the office ends leaves no record" {
   var town = january_street()
-  town.run_to_date("01-04T12:00")
+  town.run_to("01-04T12:00")
   silent = each(1, 3)
   for stop in 0..silent { town.stops[stop].has_power = false }
-  town.run_to_date("01-06T12:00")
+  town.run_to("01-06T12:00")
   expect town.repairs().size == 1
   for stop in 0..silent {
     town.describe(stop, Shelter { ..evening_stop(stop), in_service: false })
@@ -69,18 +69,18 @@ test "a repair that the office ends leaves no record" {
 
 test "one report's records go lamp, sensor, power, circuit" {
   var town = january_street()
-  town.run_to_date("01-04T17:50")
+  town.run_to("01-04T17:50")
   town.stops[0].lamp_ma = 0
   town.stops[0].has_reading = false
-  town.run_to_date("01-04T19:00")
+  town.run_to("01-04T19:00")
   town.stops[0].has_power = false
-  town.run_to_date("01-04T20:00")
+  town.run_to("01-04T20:00")
   for stop in 1..3 { town.stops[stop].has_power = false }
-  town.run_to_date("01-04T21:50")
+  town.run_to("01-04T21:50")
   town.stops[0].lamp_ma = 400
   town.stops[0].has_reading = true
   town.stops[0].has_power = true
-  town.run_to_date("01-04T22:00")
+  town.run_to("01-04T22:00")
 
   // The lamp's record has the silent hour too.
   expect town.history() == [
@@ -93,24 +93,24 @@ test "one report's records go lamp, sensor, power, circuit" {
 
 test "a circuit's record leaves out the hours that power repairs keep, and those count on from it" {
   var town = january_street()
-  town.run_to_date("01-04T12:00")
+  town.run_to("01-04T12:00")
   town.stops[0].has_power = false
-  town.run_to_date("01-11T20:00")
+  town.run_to("01-11T20:00")
   for stop in 1..3 { town.stops[stop].has_power = false }
-  town.run_to_date("01-12T06:50")
+  town.run_to("01-12T06:50")
   expect town.repairs_in_full() == ["circuit silent s0 s1 s2 01-11T20:30 100.00"]
 
   town.stops[1].has_power = true
-  town.run_to_date("01-12T07:00")
+  town.run_to("01-12T07:00")
   cut = "circuit silent s0 s1 s2 01-11T20:30 01-12T07:00 20.00"
   dead = "power silent s0 01-04T12:30 80.00"
   expect town.history() == [cut] and town.repairs_in_full() == [dead]
-  town.run_to_date("01-12T07:30")
+  town.run_to("01-12T07:30")
   expect town.repairs_in_full() == [dead, "power silent s2 01-12T07:30 0.00"]
 
-  town.run_to_date("01-13T11:50")
+  town.run_to("01-13T11:50")
   town.stops[0].has_power = true
-  town.run_to_date("01-13T12:00")
+  town.run_to("01-13T12:00")
   expect town.history() == ["power silent s0 01-04T12:30 01-13T12:00 90.00", cut]
   expect town.repairs_in_full() == ["power silent s2 01-12T07:30 10.00"]
   expect page(town.state.history, "s0", "", "", 50).items == town.records()
@@ -119,33 +119,33 @@ test "a circuit's record leaves out the hours that power repairs keep, and those
 
 test "a shelter that's moved after its circuit's record takes its silence, but not those hours" {
   var town = january_street()
-  town.run_to_date("01-04T20:00")
+  town.run_to("01-04T20:00")
   for edit stop in town.stops { stop.has_power = false }
-  town.run_to_date("01-05T06:50")
+  town.run_to("01-05T06:50")
   for stop in 0..2 { town.stops[stop].has_power = true }
-  town.run_to_date("01-05T07:00")
+  town.run_to("01-05T07:00")
   town.describe(2, Shelter { ..evening_stop(2), circuit: "spur" })
-  town.run_to_date("01-05T07:10")
+  town.run_to("01-05T07:10")
   expect town.repairs_in_full() == ["circuit silent s2 01-05T07:10 0.00"]
 }
 
 test "a dirty sensor that's unreadable for a while has one record, with its last symptom" {
   var town = january_street()
-  town.run_to_date("01-19T00:00")
+  town.run_to("01-19T00:00")
   town.stops[0].light_percent = 10
-  for (has_reading, end) in [(true, "21T15:50"), (false, "21T17:00"), (true, "21T17:10")] {
+  for (has_reading, end) in [(true, "01-21T15:50"), (false, "01-21T17:00"), (true, "01-21T17:10")] {
     town.stops[0].has_reading = has_reading
-    town.run_to_date("01-{end}")
+    town.run_to(end)
   }
 
   expect town.history() == []
   town.stops[0].light_percent = 100
-  town.run_to_date("01-22T13:50")
+  town.run_to("01-22T13:50")
   (has_reading, symptom) = each((true, "dirty"), (false, "unreadable"))
   town.stops[0].has_reading = has_reading
-  town.run_to_date("01-22T15:00")
+  town.run_to("01-22T15:00")
   town.stops[0].has_reading = true
-  town.run_to_date("01-22T15:10")
+  town.run_to("01-22T15:10")
   closed_at = if has_reading { "14:00" } else { "15:10" }
   expect town.history() == ["sensor {symptom} s0 01-20T14:00 01-22T{closed_at} 0.00"]
 }
@@ -153,9 +153,9 @@ test "a dirty sensor that's unreadable for a while has one record, with its last
 test "an unreadable sensor is recorded when the reading that closes its repair opens another" {
   var town = Town(["main", "main", "main"])
   town.stops[0].stuck_lux = 0
-  town.run_to("02T13:00")
+  town.run_to("03-02T13:00")
   town.stops[0].has_reading = false
-  town.run_to("02T14:10")
+  town.run_to("03-02T14:10")
   town.stops[0].has_reading = true
   town.report(0)
   expect town.history() == ["sensor unreadable s0 03-02T14:10 03-02T14:10 0.00"]
@@ -165,28 +165,28 @@ test "an unreadable sensor is recorded when the reading that closes its repair o
 
 test "a sensor that's replaced and ticked off is recorded at that moment, and stays off the list" {
   var town = january_street()
-  town.run_to_date("01-04T23:50")
+  town.run_to("01-04T23:50")
   town.stops[0].stuck_lux = 0
-  town.run_to_date("01-07T09:00")
+  town.run_to("01-07T09:00")
   town.stops[0].stuck_lux = none
   listed = town.entries()[0]
   town.tick_off(listed.id)
   expect town.repairs() == []
-  town.run_to_date("01-10T15:00")
+  town.run_to("01-10T15:00")
   expect town.repairs() == [] and town.records() == [Record(listed, at("2027-01-07T09:05"))]
   expect town.history() == ["sensor dead s0 01-06T14:00 01-07T09:05 0.00"]
 }
 
 test "a sensor that's ticked off and still gives no reading is listed after a fresh hour" {
   var town = january_street()
-  town.run_to_date("01-04T09:50")
+  town.run_to("01-04T09:50")
   town.stops[0].has_reading = false
-  town.run_to_date("01-04T12:00")
+  town.run_to("01-04T12:00")
   id = town.entries()[0].id
   town.tick_off(id)
-  town.run_to_date("01-04T13:00")
+  town.run_to("01-04T13:00")
   expect town.repairs() == []
-  town.run_to_date("01-04T13:10")
+  town.run_to("01-04T13:10")
   expect town.repairs_in_full() == ["sensor unreadable s0 01-04T13:10 0.00"]
   expect town.entries()[0].id != id
   expect town.history() == ["sensor unreadable s0 01-04T11:00 01-04T12:05 0.00"]
@@ -195,12 +195,12 @@ test "a sensor that's ticked off and still gives no reading is listed after a fr
 test "a tick closes the older symptom behind an unreadable sensor too" {
   var town = january_street()
   town.stops[0].stuck_lux = 0
-  town.run_to_date("01-05T15:00")
+  town.run_to("01-05T15:00")
   town.stops[0].has_reading = false
-  town.run_to_date("01-05T17:00")
+  town.run_to("01-05T17:00")
   town.tick_off(town.entries()[0].id)
   town.stops[0].has_reading = true
-  town.run_to_date("01-06T17:00")
+  town.run_to("01-06T17:00")
   expect town.repairs() == []
   expect town.history() == ["sensor unreadable s0 01-05T14:00 01-05T17:05 0.00"]
 }

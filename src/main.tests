@@ -807,9 +807,9 @@ test "whatever the clock has read, a shelter on a full circuit gets its times" {
   })
 }
 
-// Plays up to a time on 4 January, with a report from each of these every ten minutes, on the ten.
+// Plays up to a time, with a report from each of these every ten minutes, on the ten.
 fn play_to(time: Str, reporting: [TestClient] = []) {
-  while Clock.now() < at("2027-01-04T{time}") {
+  while Clock.now() < at(time) {
     move_clock(Duration.from_ms(600_000 - Clock.now().ms() % 600_000))
     for controller in reporting { expect send(controller, 9_000, 400).status() == 200 }
     wait(3s)
@@ -834,7 +834,7 @@ fn listed_in_short() -> List<Text> {
 fn street_after_a_fast_clock() -> List<TestClient> {
   restart_at(at("2027-01-04T09:00"))
   controllers = install_street(3)
-  play_to("11:50", controllers)
+  play_to("01-04T11:50", controllers)
   set_clock(at("2028-01-04T11:55"))
   expect listed_kinds() == ["circuit"]
   for controller in controllers { _ = send(controller, 9_000, 400) }
@@ -847,8 +847,8 @@ test "after a fast clock is put right, silence is listed on time and with just i
   with_server(() => {
     controllers = street_after_a_fast_clock()
     false_outage = crew().get("/history").body
-    play_to("12:30", controllers)
-    play_to("23:00", controllers[silent..])
+    play_to("01-04T12:30", controllers)
+    play_to("01-04T23:00", controllers[silent..])
     expect listed_in_short() == [entry]
     expect crew().get("/repairs").text_at("repairs.0.opened_at").starts_with("2027-01-04T13:00:")
     expect recorded("") == ["circuit main"] and crew().get("/history").body == false_outage
@@ -867,11 +867,11 @@ test "a fast clock that's put right is noticed without a report" {
     }
 
     if restart == "afterwards" { restart_at(at("2027-01-04T12:00")) }
-    play_to("12:20")
+    play_to("01-04T12:20")
     expect listed_kinds() == []
-    play_to("13:00")
+    play_to("01-04T13:00")
     expect listed_kinds() == ["circuit"]
-    play_to("23:00")
+    play_to("01-04T23:00")
     expect listed_in_short() == ["circuit silent s0 s1 s2 1 30.00"]
   })
 }
@@ -946,13 +946,13 @@ test "whatever the clock has read, just the silent shelters are listed, and thei
     had_repair = [0, 1, 2].any(stop => listed_as_silent(stop))
     set_clock(at("2027-01-04T12:00"))
     reporting = [0, 1, 2].filter(stop => not is_silent[stop]).map(stop => copy controllers[stop])
-    play_to("13:00", reporting)
+    play_to("01-04T13:00", reporting)
     for stop in 0..3 { expect listed_as_silent(stop) == is_silent[stop] }
 
     // After 365 days of silence, each night that's counted takes the place of one a year before.
     if had_repair or acts.any(((error, _)) => error is :year_slow) { return }
     by_day = silent_hours()
-    play_to("22:00", reporting)
+    play_to("01-04T22:00", reporting)
     expect silent_hours() - by_day == Hours.units(1_000 * (3 - reporting.size))
   })
 }

@@ -30,7 +30,7 @@ test sensor_parts {
 test "a circuit of one shelter lists the parts for both" {
   var town = Town(["spur"])
   town.stops[0].has_power = false
-  town.run_to("01T01:00")
+  town.run_to("03-01T01:00")
   expect town.entries()[0].parts
     == ["circuit breaker", "cable joint", "shelter fuse", "power supply", "controller"]
 }
@@ -38,8 +38,8 @@ test "a circuit of one shelter lists the parts for both" {
 test "before dark, the repair that will cost more tonight is first, and then the older" {
   var town = Town(["a", "b", "c"])
   town.describe(0, Shelter { ..shelter_at(0, "a"), boardings: [50; 24] })
-  town.run_to("01T08:00")
-  for (stop, end) in [(2, "01T09:00"), (1, "01T10:00"), (0, "01T11:00")] {
+  town.run_to("03-01T08:00")
+  for (stop, end) in [(2, "03-01T09:00"), (1, "03-01T10:00"), (0, "03-01T11:00")] {
     town.stops[stop].has_power = false
     town.run_to(end)
   }
@@ -53,10 +53,10 @@ test "before dark, the repair that will cost more tonight is first, and then the
 test "each kind of repair shows its hours so far, and those of the next 24" {
   var town = Town(["east", "east", "west", "west", "west"])
   town.stops[4].stuck_lux = 0
-  town.run_to("02T19:00")
+  town.run_to("03-02T19:00")
   for stop in 0..2 { town.stops[stop].has_power = false }
   town.stops[2].lamp_ma = 0
-  town.run_to("02T21:00")
+  town.run_to("03-02T21:00")
   expect town.entries().map(entry => {
     "{entry.kind.name} {entry.circuit} {entry.passenger_hours} {entry.passenger_hours_per_night}"
   }) == ["circuit east 4.00 14.92", "lamp west 1.83 7.46", "sensor west 0.00 0.00"]
@@ -69,25 +69,25 @@ test "a repair keeps its id as its symptom changes, and while it's hidden" {
   town.stops[0].lamp_ma = 0
   town.stops[2].has_power = false
   town.stops[0].has_reading = false
-  town.run_to("02T19:00")
+  town.run_to("03-02T19:00")
   before = town.ids().sorted()
   expect Set.of(before).size == 3
 
   town.stops[0].lamp_ma = 200
   town.describe(0, Shelter { ..shelter_at(0), in_service: false })
   town.stops[1].has_power = false
-  town.run_to("02T20:00")
+  town.run_to("03-02T20:00")
   expect town.repairs().has("circuit silent s1 s2")
   town.describe(0, shelter_at(0))
   town.stops[1].has_power = true
-  town.run_to("02T21:00")
+  town.run_to("03-02T21:00")
   expect town.repairs().has("lamp low_current s0") and town.ids().sorted() == before
 }
 
 test "a repair that opens at the same moment as an earlier one has another id" {
   var town = Town(["main", "main"])
   for stop in 0..each(1, 2) { town.stops[stop].has_power = false }
-  town.run_to("01T00:30")
+  town.run_to("03-01T00:30")
   first = town.entries()[0]
   town.now = town.started  // The clock is set back.
   if each(true, false) {
@@ -101,7 +101,7 @@ test "a repair that opens at the same moment as an earlier one has another id" {
     town.report(1)
   }
 
-  town.run_to("01T00:30")
+  town.run_to("03-01T00:30")
   second = town.entries()[0]
   expect second.kind == first.kind and second.opened_at == first.opened_at and second.id != first.id
 }

@@ -6,8 +6,12 @@ import ./shelter { Position, Shelter }
 
 pub fn london() -> Zone { tzdata.load("Europe/London") else panic("no such zone") }
 
-// Reads a UTC time such as "2027-03-01T18:00".
-pub fn at(text: Str) -> Moment { time.parse("{text}:00Z") else panic("not a time") }
+// Reads a UTC time such as "03-01T18:00", which is in 2027, or "2028-03-01T18:00". Each helper that
+// plays up to a time reads it like this.
+pub fn at(text: Str) -> Moment {
+  year = if text.count("-") == 1 { "2027-" } else { "" }
+  time.parse("{year}{text}:00Z") else panic("not a time")
+}
 
 pub fn clock(text: Str) -> TimeOfDay { TimeOfDay.parse(text) else panic("not a time of day") }
 

@@ -37,7 +37,7 @@ fn lamp_after(current: Current) -> Lamp {
 test "a lamp repair closes only on normal current at night" {
   var town = Town(["main"])
   town.stops[0].lamp_ma = 0
-  town.run_to("01T06:00")
+  town.run_to("03-01T06:00")
   noon = at("2027-03-01T12:00")
   mended = lamp_after(Current { at: night, ma: 400 })
   expect is_allowed(town.state, state => state.lamps.put("s0", mended))
@@ -56,7 +56,7 @@ test "a lamp repair closes only on normal current at night" {
 
 fn controller_may(make_edit: fn(edit State)) -> Bool {
   var town = Town(["east", "west"])
-  town.run_to("01T00:10")
+  town.run_to("03-01T00:10")
   is_allowed(town.state, make_edit)
 }
 
@@ -80,7 +80,7 @@ test "a controller speaks only for its own shelter" {
 test "only a shelter's own report adds a record of its power, which never changes or goes" {
   var town = Town(["east", "west"])
   town.stops[0].has_power = false
-  town.run_to("01T01:00")
+  town.run_to("03-01T01:00")
   town.report(0)
   record = town.records()[0]
   expect is_allowed(town.state, state => state.history.put(1, record))
@@ -99,7 +99,7 @@ test "only a shelter's own report adds a record of its power, which never change
 test "staff add a record only of a sensor whose repair they close" {
   var town = Town(["main", "main"])
   town.stops[0].has_reading = false
-  town.run_to("01T02:00")
+  town.run_to("03-01T02:00")
   before = copy town.state
   town.tick_off(town.entries()[0].id)
   record = town.records()[0]

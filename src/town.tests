@@ -75,11 +75,11 @@ pub fn clear_sky(now: Moment) -> Int {
   min(400.0 * 2.0.pow(minutes_of_day / 5.0), 30_000.0).to_int() else panic("it's finite")
 }
 
-// Plays up to a time in March 2027, such as "02T18:00".
-pub fn Town.run_to(edit self, time: Str) { @run_for(at("2027-03-{time}") - @now) }
+pub fn Town.run_to(edit self, time: Str) {
+  require @now <= at(time)
 
-// Plays up to a time in any month of 2027, such as "01-04T18:00".
-pub fn Town.run_to_date(edit self, time: Str) { @run_for(at("2027-{time}") - @now) }
+  @run_for(at(time) - @now)
+}
 
 pub fn Town.run_for(edit self, time: Duration) {
   end = @now + time

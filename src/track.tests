@@ -7,11 +7,11 @@ import ./shelter { Shelter }
 import ./town { Town, evening_stop, january_street }
 import ./watch
 
-// These stops report at `from`, and not again until `to`. Both are in January, as in "04T20:00".
+// These stops report at `from`, and not again until `to`.
 fn Town.cut(edit self, stops: [Int], from: Str, to: Str) {
-  @run_to_date("01-{from}")
+  @run_to(from)
   for stop in stops { @stops[stop].has_power = false }
-  @run_for(at("2027-01-{to}") - 10m - @now)
+  @run_for(at(to) - 10m - @now)
   for stop in stops { @stops[stop].has_power = true }
   @run_for(10m)
 }
@@ -19,17 +19,17 @@ fn Town.cut(edit self, stops: [Int], from: Str, to: Str) {
 // s0 is silent for a week, and then reports at noon on the 11th.
 fn after_a_dead_week() -> Town {
   var town = january_street()
-  town.cut([0], "04T12:00", "11T12:00")
+  town.cut([0], "01-04T12:00", "01-11T12:00")
   town
 }
 
 test "one report from a dead shelter doesn't take its hours off the list" {
   var town = after_a_dead_week()
   town.stops[0].has_power = false
-  town.run_to_date("01-11T12:30")
+  town.run_to("01-11T12:30")
   expect town.repairs_in_full() == ["power silent s0 01-11T12:30 70.00"] and town.failures() == [2]
   expect town.entries()[0].id != town.records()[0].id
-  town.run_to_date("01-12T12:00")
+  town.run_to("01-12T12:00")
   expect town.repairs_in_full() == ["power silent s0 01-11T12:30 80.00"]
   expect town.history() == ["power silent s0 01-04T12:30 01-11T12:00 70.00"]
 }
@@ -37,9 +37,9 @@ test "one report from a dead shelter doesn't take its hours off the list" {
 test "a repair continues a run only if it opens less than 72 hours after its latest record" {
   (last_report, opened, failures, hours) = each(("11:20", "11:50", 2, 70), ("11:30", "12:00", 1, 0))
   var town = after_a_dead_week()
-  town.run_to_date("01-14T{last_report}")
+  town.run_to("01-14T{last_report}")
   town.stops[0].has_power = false
-  town.run_to_date("01-14T12:00")
+  town.run_to("01-14T12:00")
   expect town.repairs_in_full() == ["power silent s0 01-14T{opened} {hours}.00"]
   expect town.failures() == [failures]
 }
@@ -47,8 +47,8 @@ test "a repair continues a run only if it opens less than 72 hours after its lat
 test "a repair that cost nothing neither counts in a run nor prolongs it" {
   (day, failures) = each((13, 2), (14, 1))
   var town = after_a_dead_week()
-  town.cut([0], "13T10:00", "13T12:00")
-  town.run_to_date("01-{day}T13:00")
+  town.cut([0], "01-13T10:00", "01-13T12:00")
+  town.run_to("01-{day}T13:00")
   town.stops[0].has_power = false
   town.run_for(30m)
   expect town.history().size == 2 and town.failures() == [failures]
@@ -59,36 +59,36 @@ test "a run goes with its shelter, and keeps its hours when the figures change" 
   town.describe(1, Shelter { ..evening_stop(1), circuit: "spur" })
   town.describe(0, Shelter { ..evening_stop(0), circuit: "spur", wait_minutes: 20 })
   town.stops[0].has_power = false
-  town.run_to_date("01-12T12:00")
+  town.run_to("01-12T12:00")
   expect town.repairs_in_full() == ["power silent s0 01-11T12:30 90.00"] and town.failures() == [2]
 }
 
 fn Town.cut_nightly(edit self, stops: [Int], days: [Int]) {
   for day in days {
-    @cut(stops, "{day.zero_pad(2)}T20:00", "{(day + 1).zero_pad(2)}T07:00")
+    @cut(stops, "01-{day.zero_pad(2)}T20:00", "01-{(day + 1).zero_pad(2)}T07:00")
   }
 }
 
 test "a circuit that trips on three nights stays on the list for 72 hours" {
   var town = january_street()
   town.cut_nightly([0, 1, 2], [4, 5])
-  town.run_to_date("01-06T08:00")
+  town.run_to("01-06T08:00")
   expect town.repairs() == []
-  town.run_to_date("01-06T20:00")
+  town.run_to("01-06T20:00")
   for edit stop in town.stops { stop.has_power = false }
-  town.run_to_date("01-06T20:30")
+  town.run_to("01-06T20:30")
   expect town.repairs_in_full() == ["circuit silent s0 s1 s2 01-06T20:30 60.00"]
   expect town.failures() == [3]
 
-  town.cut([0, 1, 2], "06T20:30", "07T07:00")
-  for time in ["07T08:00", "10T06:50"] {
-    town.run_to_date("01-{time}")
+  town.cut([0, 1, 2], "01-06T20:30", "01-07T07:00")
+  for time in ["01-07T08:00", "01-10T06:50"] {
+    town.run_to(time)
     expect town.repairs_in_full() == ["circuit intermittent s0 s1 s2 01-04T20:30 90.00"]
     expect town.failures() == [3]
   }
 
   expect repairs.list(town.state, town.network.zone, at("2027-01-10T06:59")).size == 1
-  town.run_to_date("01-10T07:00")
+  town.run_to("01-10T07:00")
   expect town.repairs() == []
   expect town.records().map(record => "{record.passenger_hours}") == ["30.00", "30.00", "30.00"]
 }
@@ -101,7 +101,7 @@ test "a run whose latest record closed at a time still to come is neither listed
   expect town.repairs() == []
 
   // Nor does the repair join the run when the clock catches up.
-  town.cut([0], "06T20:00", "07T08:00")
+  town.cut([0], "01-06T20:00", "01-07T08:00")
   town.stops[0].has_power = false
   town.run_for(30m)
   expect town.repairs_in_full() == ["power silent s0 01-07T08:30 10.00"] and town.failures() == [2]
@@ -120,7 +120,7 @@ test "a repair that opened under a fast clock doesn't carry that clock's run bac
 // On three evenings, s0's lamp draws this from 21:00 to 21:20. On the last, s1's fails at 18:00.
 fn Town.flicker(edit self, currents: [Milliamps; 3]) {
   for number, ma in currents {
-    @run_to_date("01-0{4 + number}T17:50")
+    @run_to("01-0{4 + number}T17:50")
     if number == 2 { @stops[1].lamp_ma = 0 }
     @run_for(3h)
     @stops[0].lamp_ma = ma
@@ -133,16 +133,16 @@ test "an intermittent lamp is ranked among open repairs, and hidden while it's o
   var town = january_street()
   town.flicker([0, 0, 0])
   flickering = "lamp intermittent s0 01-04T21:10 15.00"
-  town.run_to_date("01-07T12:00")
+  town.run_to("01-07T12:00")
   expect town.repairs_in_full() == [flickering, "lamp no_current s1 01-06T18:10 10.00"]
-  town.run_to_date("01-08T12:00")
+  town.run_to("01-08T12:00")
   failed = "lamp no_current s1 01-06T18:10 20.00"
   expect town.repairs_in_full() == [failed, flickering]
   town.describe(0, Shelter { ..evening_stop(0), in_service: false })
   expect town.repairs_in_full() == [failed]
 
   (back_at, entries) = each(("21:20", 2), ("21:30", 1))
-  town.run_to_date("01-09T{back_at}")
+  town.run_to("01-09T{back_at}")
   town.describe(0, evening_stop(0))
   expect town.repairs().size == entries
 }
@@ -150,7 +150,7 @@ test "an intermittent lamp is ranked among open repairs, and hidden while it's o
 test "an intermittent entry has the latest record's id and parts, and its shelter as it is now" {
   var town = january_street()
   town.flicker([0, 0, 600])
-  town.run_to_date("01-07T12:00")
+  town.run_to("01-07T12:00")
   town.describe(0, Shelter {
     ..evening_stop(0),
     name: "Market",
@@ -165,14 +165,14 @@ test "an intermittent entry has the latest record's id and parts, and its shelte
   expect entry.passenger_hours == 15 and entry.passenger_hours_per_night == 20
 
   town.stops[0].lamp_ma = 0
-  town.run_to_date("01-07T18:00")
+  town.run_to("01-07T18:00")
   expect town.repairs() == ["lamp no_current s0", "lamp no_current s1"]
     and town.failures() == [4, 1]
 }
 
-// s0's lamp draws nothing at just this report, which is in January, as in "04T21:00".
+// s0's lamp draws nothing at just this report.
 fn Town.cut_out_at(edit self, time: Str) {
-  @run_for(at("2027-01-{time}") - 10m - @now)
+  @run_for(at(time) - 10m - @now)
   @stops[0].lamp_ma = 0
   @run_for(10m)
   @stops[0].lamp_ma = 400
@@ -180,19 +180,19 @@ fn Town.cut_out_at(edit self, time: Str) {
 
 test "a lamp that cuts out at every other report is listed, and after three nights stays listed" {
   var town = january_street()
-  for time in ["21:00", "21:20"] { town.cut_out_at("04T{time}") }
-  town.run_to_date("01-04T21:30")
+  for time in ["21:00", "21:20"] { town.cut_out_at("01-04T{time}") }
+  town.run_to("01-04T21:30")
   expect town.repairs() == []
-  town.cut_out_at("04T21:40")
+  town.cut_out_at("01-04T21:40")
   expect town.repairs_in_full() == ["lamp no_current s0 01-04T21:40 6.66"]
-  town.run_to_date("01-04T21:50")
+  town.run_to("01-04T21:50")
   expect town.repairs() == []
 
   for day in ["05", "06"] {
-    for time in ["21:00", "21:20", "21:40"] { town.cut_out_at("{day}T{time}") }
+    for time in ["21:00", "21:20", "21:40"] { town.cut_out_at("01-{day}T{time}") }
   }
 
-  town.run_to_date("01-07T09:00")
+  town.run_to("01-07T09:00")
   expect town.repairs_in_full() == ["lamp intermittent s0 01-04T21:40 24.99"]
   expect town.failures() == [3]
 }
@@ -204,36 +204,36 @@ test "three wrong currents open a repair only if each is at most 30 minutes afte
   )
 
   var town = january_street()
-  for time in times.words() { town.cut_out_at("04T{time}") }
-  town.run_to_date("01-05T09:00")
+  for time in times.words() { town.cut_out_at("01-04T{time}") }
+  town.run_to("01-05T09:00")
   expect town.repairs() == [] and town.history().join(", ") == records
 }
 
 test "a series of wrong currents counts no hours for a spell out of service in the middle of it" {
   var town = january_street()
-  town.cut_out_at("04T21:00")
+  town.cut_out_at("01-04T21:00")
   town.run_for(10m)
   for (in_service, minutes) in [(false, 1), (true, 7)] {
     shelter = Shelter { ..evening_stop(0), in_service }
     watch.describe(edit town.state, "s0", shelter, town.now + 1m * minutes)
   }
 
-  for time in ["21:20", "21:40"] { town.cut_out_at("04T{time}") }
+  for time in ["21:20", "21:40"] { town.cut_out_at("01-04T{time}") }
   expect town.repairs_in_full() == ["lamp no_current s0 01-04T21:40 5.66"]
 }
 
 test "intermittent power is hidden under its circuit's repair, and adds nothing to it" {
   var town = january_street()
   town.cut_nightly([0], [4, 5, 6])
-  town.run_to_date("01-07T08:00")
+  town.run_to("01-07T08:00")
   expect town.repairs_in_full() == ["power intermittent s0 01-04T20:30 30.00"]
   before = town.entries()
-  town.run_to_date("01-07T09:00")
+  town.run_to("01-07T09:00")
   for edit stop in town.stops { stop.has_power = false }
-  town.run_to_date("01-07T09:30")
+  town.run_to("01-07T09:30")
   expect town.repairs_in_full() == ["circuit silent s0 s1 s2 01-07T09:30 0.00"]
   expect town.failures() == [1]
-  town.cut([0, 1, 2], "07T09:30", "07T11:00")
+  town.cut([0, 1, 2], "01-07T09:30", "01-07T11:00")
   expect town.entries() == before
 }
 
@@ -255,10 +255,10 @@ test "an intermittent circuit hides nothing, and is hidden while it has no shelt
 test "faults that cost nothing are recorded, and are never intermittent" {
   var town = january_street()
   for day in 4..=6 {
-    town.cut([0, 1, 2], "0{day}T10:00", "0{day}T12:00")
+    town.cut([0, 1, 2], "01-0{day}T10:00", "01-0{day}T12:00")
     for (has_reading, end) in [(true, "12:50"), (false, "14:00"), (true, "15:00")] {
       town.stops[0].has_reading = has_reading
-      town.run_to_date("01-0{day}T{end}")
+      town.run_to("01-0{day}T{end}")
     }
   }
 
@@ -268,7 +268,7 @@ test "faults that cost nothing are recorded, and are never intermittent" {
 
   first = history.page(town.state.history, "", "", "", 4)
   all = town.records()
-  town.cut([0], "06T15:00", "06T16:00")
+  town.cut([0], "01-06T15:00", "01-06T16:00")
   second = history.page(town.state.history, "", "", first.next else "", 4)
   expect town.records().size == 7
   expect first.items == all[..4] and second.items == all[4..] and second.next is none
@@ -277,7 +277,7 @@ test "faults that cost nothing are recorded, and are never intermittent" {
 fn after_ticking_off_a_circuit() -> Town {
   var town = january_street()
   town.cut_nightly([0, 1, 2], [4, 5, 6])
-  town.run_to_date("01-07T08:00")
+  town.run_to("01-07T08:00")
   (id, records) = (town.entries()[0].id, town.records())
   town.tick_off(id)
   expect town.repairs() == [] and town.records() == records and records.size == 3
@@ -287,21 +287,21 @@ fn after_ticking_off_a_circuit() -> Town {
 
 test "a run that's ticked off goes on, and is intermittent again only once it gains a record" {
   var town = after_ticking_off_a_circuit()
-  town.run_to_date("01-07T10:00")
+  town.run_to("01-07T10:00")
   for edit stop in town.stops { stop.has_power = false }
-  town.run_to_date("01-07T11:00")
+  town.run_to("01-07T11:00")
   expect town.repairs() == ["circuit silent s0 s1 s2"]
-  town.cut([0, 1, 2], "07T11:00", "07T12:00")
+  town.cut([0, 1, 2], "01-07T11:00", "01-07T12:00")
   expect town.repairs() == []
   expect town.history()[0] == "circuit silent s0 s1 s2 01-07T10:30 01-07T12:00 0.00"
 
-  town.run_to_date("01-08T20:00")
+  town.run_to("01-08T20:00")
   for edit stop in town.stops { stop.has_power = false }
-  town.run_to_date("01-08T20:30")
+  town.run_to("01-08T20:30")
   expect town.repairs_in_full() == ["circuit silent s0 s1 s2 01-08T20:30 90.00"]
   expect town.failures() == [4]
-  town.cut([0, 1, 2], "08T20:30", "09T07:00")
-  town.run_to_date("01-09T08:00")
+  town.cut([0, 1, 2], "01-08T20:30", "01-09T07:00")
+  town.run_to("01-09T08:00")
   expect town.repairs_in_full() == ["circuit intermittent s0 s1 s2 01-04T20:30 120.00"]
   expect town.failures() == [4]
 }
@@ -311,11 +311,11 @@ test "a run that's ticked off goes on, and is intermittent again only once it ga
 fn mended_and_ticked_off(stops: [Int], minute: Int) -> Town {
   var town = january_street()
   town.cut_nightly(stops, [4, 5, 6])
-  town.run_to_date("01-07T21:00")
+  town.run_to("01-07T21:00")
   for stop in stops { town.stops[stop].has_power = false }
-  town.run_to_date("01-07T21:20")
+  town.run_to("01-07T21:20")
   town.tick_off(town.entries()[0].id)
-  town.run_to_date("01-07T21:30")
+  town.run_to("01-07T21:30")
   expect town.entries().map(entry => copy entry.symptom) == ["silent"] and town.failures() == [4]
 
   town.run_for(10m * (minute / 10 - 3))
@@ -337,10 +337,10 @@ test "silence that ends just after a tick is recorded and counted, but doesn't b
   stops: List<Int> = if is_circuit { [0, 1, 2] } else { [1] }
   var town = mended_and_ticked_off(stops, 32)
   expect town.repairs() == [] and town.history().size == 4 and town.history()[0] == record
-  town.run_to_date("01-08T12:02")
+  town.run_to("01-08T12:02")
   expect town.repairs() == []
 
-  town.cut(stops, "08T20:02", "09T07:02")
+  town.cut(stops, "01-08T20:02", "01-09T07:02")
   expect town.entries()[0].is_intermittent() and town.failures() == [5]
 }
 
@@ -352,19 +352,19 @@ test "silence that ends half an hour after a tick brings the job back" {
 }
 
 test "a tick under a fast clock excuses silence only if that ends at about the same time" {
-  (ticked, entries) = each(("07T21:35", 0), ("08T21:35", 1))
+  (ticked, entries) = each(("01-07T21:35", 0), ("01-08T21:35", 1))
   var town = january_street()
   town.cut_nightly([1], [4, 5, 6])
-  town.run_to_date("01-07T20:00")
-  watch.tick_off(edit town.state, town.network, town.entries()[0].id, at("2027-01-{ticked}"))
-  town.cut([1], "07T20:00", "07T21:30")
+  town.run_to("01-07T20:00")
+  watch.tick_off(edit town.state, town.network, town.entries()[0].id, at(ticked))
+  town.cut([1], "01-07T20:00", "01-07T21:30")
   expect town.repairs().size == entries
 }
 
 test "a tick doesn't prolong a run" {
   (last_report, failures) = each(("06:20", 4), ("06:30", 1))
   var town = after_ticking_off_a_circuit()
-  town.run_to_date("01-10T{last_report}")
+  town.run_to("01-10T{last_report}")
   for edit stop in town.stops { stop.has_power = false }
   town.run_for(30m)
   expect town.failures() == [failures]
@@ -385,9 +385,9 @@ test "a run that's ticked off isn't brought back by the office" {
 test "ticking off a shelter's intermittent power leaves another's repair just as it was" {
   var town = january_street()
   town.cut_nightly([1], [4, 5, 6])
-  town.run_to_date("01-07T09:50")
+  town.run_to("01-07T09:50")
   town.stops[2].has_reading = false
-  town.run_to_date("01-07T12:00")
+  town.run_to("01-07T12:00")
   expect town.repairs() == ["power intermittent s1", "sensor unreadable s2"]
   before = town.entries()
   town.tick_off(before[0].id)
@@ -397,7 +397,7 @@ test "ticking off a shelter's intermittent power leaves another's repair just as
 test "an intermittent lamp can be ticked off, and an open lamp repair can't, even once it's mended" {
   var town = january_street()
   town.flicker([0, 0, 0])
-  town.run_to_date("01-07T09:00")
+  town.run_to("01-07T09:00")
   town.stops[1].lamp_ma = 400
   expect town.repairs() == ["lamp intermittent s0", "lamp no_current s1"]
   (before, records) = (town.entries(), town.records())
@@ -405,15 +405,15 @@ test "an intermittent lamp can be ticked off, and an open lamp repair can't, eve
   expect town.entries() == before
   town.tick_off(before[0].id)
   expect town.entries() == before[1..] and town.records() == records
-  town.run_to_date("01-07T18:00")
+  town.run_to("01-07T18:00")
   expect town.repairs() == []
 }
 
 test "an open power repair can't be ticked off" {
   var town = january_street()
-  town.run_to_date("01-04T12:00")
+  town.run_to("01-04T12:00")
   town.stops[0].has_power = false
-  town.run_to_date("01-05T09:00")
+  town.run_to("01-05T09:00")
   before = town.entries()
   expect town.tick_off(before[0].id) fails error.Error { status: 409, .. }
   expect town.entries() == before and town.history() == []
