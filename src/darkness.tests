@@ -1,5 +1,5 @@
 import tzdata
-import ./samples { at, london, shelter_at }
+import ./samples { MinuteOfYear, at, london, shelter_at }
 
 fn hours(from: Str, to: Str) -> Text {
   "{passenger_hours(shelter_at(0), london(), at(from), at(to))}"
@@ -18,12 +18,11 @@ test "many short spells out of service lose nothing to rounding" {
   expect passenger_hours(shelter_at(0), london(), from, from + 1h, closed) == 0.5
 }
 
-type StartMinute = Int where 0 <= it < 525_600
 type Minutes = Int where 0 <= it <= 3_000
 type SmallCount = Int where 0 <= it <= 60
 
 test "it matches a count made minute by minute" (
-  start: StartMinute,
+  start: MinuteOfYear,
   length: Minutes,
   counts: [SmallCount; 24],
   is_half_hour_zone: Bool,

@@ -12,9 +12,8 @@ import server/two_worlds
 import ./darkness { Hours }
 import ./reading { Lux }
 import ./repairs { Entry }
-import ./samples { at, clock, shelter_at }
+import ./samples { Feed, StopNumber, at, clock, evening_stop, shelter_at }
 import ./shelter { Shelter }
-import ./town { evening_stop }
 
 with scenarios
 
@@ -755,11 +754,7 @@ fn restart_at(time: Moment) {
 // Puts so many shelters on one circuit, and returns the controllers of the first three. A dark
 // night costs each of them 10 hours.
 fn install_street(shelters: Int) -> List<TestClient> {
-  for stop in 0..shelters {
-    shelter = Shelter { ..evening_stop(stop), position: shelter_at(stop).position }
-    expect put("s{stop}", shelter).status() == 201
-  }
-
+  for stop in 0..shelters { expect put("s{stop}", evening_stop(stop)).status() == 201 }
   List.filled_by(3, stop => new_key("s{stop}"))
 }
 
@@ -903,8 +898,6 @@ table ClockError | ahead: Duration {
   year_fast      | 8_760h
 }
 
-type StopNumber = Int where 0 <= it < 3
-type Feed = main | spur
 type Act = report(StopNumber) | report_all | rewire(StopNumber, Feed) | restart | nothing
 type WrongClockActs = List<(ClockError, Act)> where it.size <= 8
 

@@ -6,7 +6,7 @@ import ./darkness { Hours }
 import ./network { Network }
 import ./reading { Reading }
 import ./repairs { Kind }
-import ./samples { at, clock, london, shelter_at }
+import ./samples { Feed, at, clock, london, shelter_at }
 import ./shelter { Position, Shelter }
 import ./state { State }
 import ./watch
@@ -234,7 +234,6 @@ fn Model.expect_agreement(edit self) {
   }
 }
 
-type Feed = east | west
 type Sent = nothing | normal | no_current | no_reading
 
 fn Model.take_reports(edit self, sent: [Sent; 3]) {
@@ -284,7 +283,7 @@ test "the history and the list agree with a plain account of every failure" (see
   var rng = random.new(seed), sent = [Sent.normal; 3]
   var model = Model { unrecorded: Map.of(ids, id => (copy id, 0)) }
   for id in ids {
-    watch.describe(edit model.state, id, polar_shelter("east"), began)
+    watch.describe(edit model.state, id, polar_shelter("main"), began)
   }
 
   for _ in 0..80 {

@@ -106,13 +106,13 @@ test "a repair that opens at the same moment as an earlier one has another id" {
   expect second.kind == first.kind and second.opened_at == first.opened_at and second.id != first.id
 }
 
-type StopNumber = Int where 0 <= it < 2
+type EitherStop = Int where 0 <= it < 2
 type Rounds = Int where 1 <= it <= 6
 
 type Change =
-  | in_service(StopNumber, Bool)
-  | lamp_works(StopNumber, Bool)
-  | has_power(StopNumber, Bool)
+  | in_service(EitherStop, Bool)
+  | lamp_works(EitherStop, Bool)
+  | has_power(EitherStop, Bool)
   | nothing
 
 // Each change is followed by so many rounds of ten minutes.

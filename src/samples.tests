@@ -29,3 +29,20 @@ pub fn shelter_at(stop: Int, circuit: Str = "main") -> Shelter {
     wait_minutes: 6,
   }
 }
+
+// The same stop, with passengers only from 21:00 to 22:00. A dark night costs 10 hours.
+pub fn evening_stop(stop: Int) -> Shelter {
+  var shelter = Shelter { ..shelter_at(stop), boardings: [0; 24], wait_minutes: 10 }
+  shelter.boardings[21] = 60
+  shelter
+}
+
+// These are for drawn inputs.
+pub type StopNumber = Int where 0 <= it < 3
+pub type Feed = main | spur
+pub type MinuteOfDay = Int where 0 <= it < 1_440
+pub type MinuteOfYear = Int where 0 <= it < 525_600
+
+pub fn clock_at(minute: MinuteOfDay) -> TimeOfDay {
+  TimeOfDay.from_ms_since_midnight(minute * 60_000)
+}

@@ -1,5 +1,5 @@
 import tzdata
-import ./samples { at, clock, london, shelter_at }
+import ./samples { MinuteOfDay, MinuteOfYear, at, clock, clock_at, london, shelter_at }
 import ./shelter { Latitude, Longitude, Position }
 
 fn shown(shelter: Shelter, now: Str, has_lamp_repair: Bool = false) -> Text {
@@ -74,9 +74,6 @@ test "a polar night with buses all day is one period" {
   expect switching_times(shelter, london(), 0, at("2027-12-21T13:00")).size == 1
 }
 
-type MinuteOfDay = Int where 0 <= it < 1_440
-type MinuteOfYear = Int where 0 <= it < 525_600
-
 test "a lamp is on just when it's night and a bus is near by the wall clock, or it's being tried" (
   position: Position,
   first: MinuteOfDay,
@@ -90,8 +87,8 @@ test "a lamp is on just when it's night and a bus is near by the wall clock, or 
   shelter = Shelter {
     ..shelter_at(0),
     position,
-    first_bus: TimeOfDay.from_ms_since_midnight(first * 60_000),
-    last_bus: TimeOfDay.from_ms_since_midnight(last * 60_000),
+    first_bus: clock_at(first),
+    last_bus: clock_at(last),
   }
 
   running = if last > first { last - first } else { last - first + 1_440 }
@@ -131,8 +128,8 @@ fn check_lit(
   shelter = Shelter {
     ..shelter_at(0),
     position,
-    first_bus: TimeOfDay.from_ms_since_midnight(first * 60_000),
-    last_bus: TimeOfDay.from_ms_since_midnight(last * 60_000),
+    first_bus: clock_at(first),
+    last_bus: clock_at(last),
   }
 
   wall = local.to_local(later).time.ms_since_midnight() / 60_000

@@ -5,7 +5,7 @@ import ./history { Record }
 import ./network { Network }
 import ./reading { Lux, Milliamps, Reading }
 import ./repairs
-import ./samples { at, london, shelter_at }
+import ./samples { at, evening_stop, london, shelter_at }
 import ./schedule { Period }
 import ./shelter { Position, Shelter }
 import ./state { State }
@@ -43,20 +43,7 @@ pub fn Town.new(circuits: [Str], now: Moment = first_moment) -> Town {
   town
 }
 
-// Stops are 100 m apart, and only have passengers from 21:00 to 22:00. A dark night costs 10 hours.
-pub fn evening_stop(stop: Int) -> Shelter {
-  var shelter = Shelter {
-    ..shelter_at(stop),
-    position: Position { latitude: 51.48 + F64(stop) * 0.000_9, longitude: 0.0 },
-    boardings: [0; 24],
-    wait_minutes: 10,
-  }
-
-  shelter.boardings[21] = 60
-  shelter
-}
-
-// Three of those on one circuit, from 4 January.
+// Three evening stops on one circuit, from 4 January.
 pub fn january_street() -> Town {
   var town = Town(["main", "main", "main"], at("2027-01-04T00:00"))
   for stop in 0..3 { town.describe(stop, evening_stop(stop)) }

@@ -2,9 +2,9 @@ import error
 import ./history
 import ./reading { Milliamps }
 import ./repairs
-import ./samples { at }
+import ./samples { at, evening_stop }
 import ./shelter { Shelter }
-import ./town { Town, evening_stop, january_street }
+import ./town { Town, january_street }
 import ./watch
 
 // These stops report at `from`, and not again until `to`.

@@ -1,9 +1,8 @@
-import time { TimeOfDay }
 import zone
 import ./repairs
-import ./samples { at, clock, shelter_at }
+import ./samples { Feed, MinuteOfDay, StopNumber, at, clock, clock_at, evening_stop, shelter_at }
 import ./shelter { Position }
-import ./town { Stop, Town, evening_stop, january_street }
+import ./town { Stop, Town, january_street }
 import ./sun
 
 fn street() -> Town { Town(["main", "main", "main", "main", "main"]) }
@@ -83,7 +82,6 @@ test "a lamp that fails its trial keeps its repair, with the new symptom and no 
   expect town.entries()[0].passenger_hours == before.passenger_hours
 }
 
-type MinuteOfDay = Int where 0 <= it < 1_440
 type DayOfYear = Int where 0 <= it < 365
 
 // The lamp fails at Greenwich, and is then given the drawn place and buses.
@@ -99,8 +97,8 @@ test "wherever and whenever its buses run, a mended lamp leaves the list on its 
   town.describe(0, Shelter {
     ..shelter_at(0),
     position,
-    first_bus: TimeOfDay.from_ms_since_midnight(first * 60_000),
-    last_bus: TimeOfDay.from_ms_since_midnight(last * 60_000),
+    first_bus: clock_at(first),
+    last_bus: clock_at(last),
   })
 
   town.run_for(10m)
@@ -533,9 +531,6 @@ test "a shelter that's left alone gets its circuit's repair, though its own is f
   expect town.repairs() == ["circuit silent s0"]
 }
 
-type StopNumber = Int where 0 <= it < 3
-type Feed = east | west
-
 type Event =
   | cut(StopNumber)
   | mend(StopNumber)
@@ -549,7 +544,7 @@ type Events = List<Event> where it.size <= 30
 test "whatever came before, half an hour without power leaves one repair for each circuit" (
   events: Events,
 ) {
-  var town = Town(["east", "east", "east"]), feeds: [Feed?; 3] = [:east, :east, :east]
+  var town = Town(["main", "main", "main"]), feeds: [Feed?; 3] = [:main, :main, :main]
   for event in events {
     match event {
       :cut(stop) => town.stops[stop].has_power = false
