@@ -40,7 +40,7 @@ test "a lamp's record has the figures at closing, and none of its time out of se
 test "a power repair counts only the last 365 days of its shelter's silence" {
   var town = january_street()
   town.run_to("01-04T12:00")
-  town.stops[0].has_power = false
+  town.cut_power([0])
   town.run_for(30m)
   hours = [364, 365, 366].map(days => {
     repairs.list(town.state, town.network.zone, town.now + 24h * days)[0].passenger_hours
@@ -56,7 +56,7 @@ test "a repair that the office ends leaves no record" {
   var town = january_street()
   town.run_to("01-04T12:00")
   silent = each(1, 3)
-  for stop in 0..silent { town.stops[stop].has_power = false }
+  town.cut_power([0, 1, 2][..silent])
   town.run_to("01-06T12:00")
   expect town.repairs().size == 1
   for stop in 0..silent {
@@ -73,14 +73,12 @@ test "one report's records go lamp, sensor, power, circuit" {
   town.stops[0].lamp_ma = 0
   town.stops[0].has_reading = false
   town.run_to("01-04T19:00")
-  town.stops[0].has_power = false
+  town.cut_power([0])
   town.run_to("01-04T20:00")
-  for stop in 1..3 { town.stops[stop].has_power = false }
-  town.run_to("01-04T21:50")
+  town.cut_power([1, 2])
   town.stops[0].lamp_ma = 400
   town.stops[0].has_reading = true
-  town.stops[0].has_power = true
-  town.run_to("01-04T22:00")
+  town.restore_power([0], "01-04T22:00")
 
   // The lamp's record has the silent hour too.
   expect town.history() == [
@@ -94,23 +92,20 @@ test "one report's records go lamp, sensor, power, circuit" {
 test "a circuit's record leaves out the hours that power repairs keep, and those count on from it" {
   var town = january_street()
   town.run_to("01-04T12:00")
-  town.stops[0].has_power = false
+  town.cut_power([0])
   town.run_to("01-11T20:00")
-  for stop in 1..3 { town.stops[stop].has_power = false }
+  town.cut_power([1, 2])
   town.run_to("01-12T06:50")
   expect town.repairs_in_full() == ["circuit silent s0 s1 s2 01-11T20:30 100.00"]
 
-  town.stops[1].has_power = true
-  town.run_to("01-12T07:00")
+  town.restore_power([1], "01-12T07:00")
   cut = "circuit silent s0 s1 s2 01-11T20:30 01-12T07:00 20.00"
   dead = "power silent s0 01-04T12:30 80.00"
   expect town.history() == [cut] and town.repairs_in_full() == [dead]
   town.run_to("01-12T07:30")
   expect town.repairs_in_full() == [dead, "power silent s2 01-12T07:30 0.00"]
 
-  town.run_to("01-13T11:50")
-  town.stops[0].has_power = true
-  town.run_to("01-13T12:00")
+  town.restore_power([0], "01-13T12:00")
   expect town.history() == ["power silent s0 01-04T12:30 01-13T12:00 90.00", cut]
   expect town.repairs_in_full() == ["power silent s2 01-12T07:30 10.00"]
   expect page(town.state.history, "s0", "", "", 50).items == town.records()
@@ -120,10 +115,8 @@ test "a circuit's record leaves out the hours that power repairs keep, and those
 test "a shelter that's moved after its circuit's record takes its silence, but not those hours" {
   var town = january_street()
   town.run_to("01-04T20:00")
-  for edit stop in town.stops { stop.has_power = false }
-  town.run_to("01-05T06:50")
-  for stop in 0..2 { town.stops[stop].has_power = true }
-  town.run_to("01-05T07:00")
+  town.cut_power([0, 1, 2])
+  town.restore_power([0, 1], "01-05T07:00")
   town.describe(2, Shelter { ..evening_stop(2), circuit: "spur" })
   town.run_to("01-05T07:10")
   expect town.repairs_in_full() == ["circuit silent s2 01-05T07:10 0.00"]

@@ -29,7 +29,7 @@ test sensor_parts {
 
 test "a circuit of one shelter lists the parts for both" {
   var town = Town(["spur"])
-  town.stops[0].has_power = false
+  town.cut_power([0])
   town.run_to("03-01T01:00")
   expect town.entries()[0].parts
     == ["circuit breaker", "cable joint", "shelter fuse", "power supply", "controller"]
@@ -40,7 +40,7 @@ test "before dark, the repair that will cost more tonight is first, and then the
   town.describe(0, Shelter { ..shelter_at(0, "a"), boardings: [50; 24] })
   town.run_to("03-01T08:00")
   for (stop, end) in [(2, "03-01T09:00"), (1, "03-01T10:00"), (0, "03-01T11:00")] {
-    town.stops[stop].has_power = false
+    town.cut_power([stop])
     town.run_to(end)
   }
 
@@ -54,7 +54,7 @@ test "each kind of repair shows its hours so far, and those of the next 24" {
   var town = Town(["east", "east", "west", "west", "west"])
   town.stops[4].stuck_lux = 0
   town.run_to("03-02T19:00")
-  for stop in 0..2 { town.stops[stop].has_power = false }
+  town.cut_power([0, 1])
   town.stops[2].lamp_ma = 0
   town.run_to("03-02T21:00")
   expect town.entries().map(entry => {
@@ -67,7 +67,7 @@ fn Town.ids(self) -> List<Text> { @entries().map(entry => copy entry.id) }
 test "a repair keeps its id as its symptom changes, and while it's hidden" {
   var town = Town(["main", "main", "main"])
   town.stops[0].lamp_ma = 0
-  town.stops[2].has_power = false
+  town.cut_power([2])
   town.stops[0].has_reading = false
   town.run_to("03-02T19:00")
   before = town.ids().sorted()
@@ -75,18 +75,18 @@ test "a repair keeps its id as its symptom changes, and while it's hidden" {
 
   town.stops[0].lamp_ma = 200
   town.describe(0, Shelter { ..shelter_at(0), in_service: false })
-  town.stops[1].has_power = false
+  town.cut_power([1])
   town.run_to("03-02T20:00")
   expect town.repairs().has("circuit silent s1 s2")
   town.describe(0, shelter_at(0))
-  town.stops[1].has_power = true
+  town.restore_power([1], "03-02T20:10")
   town.run_to("03-02T21:00")
   expect town.repairs().has("lamp low_current s0") and town.ids().sorted() == before
 }
 
 test "a repair that opens at the same moment as an earlier one has another id" {
   var town = Town(["main", "main"])
-  for stop in 0..each(1, 2) { town.stops[stop].has_power = false }
+  town.cut_power([0, 1][..each(1, 2)])
   town.run_to("03-01T00:30")
   first = town.entries()[0]
   town.now = town.started  // The clock is set back.

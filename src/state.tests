@@ -79,7 +79,7 @@ test "a controller speaks only for its own shelter" {
 
 test "only a shelter's own report adds a record of its power, which never changes or goes" {
   var town = Town(["east", "west"])
-  town.stops[0].has_power = false
+  town.cut_power([0])
   town.run_to("03-01T01:00")
   town.report(0)
   record = town.records()[0]

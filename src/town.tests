@@ -94,6 +94,32 @@ pub fn Town.report(edit self, number: Int) {
   stop.periods = watch.report(edit @state, @network, "s{number}", Reading { lux, lamp_ma }, @now)
 }
 
+// These stops send no more reports.
+pub fn Town.cut_power(edit self, stops: [Int]) {
+  for stop in stops { @stops[stop].has_power = false }
+}
+
+// Plays up to a time, at which these stops report again.
+pub fn Town.restore_power(edit self, stops: [Int], time: Str) {
+  @run_for(at(time) - 10m - @now)
+  for stop in stops { @stops[stop].has_power = true }
+  @run_for(10m)
+}
+
+// These stops report at `from`, and not again until `to`.
+pub fn Town.cut(edit self, stops: [Int], from: Str, to: Str) {
+  @run_to(from)
+  @cut_power(stops)
+  @restore_power(stops, to)
+}
+
+// The same, from 20:00 on each of these days in January until 07:00.
+pub fn Town.cut_nightly(edit self, stops: [Int], days: [Int]) {
+  for day in days {
+    @cut(stops, "01-{day.zero_pad(2)}T20:00", "01-{(day + 1).zero_pad(2)}T07:00")
+  }
+}
+
 // The crew ticks off an entry between two rounds of reports, five minutes after the last.
 pub fn Town.tick_off(edit self, id: Str) { watch.tick_off(edit @state, @network, id, @now + 5m) }
 

@@ -7,15 +7,6 @@ import ./shelter { Shelter }
 import ./town { Town, january_street }
 import ./watch
 
-// These stops report at `from`, and not again until `to`.
-fn Town.cut(edit self, stops: [Int], from: Str, to: Str) {
-  @run_to(from)
-  for stop in stops { @stops[stop].has_power = false }
-  @run_for(at(to) - 10m - @now)
-  for stop in stops { @stops[stop].has_power = true }
-  @run_for(10m)
-}
-
 // s0 is silent for a week, and then reports at noon on the 11th.
 fn after_a_dead_week() -> Town {
   var town = january_street()
@@ -25,7 +16,7 @@ fn after_a_dead_week() -> Town {
 
 test "one report from a dead shelter doesn't take its hours off the list" {
   var town = after_a_dead_week()
-  town.stops[0].has_power = false
+  town.cut_power([0])
   town.run_to("01-11T12:30")
   expect town.repairs_in_full() == ["power silent s0 01-11T12:30 70.00"] and town.failures() == [2]
   expect town.entries()[0].id != town.records()[0].id
@@ -38,7 +29,7 @@ test "a repair continues a run only if it opens less than 72 hours after its lat
   (last_report, opened, failures, hours) = each(("11:20", "11:50", 2, 70), ("11:30", "12:00", 1, 0))
   var town = after_a_dead_week()
   town.run_to("01-14T{last_report}")
-  town.stops[0].has_power = false
+  town.cut_power([0])
   town.run_to("01-14T12:00")
   expect town.repairs_in_full() == ["power silent s0 01-14T{opened} {hours}.00"]
   expect town.failures() == [failures]
@@ -49,7 +40,7 @@ test "a repair that cost nothing neither counts in a run nor prolongs it" {
   var town = after_a_dead_week()
   town.cut([0], "01-13T10:00", "01-13T12:00")
   town.run_to("01-{day}T13:00")
-  town.stops[0].has_power = false
+  town.cut_power([0])
   town.run_for(30m)
   expect town.history().size == 2 and town.failures() == [failures]
 }
@@ -58,15 +49,9 @@ test "a run goes with its shelter, and keeps its hours when the figures change" 
   var town = after_a_dead_week()
   town.describe(1, Shelter { ..evening_stop(1), circuit: "spur" })
   town.describe(0, Shelter { ..evening_stop(0), circuit: "spur", wait_minutes: 20 })
-  town.stops[0].has_power = false
+  town.cut_power([0])
   town.run_to("01-12T12:00")
   expect town.repairs_in_full() == ["power silent s0 01-11T12:30 90.00"] and town.failures() == [2]
-}
-
-fn Town.cut_nightly(edit self, stops: [Int], days: [Int]) {
-  for day in days {
-    @cut(stops, "01-{day.zero_pad(2)}T20:00", "01-{(day + 1).zero_pad(2)}T07:00")
-  }
 }
 
 test "a circuit that trips on three nights stays on the list for 72 hours" {
@@ -75,12 +60,12 @@ test "a circuit that trips on three nights stays on the list for 72 hours" {
   town.run_to("01-06T08:00")
   expect town.repairs() == []
   town.run_to("01-06T20:00")
-  for edit stop in town.stops { stop.has_power = false }
+  town.cut_power([0, 1, 2])
   town.run_to("01-06T20:30")
   expect town.repairs_in_full() == ["circuit silent s0 s1 s2 01-06T20:30 60.00"]
   expect town.failures() == [3]
 
-  town.cut([0, 1, 2], "01-06T20:30", "01-07T07:00")
+  town.restore_power([0, 1, 2], "01-07T07:00")
   for time in ["01-07T08:00", "01-10T06:50"] {
     town.run_to(time)
     expect town.repairs_in_full() == ["circuit intermittent s0 s1 s2 01-04T20:30 90.00"]
@@ -102,7 +87,7 @@ test "a run whose latest record closed at a time still to come is neither listed
 
   // Nor does the repair join the run when the clock catches up.
   town.cut([0], "01-06T20:00", "01-07T08:00")
-  town.stops[0].has_power = false
+  town.cut_power([0])
   town.run_for(30m)
   expect town.repairs_in_full() == ["power silent s0 01-07T08:30 10.00"] and town.failures() == [2]
 }
@@ -110,7 +95,7 @@ test "a run whose latest record closed at a time still to come is neither listed
 test "a repair that opened under a fast clock doesn't carry that clock's run back with it" {
   var town = january_street()
   town.cut_nightly([0, 1, 2], [8, 9])
-  for edit stop in town.stops { stop.has_power = false }
+  town.cut_power([0, 1, 2])
   town.run_for(30m)
   expect town.failures() == [3]
   town.now = at("2027-01-04T12:00")
@@ -229,18 +214,18 @@ test "intermittent power is hidden under its circuit's repair, and adds nothing 
   expect town.repairs_in_full() == ["power intermittent s0 01-04T20:30 30.00"]
   before = town.entries()
   town.run_to("01-07T09:00")
-  for edit stop in town.stops { stop.has_power = false }
+  town.cut_power([0, 1, 2])
   town.run_to("01-07T09:30")
   expect town.repairs_in_full() == ["circuit silent s0 s1 s2 01-07T09:30 0.00"]
   expect town.failures() == [1]
-  town.cut([0, 1, 2], "01-07T09:30", "01-07T11:00")
+  town.restore_power([0, 1, 2], "01-07T11:00")
   expect town.entries() == before
 }
 
 test "an intermittent circuit hides nothing, and is hidden while it has no shelter in service" {
   var town = january_street()
   town.cut_nightly([0, 1, 2], [4, 5, 6])
-  town.stops[0].has_power = false
+  town.cut_power([0])
   town.run_for(30m)
   expect town.repairs() == ["circuit intermittent s0 s1 s2", "power silent s0"]
   for stop in 0..3 {
@@ -288,19 +273,19 @@ fn after_ticking_off_a_circuit() -> Town {
 test "a run that's ticked off goes on, and is intermittent again only once it gains a record" {
   var town = after_ticking_off_a_circuit()
   town.run_to("01-07T10:00")
-  for edit stop in town.stops { stop.has_power = false }
+  town.cut_power([0, 1, 2])
   town.run_to("01-07T11:00")
   expect town.repairs() == ["circuit silent s0 s1 s2"]
-  town.cut([0, 1, 2], "01-07T11:00", "01-07T12:00")
+  town.restore_power([0, 1, 2], "01-07T12:00")
   expect town.repairs() == []
   expect town.history()[0] == "circuit silent s0 s1 s2 01-07T10:30 01-07T12:00 0.00"
 
   town.run_to("01-08T20:00")
-  for edit stop in town.stops { stop.has_power = false }
+  town.cut_power([0, 1, 2])
   town.run_to("01-08T20:30")
   expect town.repairs_in_full() == ["circuit silent s0 s1 s2 01-08T20:30 90.00"]
   expect town.failures() == [4]
-  town.cut([0, 1, 2], "01-08T20:30", "01-09T07:00")
+  town.restore_power([0, 1, 2], "01-09T07:00")
   town.run_to("01-09T08:00")
   expect town.repairs_in_full() == ["circuit intermittent s0 s1 s2 01-04T20:30 120.00"]
   expect town.failures() == [4]
@@ -312,7 +297,7 @@ fn mended_and_ticked_off(stops: [Int], minute: Int) -> Town {
   var town = january_street()
   town.cut_nightly(stops, [4, 5, 6])
   town.run_to("01-07T21:00")
-  for stop in stops { town.stops[stop].has_power = false }
+  town.cut_power(stops)
   town.run_to("01-07T21:20")
   town.tick_off(town.entries()[0].id)
   town.run_to("01-07T21:30")
@@ -365,14 +350,14 @@ test "a tick doesn't prolong a run" {
   (last_report, failures) = each(("06:20", 4), ("06:30", 1))
   var town = after_ticking_off_a_circuit()
   town.run_to("01-10T{last_report}")
-  for edit stop in town.stops { stop.has_power = false }
+  town.cut_power([0, 1, 2])
   town.run_for(30m)
   expect town.failures() == [failures]
 }
 
 test "a run that's ticked off isn't brought back by the office" {
   var town = after_ticking_off_a_circuit()
-  for edit stop in town.stops { stop.has_power = false }
+  town.cut_power([0, 1, 2])
   town.run_for(30m)
   for stop in 0..3 {
     town.describe(stop, Shelter { ..evening_stop(stop), in_service: false })
@@ -412,7 +397,7 @@ test "an intermittent lamp can be ticked off, and an open lamp repair can't, eve
 test "an open power repair can't be ticked off" {
   var town = january_street()
   town.run_to("01-04T12:00")
-  town.stops[0].has_power = false
+  town.cut_power([0])
   town.run_to("01-05T09:00")
   before = town.entries()
   expect town.tick_off(before[0].id) fails error.Error { status: 409, .. }

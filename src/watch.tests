@@ -1,5 +1,4 @@
 import zone
-import ./repairs
 import ./samples { Feed, MinuteOfDay, StopNumber, at, clock, clock_at, evening_stop, shelter_at }
 import ./shelter { Position }
 import ./town { Stop, Town, january_street }
@@ -283,12 +282,8 @@ test "a dull day between two bright ones doesn't hide a dead sensor" {
 test "a stuck sensor isn't cleared by a night that its neighbors missed" {
   var town = Town(["a", "b", "b"])
   town.stops[0].stuck_lux = 30_000
-  town.run_to("03-02T23:00")
-  for (has_power, end) in [(false, "03-03T03:00"), (true, "03-03T15:00")] {
-    for stop in 1..3 { town.stops[stop].has_power = has_power }
-    town.run_to(end)
-  }
-
+  town.cut([1, 2], "03-02T23:00", "03-03T03:10")
+  town.run_to("03-03T15:00")
   expect town.repairs() == ["sensor stuck s0"]
 }
 
@@ -380,22 +375,21 @@ test "a dead circuit is one repair, with all of its passengers, beside a failed 
   var town = Town(["east", "east", "east", "west", "west"])
   town.stops[0].lamp_ma = 0
   town.run_to("03-01T20:00")
-  for stop in 0..4 { town.stops[stop].has_power = false }
+  town.cut_power([0, 1, 2, 3])
   town.run_to("03-01T23:00")
   expect town.repairs() == ["circuit silent s0 s1 s2", "lamp no_current s0", "power silent s3"]
-  listed = repairs.list(town.state, town.network.zone, town.now)
+  listed = town.entries()
   expect listed[0].passenger_hours == 9 and listed[2].passenger_hours == 3
   expect listed[0].parts == ["circuit breaker", "cable joint"]
   expect listed[2].parts == ["shelter fuse", "power supply", "controller"]
 
-  for edit stop in town.stops { stop.has_power = true }
-  town.run_to("03-01T23:10")
+  town.restore_power([0, 1, 2, 3], "03-01T23:10")
   expect town.repairs() == ["lamp no_current s0"]
 }
 
 test "a shelter that never reports is listed until it's out of service" {
   var town = street()
-  town.stops[2].has_power = false
+  town.cut_power([2])
   town.run_to("03-01T01:00")
   expect town.repairs() == ["power silent s2"]
   town.describe(2, Shelter { ..shelter_at(2), in_service: false })
@@ -404,7 +398,7 @@ test "a shelter that never reports is listed until it's out of service" {
 
 test "correcting a silent shelter's circuit leaves one repair" {
   var town = Town(["east", "west", "west"])
-  for stop in 0..2 { town.stops[stop].has_power = false }
+  town.cut_power([0, 1])
   town.run_to("03-01T01:00")
   expect town.repairs() == ["circuit silent s0", "power silent s1"]
   town.describe(1, shelter_at(1, "east"))
@@ -414,42 +408,40 @@ test "correcting a silent shelter's circuit leaves one repair" {
 test "a silent shelter takes its passenger hours with it to another circuit" {
   var town = Town(["east", "east", "west"])
   town.run_to("03-01T19:00")
-  town.stops[0].has_power = false
+  town.cut_power([0])
   town.run_to("03-01T21:00")
   town.describe(0, shelter_at(0, "west"))
   town.run_to("03-01T21:10")
   expect town.repairs() == ["power silent s0"]
-  entry = repairs.list(town.state, town.network.zone, town.now)[0]
+  entry = town.entries()[0]
   expect entry.circuit == "west" and entry.passenger_hours == 2.16
 }
 
 test "describing a silent shelter again leaves its repair as it was" {
   var town = street()
-  town.stops[0].has_power = false
+  town.cut_power([0])
   town.run_to("03-01T21:00")
-  before = repairs.list(town.state, town.network.zone, town.now)
+  before = town.entries()
   town.describe(0, shelter_at(0))
-  expect before.size == 1 and repairs.list(town.state, town.network.zone, town.now) == before
+  expect before.size == 1 and town.entries() == before
 }
 
 test "a shelter that's back in service isn't blamed for the time that it was out" {
   var town = street()
-  town.stops[0].has_power = false
+  town.cut_power([0])
   town.describe(0, Shelter { ..shelter_at(0), in_service: false })
   town.run_to("03-01T21:00")
   town.describe(0, shelter_at(0))
   town.run_to("03-01T21:20")
   expect town.repairs() == []
   town.run_to("03-01T21:30")
-  expect repairs.list(town.state, town.network.zone, town.now)[0].passenger_hours == 0.5
+  expect town.entries()[0].passenger_hours == 0.5
 }
 
 test "when a circuit comes back, its other shelters have half an hour to report" {
   var town = Town(["east", "east", "west"])
-  for stop in 0..2 { town.stops[stop].has_power = false }
-  town.run_to("03-01T02:00")
-  town.stops[0].has_power = true
-  town.run_to("03-01T02:10")
+  town.cut_power([0, 1])
+  town.restore_power([0], "03-01T02:10")
   town.describe(2, shelter_at(2, "east"))  // This has the circuit checked.
   town.run_to("03-01T02:30")
   expect town.repairs() == []
@@ -461,9 +453,9 @@ test "when a circuit comes back, its other shelters have half an hour to report"
 fn cut_beside_a_dead_shelter() -> Town {
   var town = january_street()
   town.run_to("01-04T12:00")
-  town.stops[0].has_power = false
+  town.cut_power([0])
   town.run_to("01-11T09:00")
-  for edit stop in town.stops { stop.has_power = false }
+  town.cut_power([0, 1, 2])
   town.run_to("01-11T10:00")
   town.started = town.now
   town.run_to("01-11T10:50")
@@ -474,7 +466,7 @@ fn cut_beside_a_dead_shelter() -> Town {
 test "a shelter that's still dead has its repair back the moment that its circuit's closes" {
   var town = cut_beside_a_dead_shelter()
   dead = "power silent s0 01-04T12:30 70.00"
-  town.stops[1].has_power = true
+  town.restore_power([1], "01-11T11:00")
   for time in ["11:00", "11:20"] {
     town.run_to("01-11T{time}")
     expect town.repairs_in_full() == [dead]
@@ -486,8 +478,7 @@ test "a shelter that's still dead has its repair back the moment that its circui
 
 test "a dead shelter that's the first to report after a cut has no repair left" {
   var town = cut_beside_a_dead_shelter()
-  town.stops[0].has_power = true
-  town.run_to("01-11T11:00")
+  town.restore_power([0], "01-11T11:00")
   expect town.repairs() == []
 }
 
@@ -509,7 +500,7 @@ test "new shade is accepted once the crew says so, and a dead sensor isn't" {
 
 test "shelters that are left alone and silent on a circuit get one repair, even after a restart" {
   var town = Town(["east", "east", "east"])
-  for stop in 0..2 { town.stops[stop].has_power = false }
+  town.cut_power([0, 1])
   town.run_to("03-01T01:00")
   expect town.repairs() == ["power silent s0", "power silent s1"]
   town.started = town.now
@@ -520,7 +511,7 @@ test "shelters that are left alone and silent on a circuit get one repair, even 
 
 test "a shelter that's left alone gets its circuit's repair, though its own is from a fast clock" {
   var town = Town(["east", "east"], at("2028-03-01T00:00"))
-  town.stops[0].has_power = false
+  town.cut_power([0])
   town.run_for(1h)
   town.now = at("2027-03-01T00:00")
   town.started = town.now
@@ -547,7 +538,7 @@ test "whatever came before, half an hour without power leaves one repair for eac
   var town = Town(["main", "main", "main"]), feeds: [Feed?; 3] = [:main, :main, :main]
   for event in events {
     match event {
-      :cut(stop) => town.stops[stop].has_power = false
+      :cut(stop) => town.cut_power([stop])
       :mend(stop) => town.stops[stop].has_power = feeds[stop] is not none
       :move(stop, feed) => {
         town.describe(stop, shelter_at(stop, feed.name))
@@ -555,7 +546,7 @@ test "whatever came before, half an hour without power leaves one repair for eac
       }
       :retire(stop) => {
         town.describe(stop, Shelter { ..shelter_at(stop), in_service: false })
-        town.stops[stop].has_power = false
+        town.cut_power([stop])
         feeds[stop] = none
       }
       :restart => town.started = town.now
@@ -563,7 +554,7 @@ test "whatever came before, half an hour without power leaves one repair for eac
     }
   }
 
-  for edit stop in town.stops { stop.has_power = false }
+  town.cut_power([0, 1, 2])
   town.run_for(30m)
   expected = Feed.all.filter_map(feed => {
     ids = [0, 1, 2].filter(stop => feeds[stop] == feed).map(stop => "s{stop}")
