@@ -1,6 +1,6 @@
 import ./samples { at, evening_stop }
 import ./shelter { Shelter }
-import ./town { Town, january_street }
+import ./street/town { Town, january_street }
 
 test "a mended lamp is recorded as it was last listed, whatever the office changes later" {
   var town = january_street()

@@ -1,6 +1,6 @@
 import ./diagnosis
 import ./samples { at, clock, london, shelter_at }
-import ./town { Town }
+import ./street/town { Town }
 
 const night = at("2027-03-01T20:00")
 const fitted = Shelter { ..shelter_at(0), lamp_part: "LED tray", sensor_part: "photocell" }

@@ -4,7 +4,7 @@ import ./closures { Closures }
 import ./history { Record }
 import ./lamp { Current }
 import ./samples { at, shelter_at }
-import ./town { Town }
+import ./street/town { Town }
 
 const night = at("2027-03-01T20:00")
 

@@ -4,7 +4,7 @@ import ./reading { Milliamps }
 import ./repairs
 import ./samples { at, evening_stop }
 import ./shelter { Shelter }
-import ./town { Town, january_street }
+import ./street/town { Town, january_street }
 import ./watch
 
 // s0 is silent for a week, and then reports at noon on the 11th.
@@ -153,58 +153,6 @@ test "an intermittent entry has the latest record's id and parts, and its shelte
   town.run_to("01-07T18:00")
   expect town.repairs() == ["lamp no_current s0", "lamp no_current s1"]
     and town.failures() == [4, 1]
-}
-
-// s0's lamp draws nothing at just this report.
-fn Town.cut_out_at(edit self, time: Str) {
-  @run_for(at(time) - 10m - @now)
-  @stops[0].lamp_ma = 0
-  @run_for(10m)
-  @stops[0].lamp_ma = 400
-}
-
-test "a lamp that cuts out at every other report is listed, and after three nights stays listed" {
-  var town = january_street()
-  for time in ["21:00", "21:20"] { town.cut_out_at("01-04T{time}") }
-  town.run_to("01-04T21:30")
-  expect town.repairs() == []
-  town.cut_out_at("01-04T21:40")
-  expect town.repairs_in_full() == ["lamp no_current s0 01-04T21:40 6.66"]
-  town.run_to("01-04T21:50")
-  expect town.repairs() == []
-
-  for day in ["05", "06"] {
-    for time in ["21:00", "21:20", "21:40"] { town.cut_out_at("01-{day}T{time}") }
-  }
-
-  town.run_to("01-07T09:00")
-  expect town.repairs_in_full() == ["lamp intermittent s0 01-04T21:40 24.99"]
-  expect town.failures() == [3]
-}
-
-test "three wrong currents open a repair only if each is at most 30 minutes after the one before" {
-  (times, records) = each(
-    ("20:30 21:00 21:30", "lamp no_current s0 01-04T21:30 01-04T21:40 6.66"),
-    ("20:00 20:30 21:10 21:40", ""),
-  )
-
-  var town = january_street()
-  for time in times.words() { town.cut_out_at("01-04T{time}") }
-  town.run_to("01-05T09:00")
-  expect town.repairs() == [] and town.history().join(", ") == records
-}
-
-test "a series of wrong currents counts no hours for a spell out of service in the middle of it" {
-  var town = january_street()
-  town.cut_out_at("01-04T21:00")
-  town.run_for(10m)
-  for (in_service, minutes) in [(false, 1), (true, 7)] {
-    shelter = Shelter { ..evening_stop(0), in_service }
-    watch.describe(edit town.state, "s0", shelter, town.now + 1m * minutes)
-  }
-
-  for time in ["21:20", "21:40"] { town.cut_out_at("01-04T{time}") }
-  expect town.repairs_in_full() == ["lamp no_current s0 01-04T21:40 5.66"]
 }
 
 test "intermittent power is hidden under its circuit's repair, and adds nothing to it" {

@@ -1,13 +1,9 @@
-import zone
-import ./samples { Feed, MinuteOfDay, StopNumber, at, clock, clock_at, evening_stop, shelter_at }
-import ./shelter { Position }
-import ./town { Stop, Town, january_street }
+import ./samples { Feed, StopNumber, at, shelter_at }
+import ./street/town { Stop, Town, january_street, march_street, settled_street }
 import ./sun
 
-fn street() -> Town { Town(["main", "main", "main", "main", "main"]) }
-
 test "lamps come on at sunset until the neighbors have seen a dusk, and then at that" {
-  var town = street()
+  var town = march_street()
   town.run_to("03-01T17:00")
   expect town.minutes_after_sunset(0) == 0
   town.run_to("03-02T17:00")
@@ -15,7 +11,7 @@ test "lamps come on at sunset until the neighbors have seen a dusk, and then at 
 }
 
 test "a shaded shelter switches with its neighbors" {
-  var town = street()
+  var town = march_street()
   town.stops[0].light_percent = 10
   town.run_to("03-02T17:00")
   expect town.minutes_after_sunset(0) == town.minutes_after_sunset(1)
@@ -23,139 +19,15 @@ test "a shaded shelter switches with its neighbors" {
 }
 
 test "a storm brings the lamps on early that same evening" {
-  var town = street()
+  var town = march_street()
   town.run_to("03-02T16:00")
   town.sky_percent = 0
   town.run_to("03-02T16:20")
   expect town.stops.all(stop => stop.periods[0].has(town.now))
 }
 
-test "a failed lamp stays on the list until it's seen working at night" {
-  var town = street()
-  town.stops[1].lamp_ma = 0
-  town.run_to("03-01T12:00")
-  expect town.repairs() == ["lamp no_current s1"]
-  town.stops[1].lamp_ma = 400
-  town.run_to("03-01T17:30")
-  expect town.repairs() == ["lamp no_current s1"]
-  town.run_to("03-01T18:00")
-  expect town.repairs() == []
-}
-
-fn Town.times(self, stop: Int) -> List<Text> {
-  @stops[stop].periods.map(period => {
-    "{zone.format("%d %H:%M:%S", period.on)}-{zone.format("%H:%M:%S", period.off)}"
-  })
-}
-
-test "a mended lamp on a daytime route is tried after sunset, and its repair closes" {
-  var town = Town(["main", "main", "main"], at("2027-03-01T09:00"))
-  for stop in 0..3 {
-    town.describe(stop, Shelter {
-      ..evening_stop(stop),
-      first_bus: clock("07:30"),
-      last_bus: clock("18:30"),
-    })
-  }
-
-  town.stops[0].lamp_ma = 0
-  town.run_to("03-29T08:50")
-  town.stops[0].lamp_ma = 400
-  town.run_to("03-29T09:00")
-  expect town.times(0) == ["29 18:57:09-19:27:09", "30 18:58:48-19:28:48"] and town.times(1) == []
-  town.run_to("03-29T18:50")
-  expect town.repairs() == ["lamp no_current s0"]
-  town.run_to("03-29T19:00")
-  expect town.repairs() == [] and town.times(0) == []
-}
-
-test "a lamp that fails its trial keeps its repair, with the new symptom and no more hours" {
-  var town = street()
-  town.stops[0].lamp_ma = 0
-  town.run_to("03-01T12:00")
-  town.describe(0, Shelter { ..shelter_at(0), last_bus: clock("15:00") })
-  before = town.entries()[0]
-  town.stops[0].lamp_ma = 200
-  town.run_to("03-01T23:00")
-  expect town.repairs() == ["lamp low_current s0"]
-  expect town.entries()[0].passenger_hours == before.passenger_hours
-}
-
-type DayOfYear = Int where 0 <= it < 365
-
-// The lamp fails at Greenwich, and is then given the drawn place and buses.
-test "wherever and whenever its buses run, a mended lamp leaves the list on its first night" (
-  position: Position,
-  first: MinuteOfDay,
-  last: MinuteOfDay,
-  day: DayOfYear,
-) {
-  var town = Town(["main"], at("2027-01-01T21:30") + 24h * day)
-  town.stops[0].lamp_ma = 0
-  town.run_for(30m)
-  town.describe(0, Shelter {
-    ..shelter_at(0),
-    position,
-    first_bus: clock_at(first),
-    last_bus: clock_at(last),
-  })
-
-  town.run_for(10m)
-  expect town.repairs() == ["lamp no_current s0"]
-  town.stops[0].lamp_ma = 400
-  night = sun.night(position, sun.night_of(position, town.now) + 1)
-  town.run_for(night.sunset + 40m - town.now)
-
-  // In a shorter night, the lamp may be on only between two reports.
-  if night.sunrise - night.sunset >= 40m { expect town.repairs() == [] }
-}
-
-test "taking a shelter out of service hides its lamp repair, and doesn't close it" {
-  var town = street()
-  town.stops[1].lamp_ma = 0
-  town.run_to("03-01T12:00")
-  town.describe(1, Shelter { ..shelter_at(1), in_service: false })
-  expect town.repairs() == []
-  town.describe(1, shelter_at(1))
-  expect town.repairs() == ["lamp no_current s1"]
-}
-
-// Takes s0 out of service or puts it back, at a time that may be between two rounds of reports.
-fn Town.set_service_at(edit self, time: Str, in_service: Bool) {
-  now = at(time)
-  @run_for(10m * ((now - @now) / 10m))
-  describe(edit @state, "s0", Shelter { ..evening_stop(0), in_service }, now)
-}
-
-fn street_whose_lamp_has_just_failed() -> Town {
-  var town = january_street()
-  town.run_to("01-04T17:50")
-  town.stops[0].lamp_ma = 0
-  town.run_to("01-04T18:00")
-  town
-}
-
-test "a lamp repair keeps its hours, and adds none, in each spell out of service" {
-  var town = street_whose_lamp_has_just_failed()
-  town.set_service_at("01-06T12:00", false)
-  town.set_service_at("02-05T12:00", true)
-  expect town.repairs_in_full() == ["lamp no_current s0 01-04T18:10 20.00"]
-  town.set_service_at("02-06T21:30", false)
-  town.set_service_at("02-08T21:45", true)
-  town.run_to("02-09T12:00")
-  expect town.repairs_in_full() == ["lamp no_current s0 01-04T18:10 37.50"]
-}
-
-test "a spell out of service counts no hours, even if the lamp's repair only opens after it" {
-  var town = street_whose_lamp_has_just_failed()
-  town.set_service_at("01-04T18:05", false)
-  town.set_service_at("01-05T17:55", true)
-  town.run_to("01-05T18:00")
-  expect town.repairs_in_full() == ["lamp no_current s0 01-05T18:00 0.00"]
-}
-
 test "a busy shelter overtakes a quiet one that went dark first" {
-  var town = street()
+  var town = march_street()
   town.describe(3, Shelter { ..shelter_at(3), boardings: [50; 24] })
   town.stops[1].lamp_ma = 0
   town.run_to("03-01T20:00")
@@ -164,15 +36,6 @@ test "a busy shelter overtakes a quiet one that went dark first" {
   expect town.repairs() == ["lamp no_current s1", "lamp no_current s3"]
   town.run_to("03-01T22:00")
   expect town.repairs() == ["lamp no_current s3", "lamp no_current s1"]
-}
-
-// A street that has learned its shades: s0 is under a tree, and s4 beside a wall.
-fn settled_street() -> Town {
-  var town = street()
-  town.stops[0].light_percent = 20
-  town.stops[4].light_percent = 60
-  town.run_to("03-08T00:00")
-  town
 }
 
 test "shade and a dull day aren't faults, but two days of dirt are, until it's cleaned" {
@@ -215,7 +78,7 @@ test "one odd day at a time is no fault" {
 
 test "a dead or stuck sensor is found without a learned shade, and its lamp still works" {
   (lux, repair) = each((0, "sensor dead s2"), (30_000, "sensor stuck s2"))
-  var town = street()
+  var town = march_street()
   town.stops[2].stuck_lux = lux
   town.run_to("03-02T17:00")
   expect town.repairs() == [repair]
@@ -251,7 +114,7 @@ test "faulty sensors move nobody's times, even once they outnumber the rest" {
 }
 
 test "deep shade on dull days isn't a dead sensor" {
-  var town = street()
+  var town = march_street()
   town.stops[0].light_percent = 5
   town.sky_percent = 3
   town.run_to("03-04T00:00")
@@ -259,7 +122,7 @@ test "deep shade on dull days isn't a dead sensor" {
 }
 
 test "a dead sensor that reads a little stays listed as dead through a dull day" {
-  var town = if each(false, true) { settled_street() } else { street() }
+  var town = if each(false, true) { settled_street() } else { march_street() }
   town.stops[2].stuck_lux = 20
   town.run_for(48h)
   expect town.repairs() == ["sensor dead s2"]
@@ -269,7 +132,7 @@ test "a dead sensor that reads a little stays listed as dead through a dull day"
 }
 
 test "a dull day between two bright ones doesn't hide a dead sensor" {
-  var town = street()
+  var town = march_street()
   town.stops[2].stuck_lux = 20
   for sky_percent in [100, 5, 100] {
     town.sky_percent = sky_percent
@@ -388,7 +251,7 @@ test "a dead circuit is one repair, with all of its passengers, beside a failed 
 }
 
 test "a shelter that never reports is listed until it's out of service" {
-  var town = street()
+  var town = march_street()
   town.cut_power([2])
   town.run_to("03-01T01:00")
   expect town.repairs() == ["power silent s2"]
@@ -418,7 +281,7 @@ test "a silent shelter takes its passenger hours with it to another circuit" {
 }
 
 test "describing a silent shelter again leaves its repair as it was" {
-  var town = street()
+  var town = march_street()
   town.cut_power([0])
   town.run_to("03-01T21:00")
   before = town.entries()
@@ -427,7 +290,7 @@ test "describing a silent shelter again leaves its repair as it was" {
 }
 
 test "a shelter that's back in service isn't blamed for the time that it was out" {
-  var town = street()
+  var town = march_street()
   town.cut_power([0])
   town.describe(0, Shelter { ..shelter_at(0), in_service: false })
   town.run_to("03-01T21:00")

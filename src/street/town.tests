@@ -1,16 +1,16 @@
 // A street of simulated controllers, which drive the stored data without a server, so that a test
 // can play many days. Each one reports every ten minutes, and obeys the times that it's sent.
 import zone
-import ./history { Record }
-import ./network { Network }
-import ./reading { Lux, Milliamps, Reading }
-import ./repairs
-import ./samples { at, evening_stop, london, shelter_at }
-import ./schedule { Period }
-import ./shelter { Position, Shelter }
-import ./state { State }
-import ./sun
-import ./watch
+import ../history { Record }
+import ../network { Network }
+import ../reading { Lux, Milliamps, Reading }
+import ../repairs
+import ../samples { at, evening_stop, london, shelter_at }
+import ../schedule { Period }
+import ../shelter { Position, Shelter }
+import ../state { State }
+import ../sun
+import ../watch
 
 const first_moment = at("2027-03-01T00:00")
 
@@ -47,6 +47,18 @@ pub fn Town.new(circuits: [Str], now: Moment = first_moment) -> Town {
 pub fn january_street() -> Town {
   var town = Town(["main", "main", "main"], at("2027-01-04T00:00"))
   for stop in 0..3 { town.describe(stop, evening_stop(stop)) }
+  town
+}
+
+// Five stops on one circuit, from 1 March.
+pub fn march_street() -> Town { Town(["main", "main", "main", "main", "main"]) }
+
+// A street that has learned its shades: s0 is under a tree, and s4 beside a wall.
+pub fn settled_street() -> Town {
+  var town = march_street()
+  town.stops[0].light_percent = 20
+  town.stops[4].light_percent = 60
+  town.run_to("03-08T00:00")
   town
 }
 
