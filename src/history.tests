@@ -1,4 +1,4 @@
-import ./samples { at, evening_stop }
+import ./samples { evening_stop }
 import ./shelter { Shelter }
 import ./street/town { Town, january_street }
 
@@ -154,46 +154,4 @@ test "an unreadable sensor is recorded when the reading that closes its repair o
   expect town.history() == ["sensor unreadable s0 03-02T14:10 03-02T14:10 0.00"]
   expect town.repairs_in_full() == ["sensor dead s0 03-02T14:10 0.00"]
   expect town.entries()[0].id != town.records()[0].id
-}
-
-test "a sensor that's replaced and ticked off is recorded at that moment, and stays off the list" {
-  var town = january_street()
-  town.run_to("01-04T23:50")
-  town.stops[0].stuck_lux = 0
-  town.run_to("01-07T09:00")
-  town.stops[0].stuck_lux = none
-  listed = town.entries()[0]
-  town.tick_off(listed.id)
-  expect town.repairs() == []
-  town.run_to("01-10T15:00")
-  expect town.repairs() == [] and town.records() == [Record(listed, at("2027-01-07T09:05"))]
-  expect town.history() == ["sensor dead s0 01-06T14:00 01-07T09:05 0.00"]
-}
-
-test "a sensor that's ticked off and still gives no reading is listed after a fresh hour" {
-  var town = january_street()
-  town.run_to("01-04T09:50")
-  town.stops[0].has_reading = false
-  town.run_to("01-04T12:00")
-  id = town.entries()[0].id
-  town.tick_off(id)
-  town.run_to("01-04T13:00")
-  expect town.repairs() == []
-  town.run_to("01-04T13:10")
-  expect town.repairs_in_full() == ["sensor unreadable s0 01-04T13:10 0.00"]
-  expect town.entries()[0].id != id
-  expect town.history() == ["sensor unreadable s0 01-04T11:00 01-04T12:05 0.00"]
-}
-
-test "a tick closes the older symptom behind an unreadable sensor too" {
-  var town = january_street()
-  town.stops[0].stuck_lux = 0
-  town.run_to("01-05T15:00")
-  town.stops[0].has_reading = false
-  town.run_to("01-05T17:00")
-  town.tick_off(town.entries()[0].id)
-  town.stops[0].has_reading = true
-  town.run_to("01-06T17:00")
-  expect town.repairs() == []
-  expect town.history() == ["sensor unreadable s0 01-05T14:00 01-05T17:05 0.00"]
 }

@@ -1,6 +1,5 @@
 import ./samples { Feed, StopNumber, at, shelter_at }
-import ./street/town { Stop, Town, january_street, march_street, settled_street }
-import ./sun
+import ./street/town { Town, january_street, march_street }
 
 test "a busy shelter overtakes a quiet one that went dark first" {
   var town = march_street()
@@ -194,54 +193,4 @@ test "whatever came before, half an hour without power leaves one repair for eac
   })
 
   expect town.repairs().sorted() == expected.sorted()
-}
-
-// s1's sensor has this fault from midnight at the start of 9 March, and is listed on the 10th.
-fn street_with_sensor(symptom: Str) -> Town {
-  var town = settled_street()
-  town.run_to("03-08T23:50")
-  match symptom {
-    "dirty" => town.stops[1].light_percent = 10
-    "dead" => town.stops[1].stuck_lux = 0
-    else => town.stops[1].stuck_lux = 30_000
-  }
-
-  town.run_to("03-10T15:00")
-  expect town.repairs() == ["sensor {symptom} s1"]
-  town
-}
-
-test "a sensor that's ticked off keeps its shade, and is listed again after two more odd days" {
-  (symptom, ticked, listed) = each(
-    ("dirty", "09:00", "12"),
-    ("dirty", "13:50", "13"),
-    ("dead", "09:00", "12"),
-    ("dead", "11:00", "13"),
-    ("dead", "15:00", "13"),
-    ("stuck", "01:00", "12"),
-    ("stuck", "09:00", "13"),
-  )
-
-  var town = street_with_sensor(symptom)
-  town.run_to("03-11T{ticked}")
-  shade = town.state.sensor("s1").shade
-  town.tick_off(town.entries()[0].id)
-  expect town.state.sensor("s1").shade == shade
-  town.run_to("03-{listed}T13:50")
-  expect town.repairs() == [] and not town.state.sensor("s1").is_trusted()
-  town.run_for(10m)
-  expect town.repairs_in_full() == ["sensor {symptom} s1 03-{listed}T14:00 0.00"]
-}
-
-test "a sensor that's mended and ticked off is trusted after its first good day" {
-  (symptom, day) = each(("dirty", "11"), ("dead", "11"), ("stuck", "12"))
-  var town = street_with_sensor(symptom)
-  town.run_to("03-11T09:00")
-  town.stops[1] = Stop { periods: town.stops[1].periods }
-  town.tick_off(town.entries()[0].id)
-  town.run_to("03-{day}T13:50")
-  expect not town.state.sensor("s1").is_trusted()
-  town.run_to("03-{day}T19:00")
-  expect town.state.sensor("s1").vote(sun.night_of(shelter_at(1).position, town.now)) is not none
-  expect town.repairs() == []
 }

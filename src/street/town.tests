@@ -132,6 +132,18 @@ pub fn Town.cut_nightly(edit self, stops: [Int], days: [Int]) {
   }
 }
 
+// On three evenings, s0's lamp draws this from 21:00 to 21:20. On the last, s1's fails at 18:00.
+pub fn Town.fail_on_three_evenings(edit self, currents: [Milliamps; 3]) {
+  for number, ma in currents {
+    @run_to("01-0{4 + number}T17:50")
+    if number == 2 { @stops[1].lamp_ma = 0 }
+    @run_for(3h)
+    @stops[0].lamp_ma = ma
+    @run_for(30m)
+    @stops[0].lamp_ma = 400
+  }
+}
+
 // The crew ticks off an entry between two rounds of reports, five minutes after the last.
 pub fn Town.tick_off(edit self, id: Str) { watch.tick_off(edit @state, @network, id, @now + 5m) }
 

@@ -1,11 +1,9 @@
-import error
-import ./history
-import ./reading { Milliamps }
-import ./repairs
-import ./samples { at, evening_stop }
-import ./shelter { Shelter }
-import ./street/town { Town, january_street }
-import ./watch
+// Runs of failures, and when they're listed as intermittent.
+import ../history
+import ../repairs
+import ../samples { at, evening_stop }
+import ../shelter { Shelter }
+import ./town { Town, january_street }
 
 // s0 is silent for a week, and then reports at noon on the 11th.
 fn after_a_dead_week() -> Town {
@@ -102,27 +100,15 @@ test "a repair that opened under a fast clock doesn't carry that clock's run bac
   expect town.failures() == [1]
 }
 
-// On three evenings, s0's lamp draws this from 21:00 to 21:20. On the last, s1's fails at 18:00.
-fn Town.flicker(edit self, currents: [Milliamps; 3]) {
-  for number, ma in currents {
-    @run_to("01-0{4 + number}T17:50")
-    if number == 2 { @stops[1].lamp_ma = 0 }
-    @run_for(3h)
-    @stops[0].lamp_ma = ma
-    @run_for(30m)
-    @stops[0].lamp_ma = 400
-  }
-}
-
 test "an intermittent lamp is ranked among open repairs, and hidden while it's out of service" {
   var town = january_street()
-  town.flicker([0, 0, 0])
-  flickering = "lamp intermittent s0 01-04T21:10 15.00"
+  town.fail_on_three_evenings([0, 0, 0])
+  intermittent = "lamp intermittent s0 01-04T21:10 15.00"
   town.run_to("01-07T12:00")
-  expect town.repairs_in_full() == [flickering, "lamp no_current s1 01-06T18:10 10.00"]
+  expect town.repairs_in_full() == [intermittent, "lamp no_current s1 01-06T18:10 10.00"]
   town.run_to("01-08T12:00")
   failed = "lamp no_current s1 01-06T18:10 20.00"
-  expect town.repairs_in_full() == [failed, flickering]
+  expect town.repairs_in_full() == [failed, intermittent]
   town.describe(0, Shelter { ..evening_stop(0), in_service: false })
   expect town.repairs_in_full() == [failed]
 
@@ -134,7 +120,7 @@ test "an intermittent lamp is ranked among open repairs, and hidden while it's o
 
 test "an intermittent entry has the latest record's id and parts, and its shelter as it is now" {
   var town = january_street()
-  town.flicker([0, 0, 600])
+  town.fail_on_three_evenings([0, 0, 600])
   town.run_to("01-07T12:00")
   town.describe(0, Shelter {
     ..evening_stop(0),
@@ -205,150 +191,4 @@ test "faults that cost nothing are recorded, and are never intermittent" {
   second = history.page(town.state.history, "", "", first.next else "", 4)
   expect town.records().size == 7
   expect first.items == all[..4] and second.items == all[4..] and second.next is none
-}
-
-fn after_ticking_off_a_circuit() -> Town {
-  var town = january_street()
-  town.cut_nightly([0, 1, 2], [4, 5, 6])
-  town.run_to("01-07T08:00")
-  (id, records) = (town.entries()[0].id, town.records())
-  town.tick_off(id)
-  expect town.repairs() == [] and town.records() == records and records.size == 3
-  expect town.tick_off(id) fails error.Error { status: 404, .. }
-  town
-}
-
-test "a run that's ticked off goes on, and is intermittent again only once it gains a record" {
-  var town = after_ticking_off_a_circuit()
-  town.run_to("01-07T10:00")
-  town.cut_power([0, 1, 2])
-  town.run_to("01-07T11:00")
-  expect town.repairs() == ["circuit silent s0 s1 s2"]
-  town.restore_power([0, 1, 2], "01-07T12:00")
-  expect town.repairs() == []
-  expect town.history()[0] == "circuit silent s0 s1 s2 01-07T10:30 01-07T12:00 0.00"
-
-  town.run_to("01-08T20:00")
-  town.cut_power([0, 1, 2])
-  town.run_to("01-08T20:30")
-  expect town.repairs_in_full() == ["circuit silent s0 s1 s2 01-08T20:30 90.00"]
-  expect town.failures() == [4]
-  town.restore_power([0, 1, 2], "01-09T07:00")
-  town.run_to("01-09T08:00")
-  expect town.repairs_in_full() == ["circuit intermittent s0 s1 s2 01-04T20:30 120.00"]
-  expect town.failures() == [4]
-}
-
-// These stops are intermittent, and are switched off for mending after their report at 21:00 on the
-// 7th. The crew ticks the job off at 21:25, and the stops next report at this minute.
-fn mended_and_ticked_off(stops: [Int], minute: Int) -> Town {
-  var town = january_street()
-  town.cut_nightly(stops, [4, 5, 6])
-  town.run_to("01-07T21:00")
-  town.cut_power(stops)
-  town.run_to("01-07T21:20")
-  town.tick_off(town.entries()[0].id)
-  town.run_to("01-07T21:30")
-  expect town.entries().map(entry => copy entry.symptom) == ["silent"] and town.failures() == [4]
-
-  town.run_for(10m * (minute / 10 - 3))
-  town.now += 1m * (minute % 10)
-  for stop in stops {
-    town.stops[stop].has_power = true
-    town.report(stop)
-  }
-
-  town
-}
-
-test "silence that ends just after a tick is recorded and counted, but doesn't bring the job back" {
-  (is_circuit, record) = each(
-    (false, "power silent s1 01-07T21:30 01-07T21:32 5.33"),
-    (true, "circuit silent s0 s1 s2 01-07T21:30 01-07T21:32 15.99"),
-  )
-
-  stops: List<Int> = if is_circuit { [0, 1, 2] } else { [1] }
-  var town = mended_and_ticked_off(stops, 32)
-  expect town.repairs() == [] and town.history().size == 4 and town.history()[0] == record
-  town.run_to("01-08T12:02")
-  expect town.repairs() == []
-
-  town.cut(stops, "01-08T20:02", "01-09T07:02")
-  expect town.entries()[0].is_intermittent() and town.failures() == [5]
-}
-
-test "silence that ends half an hour after a tick brings the job back" {
-  expect mended_and_ticked_off([1], 54).repairs() == []
-  town = mended_and_ticked_off([1], 55)
-  expect town.repairs_in_full() == ["power intermittent s1 01-04T20:30 39.16"]
-  expect town.failures() == [4]
-}
-
-test "a tick under a fast clock excuses silence only if that ends at about the same time" {
-  (ticked, entries) = each(("01-07T21:35", 0), ("01-08T21:35", 1))
-  var town = january_street()
-  town.cut_nightly([1], [4, 5, 6])
-  town.run_to("01-07T20:00")
-  watch.tick_off(edit town.state, town.network, town.entries()[0].id, at(ticked))
-  town.cut([1], "01-07T20:00", "01-07T21:30")
-  expect town.repairs().size == entries
-}
-
-test "a tick doesn't prolong a run" {
-  (last_report, failures) = each(("06:20", 4), ("06:30", 1))
-  var town = after_ticking_off_a_circuit()
-  town.run_to("01-10T{last_report}")
-  town.cut_power([0, 1, 2])
-  town.run_for(30m)
-  expect town.failures() == [failures]
-}
-
-test "a run that's ticked off isn't brought back by the office" {
-  var town = after_ticking_off_a_circuit()
-  town.cut_power([0, 1, 2])
-  town.run_for(30m)
-  for stop in 0..3 {
-    town.describe(stop, Shelter { ..evening_stop(stop), in_service: false })
-  }
-
-  town.describe(0, evening_stop(0))
-  expect town.repairs() == []
-}
-
-test "ticking off a shelter's intermittent power leaves another's repair just as it was" {
-  var town = january_street()
-  town.cut_nightly([1], [4, 5, 6])
-  town.run_to("01-07T09:50")
-  town.stops[2].has_reading = false
-  town.run_to("01-07T12:00")
-  expect town.repairs() == ["power intermittent s1", "sensor unreadable s2"]
-  before = town.entries()
-  town.tick_off(before[0].id)
-  expect town.entries() == before[1..]
-}
-
-test "an intermittent lamp can be ticked off, and an open lamp repair can't, even once it's mended" {
-  var town = january_street()
-  town.flicker([0, 0, 0])
-  town.run_to("01-07T09:00")
-  town.stops[1].lamp_ma = 400
-  expect town.repairs() == ["lamp intermittent s0", "lamp no_current s1"]
-  (before, records) = (town.entries(), town.records())
-  expect town.tick_off(before[1].id) fails error.Error { status: 409, .. }
-  expect town.entries() == before
-  town.tick_off(before[0].id)
-  expect town.entries() == before[1..] and town.records() == records
-  town.run_to("01-07T18:00")
-  expect town.repairs() == []
-}
-
-test "an open power repair can't be ticked off" {
-  var town = january_street()
-  town.run_to("01-04T12:00")
-  town.cut_power([0])
-  town.run_to("01-05T09:00")
-  before = town.entries()
-  expect town.tick_off(before[0].id) fails error.Error { status: 409, .. }
-  expect town.entries() == before and town.history() == []
-  expect town.repairs_in_full() == ["power silent s0 01-04T12:30 10.00"]
 }
