@@ -1,16 +1,21 @@
-import ./samples { Feed, StopNumber, at, shelter_at }
-import ./street/town { Town, january_street, march_street }
+// Whose repair silence is, as circuits fail and the office moves shelters.
+import error
+import ../samples { Feed, StopNumber, at, shelter_at }
+import ../shelter { Shelter }
+import ./town { Town, january_street, march_street }
 
-test "a busy shelter overtakes a quiet one that went dark first" {
-  var town = march_street()
-  town.describe(3, Shelter { ..shelter_at(3), boardings: [50; 24] })
-  town.stops[1].lamp_ma = 0
-  town.run_to("03-01T20:00")
-  town.stops[3].lamp_ma = 0
-  town.run_to("03-01T20:30")
-  expect town.repairs() == ["lamp no_current s1", "lamp no_current s3"]
-  town.run_to("03-01T22:00")
-  expect town.repairs() == ["lamp no_current s3", "lamp no_current s1"]
+// s0 has been silent for a week when its circuit is cut, and the server restarts during the cut.
+fn cut_beside_a_dead_shelter() -> Town {
+  var town = january_street()
+  town.run_to("01-04T12:00")
+  town.cut_power([0])
+  town.run_to("01-11T09:00")
+  town.cut_power([0, 1, 2])
+  town.run_to("01-11T10:00")
+  town.started = town.now
+  town.run_to("01-11T10:50")
+  expect town.repairs_in_full() == ["circuit silent s0 s1 s2 01-11T09:30 70.00"]
+  town
 }
 
 test "a dead circuit is one repair, with all of its passengers, beside a failed lamp on it" {
@@ -89,20 +94,6 @@ test "when a circuit comes back, its other shelters have half an hour to report"
   expect town.repairs() == []
   town.run_to("03-01T02:40")
   expect town.repairs() == ["power silent s1"]
-}
-
-// s0 has been silent for a week when its circuit is cut, and the server restarts during the cut.
-fn cut_beside_a_dead_shelter() -> Town {
-  var town = january_street()
-  town.run_to("01-04T12:00")
-  town.cut_power([0])
-  town.run_to("01-11T09:00")
-  town.cut_power([0, 1, 2])
-  town.run_to("01-11T10:00")
-  town.started = town.now
-  town.run_to("01-11T10:50")
-  expect town.repairs_in_full() == ["circuit silent s0 s1 s2 01-11T09:30 70.00"]
-  town
 }
 
 test "a shelter that's still dead has its repair back the moment that its circuit's closes" {

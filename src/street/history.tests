@@ -1,6 +1,9 @@
-import ./samples { evening_stop }
-import ./shelter { Shelter }
-import ./street/town { Town, january_street }
+// The records that closed repairs leave.
+import ../history
+import ../repairs
+import ../samples { evening_stop }
+import ../shelter { Shelter }
+import ./town { Town, january_street }
 
 test "a mended lamp is recorded as it was last listed, whatever the office changes later" {
   var town = january_street()
@@ -108,8 +111,8 @@ test "a circuit's record leaves out the hours that power repairs keep, and those
   town.restore_power([0], "01-13T12:00")
   expect town.history() == ["power silent s0 01-04T12:30 01-13T12:00 90.00", cut]
   expect town.repairs_in_full() == ["power silent s2 01-12T07:30 10.00"]
-  expect page(town.state.history, "s0", "", "", 50).items == town.records()
-  expect page(town.state.history, "s1", "", "", 50).items == [town.records()[1]]
+  expect history.page(town.state.history, "s0", "", "", 50).items == town.records()
+  expect history.page(town.state.history, "s1", "", "", 50).items == [town.records()[1]]
 }
 
 test "a shelter that's moved after its circuit's record takes its silence, but not those hours" {
