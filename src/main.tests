@@ -1,64 +1,24 @@
-// These tests run the real server on a simulated network, disk and clock, which starts on
-// 2027-03-01 just after 09:00 UTC.
 import json
 import tasks
 import server/access_test { Customer }
 import server/request_search
 import server/scenarios {
-  Reply, TestClient, anonymous, as_user, becomes_true, checkpoint, count_writes_containing, kill,
-  move_clock, power_loss, served_routes, start, wait,
+  TestClient, anonymous, becomes_true, checkpoint, count_writes_containing, kill, move_clock,
+  power_loss, served_routes, start, wait,
 }
 import server/two_worlds
 import ./darkness { Hours }
 import ./reading { Lux }
 import ./repairs { Entry }
 import ./samples { Feed, StopNumber, at, clock, evening_stop, shelter_at }
+import ./scenes/steps {
+  bearer, crew, fail_lamp, fail_sensor, first_id, install, install_street, listed_in_short,
+  listed_kinds, new_key, office, play_to, put, recorded, report_after_a_cut, restart_at, send,
+  send_lux, set_clock, tick, with_server,
+}
 import ./shelter { Shelter }
 
 with scenarios
-
-const office_token = "office-0123456789abcdef"
-const crew_token = "crew-0123456789abcdef"
-
-fn with_server(scene: fn()) {
-  scenarios.run(
-    main,
-    settings: [
-      "OFFICE_TOKENS=olga:{office_token}",
-      "CREW_TOKENS=carl:{crew_token}",
-      "TIME_ZONE=Europe/London",
-    ],
-    scene,
-  )
-}
-
-fn bearer(name: Str, token: Str) -> TestClient {
-  as_user(name).with_header("authorization", "Bearer {token}")
-}
-
-fn office() -> TestClient { bearer("olga", office_token) }
-fn crew() -> TestClient { bearer("carl", crew_token) }
-
-fn put(id: Str, shelter: Shelter) -> Reply { office().put("/shelters/{id}", json.encode(shelter)) }
-
-fn new_key(id: Str) -> TestClient {
-  bearer(id, office().post("/shelters/{id}/key", "").text_at("key"))
-}
-
-// Adds the shelter s0, s1 or the like, and returns its controller.
-fn install(stop: Int, circuit: Str = "main") -> TestClient {
-  expect put("s{stop}", shelter_at(stop, circuit)).status() == 201
-  new_key("s{stop}")
-}
-
-fn send(controller: TestClient, lux: Int, lamp_ma: Int) -> Reply {
-  controller.post("/reports", json.object().put("lux", lux).put("lamp_ma", lamp_ma).finish())
-}
-
-// Sends `lux` just as it's written, with the lamp off.
-fn send_lux(controller: TestClient, lux: Str) -> Reply {
-  controller.post("/reports", "\{\"lux\":{lux},\"lamp_ma\":0}")
-}
 
 test "a shelter survives a crash" {
   with_server(() => {
@@ -245,15 +205,6 @@ test "a report is refused if it's out of range, or its shelter is out of service
   })
 }
 
-// Lets a lamp draw nothing from about 19:00, until it needs a repair.
-fn fail_lamp(controller: TestClient) {
-  move_clock(10h)
-  for _ in 0..3 {
-    expect send(controller, 0, 0).status() == 200
-    move_clock(10m)
-  }
-}
-
 test "a lamp repair lists its parts, survives a crash, and closes when the lamp works" {
   with_server(() => {
     controller = install(0)
@@ -296,11 +247,6 @@ test "in summer time, passengers are counted by the local hour" {
     fail_lamp(controller)
     expect crew().get("/repairs").json_at("repairs.0.passenger_hours") == "1.00"
   })
-}
-
-fn listed_kinds() -> List<Text> {
-  listed = crew().get("/repairs")
-  List.filled_by(listed.int_at("repairs.size"), i => listed.text_at("repairs.{i}.kind"))
 }
 
 test "a circuit that goes silent gets one repair, which outlasts a restart" {
@@ -434,13 +380,6 @@ test "the crew can look at shelters, a page at a time" {
   })
 }
 
-fn recorded(query: Str) -> List<Text> {
-  page = crew().get("/history?{query}")
-  List.filled_by(page.int_at("repairs.size"), i => {
-    "{page.text_at("repairs.{i}.kind")} {page.text_at("repairs.{i}.circuit")}"
-  })
-}
-
 test "a record has its repair's id, and is the same after new figures and a power failure" {
   with_server(() => {
     controller = install(0)
@@ -461,13 +400,6 @@ test "a record has its repair's id, and is the same after new figures and a powe
     start([])
     expect office().get("/history").body == before.body
   })
-}
-
-// Lets every circuit fall silent, and then has one shelter report.
-fn report_after_a_cut(controller: TestClient) {
-  move_clock(31m)
-  wait(3s)
-  expect send(controller, 9_000, 400).status() == 200
 }
 
 test "the history keeps the records of a shelter, of a circuit, or of both" {
@@ -534,9 +466,6 @@ test "a circuit that trips three times in the dark is intermittent, through a cr
   })
 }
 
-fn first_id() -> Text { crew().get("/repairs").text_at("repairs.0.id") }
-fn tick(client: TestClient, id: Str) -> Reply { client.post("/repairs/{id}/done", "") }
-
 test "an intermittent entry that's ticked off stays off the list through a power failure" {
   with_server(() => {
     move_clock(10h)
@@ -565,14 +494,6 @@ test "a job that's ticked off just before its silence ends stays off the list th
     restart_at(Clock.now())
     expect listed_kinds() == [] and recorded("").size == 4
   })
-}
-
-// Gives a shelter's sensor a repair, by an hour of reports with no reading.
-fn fail_sensor(controller: TestClient) {
-  for round in 0..4 {
-    if round > 0 { move_clock(20m) }
-    expect send_lux(controller, "null").status() == 200
-  }
 }
 
 test "a sensor's repair that's ticked off is recorded, and stays closed through a power failure" {
@@ -739,25 +660,6 @@ test "whatever fails while a circuit is found to be down, it gets one repair" {
   })
 }
 
-// Sets the server's clock, and waits until its jobs have noticed.
-fn set_clock(time: Moment) {
-  move_clock(time - Clock.now())
-  wait(3s)
-}
-
-fn restart_at(time: Moment) {
-  kill()
-  move_clock(time - Clock.now())
-  start([])
-}
-
-// Puts so many shelters on one circuit, and returns the controllers of the first three. A dark
-// night costs each of them 10 hours.
-fn install_street(shelters: Int) -> List<TestClient> {
-  for stop in 0..shelters { expect put("s{stop}", evening_stop(stop)).status() == 201 }
-  List.filled_by(3, stop => new_key("s{stop}"))
-}
-
 test "after a slow clock is put right, a full circuit's next report gets its times" {
   with_server(() => {
     restart_at(at("2000-01-04T09:00"))
@@ -799,29 +701,6 @@ test "whatever the clock has read, a shelter on a full circuit gets its times" {
         set_clock(Clock.now() + 16m)
       }
     }
-  })
-}
-
-// Plays up to a time, with a report from each of these every ten minutes, on the ten.
-fn play_to(time: Str, reporting: [TestClient] = []) {
-  while Clock.now() < at(time) {
-    move_clock(Duration.from_ms(600_000 - Clock.now().ms() % 600_000))
-    for controller in reporting { expect send(controller, 9_000, 400).status() == 200 }
-    wait(3s)
-  }
-}
-
-// The list in short, as in "power silent s0 1 10.00".
-fn listed_in_short() -> List<Text> {
-  listed = crew().get("/repairs")
-  List.filled_by(listed.int_at("repairs.size"), i => {
-    ids = List.filled_by(listed.int_at("repairs.{i}.shelters.size"), j => {
-      listed.text_at("repairs.{i}.shelters.{j}.id")
-    })
-
-    what = ["kind", "symptom"].map(field => listed.text_at("repairs.{i}.{field}"))
-    cost = ["failures", "passenger_hours"].map(field => listed.json_at("repairs.{i}.{field}"))
-    (what + ids + cost).join(" ")
   })
 }
 
