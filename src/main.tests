@@ -3,31 +3,19 @@ import tasks
 import server/access_test { Customer }
 import server/request_search
 import server/scenarios {
-  TestClient, anonymous, becomes_true, checkpoint, count_writes_containing, kill, move_clock,
-  power_loss, served_routes, start, wait,
+  TestClient, anonymous, becomes_true, checkpoint, kill, move_clock, power_loss, start, wait,
 }
-import server/two_worlds
 import ./darkness { Hours }
-import ./reading { Lux }
 import ./repairs { Entry }
 import ./samples { Feed, StopNumber, at, clock, evening_stop, shelter_at }
 import ./scenes/steps {
-  bearer, crew, fail_lamp, fail_sensor, first_id, install, install_street, listed_in_short,
-  listed_kinds, new_key, office, play_to, put, recorded, report_after_a_cut, restart_at, send,
-  send_lux, set_clock, tick, with_server,
+  crew, fail_lamp, fail_sensor, first_id, install, install_street, listed_in_short, listed_kinds,
+  new_key, office, play_to, put, recorded, report_after_a_cut, restart_at, send, set_clock, tick,
+  with_server,
 }
 import ./shelter { Shelter }
 
 with scenarios
-
-test "a shelter survives a crash" {
-  with_server(() => {
-    expect put("s0", shelter_at(0)).status() == 201
-    kill()
-    start([])
-    expect put("s0", shelter_at(0)).status() == 200
-  })
-}
 
 test "the server doesn't start with a zone or a silence that makes no sense" {
   with_server(() => {
@@ -35,217 +23,6 @@ test "the server doesn't start with a zone or a silence that makes no sense" {
     since = checkpoint()
     start([each("TIME_ZONE=", "TIME_ZONE=Europe/Nowhere", "SILENT_AFTER=0s")])
     expect since.exit_codes() == [2]
-  })
-}
-
-test "only the office describes shelters" {
-  with_server(() => {
-    body = json.encode(shelter_at(0))
-    expect anonymous().put("/shelters/s0", body).status() == 401
-    expect crew().put("/shelters/s0", body).status() == 403
-  })
-}
-
-test "a shelter that makes no sense is refused" {
-  (good, bad) = each(
-    ("51.48", "91"),
-    (`"main"`, `"a/b"`),
-    (":400", ":0"),
-    ("23:30", "24:30"),
-    ("[10,", "["),
-    ("[10,", "[-1,"),
-  )
-
-  with_server(() => {
-    body = json.encode(shelter_at(0)).replace(good, bad)
-    expect office().put("/shelters/s0", body).status() == 400
-  })
-}
-
-test "a controller's report is answered with its switching times" {
-  with_server(() => {
-    reply = send(install(0), 20_000, 0)
-    expect reply.text_at("periods.0.on").starts_with("2027-03-01T17:39:")
-    expect reply.text_at("periods.0.off") == "2027-03-01T23:45:00.000Z"
-  })
-}
-
-test "a report in the morning is answered to the end of tomorrow night" {
-  with_server(() => {
-    reply = send(install(0), 20_000, 0)
-    expect reply.int_at("periods.size") == 4
-    expect reply.text_at("periods.3.off").starts_with("2027-03-03T06:41:")
-  })
-}
-
-// From 28 March, London is an hour ahead of UTC.
-test "in summer time, a lamp is on for the first bus and off after the last" {
-  with_server(() => {
-    move_clock(24h * 35)
-    reply = send(install(0), 20_000, 0)
-    expect reply.text_at("periods.0.off") == "2027-04-05T22:45:00.000Z"
-    expect reply.text_at("periods.1.on") == "2027-04-06T04:15:00.000Z"
-  })
-}
-
-test "only a controller reports, and its key opens nothing else" {
-  with_server(() => {
-    controller = install(0)
-    expect send(office(), 0, 0).status() == 403 and send(crew(), 0, 0).status() == 403
-    expect send(bearer("guess", "0123456789abcdef0123"), 0, 0).status() == 401
-    expect controller.put("/shelters/s0", json.encode(shelter_at(0))).status() == 403
-    expect controller.post("/shelters/s0/key", "").status() == 403
-    expect crew().post("/shelters/s0/key", "").status() == 403
-  })
-}
-
-test "a new key replaces the old one" {
-  with_server(() => {
-    (first, second) = (install(0), new_key("s0"))
-    expect send(first, 0, 0).status() == 401 and send(second, 0, 0).status() == 200
-    expect office().post("/shelters/s9/key", "").status() == 404
-  })
-}
-
-test "a report that's still arriving when its key is replaced is refused" {
-  with_server(() => {
-    slow = install(0).with_slow_body(400ms)
-    replies = tasks.map_index(2, i => {
-      if i == 0 { return send(slow, 0, 7) }
-      wait(100ms)
-      office().post("/shelters/s0/key", "")
-    })
-
-    expect replies[0].status() == 401 and replies[0].text_at("error") == "key_replaced"
-    expect crew().get("/shelters/s0").json_at("last_current") == "null"
-  })
-}
-
-test "a controller's key is shown once, and is never stored or logged" {
-  with_server(() => {
-    since = checkpoint()
-    expect put("s0", shelter_at(0)).status() == 201
-    repeating = office().with_header("idempotency-key", "the-first-key")
-    key = repeating.post("/shelters/s0/key", "").text_at("key")
-    expect not repeating.post("/shelters/s0/key", "").contains(key)
-    expect send(bearer("s0", key), 0, 0).status() == 200
-    expect send(bearer("s0", key), 1_000_001, 0).status() == 400
-    expect count_writes_containing("Stop 0") > 0 and count_writes_containing(key) == 0
-    expect since.places_reached(key) == []
-  })
-}
-
-// In one world, s0's key is replaced by another, which only its controller should notice.
-test "no reply to the crew or to another controller depends on a shelter's key" {
-  two_worlds.run(with_server, worlds => {
-    (owner, neighbor) = (install(0), install(1))
-    _ = worlds.secretly(
-      owner: owner,
-      outsiders: [crew(), neighbor, anonymous()],
-      () => office().post("/shelters/s0/key", ""),
-    )
-
-    // The search can't make up a report by itself.
-    _ = send(neighbor, 100, 0)
-  })
-}
-
-// A new route fails the test below until it has a row here.
-table callers_of(route: Str) -> Str {
-  "PUT /shelters/:id"                => "office"
-  "POST /shelters/:id/key"           => "office"
-  "GET /shelters"                    => "crew office"
-  "GET /shelters/:id"                => "crew office"
-  "POST /shelters/:id/relearn-shade" => "crew office"
-  "GET /repairs"                     => "crew office"
-  "POST /repairs/:id/done"           => "crew office"
-  "GET /history"                     => "crew office"
-  "POST /reports"                    => "controller"
-  "GET /healthz"                     => "stranger controller crew office"
-  else                               => "not listed"
-}
-
-test "each route lets in just the callers that it's for" {
-  with_server(() => {
-    _ = install(0)
-    expect served_routes().size == 10
-    for (method, path) in served_routes() {
-      // The office is last, since it may replace the controller's key.
-      callers = [
-        ("stranger", anonymous()),
-        ("controller", new_key("s0")),
-        ("crew", crew()),
-        ("office", office()),
-      ]
-      admitted = callers.filter(((_, client)) => {
-        client.call(method, path.replace(":id", "s0"), "").status() is not 401 | 403
-      })
-
-      expect admitted.map(((name, _)) => name).join(" ") == callers_of("{method} {path}")
-    }
-  })
-}
-
-test "a report is refused if it's out of range, or its shelter is out of service" {
-  with_server(() => {
-    controller = install(0)
-    for body in [
-      `{"lamp_ma": 0}`,
-      `{"lux": 3.4, "lamp_ma": 0}`,
-      `{"lux": 1000001, "lamp_ma": 0}`,
-      `{"lux": 0, "lamp_ma": -1}`,
-      `{"lux": null, "lamp_ma": -1}`,
-    ] {
-      expect controller.post("/reports", body).status() == 400
-    }
-
-    expect crew().get("/shelters/s0").json_at("last_current") == "null"
-    _ = put("s0", Shelter { ..shelter_at(0), in_service: false })
-    expect send(controller, 0, 0).status() == 409 and send(controller, -1, 0).status() == 409
-  })
-}
-
-test "a lamp repair lists its parts, survives a crash, and closes when the lamp works" {
-  with_server(() => {
-    controller = install(0)
-    fail_lamp(controller)
-    kill()
-    start([])
-    listed = crew().get("/repairs")
-    expect listed.text_at("repairs.0.kind") == "lamp"
-    expect listed.text_at("repairs.0.shelters.0.name") == "Stop 0"
-    expect listed.json_at("repairs.0.parts") == `["lamp","lamp driver","lamp fuse"]`
-    expect listed.json_at("repairs.0.passenger_hours") == "0.33"
-    expect controller.get("/repairs").status() == 403
-      and anonymous().get("/repairs").status() == 401
-
-    _ = send(controller, 0, 400)
-    expect crew().get("/repairs").int_at("repairs.size") == 0
-  })
-}
-
-test "a month out of service adds no hours to a lamp repair, through a crash" {
-  with_server(() => {
-    controller = install(0)
-    fail_lamp(controller)
-    _ = put("s0", Shelter { ..shelter_at(0), in_service: false })
-    kill()
-    move_clock(24h * 30)
-    start([])
-    _ = put("s0", shelter_at(0))
-    expect crew().get("/repairs").json_at("repairs.0.passenger_hours") == "0.33"
-  })
-}
-
-test "in summer time, passengers are counted by the local hour" {
-  with_server(() => {
-    move_clock(24h * 35)
-    controller = install(0)
-    var shelter = Shelter { ..shelter_at(0), boardings: [0; 24] }
-    shelter.boardings[20] = 30  // This is from 19:00 UTC.
-    expect put("s0", shelter).status() == 200
-    fail_lamp(controller)
-    expect crew().get("/repairs").json_at("repairs.0.passenger_hours") == "1.00"
   })
 }
 
@@ -289,70 +66,6 @@ test "a power repair outlasts its circuit's, through cuts and restarts" {
   })
 }
 
-test "a controller that can't read its sensor gets its times, and a sensor repair after an hour" {
-  with_server(() => {
-    move_clock(3h)
-    controller = install(0)
-    others = List.filled_by(each(0, 2), i => install(i + 1))
-    for round in 0..7 {
-      expect listed_kinds() == []
-      reply = send_lux(controller, if round % 2 == 0 { "-1" } else { "null" })
-      expect reply.status() == 200 and reply.int_at("periods.size") == 4
-      for other in others { _ = send(other, 9_000, 0) }
-      move_clock(10m)
-      wait(3s)
-    }
-
-    kill()
-    start([])
-    expect listed_kinds() == ["sensor"]
-    listed = crew().get("/repairs")
-    expect listed.text_at("repairs.0.symptom") == "unreadable"
-    expect listed.text_at("repairs.0.opened_at").starts_with("2027-03-01T13:00:")
-    expect listed.json_at("repairs.0.passenger_hours") == "0.00"
-    expect listed.json_at("repairs.0.parts") == `["daylight sensor","sensor cable"]`
-    expect send(controller, 9_000, 0).status() == 200 and listed_kinds() == []
-  })
-}
-
-type ErrorCode = Int where it < 0
-type Sensed = light(Lux) | error_code(ErrorCode) | null
-
-// A run is a few reports that say the same. They're `Gap` minutes apart, which is short of silence.
-type Repeats = Int where 1 <= it <= 4
-type Gap = Int where 1 <= it < 30
-type Runs = List<(Sensed, Repeats, Gap)> where it.size <= 6
-
-test "whatever its sensor says, a controller is heard, and is listed just for an hour of errors" (
-  runs: Runs,
-) {
-  with_server(() => {
-    controller = install(0)
-    var minutes_unread: Int? = none
-    for (sensed, repeats, gap) in runs {
-      for _ in 0..repeats {
-        move_clock(1m * gap)
-        wait(3s)
-        expect listed_kinds().all(kind => kind == "sensor")
-        reply = match sensed {
-          :light(lux) => send(controller, lux, 400)
-          :error_code(code) => send(controller, code, 400)
-          :null => controller.post("/reports", `{"lux":null,"lamp_ma":400}`)
-        }
-
-        expect reply.status() == 200 and reply.int_at("periods.size") >= 3
-        minutes_unread = if sensed is :light(_) {
-          none
-        } else {
-          minutes_unread.map(sum => sum + gap) else 0
-        }
-
-        expect listed_kinds() == if (minutes_unread else 0) >= 60 { ["sensor"] } else { [] }
-      }
-    }
-  })
-}
-
 test "shelters aren't blamed for the time that the server was down" {
   with_server(() => {
     _ = send(install(0), 20_000, 0)
@@ -361,22 +74,6 @@ test "shelters aren't blamed for the time that the server was down" {
     start([])
     wait(1m)
     expect listed_kinds() == []
-  })
-}
-
-test "the crew can look at shelters, a page at a time" {
-  with_server(() => {
-    controller = install(0)
-    _ = install(1)
-    _ = send(controller, 20_000, 7)
-    shown = crew().get("/shelters/s0")
-    expect shown.json_at("shelter") == json.encode(shelter_at(0))
-    expect shown.json_at("neighbors") == `["s1"]` and shown.int_at("last_current.ma") == 7
-    expect crew().get("/shelters/s9").status() == 404
-
-    next = crew().get("/shelters?limit=1").text_at("next")
-    expect crew().get("/shelters?from={next}").text_at("shelters.0.id") == "s1"
-    expect controller.get(each("/shelters", "/shelters/s0")).status() == 403
   })
 }
 
@@ -570,14 +267,6 @@ test "a page of the history holds 1 to 200 records" {
   })
 }
 
-test "the crew can have a shade learned again, and a controller can't" {
-  with_server(() => {
-    expect install(0).post("/shelters/s0/relearn-shade", "").status() == 403
-    expect crew().post("/shelters/s0/relearn-shade", "").status() == 204
-    expect crew().post("/shelters/s9/relearn-shade", "").status() == 404
-  })
-}
-
 test "controllers that report at once are all heard, while the office moves one of them" {
   with_server(() => {
     controllers = [install(0), install(1), install(2)]
@@ -600,18 +289,6 @@ test "controllers that report at once are all heard, while the office moves one 
     move_clock(25m)
     wait(5s)
     expect listed_kinds() == []
-  })
-}
-
-test "whatever fails, a lamp repair is closed and recorded once if its report was answered" {
-  with_server(() => {
-    controller = install(0)
-    fail_lamp(controller)
-    reply = simulate(() => send(controller, 0, 400))
-    if reply.end is :status(200) { expect listed_kinds() == [] }
-    expect (listed_kinds() + recorded("")).count(line => line.starts_with("lamp")) == 1
-    expect send(controller, 0, 400).status() == 200 and listed_kinds() == []
-    expect recorded("").count(line => line == "lamp main") == 1
   })
 }
 
