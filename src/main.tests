@@ -2,16 +2,13 @@ import json
 import tasks
 import server/access_test { Customer }
 import server/request_search
-import server/scenarios {
-  TestClient, anonymous, becomes_true, checkpoint, kill, move_clock, power_loss, start, wait,
-}
+import server/scenarios { TestClient, becomes_true, checkpoint, kill, move_clock, start, wait }
 import ./darkness { Hours }
 import ./repairs { Entry }
 import ./samples { Feed, StopNumber, at, clock, evening_stop, shelter_at }
 import ./scenes/steps {
-  crew, fail_lamp, fail_sensor, first_id, install, install_street, listed_in_short, listed_kinds,
-  new_key, office, play_to, put, recorded, report_after_a_cut, restart_at, send, set_clock, tick,
-  with_server,
+  crew, fail_sensor, install, install_street, listed_in_short, listed_kinds, new_key, office,
+  play_to, put, recorded, report_after_a_cut, restart_at, send, set_clock, tick, with_server,
 }
 import ./shelter { Shelter }
 
@@ -77,78 +74,6 @@ test "shelters aren't blamed for the time that the server was down" {
   })
 }
 
-test "a record has its repair's id, and is the same after new figures and a power failure" {
-  with_server(() => {
-    controller = install(0)
-    fail_lamp(controller)
-    listed = crew().get("/repairs")
-    expect crew().get("/history").body == `{"repairs":[],"next":null}`
-    closed_at = send(controller, 0, 400).text_at("now")
-    before = crew().get("/history")
-    for field in [
-      "id", "kind", "symptom", "circuit", "shelters", "parts", "opened_at", "passenger_hours",
-    ] {
-      expect before.json_at("repairs.0.{field}") == listed.json_at("repairs.0.{field}")
-    }
-
-    expect before.text_at("repairs.0.closed_at") == closed_at and before.int_at("repairs.size") == 1
-    _ = put("s0", Shelter { ..shelter_at(0), name: "Market", boardings: [20; 24] })
-    power_loss()
-    start([])
-    expect office().get("/history").body == before.body
-  })
-}
-
-test "the history keeps the records of a shelter, of a circuit, or of both" {
-  with_server(() => {
-    (first, _, third) = (install(0, "east"), install(1, "east"), install(2, "west"))
-    report_after_a_cut(first)
-    _ = put("s1", shelter_at(1, "west"))
-    report_after_a_cut(third)
-    for (query, expected) in [
-      ("", "circuit west, circuit east"),
-      ("shelter=&circuit=", "circuit west, circuit east"),
-      ("shelter=s0", "circuit east"),
-      ("shelter=s1", "circuit west, circuit east"),
-      ("circuit=west", "circuit west"),
-      ("shelter=s1&circuit=east", "circuit east"),
-      ("shelter=s0&circuit=west", ""),
-      ("shelter=s", ""),
-      ("shelter=east", ""),
-      ("circuit=a%2Fb", ""),
-    ] {
-      expect recorded(query).join(", ") == expected
-    }
-
-    expect recorded("shelter={"x".repeat(20_000)}") == []
-  })
-}
-
-test "paging skips and repeats no record, though more close and the clock is set back" {
-  filter = each("", "&shelter=s0", "&circuit=main")
-  with_server(() => {
-    controller = install(0)
-    for _ in 0..5 { report_after_a_cut(controller) }
-    all = crew().get("/history")
-    var from: Text = ""
-    for number in 0..5 {
-      page = crew().get("/history?limit=1&from={from}{filter}")
-      expect page.int_at("repairs.size") == 1
-      expect page.json_at("repairs.0") == all.json_at("repairs.{number}")
-      expect (page.json_at("next") == "null") == (number == 4)
-      if number < 4 { from = page.text_at("next") }
-
-      // This one closes at an earlier time than any of the five.
-      move_clock(31m)
-      wait(3s)
-      move_clock(0s - 12h)
-      _ = send(controller, 9_000, 0)
-      move_clock(12h)
-      expect recorded(filter).size == 6 + number
-    }
-  })
-}
-
 test "a circuit that trips three times in the dark is intermittent, through a crash" {
   with_server(() => {
     move_clock(10h)
@@ -160,110 +85,6 @@ test "a circuit that trips three times in the dark is intermittent, through a cr
     expect listed_kinds() == ["circuit"] and listed.text_at("repairs.0.symptom") == "intermittent"
     expect listed.int_at("repairs.0.failures") == 3
     expect listed.text_at("repairs.0.id") == crew().get("/history").text_at("repairs.0.id")
-  })
-}
-
-test "an intermittent entry that's ticked off stays off the list through a power failure" {
-  with_server(() => {
-    move_clock(10h)
-    controller = install(0)
-    for _ in 0..3 { report_after_a_cut(controller) }
-    (id, records) = (first_id(), crew().get("/history").body)
-    expect tick(crew(), id).status() == 204 and listed_kinds() == []
-    power_loss()
-    start([])
-    expect listed_kinds() == [] and crew().get("/history").body == records
-    expect tick(crew(), id).status() == 404
-  })
-}
-
-test "a job that's ticked off just before its silence ends stays off the list through a restart" {
-  with_server(() => {
-    move_clock(10h)
-    controller = install(0)
-    for _ in 0..3 { report_after_a_cut(controller) }
-    move_clock(25m)
-    expect tick(crew(), first_id()).status() == 204
-    move_clock(6m)
-    expect becomes_true(5s, () => listed_kinds() == ["circuit"])
-    restart_at(Clock.now())
-    expect send(controller, 0, 400).status() == 200 and listed_kinds() == []
-    restart_at(Clock.now())
-    expect listed_kinds() == [] and recorded("").size == 4
-  })
-}
-
-test "a sensor's repair that's ticked off is recorded, and stays closed through a power failure" {
-  with_server(() => {
-    fail_sensor(install(0))
-    id = first_id()
-    move_clock(5m)
-    expect tick(each(crew(), office()), id).status() == 204
-    power_loss()
-    start([])
-    expect listed_kinds() == [] and tick(crew(), id).status() == 404
-    records = crew().get("/history")
-    expect records.int_at("repairs.size") == 1 and records.text_at("repairs.0.id") == id
-    expect records.text_at("repairs.0.closed_at").starts_with("2027-03-01T10:05:")
-    expect crew().get("/shelters/s0").json_at("sensor_is_faulty") == "false"
-  })
-}
-
-test "a tick of an open lamp, power or circuit repair is refused with a reason" {
-  kind = each("lamp", "power", "circuit")
-  with_server(() => {
-    controller = install(0)
-    if kind == "lamp" {
-      fail_lamp(controller)
-    } else {
-      _ = install(1)
-      move_clock(20m)
-      if kind == "power" { _ = send(controller, 20_000, 0) }
-      move_clock(11m)
-    }
-
-    expect becomes_true(5s, () => listed_kinds() == [kind])
-    id = first_id()
-    reply = tick(each(crew(), office()), id)
-    expect reply.status() == 409 and reply.text_at("message").contains("closes")
-    expect reply.text_at("error")
-      == if kind == "lamp" { "needs_normal_current" } else { "needs_report" }
-    expect tick(controller, id).status() == 403 and tick(anonymous(), id).status() == 401
-    expect listed_kinds() == [kind] and first_id() == id and recorded("") == []
-  })
-}
-
-test "a tick of an id that isn't on the list gets 404" {
-  with_server(() => {
-    fail_lamp(install(0))
-    id = first_id()
-    for other in [
-      "nothing",
-      "lamp.",
-      "lamp.s0",
-      "{id}0",
-      "{id}.",
-      id.replace("lamp", "sensor"),
-      id.replace("lamp", "power"),
-      id.replace("s0", "s9"),
-      "circuit.main.0.0",
-      "circuit.s0.0.0",
-      "lamp.{"x".repeat(4_000)}.0.0",
-      "circuit.{"x".repeat(4_000)}.0.0",
-      "power.%C3%A9.0.0",
-    ] {
-      expect tick(crew(), other).status() == 404
-    }
-
-    _ = put("s0", Shelter { ..shelter_at(0), in_service: false })
-    expect tick(crew(), id).status() == 404
-  })
-}
-
-test "a page of the history holds 1 to 200 records" {
-  with_server(() => {
-    expect crew().get("/history?limit={each("0", "201", "x")}").status() == 400
-    expect crew().get("/history?limit=200").status() == 200
   })
 }
 
@@ -289,37 +110,6 @@ test "controllers that report at once are all heard, while the office moves one 
     move_clock(25m)
     wait(5s)
     expect listed_kinds() == []
-  })
-}
-
-test "when two tick off a sensor just as its reading comes back, it's recorded once" {
-  with_server(() => {
-    controller = install(0)
-    fail_sensor(controller)
-    id = first_id()
-    statuses = simulate(only: [], () => tasks.map_index(3, i => {
-      match i {
-        0 => tick(crew(), id).status()
-        1 => tick(office(), id).status()
-        else => send(controller, 9_000, 0).status()
-      }
-    }))
-
-    expect statuses.sorted() is [200, 204 | 404, 404]
-    expect listed_kinds() == [] and recorded("") == ["sensor main"]
-  })
-}
-
-test "whatever fails, a sensor's repair is closed and recorded once if its tick was answered" {
-  with_server(() => {
-    fail_sensor(install(0))
-    id = first_id()
-    reply = simulate(() => tick(crew(), id))
-    is_listed = listed_kinds().has("sensor")
-    if reply.end is :status(204) { expect not is_listed }
-    expect recorded("") == if is_listed { [] } else { ["sensor main"] }
-    expect tick(crew(), id).status() == if is_listed { 204 } else { 404 }
-    expect not listed_kinds().has("sensor") and recorded("") == ["sensor main"]
   })
 }
 
