@@ -2,8 +2,11 @@
 import tasks
 import server/scenarios { becomes_true, kill, move_clock, start, wait }
 import ../repairs
-import ../samples { shelter_at }
-import ./steps { crew, install, listed_kinds, put, recorded, report_after_a_cut, send, with_server }
+import ../samples { at, shelter_at }
+import ./steps {
+  crew, install, install_street, listed_in_short, listed_kinds, play_to, put, recorded,
+  report_after_a_cut, restart_at, send, with_server,
+}
 
 with scenarios
 
@@ -55,6 +58,19 @@ test "shelters aren't blamed for the time that the server was down" {
     start([])
     wait(1m)
     expect listed_kinds() == []
+  })
+}
+
+test "a shorter SILENT_AFTER applies from the restart, without a report" {
+  with_server(() => {
+    restart_at(at("01-04T09:00"))
+    play_to("01-04T12:00", install_street(3))
+    restart_at(at("01-04T12:01"), ["SILENT_AFTER=5m"])
+    wait(at("01-04T12:05") - Clock.now())
+    expect listed_kinds() == []
+    wait(2m)
+    expect listed_in_short() == ["circuit silent s0 s1 s2 1 0.00"]
+    expect crew().get("/repairs").text_at("repairs.0.opened_at").starts_with("2027-01-04T12:06:")
   })
 }
 

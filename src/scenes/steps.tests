@@ -93,10 +93,10 @@ pub fn set_clock(time: Moment) {
   wait(3s)
 }
 
-pub fn restart_at(time: Moment) {
+pub fn restart_at(time: Moment, settings: [Text] = []) {
   kill()
   move_clock(time - Clock.now())
-  start([])
+  start(settings)
 }
 
 // Plays up to a time, with a report from each of these every ten minutes, on the ten.

@@ -29,14 +29,6 @@ fn street_whose_lamp_has_just_failed() -> Town {
   town
 }
 
-// s0's lamp draws nothing at just this report.
-fn Town.cut_out_at(edit self, time: Str) {
-  @run_for(at(time) - 10m - @now)
-  @stops[0].lamp_ma = 0
-  @run_for(10m)
-  @stops[0].lamp_ma = 400
-}
-
 test "a failed lamp stays on the list until it's seen working at night" {
   var town = march_street()
   town.stops[1].lamp_ma = 0
@@ -51,16 +43,16 @@ test "a failed lamp stays on the list until it's seen working at night" {
 
 test "a lamp that cuts out at every other report is listed, and after three nights stays listed" {
   var town = january_street()
-  for time in ["21:00", "21:20"] { town.cut_out_at("01-04T{time}") }
+  for time in ["21:00", "21:20"] { town.draw_at("01-04T{time}", 0) }
   town.run_to("01-04T21:30")
   expect town.repairs() == []
-  town.cut_out_at("01-04T21:40")
+  town.draw_at("01-04T21:40", 0)
   expect town.repairs_in_full() == ["lamp no_current s0 01-04T21:40 6.66"]
   town.run_to("01-04T21:50")
   expect town.repairs() == []
 
   for day in ["05", "06"] {
-    for time in ["21:00", "21:20", "21:40"] { town.cut_out_at("01-{day}T{time}") }
+    for time in ["21:00", "21:20", "21:40"] { town.draw_at("01-{day}T{time}", 0) }
   }
 
   town.run_to("01-07T09:00")
@@ -75,21 +67,34 @@ test "three wrong currents open a repair only if each is at most 30 minutes afte
   )
 
   var town = january_street()
-  for time in times.words() { town.cut_out_at("01-04T{time}") }
+  for time in times.words() { town.draw_at("01-04T{time}", 0) }
   town.run_to("01-05T09:00")
   expect town.repairs() == [] and town.history().join(", ") == records
 }
 
+test "a series may mix its symptoms, and its repair has the latest" {
+  var town = january_street("01-04T09:00")
+  for (time, lamp_ma) in [("01-04T21:00", 0), ("01-04T21:20", 600), ("01-04T21:40", 200)] {
+    town.draw_at(time, lamp_ma)
+  }
+
+  expect town.repairs_in_full() == ["lamp low_current s0 01-04T21:40 6.66"]
+  town.run_to("01-04T21:50")
+  expect town.repairs() == []
+  expect town.history() == ["lamp low_current s0 01-04T21:40 01-04T21:50 8.33"]
+  expect town.records()[0].parts == ["lamp", "lamp driver"]
+}
+
 test "a series of wrong currents counts no hours for a spell out of service in the middle of it" {
   var town = january_street()
-  town.cut_out_at("01-04T21:00")
+  town.draw_at("01-04T21:00", 0)
   town.run_for(10m)
   for (in_service, minutes) in [(false, 1), (true, 7)] {
     shelter = Shelter { ..evening_stop(0), in_service }
     watch.describe(edit town.state, "s0", shelter, town.now + 1m * minutes)
   }
 
-  for time in ["21:20", "21:40"] { town.cut_out_at("01-04T{time}") }
+  for time in ["21:20", "21:40"] { town.draw_at("01-04T{time}", 0) }
   expect town.repairs_in_full() == ["lamp no_current s0 01-04T21:40 5.66"]
 }
 

@@ -7,8 +7,17 @@ import ./town { Town, january_street }
 
 // s0 is silent for a week, and then reports at noon on the 11th.
 fn after_a_dead_week() -> Town {
-  var town = january_street()
+  var town = january_street("01-04T09:00")
   town.cut([0], "01-04T12:00", "01-11T12:00")
+  town
+}
+
+// It's then silent again, and it's noon on the 15th.
+fn after_four_more_dead_days() -> Town {
+  var town = after_a_dead_week()
+  town.cut_power([0])
+  town.run_to("01-15T12:00")
+  expect town.repairs_in_full() == ["power silent s0 01-11T12:30 110.00"] and town.failures() == [2]
   town
 }
 
@@ -50,6 +59,29 @@ test "a run goes with its shelter, and keeps its hours when the figures change" 
   town.cut_power([0])
   town.run_to("01-12T12:00")
   expect town.repairs_in_full() == ["power silent s0 01-11T12:30 90.00"] and town.failures() == [2]
+}
+
+test "a silent shelter that's moved 72 hours or more after its latest record loses its run" {
+  var town = after_four_more_dead_days()
+  for stop in 0..2 {
+    town.describe(stop, Shelter { ..evening_stop(stop), circuit: "spur" })
+  }
+
+  town.run_to("01-15T12:10")
+  expect town.repairs_in_full() == ["power silent s0 01-15T12:10 40.00"] and town.failures() == [1]
+  expect town.history() == ["power silent s0 01-04T12:30 01-11T12:00 70.00"]
+}
+
+test "a circuit's entry leaves out the run of a power repair that it hides" {
+  var town = after_four_more_dead_days()
+  at_noon = town.entries()
+  town.cut_power([1, 2])
+  town.run_to("01-15T13:00")
+  expect town.repairs_in_full() == ["circuit silent s0 s1 s2 01-15T12:30 40.00"]
+  expect town.failures() == [1]
+  town.restore_power([1, 2], "01-15T14:00")
+  expect town.entries() == at_noon
+  expect town.history()[0] == "circuit silent s0 s1 s2 01-15T12:30 01-15T14:00 0.00"
 }
 
 test "a circuit that trips on three nights stays on the list for 72 hours" {

@@ -158,6 +158,24 @@ test "silence that ends half an hour after a tick brings the job back" {
   expect town.failures() == [4]
 }
 
+test "a lamp that fails just after a tick is intermittent again, since only silence is excused" {
+  var town = january_street("01-04T09:00")
+  for day in 4..=6 {
+    for time in ["21:10", "21:20"] { town.draw_at("01-0{day}T{time}", 0) }
+  }
+
+  town.run_to("01-07T21:00")
+  expect town.repairs_in_full() == ["lamp intermittent s0 01-04T21:20 9.99"]
+  expect town.failures() == [3]
+  town.tick_off(town.entries()[0].id)
+  town.draw_at("01-07T21:10", 0)
+  expect town.repairs() == []
+  town.draw_at("01-07T21:20", 0)
+  town.run_to("01-07T21:30")
+  expect town.repairs_in_full() == ["lamp intermittent s0 01-04T21:20 13.32"]
+  expect town.failures() == [4]
+}
+
 test "a tick under a fast clock excuses silence only if that ends at about the same time" {
   (ticked, entries) = each(("01-07T21:35", 0), ("01-08T21:35", 1))
   var town = january_street()
@@ -201,6 +219,21 @@ test "a sensor that's mended and ticked off is trusted after its first good day"
   town.run_to("03-{day}T19:00")
   expect town.state.sensor("s1").vote(sun.night_of(shelter_at(1).position, town.now)) is not none
   expect town.repairs() == []
+}
+
+test "a half-cleaned sensor that's ticked off leaves a small street's others unjudged" {
+  (cleaned_to, listed) = each((55, ""), (100, "sensor dead s1 01-21T14:00 0.00"))
+  var town = january_street("01-04T09:00")
+  town.run_to("01-12T23:50")
+  town.stops[0].light_percent = 30
+  town.run_to("01-16T09:00")
+  expect town.repairs_in_full() == ["sensor dirty s0 01-14T14:00 0.00"]
+  town.stops[0].light_percent = cleaned_to
+  town.tick_off(town.entries()[0].id)
+  town.run_to("01-19T23:50")
+  town.stops[1].stuck_lux = 0
+  town.run_to("01-22T09:00")
+  expect town.repairs_in_full().join(", ") == listed
 }
 
 test "a sensor that's replaced and ticked off is recorded at that moment, and stays off the list" {

@@ -43,9 +43,9 @@ pub fn Town.new(circuits: [Str], now: Moment = first_moment) -> Town {
   town
 }
 
-// Three evening stops on one circuit, from 4 January.
-pub fn january_street() -> Town {
-  var town = Town(["main", "main", "main"], at("2027-01-04T00:00"))
+// Three evening stops on one circuit.
+pub fn january_street(from: Str = "01-04T00:00") -> Town {
+  var town = Town(["main", "main", "main"], at(from))
   for stop in 0..3 { town.describe(stop, evening_stop(stop)) }
   town
 }
@@ -130,6 +130,14 @@ pub fn Town.cut_nightly(edit self, stops: [Int], days: [Int]) {
   for day in days {
     @cut(stops, "01-{day.zero_pad(2)}T20:00", "01-{(day + 1).zero_pad(2)}T07:00")
   }
+}
+
+// s0's lamp draws this current at just one report.
+pub fn Town.draw_at(edit self, time: Str, lamp_ma: Milliamps) {
+  @run_for(at(time) - 10m - @now)
+  @stops[0].lamp_ma = lamp_ma
+  @run_for(10m)
+  @stops[0].lamp_ma = 400
 }
 
 // On three evenings, s0's lamp draws this from 21:00 to 21:20. On the last, s1's fails at 18:00.
