@@ -1,5 +1,6 @@
 // Watches the shelters on one power circuit for silence, and decides whose repair that is.
 import server/store
+import ./fault { Fault }
 
 pub data Member {
   quiet_since: Moment,  // its last report, or else when it was put in service
@@ -38,43 +39,49 @@ pub spec fn Circuit.is_watched(self, silent_after: Duration, now: Moment) -> Boo
 }
 
 pub data Outage {
-  is_whole_circuit: Bool,
+  fault: Fault,
   shelters: List<Text>,
   counted: List<Text>,  // the shelters whose passenger hours it has
   opened_at: Moment,
 }
 
 fn own_outage(id: Str, opened_at: Moment) -> Outage {
-  Outage { is_whole_circuit: false, shelters: [id], counted: [id], opened_at }
+  Outage { fault: Fault(:power, id), shelters: [id], counted: [id], opened_at }
 }
 
-// The repairs that the crew gets for this circuit's power. While the circuit has one, its shelters'
-// own are kept but not shown.
-pub fn Circuit.outages(self) -> List<Outage> {
+// The repairs that the crew gets for the power of this circuit, whose id is `name`. While the
+// circuit has one, its shelters' own are kept but not shown.
+pub fn Circuit.outages(self, name: Str) -> List<Outage> {
   claim if @repair_opened_at is not none {
-    result.size == 1 and result[0].is_whole_circuit and result[0].shelters == @members.keys()
+    result.size == 1
+      and result[0].fault == Fault(:circuit, name)
+      and result[0].shelters == @members.keys()
   }
 
   claim every id, member in @members {
     if @repair_opened_at is none and member.repair_opened_at is some(opened_at) {
       any outage in result {
-        not outage.is_whole_circuit and outage.shelters == [id] and outage.opened_at == opened_at
+        outage.fault == Fault(:power, id)
+          and outage.shelters == [id]
+          and outage.opened_at == opened_at
       }
     }
   }
 
   // Otherwise there's nothing but those, once each.
   claim if @repair_opened_at is none {
-    (every outage in result { not outage.is_whole_circuit and outage.shelters.size == 1 })
+    (every outage in result {
+      outage.fault.kind is :power and outage.shelters == [outage.fault.owner]
+    })
       and every id: Text {
-        result.count(outage => outage.shelters == [id])
+        result.count(outage => outage.fault.owner == id)
           <= if @members.get(id)?.repair_opened_at is none { 0 } else { 1 }
       }
   }
 
   if @repair_opened_at is some(opened_at) {
     shelters = @members.keys()
-    return [Outage { is_whole_circuit: true, shelters, counted: shelters, opened_at }]
+    return [Outage { fault: Fault(:circuit, name), shelters, counted: shelters, opened_at }]
   }
 
   @members.filter_map((id, member) => own_outage(id, try member.repair_opened_at))
@@ -82,7 +89,7 @@ pub fn Circuit.outages(self) -> List<Outage> {
 
 // The repairs that a report from this shelter closes: its own, and then the circuit's. That leaves
 // out the hours of shelters with their own repairs, since those keep them.
-pub fn Circuit.closed_by(self, id: Str) -> List<Outage> {
+pub fn Circuit.closed_by(self, name: Str, id: Str) -> List<Outage> {
   // No shelter's hours are in both.
   claim every other: Text { result.count(outage => outage.counted.has(other)) <= 1 }
 
@@ -94,7 +101,7 @@ pub fn Circuit.closed_by(self, id: Str) -> List<Outage> {
   if @repair_opened_at is some(opened_at) {
     shelters = @members.keys()
     counted = shelters.filter(other => @members[other].repair_opened_at is none)
-    closed.push(Outage { is_whole_circuit: true, shelters, counted, opened_at })
+    closed.push(Outage { fault: Fault(:circuit, name), shelters, counted, opened_at })
   }
 
   closed
@@ -165,16 +172,18 @@ pub fn Circuit.hear(edit self, id: Str, silent_after: Duration, now: Moment) {
   }
 
   // Silence that the closed repairs count is never counted again, and the rest isn't lost.
-  claim every other, was in old @members {
-    @members.get(other) is some(member)
-      and member.dark_since()
-        == if other == id {
-          now
-        } else if (old self).closed_by(id).any(outage => outage.counted.has(other)) {
-          max(was.dark_since(), now)
-        } else {
-          was.dark_since()
-        }
+  claim every name: Text {
+    every other, was in old @members {
+      @members.get(other) is some(member)
+        and member.dark_since()
+          == if other == id {
+            now
+          } else if (old self).closed_by(name, id).any(outage => outage.counted.has(other)) {
+            max(was.dark_since(), now)
+          } else {
+            was.dark_since()
+          }
+    }
   }
 
   if @repair_opened_at is not none {

@@ -25,8 +25,12 @@ fn play(reports: [(Int, Str)], minutes: Int, started: Int = 0) -> List<Text> {
 }
 
 fn repairs_of(circuit: Circuit) -> Text {
-  circuit.outages()
-    .map(outage => if outage.is_whole_circuit { "circuit" } else { outage.shelters.join(" ") })
+  circuit.outages("main")
+    .map(outage => if outage.fault.kind is :circuit {
+      "circuit"
+    } else {
+      outage.shelters.join(" ")
+    })
     .join(" ")
 }
 

@@ -3,9 +3,10 @@
 import error
 import random
 import ./darkness { Hours }
+import ./fault { Kind }
 import ./network { Network }
 import ./reading { Reading }
-import ./repairs { Kind }
+import ./repairs
 import ./samples { Feed, at, clock, london, shelter_at }
 import ./shelter { Position, Shelter }
 import ./state { State }
@@ -30,7 +31,8 @@ fn polar_shelter(circuit: Str) -> Shelter {
   shelter
 }
 
-// `owner` is a circuit for a circuit's repair, and otherwise a shelter.
+// `owner` is a circuit for a circuit's repair, and otherwise a shelter. The model has its own Fault
+// and its own test for being intermittent, so that it shares no slip with the code.
 data Fault { kind: Kind, owner: Text }
 data Open { fault: Fault, opened_at: Moment, dark_since: Moment? = none }
 data Closed { fault: Fault, opened_at: Moment, closed_at: Moment, hours: Int }

@@ -4,13 +4,12 @@ import zone { Zone }
 import ./circuit { Circuit, Outage }
 import ./closures { Closures }
 import ./darkness { Hours }
+import ./fault { Fault, Kind }
 import ./lamp { Lamp }
 import ./sensor { Sensor }
 import ./shelter { Position, Shelter }
 import ./state { State }
 import ./track { Run }
-
-pub type Kind = lamp | sensor | power | circuit
 
 const intermittent = "intermittent"
 
@@ -32,12 +31,15 @@ pub data Entry is Json {
   passenger_hours_per_night: Hours,  // what the next 24 hours would add
 }
 
-// The id of the circuit or the shelter whose repair it is.
-pub fn Entry.owner(self) -> Str {
-  if @kind is :circuit { @circuit } else { @shelters[0].id }
+pub fn Entry.fault(self) -> Fault {
+  Fault(@kind, if @kind is :circuit { @circuit } else { @shelters[0].id })
 }
 
-pub fn Entry.is_intermittent(self) -> Bool { @symptom == intermittent }
+pub fn Entry.is_intermittent(self) -> Bool {
+  claim result == (@symptom == "intermittent")  // The other claims go by this.
+
+  @symptom == intermittent
+}
 
 spec fn Entry.is_outage_on(self, circuit_id: Str) -> Bool {
   @kind is :circuit | :power and @circuit == circuit_id
@@ -45,13 +47,18 @@ spec fn Entry.is_outage_on(self, circuit_id: Str) -> Bool {
 
 spec fn Entry.names(self, id: Str) -> Bool { @shelters.any(site => site.id == id) }
 
-spec fn Entry.owner_is(self, owner: Str) -> Bool {
-  if @kind is :circuit { @circuit == owner } else { @shelters.first()?.id == owner }
+spec fn Entry.is_for(self, fault: Fault) -> Bool {
+  @kind == fault.kind
+    and if @kind is :circuit {
+      @circuit == fault.owner
+    } else {
+      @shelters.first()?.id == fault.owner
+    }
 }
 
 // How often this lamp, sensor, shelter's power or circuit is among the entries.
-spec fn times_listed(entries: [Entry], kind: Kind, owner: Str) -> Int {
-  entries.count(entry => entry.kind == kind and entry.owner_is(owner))
+spec fn times_listed(entries: [Entry], fault: Fault) -> Int {
+  entries.count(entry => entry.is_for(fault))
 }
 
 // There's one repair for this circuit's power, which is for the whole of it and names each shelter.
@@ -59,7 +66,7 @@ pub spec fn has_one_repair_for(entries: [Entry], circuit_id: Str, circuit: Circu
   entries.count(entry => entry.is_outage_on(circuit_id)) == 1 and every entry in entries {
     if entry.is_outage_on(circuit_id) {
       entry.kind is :circuit
-        and entry.symptom != intermittent
+        and not entry.is_intermittent()
         and every id, _ in circuit.members { entry.names(id) }
     }
   }
@@ -67,7 +74,7 @@ pub spec fn has_one_repair_for(entries: [Entry], circuit_id: Str, circuit: Circu
 
 // One of the entries is an open repair of this kind that names this shelter.
 spec fn has_repair(entries: [Entry], kind: Kind, id: Str) -> Bool {
-  entries.any(entry => entry.kind == kind and entry.symptom != intermittent and entry.names(id))
+  entries.any(entry => entry.kind == kind and not entry.is_intermittent() and entry.names(id))
 }
 
 // A shelter in service has its open lamp and sensor repairs among the entries.
@@ -104,9 +111,7 @@ pub fn list(state: State, local: Zone, now: Moment) -> List<Entry> {
 
   // Nothing is listed twice, whether it's open or intermittent.
   claim if state.is_wired_as_described() {
-    every kind: Kind {
-      every owner: Text { times_listed(result, kind, owner) <= 1 }
-    }
+    every fault: Fault { times_listed(result, fault) <= 1 }
   }
 
   ranked(for_shelters(state, local, now) + for_circuits(state, local, now))
@@ -131,19 +136,15 @@ pub fn find(state: State, id: Str, local: Zone, now: Moment) -> Entry? {
 fn for_shelters(state: State, local: Zone, now: Moment) -> List<Entry> {
   claim every entry in result { entry.kind is :lamp | :sensor }
   claim every id: Text { has_repairs_of_shelter(result, state, id) }
-  claim every kind: Kind {
-    every id: Text { times_listed(result, kind, id) <= 1 }
-  }
+  claim every fault: Fault { times_listed(result, fault) <= 1 }
 
   var entries = List<Entry>()
   shelters = state.shelters.all().to_list()
   for at, (id, shelter) in shelters {
     invariant every i in 0..at { has_repairs_of_shelter(entries, state, shelters[i].0) }
-    invariant every kind: Kind {
-      every other: Text {
-        times_listed(entries, kind, other)
-          <= if (any i in 0..at { shelters[i].0 == other }) { 1 } else { 0 }
-      }
+    invariant every fault: Fault {
+      times_listed(entries, fault)
+        <= if (any i in 0..at { shelters[i].0 == fault.owner }) { 1 } else { 0 }
     }
 
     entries.append(for_shelter(state, id, shelter, local, now))
@@ -157,7 +158,7 @@ fn for_shelter(state: State, id: Str, shelter: Shelter, local: Zone, now: Moment
   if not shelter.in_service { return entries }
   if state.lamp(id).repair is some(repair) {
     entries.push(with_run(state, for_lamp(state, id, shelter, repair, local, now), now))
-  } else if state.track(:lamp, id).intermittent(now) is some(run) {
+  } else if state.track(Fault(:lamp, id)).intermittent(now) is some(run) {
     entries.push(for_run(state, :lamp, shelter.circuit, [id], run, local, now))
   }
 
@@ -180,9 +181,9 @@ fn for_circuits(state: State, local: Zone, now: Moment) -> List<Entry> {
   }
 
   claim every entry in result { entry.kind is :power | :circuit }
-  claim every id: Text { times_listed(result, :circuit, id) <= 1 }
+  claim every id: Text { times_listed(result, Fault(:circuit, id)) <= 1 }
   claim if state.is_wired_as_described() {
-    every id: Text { times_listed(result, :power, id) <= 1 }
+    every id: Text { times_listed(result, Fault(:power, id)) <= 1 }
   }
 
   var entries = List<Entry>()
@@ -201,7 +202,7 @@ fn for_circuits(state: State, local: Zone, now: Moment) -> List<Entry> {
 
     invariant if state.is_wired_as_described() {
       every shelter: Text {
-        times_listed(entries, :power, shelter)
+        times_listed(entries, Fault(:power, shelter))
           <= if any i in 0..at { circuits[i].1.members.has(shelter) } { 1 } else { 0 }
       }
     }
@@ -232,26 +233,27 @@ fn for_circuit(state: State, id: Str, circuit: Circuit, local: Zone, now: Moment
   claim has_power_repairs(result, circuit)
   claim every entry in result { entry.kind is :power | :circuit }
   claim every name: Text {
-    times_listed(result, :circuit, name) <= if name == id { 1 } else { 0 }
+    times_listed(result, Fault(:circuit, name)) <= if name == id { 1 } else { 0 }
   }
 
   claim every shelter: Text {
-    times_listed(result, :power, shelter) <= if circuit.members.has(shelter) { 1 } else { 0 }
+    times_listed(result, Fault(:power, shelter)) <= if circuit.members.has(shelter) { 1 } else { 0 }
   }
 
-  open = circuit.outages()
+  open = circuit.outages(id)
     .map(outage => with_run(state, for_outage(state, id, circuit, outage, local, now), now))
 
   if circuit.repair_opened_at is not none { return open }
-  spec outages = circuit.outages()
+  spec outages = circuit.outages(id)
   prove every i in 0..open.size {
     open[i].kind is :power and every shelter: Text {
-      open[i].owner_is(shelter) == (outages[i].shelters == [shelter])
+      open[i].is_for(Fault(:power, shelter)) == (outages[i].fault.owner == shelter)
     }
   }
 
   prove every shelter: Text {
-    times_listed(open, :power, shelter) == outages.count(outage => outage.shelters == [shelter])
+    times_listed(open, Fault(:power, shelter))
+      == outages.count(outage => outage.fault.owner == shelter)
   }
 
   open + intermittent_outages(state, id, circuit, local, now)
@@ -271,7 +273,7 @@ fn intermittent_outages(
 
   claim result.count(entry => entry.kind is :circuit) <= 1
   claim every id: Text {
-    times_listed(result, :power, id)
+    times_listed(result, Fault(:power, id))
       <= if circuit.members.get(id) is some(member) and member.repair_opened_at is none {
         1
       } else {
@@ -281,11 +283,11 @@ fn intermittent_outages(
 
   var entries = circuit.members.filter_map((id, member) => {
     if member.repair_opened_at is not none { return none }
-    run = try state.track(:power, id).intermittent(now)
+    run = try state.track(Fault(:power, id)).intermittent(now)
     for_run(state, :power, circuit_id, [copy id], run, local, now)
   })
 
-  if state.track(:circuit, circuit_id).intermittent(now) is some(run) {
+  if state.track(Fault(:circuit, circuit_id)).intermittent(now) is some(run) {
     entries.push(
       for_run(state, :circuit, circuit_id, circuit.members.keys().sorted(), run, local, now)
     )
@@ -321,7 +323,7 @@ fn for_run(
 
 // Adds the earlier failures of the run that an open repair continues.
 fn with_run(state: State, take repair: Entry, now: Moment) -> Entry {
-  run = state.track(repair.kind, repair.owner()).run_at(repair.opened_at, now) else return repair
+  run = state.track(repair.fault()).run_at(repair.opened_at, now) else return repair
   Entry {
     ..repair,
     failures: run.failures + 1,
@@ -384,15 +386,15 @@ pub fn closed_by_report(
   }
 
   circuit = state.circuit(shelter.circuit)
-  closed + circuit.closed_by(id)
+  closed + circuit.closed_by(shelter.circuit, id)
     .map(outage => for_outage(state, shelter.circuit, circuit, outage, local, now))
 }
 
 // An open repair's id is worked out and not stored, so those from before there were ids have one
 // too. The count tells it from its owner's others, whatever the clock does, and the time tells it
 // from any that a restored backup has lost. `find` reads the kind and the owner back.
-fn repair_id(state: State, kind: Kind, owner: Str, opened_at: Moment) -> Text {
-  "{kind.name}.{owner}.{state.track(kind, owner).ended}.{opened_at.ms()}"
+fn repair_id(state: State, fault: Fault, opened_at: Moment) -> Text {
+  "{fault.kind.name}.{fault.owner}.{state.track(fault).ended}.{opened_at.ms()}"
 }
 
 fn site(id: Str, shelter: Shelter) -> Site {
@@ -409,7 +411,7 @@ fn for_lamp(
 ) -> Entry {
   closures = state.closures.get(id) else Closures()
   Entry {
-    id: repair_id(state, :lamp, id, repair.opened_at),
+    id: repair_id(state, Fault(:lamp, id), repair.opened_at),
     kind: :lamp,
     symptom: repair.symptom.name,
     circuit: shelter.circuit,
@@ -430,7 +432,7 @@ fn for_lamp(
 // A faulty sensor leaves nobody in the dark, since its neighbors switch its lamp.
 fn for_sensor(state: State, id: Str, shelter: Shelter, repair: sensor.Repair) -> Entry {
   Entry {
-    id: repair_id(state, :sensor, id, repair.opened_at),
+    id: repair_id(state, Fault(:sensor, id), repair.opened_at),
     kind: :sensor,
     symptom: repair.symptom.name,
     circuit: shelter.circuit,
@@ -456,26 +458,18 @@ fn for_outage(
   now: Moment,
 ) -> Entry {
   claim result.circuit == circuit_id
-  claim result.kind == if outage.is_whole_circuit { Kind.circuit } else { Kind.power }
+  claim result.kind == outage.fault.kind
   claim result.symptom == "silent"
   claim every id in outage.shelters { result.names(id) }
-  claim if outage.shelters.size == 1 {
-    result.owner_is(if outage.is_whole_circuit { circuit_id } else { outage.shelters[0] })
-  }
-
-  (kind, owner) = if outage.is_whole_circuit {
-    (Kind.circuit, circuit_id)
-  } else {
-    (Kind.power, outage.shelters[0][..])
-  }
+  claim if outage.shelters.size == 1 { result.shelters.first()?.id == outage.shelters[0] }
 
   var entry = Entry {
-    id: repair_id(state, kind, owner, outage.opened_at),
-    kind,
+    id: repair_id(state, outage.fault, outage.opened_at),
+    kind: outage.fault.kind,
     symptom: "silent",
     circuit: circuit_id,
     shelters: [],
-    parts: if outage.is_whole_circuit { ["circuit breaker", "cable joint"] } else { [] },
+    parts: if outage.fault.kind is :circuit { ["circuit breaker", "cable joint"] } else { [] },
     opened_at: outage.opened_at,
     passenger_hours: 0,
     passenger_hours_per_night: 0,

@@ -5,10 +5,10 @@ import server/store
 import ./access
 import ./circuit { Circuit }
 import ./closures { Closures }
+import ./fault { Fault, Kind }
 import ./history { History }
 import ./lamp { Lamp }
 import ./neighbors
-import ./repairs { Kind }
 import ./sensor { Sensor }
 import ./shelter { Shelter }
 import ./track { Track }
@@ -22,8 +22,7 @@ pub type State {
   pub circuits: store.Table<Text, Circuit, store.InMemory, CircuitIndexes> = store.Table(),
   pub closures: store.Table<Text, Closures> = store.Table(),
 
-  // These are keyed by a kind of repair, and its shelter's or its circuit's id.
-  pub tracks: store.Table<(Text, Text), Track> = store.Table(),
+  pub tracks: store.Table<(Text, Text), Track> = store.Table(),  // keyed by `Fault.key`
 
   pub history: History = store.Table(),
 }
@@ -50,8 +49,12 @@ pub fn State.sensor(self, id: Str) -> Sensor {
 
 pub fn State.lamp(self, id: Str) -> Lamp { @lamps.get(id) else panic("every shelter has a lamp") }
 
-pub fn State.track(self, kind: Kind, owner: Str) -> Track {
-  @tracks.get((kind.name, owner)) else Track()
+pub fn State.track(self, fault: Fault) -> Track { @tracks.get(fault.key()) else Track() }
+
+pub fn State.change_track(edit self, fault: Fault, change: fn(edit Track)) {
+  var track = @track(fault)
+  change(edit track)
+  @tracks.put(fault.key(), track)
 }
 
 pub data CircuitIndexes { checks: store.Due }

@@ -3,12 +3,13 @@ import error
 import ./circuit { Circuit, Member }
 import ./closures { Closures }
 import ./darkness
+import ./fault { Fault, Kind }
 import ./history { Record }
 import ./lamp { Current, Lamp }
 import ./neighbors
 import ./network { Network }
 import ./reading { Reading }
-import ./repairs { Kind }
+import ./repairs
 import ./schedule { Period }
 import ./sensor { Neighbor, Sensor }
 import ./shelter { Shelter }
@@ -54,9 +55,15 @@ fn rewire(edit state: State, id: Str, from: Text?, to: Text?, now: Moment) {
   if from is some(name) {
     var circuit = state.circuit(name)
     member = circuit.leave(id, now) else panic("it's a member of its circuit")
-    if member.repair_opened_at is not none { drop_repair(edit state, :power, id) }
+    if member.repair_opened_at is not none {
+      state.change_track(Fault(:power, id), track => track.drop_repair())
+    }
+
     if circuit.members.is_empty() {
-      if circuit.repair_opened_at is not none { drop_repair(edit state, :circuit, name) }
+      if circuit.repair_opened_at is not none {
+        state.change_track(Fault(:circuit, name), track => track.drop_repair())
+      }
+
       state.circuits.remove(name)
     } else {
       state.circuits.put(name, circuit)
@@ -69,12 +76,6 @@ fn rewire(edit state: State, id: Str, from: Text?, to: Text?, now: Moment) {
     circuit.join(id, member, now)
     state.circuits.put(name, circuit)
   }
-}
-
-fn drop_repair(edit state: State, kind: Kind, owner: Str) {
-  var track = state.track(kind, owner)
-  track.drop_repair()
-  state.tracks.put((kind.name, owner), track)
 }
 
 pub fn check_circuit(edit state: State, network: Network, id: Str, started: Moment, now: Moment) {
@@ -91,15 +92,15 @@ pub fn check_circuit(edit state: State, network: Network, id: Str, started: Mome
 pub fn tick_off(edit state: State, network: Network, id: Str, now: Moment) {
   claim if fails { identical(state, old state) }
   claim if repairs.find(old state, id, network.zone, now) returns found {
-    succeeds == (found is some(job) and (job.symptom == "intermittent" or job.kind is :sensor))
+    succeeds == (found is some(job) and (job.is_intermittent() or job.kind is :sensor))
   }
 
   // It changes nothing that's stored for any other entry, and only a sensor's adds a record.
   claim if succeeds and repairs.find(old state, id, network.zone, now) returns some(job) {
-    state.tracks.differs_only_at((old state).tracks, (job.kind.name, job.owner()))
+    state.tracks.differs_only_at((old state).tracks, job.fault().key())
       and if job.is_intermittent() {
         identical(state, State { ..old state, tracks: state.tracks })
-          and state.track(job.kind, job.owner()).intermittent(now) is none
+          and state.track(job.fault()).intermittent(now) is none
       } else {
         identical(state, State {
           ..old state,
@@ -107,25 +108,24 @@ pub fn tick_off(edit state: State, network: Network, id: Str, now: Moment) {
           sensors: state.sensors,
           history: state.history,
         })
-          and state.sensors.differs_only_at((old state).sensors, job.owner())
-          and state.sensors.row(job.owner())?.repair is none
+          and state.sensors.differs_only_at((old state).sensors, job.fault().owner)
+          and state.sensors.row(job.fault().owner)?.repair is none
           and every kind: Kind { records_once(old state, state, kind, kind is :sensor) }
       }
   }
 
   entry = error.found(repairs.find(state, id, network.zone, now))
+  fault = entry.fault()
   if entry.is_intermittent() {
-    var track = state.track(entry.kind, entry.owner())
-    track.tick_off(now)
-    return state.tracks.put((entry.kind.name, entry.owner()), track)
+    return state.change_track(fault, track => track.tick_off(now))
   }
 
-  match entry.kind {
+  match fault.kind {
     :sensor => {
-      var sensor = state.sensor(entry.owner())
+      var sensor = state.sensor(fault.owner)
       sensor.tick_off()
       add_record(edit state, network, entry, now)
-      state.sensors.put(entry.owner(), sensor)
+      state.sensors.put(fault.owner, sensor)
     }
     :lamp => fail error.conflict(
       "A lamp repair closes only when its shelter reports normal current at night.",
@@ -341,9 +341,7 @@ fn record_all(edit state: State, network: Network, closed: [repairs.Entry], now:
 
 fn add_record(edit state: State, network: Network, repair: repairs.Entry, now: Moment) {
   record = Record(repair, now)
-  var track = state.track(repair.kind, repair.owner())
-  track.close_repair(record, network.silent_after)
-  state.tracks.put((repair.kind.name, repair.owner()), track)
+  state.change_track(repair.fault(), track => track.close_repair(record, network.silent_after))
   state.history.insert(state.history.size(), record)
 }
 

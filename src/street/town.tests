@@ -1,6 +1,7 @@
 // A street of simulated controllers, which drive the stored data without a server, so that a test
 // can play many days. Each one reports every ten minutes, and obeys the times that it's sent.
 import zone
+import ../fault { Kind }
 import ../history { Record }
 import ../network { Network }
 import ../reading { Lux, Milliamps, Reading }
@@ -189,7 +190,7 @@ pub fn Town.history(self) -> List<Text> {
   })
 }
 
-fn in_short(kind: repairs.Kind, symptom: Str, shelters: [repairs.Site]) -> Text {
+fn in_short(kind: Kind, symptom: Str, shelters: [repairs.Site]) -> Text {
   "{kind.name} {symptom} {shelters.map(site => copy site.id).join(" ")}"
 }
 
