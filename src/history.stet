@@ -3,8 +3,8 @@ import json { Json }
 import system
 import server/store
 import ./darkness { Hours }
+import ./entry { Entry, Site }
 import ./fault { Kind }
-import ./repairs { Entry, Site }
 
 pub data Record is Json {
   id: Text,

@@ -3,6 +3,7 @@
 import error
 import random
 import ./darkness { Hours }
+import ./entry { Site }
 import ./fault { Kind }
 import ./network { Network }
 import ./reading { Reading }
@@ -189,7 +190,7 @@ fn Model.listing(self, fault: Fault) -> (Fault, Bool, Moment, Int, Hours)? {
   (fault, true, run[0].opened_at, run.size, Hours.units(100 * recorded))
 }
 
-fn fault_of(kind: Kind, circuit: Str, shelters: [repairs.Site]) -> Fault {
+fn fault_of(kind: Kind, circuit: Str, shelters: [Site]) -> Fault {
   Fault { kind, owner: if kind is :circuit { circuit } else { shelters[0].id } }
 }
 

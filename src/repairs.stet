@@ -1,60 +1,12 @@
 // The crew's list: each open repair and intermittent fault, with where to go and what to bring.
-import json { Json }
 import zone { Zone }
-import ./circuit { Circuit, Outage }
-import ./closures { Closures }
-import ./darkness { Hours }
+import ./circuit { Circuit }
+import ./entry { Entry }
 import ./fault { Fault, Kind }
 import ./lamp { Lamp }
 import ./sensor { Sensor }
-import ./shelter { Position, Shelter }
+import ./shelter { Shelter }
 import ./state { State }
-import ./track { Run }
-
-const intermittent = "intermittent"
-
-// A clock that jumps ahead can't be told from an outage, and decades take too long to count.
-const longest_counted_silence = 24h * 365
-
-pub data Site { id: Text, name: Text, position: Position }
-
-pub data Entry is Json {
-  id: Text,
-  kind: Kind,
-  symptom: Text,
-  circuit: Text,
-  shelters: List<Site>,
-  parts: List<Text>,  // the likeliest first
-  opened_at: Moment,
-  failures: Int = 1,                 // the repairs in its run
-  passenger_hours: Hours,            // spent in darkness so far, in all of those
-  passenger_hours_per_night: Hours,  // what the next 24 hours would add
-}
-
-pub fn Entry.fault(self) -> Fault {
-  Fault(@kind, if @kind is :circuit { @circuit } else { @shelters[0].id })
-}
-
-pub fn Entry.is_intermittent(self) -> Bool {
-  claim result == (@symptom == "intermittent")  // The other claims go by this.
-
-  @symptom == intermittent
-}
-
-spec fn Entry.is_outage_on(self, circuit_id: Str) -> Bool {
-  @kind is :circuit | :power and @circuit == circuit_id
-}
-
-spec fn Entry.names(self, id: Str) -> Bool { @shelters.any(site => site.id == id) }
-
-spec fn Entry.is_for(self, fault: Fault) -> Bool {
-  @kind == fault.kind
-    and if @kind is :circuit {
-      @circuit == fault.owner
-    } else {
-      @shelters.first()?.id == fault.owner
-    }
-}
 
 // How often this lamp, sensor, shelter's power or circuit is among the entries.
 spec fn times_listed(entries: [Entry], fault: Fault) -> Int {
@@ -117,11 +69,11 @@ pub fn list(state: State, local: Zone, now: Moment) -> List<Entry> {
   ranked(for_shelters(state, local, now) + for_circuits(state, local, now))
 }
 
-// The entry that has this id, if it's on the list now. An id begins with its kind and its owner, so
+// The entry that has this id, if it's on the list now. An id says whose fault it is, so
 // only that part of the list is worked out.
 pub fn find(state: State, id: Str, local: Zone, now: Moment) -> Entry? {
-  [kind, owner, ..] = id.split('.').list() else return none
-  entries = match try Kind.from_name(kind) {
+  Fault { kind, owner } = try Fault.from_repair_id(id)
+  entries = match kind {
     :lamp | :sensor => for_shelter(state, owner, try state.shelters.get(owner), local, now)
     :power => {
       name = try state.shelters.get(owner)?.circuit
@@ -157,13 +109,13 @@ fn for_shelter(state: State, id: Str, shelter: Shelter, local: Zone, now: Moment
   var entries = List<Entry>()
   if not shelter.in_service { return entries }
   if state.lamp(id).repair is some(repair) {
-    entries.push(with_run(state, for_lamp(state, id, shelter, repair, local, now), now))
+    entries.push(Entry.of_lamp(state, id, shelter, repair, local, now).with_run(state, now))
   } else if state.track(Fault(:lamp, id)).intermittent(now) is some(run) {
-    entries.push(for_run(state, :lamp, shelter.circuit, [id], run, local, now))
+    entries.push(Entry.of_run(state, :lamp, shelter.circuit, [id], run, local, now))
   }
 
   if state.sensor(id).repair is some(repair) {
-    entries.push(for_sensor(state, id, shelter, repair))
+    entries.push(Entry.of_sensor(state, id, shelter, repair))
   }
 
   entries
@@ -241,7 +193,7 @@ fn for_circuit(state: State, id: Str, circuit: Circuit, local: Zone, now: Moment
   }
 
   open = circuit.outages(id)
-    .map(outage => with_run(state, for_outage(state, id, circuit, outage, local, now), now))
+    .map(outage => Entry.of_outage(state, id, circuit, outage, local, now).with_run(state, now))
 
   if circuit.repair_opened_at is not none { return open }
   spec outages = circuit.outages(id)
@@ -284,51 +236,16 @@ fn intermittent_outages(
   var entries = circuit.members.filter_map((id, member) => {
     if member.repair_opened_at is not none { return none }
     run = try state.track(Fault(:power, id)).intermittent(now)
-    for_run(state, :power, circuit_id, [copy id], run, local, now)
+    Entry.of_run(state, :power, circuit_id, [copy id], run, local, now)
   })
 
   if state.track(Fault(:circuit, circuit_id)).intermittent(now) is some(run) {
     entries.push(
-      for_run(state, :circuit, circuit_id, circuit.members.keys().sorted(), run, local, now)
+      Entry.of_run(state, :circuit, circuit_id, circuit.members.keys().sorted(), run, local, now)
     )
   }
 
   entries
-}
-
-fn for_run(
-  state: State,
-  kind: Kind,
-  circuit_id: Str,
-  shelters: [Text],
-  run: Run,
-  local: Zone,
-  now: Moment,
-) -> Entry {
-  Entry {
-    id: run.id,
-    kind,
-    symptom: intermittent,
-    circuit: circuit_id,
-    shelters: shelters.map(id => site(id, state.shelter(id))),
-    parts: run.parts,
-    opened_at: run.opened_at,
-    failures: run.failures,
-    passenger_hours: run.passenger_hours,
-    passenger_hours_per_night: shelters.sum(
-      id => darkness.passenger_hours(state.shelter(id), local, now, now + 24h)
-    ),
-  }
-}
-
-// Adds the earlier failures of the run that an open repair continues.
-fn with_run(state: State, take repair: Entry, now: Moment) -> Entry {
-  run = state.track(repair.fault()).run_at(repair.opened_at, now) else return repair
-  Entry {
-    ..repair,
-    failures: run.failures + 1,
-    passenger_hours: run.passenger_hours + repair.passenger_hours,
-  }
 }
 
 // The repair that has cost more is first. Among those that have cost the same so far, it's the one
@@ -378,119 +295,14 @@ pub fn closed_by_report(
 
   var closed = List<Entry>()
   if new_lamp.repair is none and state.lamp(id).repair is some(repair) {
-    closed.push(for_lamp(state, id, shelter, repair, local, now))
+    closed.push(Entry.of_lamp(state, id, shelter, repair, local, now))
   }
 
   if state.sensor(id).repair_closed_in(new_sensor) is some(repair) {
-    closed.push(for_sensor(state, id, shelter, repair))
+    closed.push(Entry.of_sensor(state, id, shelter, repair))
   }
 
   circuit = state.circuit(shelter.circuit)
   closed + circuit.closed_by(shelter.circuit, id)
-    .map(outage => for_outage(state, shelter.circuit, circuit, outage, local, now))
-}
-
-// An open repair's id is worked out and not stored, so those from before there were ids have one
-// too. The count tells it from its owner's others, whatever the clock does, and the time tells it
-// from any that a restored backup has lost. `find` reads the kind and the owner back.
-fn repair_id(state: State, fault: Fault, opened_at: Moment) -> Text {
-  "{fault.kind.name}.{fault.owner}.{state.track(fault).ended}.{opened_at.ms()}"
-}
-
-fn site(id: Str, shelter: Shelter) -> Site {
-  Site { id, name: shelter.name, position: shelter.position }
-}
-
-fn for_lamp(
-  state: State,
-  id: Str,
-  shelter: Shelter,
-  repair: lamp.Repair,
-  local: Zone,
-  now: Moment,
-) -> Entry {
-  closures = state.closures.get(id) else Closures()
-  Entry {
-    id: repair_id(state, Fault(:lamp, id), repair.opened_at),
-    kind: :lamp,
-    symptom: repair.symptom.name,
-    circuit: shelter.circuit,
-    shelters: [site(id, shelter)],
-    parts: match repair.symptom {
-      :no_current => [shelter.lamp_part, "lamp driver", "lamp fuse"]
-      :low_current => [shelter.lamp_part, "lamp driver"]
-      :high_current => ["lamp driver", shelter.lamp_part]
-    },
-    opened_at: repair.opened_at,
-    passenger_hours: darkness.passenger_hours(
-      shelter, local, repair.dark_since, now, closures.past,
-    ),
-    passenger_hours_per_night: darkness.passenger_hours(shelter, local, now, now + 24h),
-  }
-}
-
-// A faulty sensor leaves nobody in the dark, since its neighbors switch its lamp.
-fn for_sensor(state: State, id: Str, shelter: Shelter, repair: sensor.Repair) -> Entry {
-  Entry {
-    id: repair_id(state, Fault(:sensor, id), repair.opened_at),
-    kind: :sensor,
-    symptom: repair.symptom.name,
-    circuit: shelter.circuit,
-    shelters: [site(id, shelter)],
-    parts: match repair.symptom {
-      :dirty => ["cleaning kit", "sensor cover"]
-      :dead | :unreadable => [shelter.sensor_part, "sensor cable"]
-      :stuck => [shelter.sensor_part]
-    },
-    opened_at: repair.opened_at,
-    passenger_hours: 0,
-    passenger_hours_per_night: 0,
-  }
-}
-
-// A silent shelter is taken to have been dark since it was last heard from, or last recorded.
-fn for_outage(
-  state: State,
-  circuit_id: Str,
-  circuit: Circuit,
-  outage: Outage,
-  local: Zone,
-  now: Moment,
-) -> Entry {
-  claim result.circuit == circuit_id
-  claim result.kind == outage.fault.kind
-  claim result.symptom == "silent"
-  claim every id in outage.shelters { result.names(id) }
-  claim if outage.shelters.size == 1 { result.shelters.first()?.id == outage.shelters[0] }
-
-  var entry = Entry {
-    id: repair_id(state, outage.fault, outage.opened_at),
-    kind: outage.fault.kind,
-    symptom: "silent",
-    circuit: circuit_id,
-    shelters: [],
-    parts: if outage.fault.kind is :circuit { ["circuit breaker", "cable joint"] } else { [] },
-    opened_at: outage.opened_at,
-    passenger_hours: 0,
-    passenger_hours_per_night: 0,
-  }
-
-  // One shelter can't show whether the fault is in it or in its supply.
-  if outage.shelters.size == 1 {
-    entry.parts.append(["shelter fuse", "power supply", "controller"])
-  }
-
-  counted = Set.of(outage.counted)
-  for id in outage.shelters.sorted() {
-    shelter = state.shelter(id)
-    entry.shelters.push(site(id, shelter))
-    if counted.has(id) {
-      dark_since = max(circuit.members[id].dark_since(), now - longest_counted_silence)
-      entry.passenger_hours += darkness.passenger_hours(shelter, local, dark_since, now)
-    }
-
-    entry.passenger_hours_per_night += darkness.passenger_hours(shelter, local, now, now + 24h)
-  }
-
-  entry
+    .map(outage => Entry.of_outage(state, shelter.circuit, circuit, outage, local, now))
 }

@@ -10,6 +10,7 @@ import server/jobs
 import server/rules
 import server/verbs { Verbs }
 import ./access { Controller, Crew, Office }
+import ./entry { Entry }
 import ./history { Record }
 import ./lamp { Current }
 import ./neighbors
@@ -165,7 +166,7 @@ fn report(controller: Controller, request: Request, sent: Report) -> Response {
   })
 }
 
-data Repairs is Json { repairs: List<repairs.Entry> }
+data Repairs is Json { repairs: List<Entry> }
 
 fn list_repairs(_: Crew, request: Request) -> Repairs {
   network = settings.Given<Network>.get()

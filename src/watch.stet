@@ -3,6 +3,7 @@ import error
 import ./circuit { Circuit, Member }
 import ./closures { Closures }
 import ./darkness
+import ./entry { Entry }
 import ./fault { Fault, Kind }
 import ./history { Record }
 import ./lamp { Current, Lamp }
@@ -308,7 +309,7 @@ spec fn records_once(before: State, after: State, kind: Kind, is_wanted: Bool) -
 
 // Records the repairs that a report has closed. The history is read from its end, so the
 // first goes in last.
-fn record_all(edit state: State, network: Network, closed: [repairs.Entry], now: Moment) {
+fn record_all(edit state: State, network: Network, closed: [Entry], now: Moment) {
   spec first = (old state).history.count_in(:all)
   claim identical(state, State { ..old state, tracks: state.tracks, history: state.history })
   claim every number: Int {
@@ -339,7 +340,7 @@ fn record_all(edit state: State, network: Network, closed: [repairs.Entry], now:
   }
 }
 
-fn add_record(edit state: State, network: Network, repair: repairs.Entry, now: Moment) {
+fn add_record(edit state: State, network: Network, repair: Entry, now: Moment) {
   record = Record(repair, now)
   state.change_track(repair.fault(), track => track.close_repair(record, network.silent_after))
   state.history.insert(state.history.size(), record)

@@ -2,7 +2,7 @@
 import json
 import server/scenarios { TestClient, becomes_true, move_clock, wait }
 import ../darkness { Hours }
-import ../repairs { Entry }
+import ../entry { Entry }
 import ../samples { Feed, StopNumber, at, clock, evening_stop, shelter_at }
 import ../shelter { Shelter }
 import ./steps {

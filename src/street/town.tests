@@ -1,6 +1,7 @@
 // A street of simulated controllers, which drive the stored data without a server, so that a test
 // can play many days. Each one reports every ten minutes, and obeys the times that it's sent.
 import zone
+import ../entry { Entry, Site }
 import ../fault { Kind }
 import ../history { Record }
 import ../network { Network }
@@ -162,7 +163,7 @@ pub fn Town.minutes_after_sunset(self, stop: Int) -> Int {
   (@stops[stop].periods[0].on - sun.night(place, sun.night_of(place, @now)).sunset) / 1m
 }
 
-pub fn Town.entries(self) -> List<repairs.Entry> { repairs.list(@state, @network.zone, @now) }
+pub fn Town.entries(self) -> List<Entry> { repairs.list(@state, @network.zone, @now) }
 
 pub fn Town.failures(self) -> List<Int> { @entries().map(entry => entry.failures) }
 
@@ -190,7 +191,7 @@ pub fn Town.history(self) -> List<Text> {
   })
 }
 
-fn in_short(kind: Kind, symptom: Str, shelters: [repairs.Site]) -> Text {
+fn in_short(kind: Kind, symptom: Str, shelters: [Site]) -> Text {
   "{kind.name} {symptom} {shelters.map(site => copy site.id).join(" ")}"
 }
 

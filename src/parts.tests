@@ -1,12 +1,14 @@
-import ./diagnosis
+import ./entry { Entry }
 import ./samples { at, london, shelter_at }
+import ./sensor
+import ./state { State }
 
 const night = at("2027-03-01T20:00")
 const fitted = Shelter { ..shelter_at(0), lamp_part: "LED tray", sensor_part: "photocell" }
 
 fn lamp_parts(symptom: lamp.Symptom) -> Text {
   repair = lamp.Repair { opened_at: night, dark_since: night, symptom }
-  for_lamp(State {}, "s0", fitted, repair, london(), night).parts.join(", ")
+  Entry.of_lamp(State {}, "s0", fitted, repair, london(), night).parts.join(", ")
 }
 
 test lamp_parts {
@@ -16,7 +18,8 @@ test lamp_parts {
 }
 
 fn sensor_parts(symptom: diagnosis.Symptom) -> Text {
-  for_sensor(State {}, "s0", fitted, sensor.Repair { opened_at: night, symptom }).parts.join(", ")
+  Entry.of_sensor(State {}, "s0", fitted, sensor.Repair { opened_at: night, symptom }).parts
+    .join(", ")
 }
 
 test sensor_parts {
