@@ -1,52 +1,16 @@
-// The crew's list: each open repair and intermittent fault, with where to go and what to bring.
+// Chooses what's on the crew's list: which open repairs, and which intermittent faults.
+part repairs_spec
+
 import zone { Zone }
 import ./circuit { Circuit }
 import ./entry { Entry }
 import ./fault { Fault, Kind }
-import ./lamp { Lamp }
-import ./sensor { Sensor }
+import ./ranking
 import ./shelter { Shelter }
 import ./state { State }
 
-// How often this lamp, sensor, shelter's power or circuit is among the entries.
-spec fn times_listed(entries: [Entry], fault: Fault) -> Int {
-  entries.count(entry => entry.is_for(fault))
-}
-
-// There's one repair for this circuit's power, which is for the whole of it and names each shelter.
-pub spec fn has_one_repair_for(entries: [Entry], circuit_id: Str, circuit: Circuit) -> Bool {
-  entries.count(entry => entry.is_outage_on(circuit_id)) == 1 and every entry in entries {
-    if entry.is_outage_on(circuit_id) {
-      entry.kind is :circuit
-        and not entry.is_intermittent()
-        and every id, _ in circuit.members { entry.names(id) }
-    }
-  }
-}
-
-// One of the entries is an open repair of this kind that names this shelter.
-spec fn has_repair(entries: [Entry], kind: Kind, id: Str) -> Bool {
-  entries.any(entry => entry.kind == kind and not entry.is_intermittent() and entry.names(id))
-}
-
-// A shelter in service has its open lamp and sensor repairs among the entries.
-spec fn has_repairs_of_shelter(entries: [Entry], state: State, id: Str) -> Bool {
-  if state.shelters.row(id)?.in_service == true {
-    (state.lamps.row(id)?.repair is none or has_repair(entries, :lamp, id))
-      and (state.sensors.row(id)?.repair is none or has_repair(entries, :sensor, id))
-  }
-}
-
-// Each shelter with a power repair is among the entries, alone or under its circuit.
-spec fn has_power_repairs(entries: [Entry], circuit: Circuit) -> Bool {
-  kind = if circuit.repair_opened_at is none { Kind.power } else { Kind.circuit }
-  every id, member in circuit.members {
-    member.repair_opened_at is none or has_repair(entries, kind, id)
-  }
-}
-
 pub fn list(state: State, local: Zone, now: Moment) -> List<Entry> {
-  claim every i in 1..result.size { may_precede(result[i - 1], result[i]) }
+  claim every i in 1..result.size { ranking.may_precede(result[i - 1], result[i]) }
 
   // A circuit that's down is one repair, and none of its shelters has a power repair beside it.
   claim every id: Text {
@@ -66,7 +30,7 @@ pub fn list(state: State, local: Zone, now: Moment) -> List<Entry> {
     every fault: Fault { times_listed(result, fault) <= 1 }
   }
 
-  ranked(for_shelters(state, local, now) + for_circuits(state, local, now))
+  ranking.worst_first(listed_at_shelters(state, local, now) + listed_on_circuits(state, local, now))
 }
 
 // The entry that has this id, if it's on the list now. An id says whose fault it is, so
@@ -74,18 +38,18 @@ pub fn list(state: State, local: Zone, now: Moment) -> List<Entry> {
 pub fn find(state: State, id: Str, local: Zone, now: Moment) -> Entry? {
   Fault { kind, owner } = try Fault.from_repair_id(id)
   entries = match kind {
-    :lamp | :sensor => for_shelter(state, owner, try state.shelters.get(owner), local, now)
+    :lamp | :sensor => listed_at_shelter(state, owner, try state.shelters.get(owner), local, now)
     :power => {
       name = try state.shelters.get(owner)?.circuit
-      for_circuit(state, name, try state.circuits.get(name), local, now)
+      listed_on_circuit(state, name, try state.circuits.get(name), local, now)
     }
-    :circuit => for_circuit(state, owner, try state.circuits.get(owner), local, now)
+    :circuit => listed_on_circuit(state, owner, try state.circuits.get(owner), local, now)
   }
 
   entries.first_where(entry => entry.id == id)
 }
 
-fn for_shelters(state: State, local: Zone, now: Moment) -> List<Entry> {
+fn listed_at_shelters(state: State, local: Zone, now: Moment) -> List<Entry> {
   claim every entry in result { entry.kind is :lamp | :sensor }
   claim every id: Text { has_repairs_of_shelter(result, state, id) }
   claim every fault: Fault { times_listed(result, fault) <= 1 }
@@ -99,13 +63,20 @@ fn for_shelters(state: State, local: Zone, now: Moment) -> List<Entry> {
         <= if (any i in 0..at { shelters[i].0 == fault.owner }) { 1 } else { 0 }
     }
 
-    entries.append(for_shelter(state, id, shelter, local, now))
+    entries.append(listed_at_shelter(state, id, shelter, local, now))
   }
 
   entries
 }
 
-fn for_shelter(state: State, id: Str, shelter: Shelter, local: Zone, now: Moment) -> List<Entry> {
+// What's listed of one shelter's lamp and sensor.
+fn listed_at_shelter(
+  state: State,
+  id: Str,
+  shelter: Shelter,
+  local: Zone,
+  now: Moment,
+) -> List<Entry> {
   var entries = List<Entry>()
   if not shelter.in_service { return entries }
   if state.lamp(id).repair is some(repair) {
@@ -121,7 +92,7 @@ fn for_shelter(state: State, id: Str, shelter: Shelter, local: Zone, now: Moment
   entries
 }
 
-fn for_circuits(state: State, local: Zone, now: Moment) -> List<Entry> {
+fn listed_on_circuits(state: State, local: Zone, now: Moment) -> List<Entry> {
   claim every id: Text {
     if state.circuits.row(id) is some(circuit) and circuit.repair_opened_at is not none {
       has_one_repair_for(result, id, circuit)
@@ -173,13 +144,20 @@ fn for_circuits(state: State, local: Zone, now: Moment) -> List<Entry> {
       }
     }
 
-    entries.append(for_circuit(state, id, circuit, local, now))
+    entries.append(listed_on_circuit(state, id, circuit, local, now))
   }
 
   entries
 }
 
-fn for_circuit(state: State, id: Str, circuit: Circuit, local: Zone, now: Moment) -> List<Entry> {
+// What's listed of one circuit's power, and of its shelters'.
+fn listed_on_circuit(
+  state: State,
+  id: Str,
+  circuit: Circuit,
+  local: Zone,
+  now: Moment,
+) -> List<Entry> {
   claim every entry in result { entry.circuit == id }
   claim if circuit.repair_opened_at is not none { has_one_repair_for(result, id, circuit) }
   claim has_power_repairs(result, circuit)
@@ -208,11 +186,11 @@ fn for_circuit(state: State, id: Str, circuit: Circuit, local: Zone, now: Moment
       == outages.count(outage => outage.fault.owner == shelter)
   }
 
-  open + intermittent_outages(state, id, circuit, local, now)
+  open + intermittent_on_circuit(state, id, circuit, local, now)
 }
 
 // The intermittent faults of a circuit that has no repair, and of its shelters that have none.
-fn intermittent_outages(
+fn intermittent_on_circuit(
   state: State,
   circuit_id: Str,
   circuit: Circuit,
@@ -246,63 +224,4 @@ fn intermittent_outages(
   }
 
   entries
-}
-
-// The repair that has cost more is first. Among those that have cost the same so far, it's the one
-// that will cost more tonight, and then the older.
-spec fn may_precede(a: Entry, b: Entry) -> Bool {
-  if a.passenger_hours != b.passenger_hours { return a.passenger_hours > b.passenger_hours }
-  if a.passenger_hours_per_night != b.passenger_hours_per_night {
-    return a.passenger_hours_per_night > b.passenger_hours_per_night
-  }
-
-  a.opened_at <= b.opened_at
-}
-
-fn ranked(entries: [Entry]) -> List<Entry> {
-  claim is_permutation(result, entries)
-  claim every i in 1..result.size { may_precede(result[i - 1], result[i]) }
-
-  entries.sorted_by(
-    entry => (-entry.passenger_hours, -entry.passenger_hours_per_night, entry.opened_at)
-  )
-}
-
-// The repairs that a shelter's report closes, as they last were but with only their own hours, in
-// the order of their kinds. The state is from before the report, and the lamp and the sensor are
-// from after it.
-pub fn closed_by_report(
-  state: State,
-  id: Str,
-  shelter: Shelter,
-  new_lamp: Lamp,
-  new_sensor: Sensor,
-  local: Zone,
-  now: Moment,
-) -> List<Entry> {
-  claim every i in 0..result.size {
-    every j in 0..i { Int(result[j].kind) < Int(result[i].kind) }
-  }
-
-  claim result.any(entry => entry.kind == :lamp)
-    == (state.lamps.row(id)?.repair is not none and new_lamp.repair is none)
-  claim result.any(entry => entry.kind == :sensor)
-    == (state.sensors.row(id) is some(was) and was.repair_closed_in(new_sensor) is not none)
-  claim state.circuits.row(shelter.circuit) is some(feed)
-    and result.any(entry => entry.kind == :power)
-      == (feed.members.get(id)?.repair_opened_at is not none)
-    and result.any(entry => entry.kind == :circuit) == (feed.repair_opened_at is not none)
-
-  var closed = List<Entry>()
-  if new_lamp.repair is none and state.lamp(id).repair is some(repair) {
-    closed.push(Entry.of_lamp(state, id, shelter, repair, local, now))
-  }
-
-  if state.sensor(id).repair_closed_in(new_sensor) is some(repair) {
-    closed.push(Entry.of_sensor(state, id, shelter, repair))
-  }
-
-  circuit = state.circuit(shelter.circuit)
-  closed + circuit.closed_by(shelter.circuit, id)
-    .map(outage => Entry.of_outage(state, shelter.circuit, circuit, outage, local, now))
 }

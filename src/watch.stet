@@ -1,11 +1,10 @@
 // Applies what the office, the crew and the controllers say to the stored data.
 import error
 import ./circuit { Circuit, Member }
+import ./closing
 import ./closures { Closures }
 import ./darkness
-import ./entry { Entry }
 import ./fault { Fault, Kind }
-import ./history { Record }
 import ./lamp { Current, Lamp }
 import ./neighbors
 import ./network { Network }
@@ -111,7 +110,9 @@ pub fn tick_off(edit state: State, network: Network, id: Str, now: Moment) {
         })
           and state.sensors.differs_only_at((old state).sensors, job.fault().owner)
           and state.sensors.row(job.fault().owner)?.repair is none
-          and every kind: Kind { records_once(old state, state, kind, kind is :sensor) }
+          and every kind: Kind {
+            closing.records_once(old state, state, kind, kind is :sensor)
+          }
       }
   }
 
@@ -125,7 +126,7 @@ pub fn tick_off(edit state: State, network: Network, id: Str, now: Moment) {
     :sensor => {
       var sensor = state.sensor(fault.owner)
       sensor.tick_off()
-      add_record(edit state, network, entry, now)
+      closing.add_record(edit state, network, entry, now)
       state.sensors.put(fault.owner, sensor)
     }
     :lamp => fail error.conflict(
@@ -247,7 +248,12 @@ pub fn report(
   // Each repair that it closes gets one record, and nothing else gets any.
   claim if succeeds and state.shelters.row(id) is some(known) {
     every kind: Kind {
-      records_once(old state, state, kind, closes(old state, state, kind, id, known.circuit))
+      closing.records_once(
+        old state,
+        state,
+        kind,
+        closes(old state, state, kind, id, known.circuit),
+      )
     }
   }
 
@@ -261,8 +267,8 @@ pub fn report(
   periods = schedule.switching_times(shelter, network.zone, delay, now, lamp.repair is not none)
   lamp.tell(periods)
 
-  closed = repairs.closed_by_report(state, id, shelter, lamp, sensor, network.zone, now)
-  record_all(edit state, network, closed, now)
+  closed = closing.closed_by_report(state, id, shelter, lamp, sensor, network.zone, now)
+  closing.record_all(edit state, network, closed, now)
 
   state.sensors.put(id, sensor)
   state.lamps.put(id, lamp)
@@ -292,58 +298,6 @@ spec fn closes(before: State, after: State, kind: Kind, id: Str, circuit_id: Str
       and feed.members.get(id)?.repair_opened_at is not none
     :circuit => before.circuits.row(circuit_id)?.repair_opened_at is not none
   }
-}
-
-spec fn adds_record(before: State, after: State, kind: Kind, number: Int) -> Bool {
-  before.history.row(number) is none and after.history.row(number)?.kind == kind
-}
-
-// There's one new record of this kind if it's wanted, and otherwise none.
-spec fn records_once(before: State, after: State, kind: Kind, is_wanted: Bool) -> Bool {
-  (any number: Int { adds_record(before, after, kind, number) }) == is_wanted and every a: Int {
-    every b: Int {
-      if adds_record(before, after, kind, a) and adds_record(before, after, kind, b) { a == b }
-    }
-  }
-}
-
-// Records the repairs that a report has closed. The history is read from its end, so the
-// first goes in last.
-fn record_all(edit state: State, network: Network, closed: [Entry], now: Moment) {
-  spec first = (old state).history.count_in(:all)
-  claim identical(state, State { ..old state, tracks: state.tracks, history: state.history })
-  claim every number: Int {
-    (old state).history.row(number) is none
-      or identical(state.history.row(number), (old state).history.row(number))
-  }
-
-  claim if every i in 0..closed.size {
-    every j in 0..i { closed[j].kind != closed[i].kind }
-  } {
-    every kind: Kind {
-      records_once(old state, state, kind, closed.any(repair => repair.kind == kind))
-    }
-  }
-
-  for at, repair in reverse closed {
-    invariant state.history.count_in(:all) == first + closed.size - at
-    invariant every number: Int {
-      if first <= number < first + closed.size - at {
-        (old state).history.row(number) is none
-          and state.history.row(number)?.kind == closed[first + closed.size - 1 - number].kind
-      } else {
-        identical(state.history.row(number), (old state).history.row(number))
-      }
-    }
-
-    add_record(edit state, network, repair, now)
-  }
-}
-
-fn add_record(edit state: State, network: Network, repair: Entry, now: Moment) {
-  record = Record(repair, now)
-  state.change_track(repair.fault(), track => track.close_repair(record, network.silent_after))
-  state.history.insert(state.history.size(), record)
 }
 
 fn sensors_of(state: State, ids: [Text]) -> List<Neighbor> {
