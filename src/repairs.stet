@@ -33,8 +33,8 @@ pub fn list(state: State, local: Zone, now: Moment) -> List<Entry> {
   ranking.worst_first(listed_at_shelters(state, local, now) + listed_on_circuits(state, local, now))
 }
 
-// The entry that has this id, if it's on the list now. An id says whose fault it is, so
-// only that part of the list is worked out.
+// The entry that has this id, if it's on the list now. An id says whose fault it is, so only that
+// part of the list is worked out.
 pub fn find(state: State, id: Str, local: Zone, now: Moment) -> Entry? {
   Fault { kind, owner } = try Fault.from_repair_id(id)
   entries = match kind {

@@ -3,11 +3,8 @@ import codec
 import error
 import json { Json }
 import settings
-import tasks
 import server/auth
 import server/http { Request, Response }
-import server/jobs
-import server/rules
 import server/verbs { Verbs }
 import ./access { Controller, Crew, Office }
 import ./entry { Entry }
@@ -19,6 +16,7 @@ import ./reading { Report }
 import ./repairs
 import ./schedule { Period }
 import ./shelter { Id, Shelter }
+import ./silence
 import ./state { ControllerKey, State, database }
 import ./watch
 
@@ -39,42 +37,7 @@ pub fn add_routes(edit router: http.Router<Text>) {
   router.read("GET /repairs", list_repairs)
   router.read("GET /history", list_history)
   router.health("/healthz", () => true)
-  router.background(watch_for_silence)
-}
-
-// If the clock is set back to before the watch started, it starts again.
-fn watch_for_silence() {
-  network = settings.Given<Network>.get()
-  while not tasks.is_canceled() {
-    started = Clock.now()
-    tasks.cancel_when(
-      () => jobs.when_due(
-        database,
-        state => state.circuits.times(it => it.checks),
-        (state, tx, id) => watch.check_circuit(edit state, network, id, started, tx.now),
-      ),
-      () => {
-        while tasks.sleep(1s) is :woke and started <= Clock.now() {
-          bring_checks_forward(network, started)
-        }
-      },
-    )
-  }
-}
-
-// A check is never set for more than `silent_after` ahead, so one that's further off was set by a
-// fast clock, or under a longer setting.
-fn bring_checks_forward(network: Network, started: Moment) {
-  latest = Clock.now() + network.silent_after
-  for id in database.state().circuits.all_by(it => it.checks.index).after(latest).keys() {
-    database.change(rules.no_caller(), (state, tx) => {
-      if state.circuits.has(id) {
-        watch.check_circuit(edit state, network, id, started, tx.now)
-      }
-    }) catch _ {
-      return
-    }  // The store logs why, and the next round tries again.
-  }
+  router.background(silence.watch_for_silence)
 }
 
 fn put_shelter(office: Office, request: Request, id: Id, shelter: Shelter) -> Response {
