@@ -122,9 +122,25 @@ pub fn Circuit.leave(edit self, id: Str, now: Moment) -> Member? {
   @members.swap_remove(id)
 }
 
+// Takes in a shelter's report, whatever the clock has read before.
+pub fn Circuit.hear(edit self, id: Str, silent_after: Duration, now: Moment) {
+  claim @is_watched(silent_after, now)
+
+  @rewind(now)
+  @close_repairs(id, silent_after, now)
+}
+
+// Looks for silence since the server `started`, whatever the clock has read before.
+pub fn Circuit.check(edit self, silent_after: Duration, started: Moment, now: Moment) {
+  claim @is_watched(silent_after, now)
+
+  @rewind(now)
+  @open_repairs(silent_after, min(started, now), now)
+}
+
 // Once the clock has been set back, silence that would count from a time still to come counts from
 // now. A shelter's own repair stays as it is.
-pub fn Circuit.rewind(edit self, now: Moment) {
+fn Circuit.rewind(edit self, now: Moment) {
   claim @restored_at == min(old @restored_at, now) and @counts_from_the_past(now)
   claim @repair_opened_at == old @repair_opened_at and @members.size == (old @members).size
   claim every id: Text { @members.has(id) == (old @members).has(id) }
@@ -148,7 +164,7 @@ pub fn Circuit.rewind(edit self, now: Moment) {
 }
 
 // A report shows that the shelter has power, and so has its circuit.
-pub fn Circuit.hear(edit self, id: Str, silent_after: Duration, now: Moment) {
+fn Circuit.close_repairs(edit self, id: Str, silent_after: Duration, now: Moment) {
   claim @repair_opened_at is none and @members.get(id) == Member { quiet_since: now }
 
   // The others' silence is counted afresh only when the circuit comes back.
@@ -201,7 +217,7 @@ pub fn Circuit.hear(edit self, id: Str, silent_after: Duration, now: Moment) {
 
 // Opens the repairs that silence calls for. A shelter isn't blamed for the time before the server
 // `started`, or before its circuit came back.
-pub fn Circuit.check(edit self, silent_after: Duration, started: Moment, now: Moment) {
+fn Circuit.open_repairs(edit self, silent_after: Duration, started: Moment, now: Moment) {
   require silent_after > 0s
   spec before = old @members
   spec counted_from = max(started, old @restored_at)

@@ -83,8 +83,7 @@ pub fn check_circuit(edit state: State, network: Network, id: Str, started: Mome
   claim state.circuits.row(id) is some(feed) and feed.is_watched(network.silent_after, now)
 
   var circuit = state.circuit(id)
-  circuit.rewind(now)
-  circuit.check(network.silent_after, min(started, now), now)
+  circuit.check(network.silent_after, started, now)
   state.circuits.put(id, circuit)
 }
 
@@ -274,7 +273,6 @@ pub fn report(
   state.lamps.put(id, lamp)
 
   var circuit = state.circuit(shelter.circuit)
-  circuit.rewind(now)
   circuit.hear(id, network.silent_after, now)
   state.circuits.put(shelter.circuit, circuit)
   periods
