@@ -66,7 +66,7 @@ fn view(state: State, id: Str, shelter: Shelter) -> ShelterView {
     shelter,
     neighbors: neighbors.of(state.shelters, id, shelter.position),
     usual_light_percent: sensor.shade.usual_percent(),
-    sensor_is_faulty: sensor.is_faulty(),
+    sensor_is_faulty: sensor.has_repair(),
     last_current: state.lamp(id).last,
   }
 }

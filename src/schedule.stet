@@ -160,7 +160,7 @@ pub fn switching_times(
   local: Zone,
   delay: Delay,
   now: Moment,
-  has_lamp_repair: Bool = false,
+  has_lamp_repair: Bool,
 ) -> List<Period> {
   claim every time: Moment {
     if needs_light_ahead(shelter, local, now, time)

@@ -64,14 +64,21 @@ test "as the nights shrink to nothing, a lamp's trial never goes past sunrise" {
 }
 
 test "when the clocks go back, the lamp waits for the later last bus" {
-  periods = switching_times(with_buses("08:00", "01:30"), london(), 0, at("2027-10-30T13:00"))
+  periods = switching_times(
+    with_buses("08:00", "01:30"),
+    london(),
+    0,
+    at("2027-10-30T13:00"),
+    has_lamp_repair: false,
+  )
   expect periods[0].off == at("2027-10-31T01:45")
 }
 
 test "a polar night with buses all day is one period" {
   place = Position { latitude: 78.2, longitude: 15.6 }
   shelter = Shelter { ..with_buses("04:00", "04:00"), position: place }
-  expect switching_times(shelter, london(), 0, at("2027-12-21T13:00")).size == 1
+  expect switching_times(shelter, london(), 0, at("2027-12-21T13:00"), has_lamp_repair: false).size
+    == 1
 }
 
 test "a lamp is on just when it's night and a bus is near by the wall clock, or it's being tried" (
@@ -138,7 +145,8 @@ fn check_lit(
   // In a polar night, the almanac's sunset is at noon.
   night = sun.night(position, sun.night_of(position, later))
   if buses_run and night.sunset + 30m <= later < night.sunrise {
-    expect switching_times(shelter, local, dusk.latest, now).any(period => period.has(later))
+    expect switching_times(shelter, local, dusk.latest, now, has_lamp_repair: false)
+      .any(period => period.has(later))
   }
 }
 
@@ -158,7 +166,7 @@ test "whenever it's sent, a reply lasts until the second sunrise from then" (
 ) {
   now = at("2027-01-01T00:00") + 1m * minute
   shelter = Shelter { ..with_buses("04:00", "04:00"), position }
-  periods = switching_times(shelter, london(), 0, now)
+  periods = switching_times(shelter, london(), 0, now, has_lamp_repair: false)
   today = sun.day_of(position, now)
   nights = List.filled_by(6, i => sun.night(position, today - 2 + i))
   for night in nights.filter(night => now < night.sunrise).first_items(2) {

@@ -24,29 +24,29 @@ pub type Sensor {
   sighting: Sighting? = none,
   today: Day = Day { number: 0 },
   is_judged_today: Bool = false,
-  was_odd: Bool = false,         // on the last day that it was judged
-  unread_since: Moment? = none,  // the first report with no reading, if none since has had one
-  set_aside: Repair? = none,     // while it's listed as unreadable, the repair that it had before
-  is_on_trial: Bool = false,     // ticked off as dirty, dead or stuck, with no good day since
+  was_odd: Bool = false,          // on the last day that it was judged
+  unread_since: Moment? = none,   // the first report with no reading, if none since has had one
+  set_aside: Repair? = none,      // while it's listed as unreadable, the repair that it had before
+  is_on_probation: Bool = false,  // ticked off as dirty, dead or stuck, with no good day since
 }
   // A faulty sensor has no dusk to offer, so it doesn't bring a bad one back when it's cleared.
   claim if @repair is not none { @sighting is none }
-  claim if @is_on_trial { @sighting is none }
+  claim if @is_on_probation { @sighting is none }
   claim @set_aside?.symptom != :unreadable
 
-pub Sensor is store.Row
+pub Sensor is store.Row { is_on_probation as "is_on_trial" }
 
 pub data Neighbor { id: Text, sensor: Sensor }
 
 pub fn Sensor.new() -> Sensor { Sensor {} }
 
-pub fn Sensor.is_faulty(self) -> Bool { @repair is not none }
+pub fn Sensor.has_repair(self) -> Bool { @repair is not none }
 
 // It's listed, or it has been ticked off and has yet to show that it's mended.
-pub spec fn Sensor.is_judged_faulty(self) -> Bool { @repair is not none or @is_on_trial }
+pub spec fn Sensor.is_judged_faulty(self) -> Bool { @repair is not none or @is_on_probation }
 
 // Whether it has a say in dusk, and in judging its neighbors.
-pub fn Sensor.is_trusted(self) -> Bool { not @is_faulty() and not @is_on_trial }
+pub fn Sensor.is_trusted(self) -> Bool { not @has_repair() and not @is_on_probation }
 
 fn Sensor.is_unreadable(self) -> Bool { @repair?.symptom == :unreadable }
 
@@ -60,7 +60,7 @@ spec fn Sensor.judged_repair(self) -> Repair? {
 // Its repair, if the report that left it as `after` closed that. The reading that closes one for
 // being unreadable may open another for the day that it has had.
 pub fn Sensor.repair_closed_in(self, after: Sensor) -> Repair? {
-  is_closed = if @is_only_unreadable() { not after.is_unreadable() } else { not after.is_faulty() }
+  is_closed = if @is_only_unreadable() { not after.is_unreadable() } else { not after.has_repair() }
   if is_closed { @repair } else { none }
 }
 
@@ -81,7 +81,7 @@ pub fn Sensor.miss_reading(edit self, now: Moment) {
     unread_since: @unread_since,
     repair: @repair,
     set_aside: @set_aside,
-    sighting: if @is_faulty() { none } else { old @sighting },
+    sighting: if @has_repair() { none } else { old @sighting },
   })
 
   since = min(@unread_since else now, now)
@@ -103,7 +103,7 @@ pub fn Sensor.observe(edit self, place: Position, lux: Lux, trusted: [Neighbor],
   }
 
   // Nor is it trusted until then, if it's been ticked off.
-  claim if old @is_on_trial and not tells_night_from_day(@today) { @is_on_trial }
+  claim if old @is_on_probation and not tells_night_from_day(@today) { @is_on_probation }
 
   // One odd day never lists it.
   claim if (old self).judged_repair() is none and not old @was_odd { @repair is none }
@@ -154,7 +154,7 @@ pub fn Sensor.vote(self, tonight: Int) -> Delay? {
 // For when the crew finds new shade and not dirt. A faulty sensor still has to pass a day's
 // judging.
 pub fn Sensor.relearn_shade(edit self) {
-  claim @repair == old @repair and @is_on_trial == old @is_on_trial
+  claim @repair == old @repair and @is_on_probation == old @is_on_probation
 
   @shade = Shade()
   @was_odd = false
@@ -170,13 +170,13 @@ pub fn Sensor.tick_off(edit self) {
   claim not @today.stayed_bright() and @today.brightest == [none; 4]
 
   // The crew's word alone never gives it a say in its neighbors' times.
-  claim if (old self).judged_repair() is not none or old @is_on_trial { @is_judged_faulty() }
+  claim if (old self).judged_repair() is not none or old @is_on_probation { @is_judged_faulty() }
   claim @sighting is none and @last is none
 
   self = Sensor {
     shade: @shade,
     today: @today.forgiven(),
-    is_on_trial: @is_on_trial or (@is_faulty() and not @is_only_unreadable()),
+    is_on_probation: @is_on_probation or (@has_repair() and not @is_only_unreadable()),
   }
 }
 
@@ -186,9 +186,9 @@ fn Sensor.judge(edit self, trusted: [Neighbor], now: Moment) {
     .filter(neighbor => neighbor.sensor.today.number == @today.number)
     .filter_map(neighbor => neighbor.sensor.today.as_witness(neighbor.id))
 
-  if @is_on_trial and @had_good_day(lux, witnesses) { @is_on_trial = false }
+  if @is_on_probation and @had_good_day(lux, witnesses) { @is_on_probation = false }
 
-  standard: diagnosis.Standard = if @is_faulty() { :keep } else { :accuse }
+  standard: diagnosis.Standard = if @has_repair() { :keep } else { :accuse }
   if witnesses.size < standard.witnesses { return }
   middays = diagnosis.middays(witnesses)
 
@@ -197,18 +197,18 @@ fn Sensor.judge(edit self, trusted: [Neighbor], now: Moment) {
   follows_the_light = saw_daylight and @today.went_dark()
 
   if diagnosis.symptom_of(@today, lux, @shade, witnesses, standard) is some(symptom) {
-    if @is_faulty() and symptom is :dirty and not follows_the_light { return }
+    if @has_repair() and symptom is :dirty and not follows_the_light { return }
 
     // One odd day may be a parked truck.
-    if @is_faulty() or @was_odd {
+    if @has_repair() or @was_odd {
       @sighting = none
       @repair = Repair { opened_at: @repair?.opened_at else now, symptom }
     }
 
     @was_odd = true
-  } else if not @is_faulty() and saw_daylight {
+  } else if not @has_repair() and saw_daylight {
     @was_odd = false
-    if @is_on_trial and not follows_the_light { return }  // It may still be stuck.
+    if @is_on_probation and not follows_the_light { return }  // It may still be stuck.
     @shade.forget_all_but(trusted.map(neighbor => copy neighbor.id))
     @shade.learn(lux, middays)
   } else if @had_good_day(lux, witnesses) {

@@ -74,7 +74,7 @@ fn settled() -> Sensor {
 test "neighbors that last reported on a sunny day don't accuse a sensor on the dull days after" {
   var sensor = settled()
   for day in 7..10 { sensor.play_day(day, 1_000, neighbors_on(6)) }
-  expect not sensor.is_faulty()
+  expect not sensor.has_repair()
 }
 
 test "neighbors that last reported on a dull day don't clear a dirty sensor on a sunny one" {
@@ -105,28 +105,28 @@ test "a sensor is dirty under half of its usual light, and one neighbor clears i
     at_half.play_day(day, 5_000, neighbors_on(day))
   }
 
-  expect not at_half.is_faulty()
+  expect not at_half.has_repair()
   opened_at = sun.start_of(place, tonight + 8) + 14h
   sensor.play_day(9, 6_999, neighbors_on(9, [10_000]))
   expect sensor.repair == Repair { opened_at, symptom: :dirty }
   sensor.play_day(10, 7_000, neighbors_on(10, [10_000]))
-  expect not sensor.is_faulty()
+  expect not sensor.has_repair()
 }
 
 test "a day on which a sensor can't be judged counts neither for it nor against it" {
   var sensor = Sensor()
   sensor.play_day(0, 0, neighbors_on(0))
   sensor.play_day(1, 0, neighbors_on(1, [100, 100]))
-  expect not sensor.is_faulty()
+  expect not sensor.has_repair()
   sensor.play_day(2, 0, neighbors_on(2))
-  expect sensor.is_faulty()
+  expect sensor.has_repair()
 }
 
 test "it takes two more odd days to accuse a sensor that's been cleared" {
   var sensor = settled()
   for (day, lux) in [(7, 0), (8, 0), (9, 10_000), (10, 0)] {
     sensor.play_day(day, lux, neighbors_on(day))
-    expect sensor.is_faulty() == (day == 8)
+    expect sensor.has_repair() == (day == 8)
   }
 }
 
@@ -135,7 +135,7 @@ test "an odd day from before the shade is learned again doesn't count" {
   sensor.play_day(7, 1_000, neighbors_on(7))
   sensor.relearn_shade()
   sensor.play_day(8, 0, neighbors_on(8))
-  expect not sensor.is_faulty()
+  expect not sensor.has_repair()
 }
 
 test "the usual light is forgotten when the neighbors that it was learned from are gone" {
@@ -184,7 +184,7 @@ test "a faulty sensor is cleared just when most of its neighbors find it clean" 
     sensor.play_day(day, lux, neighbors_on(day, [10_000; 8]))
   }
 
-  expect sensor.is_faulty()
+  expect sensor.has_repair()
   sensor.play_day(9, 100 * own, neighbors_on(9, others.map(percent => 100 * percent)))
   find_it_clean = others.count(other => 100 * own >= 70 * other)
   expect sensor.repair?.symptom == if 2 * find_it_clean > others.size { none } else { :dirty }
@@ -196,12 +196,12 @@ test "one neighbor is enough for a sensor that's been ticked off to be trusted a
   sensor.tick_off()
   sensor.play_day(9, 10_000)
   sensor.play_day(10, 6_999, neighbors_on(10, [10_000]))
-  expect not sensor.is_faulty() and not sensor.is_trusted()
+  expect not sensor.has_repair() and not sensor.is_trusted()
   sensor.play_day(11, 7_000, neighbors_on(11, [10_000]))
   expect sensor.is_trusted()
 }
 
-test "a sensor that was only unreadable is trusted at its tick, unless an earlier tick is on trial" {
+test "a sensor that was only unreadable is trusted at its tick, unless it's already on probation" {
   was_dead = each(false, true)
   var sensor = settled()
   if was_dead {
@@ -213,9 +213,9 @@ test "a sensor that was only unreadable is trusted at its tick, unless an earlie
     sensor.miss_reading(sun.start_of(place, tonight + 9) + 1h * hour)
   }
 
-  expect sensor.is_faulty()
+  expect sensor.has_repair()
   sensor.tick_off()
-  expect not sensor.is_faulty() and sensor.is_trusted() == not was_dead
+  expect not sensor.has_repair() and sensor.is_trusted() == not was_dead
 }
 
 test "a sensor that's ticked off after a bright night learns no shade from the rest of that day" {
