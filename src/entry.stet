@@ -101,7 +101,10 @@ pub fn Entry.of_outage(
   var entry = opened(state, outage.fault, circuit_id, "silent", outage.opened_at)
   entry.parts = parts.for_outage(outage)
   counted = Set.of(outage.counted)
-  for id in outage.shelters.sorted() {
+  in_order = outage.shelters.sorted()
+  for at, id in in_order {
+    invariant entry.shelters.size == at and every i in 0..at { entry.shelters[i].id == in_order[i] }
+
     shelter = state.shelter(id)
     entry.add_dark_shelter(id, shelter, local, now)
     if counted.has(id) {
@@ -123,6 +126,9 @@ pub fn Entry.of_run(
   local: Zone,
   now: Moment,
 ) -> Entry {
+  claim result.circuit == circuit_id and result.kind == kind
+  claim if shelters.size == 1 { result.shelters.first()?.id == shelters[0] }
+
   var entry = Entry {
     ..blank(run.id, kind, circuit_id, intermittent, run.opened_at),
     parts: run.parts,
@@ -130,7 +136,12 @@ pub fn Entry.of_run(
     passenger_hours: run.passenger_hours,
   }
 
-  for id in shelters { entry.add_dark_shelter(id, state.shelter(id), local, now) }
+  for at, id in shelters {
+    invariant entry.shelters.size == at and every i in 0..at { entry.shelters[i].id == shelters[i] }
+
+    entry.add_dark_shelter(id, state.shelter(id), local, now)
+  }
+
   entry
 }
 
