@@ -39,7 +39,7 @@ fn sense_with(
   (sensor, dusk.agreed(votes))
 }
 
-spec fn differ_only_in_faulty_sensors(a: [Neighbor], b: [Neighbor]) -> Bool {
+spec fn only_faulty_neighbors_differ(a: [Neighbor], b: [Neighbor]) -> Bool {
   a.size == b.size and every i in 0..a.size {
     identical(a[i], b[i]) or (a[i].sensor.is_judged_faulty() and b[i].sensor.is_judged_faulty())
   }
@@ -55,7 +55,7 @@ pub proof fn faulty_sensors_have_no_influence(
   lux: Lux?,
   now: Moment,
 ) {
-  require differ_only_in_faulty_sensors(a, b)
+  require only_faulty_neighbors_differ(a, b)
   claim if sense(own, a, place, lux, now) returns first {
     if sense(own, b, place, lux, now) returns second { identical(first, second) }
   }
@@ -64,7 +64,7 @@ pub proof fn faulty_sensors_have_no_influence(
 }
 
 proof fn same_are_trusted(a: [Neighbor], b: [Neighbor]) {
-  require differ_only_in_faulty_sensors(a, b)
+  require only_faulty_neighbors_differ(a, b)
   claim identical(trusted_among(a), trusted_among(b))
 
   if a.size > 0 { same_are_trusted(a[..a.size - 1], b[..b.size - 1]) }
