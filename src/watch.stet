@@ -1,11 +1,13 @@
 // Applies what the office, the crew and the controllers say to the stored data.
-part watch_proofs
+part watch_proofs, watch_spec
 
 import error
+import zone { Zone }
 import ./circuit { Circuit, Member }
 import ./closing
 import ./closures { Closures }
 import ./darkness
+import ./entry { Entry }
 import ./fault { Fault, Kind }
 import ./lamp { Current, Lamp }
 import ./neighbors
@@ -96,25 +98,8 @@ pub fn tick_off(edit state: State, network: Network, id: Str, now: Moment) {
     succeeds == (found is some(job) and (job.is_intermittent() or job.kind is :sensor))
   }
 
-  // It changes nothing that's stored for any other entry, and only a sensor's adds a record.
   claim if succeeds and repairs.find(old state, id, network.zone, now) returns some(job) {
-    state.tracks.differs_only_at((old state).tracks, job.fault().key())
-      and if job.is_intermittent() {
-        identical(state, State { ..old state, tracks: state.tracks })
-          and state.track(job.fault()).intermittent(now) is none
-      } else {
-        identical(state, State {
-          ..old state,
-          tracks: state.tracks,
-          sensors: state.sensors,
-          history: state.history,
-        })
-          and state.sensors.differs_only_at((old state).sensors, job.fault().owner)
-          and state.sensors.row(job.fault().owner)?.repair is none
-          and every kind: Kind {
-            closing.records_once(old state, state, kind, kind is :sensor)
-          }
-      }
+    changes_only_that_job(old state, state, job, now)
   }
 
   entry = error.found(repairs.find(state, id, network.zone, now))
@@ -141,7 +126,8 @@ pub fn tick_off(edit state: State, network: Network, id: Str, now: Moment) {
   }
 }
 
-// Takes in a controller's report, and returns its switching times.
+// Takes in a controller's report, and returns its switching times. The terms of its claims are in
+// watch_spec.stet.
 pub fn report(
   edit state: State,
   network: Network,
@@ -149,113 +135,33 @@ pub fn report(
   reading: Reading,
   now: Moment,
 ) -> List<Period> {
-  // A report is only refused if its shelter isn't in service.
-  claim succeeds == ((old state).shelters.row(id)?.in_service == true)
-
-  // Whatever the clock has read, it never counts the hours of more than 365 days, except for its
-  // own lamp. Decades of them for a whole circuit would take more time than a request has.
-  claim before darkness.passenger_hours(_, _, from, to, _) {
-    to - from <= 24h * 365 or (old state).lamps.row(id)?.repair?.dark_since == from
-  }
-
-  // Whatever any sensor has said, the lamp is told to be on whenever a passenger could be waiting
-  // in the dark, from now to the end of tomorrow night.
-  claim if succeeds and (old state).shelters.row(id) is some(known) {
-    every time: Moment {
-      if schedule.needs_light_ahead(known, network.zone, now, time) {
-        result.any(period => period.on <= time < period.off)
-      }
-    }
-  }
-
-  // A lamp whose repair is left open gets a chance to close it each night, buses or not.
-  claim if succeeds
-      and (old state).shelters.row(id) is some(known)
-      and state.lamps.row(id)?.repair is not none {
-    every time: Moment {
-      if schedule.is_trial_ahead(known, now, time) { result.any(period => period.has(time)) }
-    }
-  }
-
-  // It changes only its own shelter's sensor and lamp, and that shelter's circuit.
-  claim identical(state.shelters, (old state).shelters)
-    and identical(state.keys, (old state).keys)
-    and identical(state.closures, (old state).closures)
-    and state.sensors.differs_only_at((old state).sensors, id)
-    and state.lamps.differs_only_at((old state).lamps, id)
-    and every name: Text {
-      state.shelters.row(id)?.circuit == name
-        or identical(state.circuits.row(name), (old state).circuits.row(name))
-    }
-
-  // It closes its power repair and its circuit's, and a normal current at night closes its lamp's.
-  claim if succeeds and state.shelters.row(id) is some(known) {
-    state.circuits.row(known.circuit) is some(feed)
-      and feed.repair_opened_at is none
-      and feed.members.get(id) == Member { quiet_since: now }
-      and if (Current { at: now, ma: reading.lamp_ma }).is_normal_at_night(known) {
-        state.lamps.row(id)?.repair is none
-      }
-  }
-
-  // The other shelters keep their power repairs just as they were.
-  claim every name: Text {
-    every other: Text {
-      if other != id
-          and (old state).circuits.row(name) is some(feed)
-          and feed.members.get(other) is some(member)
-          and member.repair_opened_at is not none {
-        state.circuits.row(name) is some(kept) and kept.members.get(other) == member
-      }
-    }
-  }
-
-  // Whatever the clock has read before, it leaves its circuit watched.
-  claim if succeeds and state.shelters.row(id) is some(known) {
-    state.circuits.row(known.circuit) is some(feed) and feed.is_watched(network.silent_after, now)
-  }
-
-  // The current that's saved, which is what the store's rule on lamp repairs goes by, is the one
-  // that was reported.
-  claim if succeeds {
-    state.lamps.row(id)?.last == Current { at: now, ma: reading.lamp_ma }
-  }
-
-  // The times, the sensor and the lamp depend on nothing but the shelters, the sensors, that lamp
-  // and the reading.
-  claim if succeeds and (old state).shelters.row(id) is some(known) {
-    if trust.sense(
-      (old state).sensor(id),
-      sensors_of(old state, neighbors.of((old state).shelters, id, known.position)),
-      known.position,
-      reading.lux,
-      now,
-    ) returns sensed {
-      identical(state.sensors.row(id), some(sensed.0))
-        and state.lamps.row(id) is some(lamp)
-        and lamp == lamp_after(
-          (old state).lamp(id),
-          known,
-          Current { at: now, ma: reading.lamp_ma },
-          result,
-        )
-        and result
-          == schedule.switching_times(known, network.zone, sensed.1, now, lamp.repair is not none)
-    }
-  }
-
+  spec described = (old state).shelters.row(id)
+  claim succeeds == (described?.in_service == true)
   claim if fails { identical(state, old state) }
+  claim changes_only_its_own_rows(old state, state, id)
+  claim keeps_others_power_repairs(old state, state, id)
+  claim if succeeds and described is some(known) {
+    lights_every_wait(result, known, network.zone, now)
+  }
 
-  // Each repair that it closes gets one record, and nothing else gets any.
-  claim if succeeds and state.shelters.row(id) is some(known) {
-    every kind: Kind {
-      closing.records_once(
-        old state,
-        state,
-        kind,
-        closes(old state, state, kind, id, known.circuit),
-      )
-    }
+  claim if succeeds and described is some(known) and state.lamps.row(id)?.repair is not none {
+    has_every_trial(result, known, now)
+  }
+
+  claim if succeeds and described is some(known) {
+    is_heard(state, network, id, known, Current { at: now, ma: reading.lamp_ma })
+  }
+
+  claim if succeeds and described is some(known) {
+    records_what_it_closes(old state, state, id, known.circuit)
+  }
+
+  claim if succeeds and described is some(known) {
+    follows_from_the_sensors(result, old state, state, network, id, known, reading, now)
+  }
+
+  claim before darkness.passenger_hours(_, _, from, to, _) {
+    is_quick_to_count(old state, id, from, to)
   }
 
   shelter = error.found(state.shelters.get(id))
@@ -278,26 +184,6 @@ pub fn report(
   circuit.hear(id, network.silent_after, now)
   state.circuits.put(shelter.circuit, circuit)
   periods
-}
-
-spec fn lamp_after(before: Lamp, shelter: Shelter, current: Current, told: List<Period>) -> Lamp {
-  var lamp = copy before
-  lamp.observe(shelter, current)
-  lamp.tell(told)
-  lamp
-}
-
-// A shelter's repair of this kind, or its circuit's, was open before and isn't after.
-spec fn closes(before: State, after: State, kind: Kind, id: Str, circuit_id: Str) -> Bool {
-  match kind {
-    :lamp => before.lamps.row(id)?.repair is not none and after.lamps.row(id)?.repair is none
-    :sensor => before.sensors.row(id) is some(was)
-      and after.sensors.row(id) is some(sensor)
-      and was.repair_closed_in(sensor) is not none
-    :power => before.circuits.row(circuit_id) is some(feed)
-      and feed.members.get(id)?.repair_opened_at is not none
-    :circuit => before.circuits.row(circuit_id)?.repair_opened_at is not none
-  }
 }
 
 fn sensors_of(state: State, ids: [Text]) -> List<Neighbor> {
