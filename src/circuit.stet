@@ -1,4 +1,6 @@
 // Watches the shelters on one power circuit for silence, and decides whose repair that is.
+part circuit_spec
+
 import server/store
 import ./fault { Fault }
 
@@ -21,22 +23,6 @@ pub type Circuit {
 pub Circuit is store.Row
 
 pub fn Circuit.new() -> Circuit { Circuit {} }
-
-// No silence that has yet to be listed is counted from a time still to come.
-spec fn Circuit.counts_from_the_past(self, now: Moment) -> Bool {
-  @restored_at <= now and every _, member in @members {
-    member.repair_opened_at is not none
-      or (member.quiet_since <= now and member.dark_since() <= now)
-  }
-}
-
-// That holds, and the next check is at most `silent_after` away.
-pub spec fn Circuit.is_watched(self, silent_after: Duration, now: Moment) -> Bool {
-  @counts_from_the_past(now)
-    and (@repair_opened_at is not none
-      or @members.size == 0
-      or (@check_at is some(due) and due <= now + silent_after))
-}
 
 pub data Outage {
   fault: Fault,
@@ -173,34 +159,8 @@ fn Circuit.close_repairs(edit self, id: Str, silent_after: Duration, now: Moment
   // A check is due by the time that this shelter could be silent, and none is put off.
   claim @check_at is some(due) and due <= now + silent_after and due <= (old @check_at else due)
   claim if (old self).counts_from_the_past(now) { @is_watched(silent_after, now) }
-
-  // No shelter comes or goes, and the others keep their silence and their own repairs.
-  claim every other: Text {
-    @members.has(other) == ((old @members).has(other) or other == id)
-  }
-
-  claim every other, was in old @members {
-    other == id
-      or (@members.get(other) is some(member)
-        and member.quiet_since == was.quiet_since
-        and member.repair_opened_at == was.repair_opened_at
-        and (member == was or was.repair_opened_at is none))
-  }
-
-  // Silence that the closed repairs count is never counted again, and the rest isn't lost.
-  claim every name: Text {
-    every other, was in old @members {
-      @members.get(other) is some(member)
-        and member.dark_since()
-          == if other == id {
-            now
-          } else if (old self).closed_by(name, id).any(outage => outage.counted.has(other)) {
-            max(was.dark_since(), now)
-          } else {
-            was.dark_since()
-          }
-    }
-  }
+  claim keeps_the_others(old self, self, id)
+  claim counts_silence_once(old self, self, id, now)
 
   if @repair_opened_at is not none {
     @repair_opened_at = none
@@ -216,97 +176,25 @@ fn Circuit.close_repairs(edit self, id: Str, silent_after: Duration, now: Moment
 }
 
 // Opens the repairs that silence calls for. A shelter isn't blamed for the time before the server
-// `started`, or before its circuit came back.
+// `started`, or before its circuit came back. The terms of its claims are in circuit_spec.stet.
 fn Circuit.open_repairs(edit self, silent_after: Duration, started: Moment, now: Moment) {
   require silent_after > 0s
-  spec before = old @members
-  spec counted_from = max(started, old @restored_at)
-
-  // When every shelter is silent, the circuit gets the repair.
-  claim if before.size > 0
-      and now - counted_from >= silent_after
-      and every _, member in before { now - member.quiet_since >= silent_after } {
-    @repair_opened_at is not none
-  }
-
-  // It gets one sooner only if a shelter has newly fallen silent, or each has its own repair
-  // already, and those that have none have been quiet for half as long.
-  spec are_all_listed = every _, member in before { member.repair_opened_at is not none }
+  spec check = Check { before: old self, silent_after, started, now }
+  claim if check.are_all_silent() { @repair_opened_at is not none }
   claim if old @repair_opened_at is none {
-    (@repair_opened_at is not none)
-      == ((any _, member in before {
-        (member.repair_opened_at is none or are_all_listed)
-          and now - counted_from >= silent_after
-          and (are_all_listed or now - member.quiet_since >= silent_after)
-      })
-        and every _, member in before {
-          member.repair_opened_at is not none
-            or now - max(member.quiet_since, counted_from) >= silent_after / 2
-        })
+    (@repair_opened_at is not none) == check.finds_it_down()
   }
 
-  // Shelters that went quiet at about the same time never get repairs of their own, even briefly.
-  // That holds beside others that had their own already.
-  claim if every _, a in before {
-    every _, b in before {
-      a.repair_opened_at is not none
-        or b.repair_opened_at is not none
-        or a.quiet_since - b.quiet_since <= silent_after / 2
-    }
-  } {
-    every id, member in @members {
-      member.repair_opened_at is none or before.get(id)?.repair_opened_at is not none
-    }
-  }
-
-  // No silent shelter is overlooked.
-  claim every id, was in before {
-    @members.get(id) is some(member)
-      and member.quiet_since == was.quiet_since
-      and if now - max(was.quiet_since, counted_from) >= silent_after {
-        @repair_opened_at is not none or member.repair_opened_at is not none
-      }
-  }
-
-  // A shelter's own repair is kept as it is, even if the circuit's opens.
-  claim every id, was in before {
-    if was.repair_opened_at is not none { @members.get(id) == was }
-  }
-
-  // Nobody is sent to a shelter, or a circuit, that has just been heard from.
-  claim every id, was in before {
-    if was.repair_opened_at is none and now - was.quiet_since < silent_after / 2 {
-      @members.get(id)?.repair_opened_at is none and @repair_opened_at == old @repair_opened_at
-    }
-  }
-
-  // While the shelters that aren't on the list are at worst late, the list stays as it is.
-  claim if not are_all_listed and every _, was in before {
-    was.repair_opened_at is not none or now - was.quiet_since < silent_after
-  } {
-    @repair_opened_at == old @repair_opened_at
-      and every id, was in before { @members.get(id) == was }
-  }
-
-  // Until the circuit has a repair, another check is due by the time that all of its shelters could
-  // be silent, and by the time that any could need a repair of its own.
-  claim if before.size > 0 and @repair_opened_at is none {
-    @check_at is some(due)
-      and (any _, member in @members {
-        due <= max(member.quiet_since, counted_from) + silent_after
-      })
-      and every _, member in @members {
-        member.repair_opened_at is not none
-          or due <= max(member.quiet_since, counted_from) + silent_after
-      }
-  }
-
+  claim if check.went_quiet_together() { check.opens_no_power_repair(self) }
+  claim if check.are_at_worst_late() { check.changes_no_repair(self) }
+  claim check.overlooks_nobody(self)
+  claim check.keeps_power_repairs(self)
+  claim check.spares_those_just_heard(self)
+  claim check.is_due_again_in_time(self)
+  claim check.is_not_due_at_once(self)
   claim if (old self).counts_from_the_past(now) and started <= now {
     @is_watched(silent_after, now)
   }
-
-  // It isn't due again at once, unless the clock has reached the last moment that it can hold.
-  claim if @check_at is some(due) and now < now + silent_after { now < due }
 
   @check_at = none
   if @repair_opened_at is not none { return }
