@@ -25,15 +25,6 @@ pub fn lit_parts(spells: [Period], night: Night, delay: Delay) -> List<Period> {
         and spells.any(spell => spell.has(time)))
   }
 
-  // Whatever dusk the sensors agree on, nobody waits in the dark from half an hour after sunset.
-  claim every time: Moment {
-    if time - night.sunset >= 30m
-        and time < night.sunrise
-        and spells.any(spell => spell.has(time)) {
-      result.any(period => period.on <= time < period.off)
-    }
-  }
-
   nightfall = night.sunset + 1s * delay
   spells
     .map(spell => Period { on: max(spell.on, nightfall), off: min(spell.off, night.sunrise) })

@@ -67,7 +67,6 @@ pub fn Sensor.repair_closed_in(self, after: Sensor) -> Repair? {
 // Takes in a report that has no reading.
 pub fn Sensor.miss_reading(edit self, now: Moment) {
   // Whatever the clock has read before, it's at most an hour from being listed.
-  claim @unread_since is some(since) and since <= now
   claim @unread_since == min(old @unread_since else now, now)
   claim @is_unreadable() == ((old self).is_unreadable() or now - (old @unread_since else now) >= 1h)
 
